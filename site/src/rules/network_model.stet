@@ -1,0 +1,151 @@
+// What the network means, written as plainly as possible, and the laws that follow from it. None of
+// this runs. The code in network.stet is proved to give the same answers.
+part of network
+
+spec fn is_tree(pipes: [Pipe]) -> Bool {
+  every at in 1..pipes.size { pipes[at].upstream < at }
+}
+
+spec fn is_on_route(pipes: [Pipe], pipe: Int, target: Int) -> Bool {
+  require is_tree(pipes), 0 <= target < pipes.size
+  decreases target
+  claim if result { pipe <= target }
+  claim if pipe == 0 { result }
+
+  target == pipe or (target > 0 and is_on_route(pipes, pipe, pipes[target].upstream))
+}
+
+spec fn is_wet(pipes: [Pipe], fittings: [Fitting], pipe: Int) -> Bool {
+  require is_tree(pipes), fittings.size == pipes.size, 0 <= pipe < pipes.size
+  decreases pipe
+
+  if pipe == 0 { return true }
+  upstream = pipes[pipe].upstream
+  fittings[upstream] != :valve(:shut) and is_wet(pipes, fittings, upstream)
+}
+
+spec fn is_leak(pipes: [Pipe], fittings: [Fitting], pipe: Int) -> Bool {
+  require is_tree(pipes), fittings.size == pipes.size, 0 <= pipe < pipes.size
+
+  fittings[pipe] == :hole(:open) and is_wet(pipes, fittings, pipe)
+}
+
+// How many of the first `count` pipes end in a leak that `pipe` feeds.
+spec fn leaks_through(pipes: [Pipe], fittings: [Fitting], pipe: Int, count: Int) -> Int {
+  require is_tree(pipes), fittings.size == pipes.size, 0 <= count <= pipes.size
+  decreases count
+  claim 0 <= result <= count
+
+  if count == 0 { return 0 }
+  is_fed_leak = is_on_route(pipes, pipe, count - 1) and is_leak(pipes, fittings, count - 1)
+  leaks_through(pipes, fittings, pipe, count - 1) + Int(is_fed_leak)
+}
+
+spec fn loss_up_to(pipes: [Pipe], fittings: [Fitting], pipe: Int) -> Int {
+  require is_tree(pipes), fittings.size == pipes.size, 0 <= pipe < pipes.size
+  decreases pipe
+  claim result >= 0
+
+  own = pipes[pipe].loss * leaks_through(pipes, fittings, pipe, pipes.size)
+  if pipe == 0 { own } else { own + loss_up_to(pipes, fittings, pipes[pipe].upstream) }
+}
+
+spec fn jet_height(network: Network, pipe: Int) -> Int {
+  require 0 <= pipe < network.pipes.size
+
+  if not is_leak(network.pipes, network.fittings, pipe) { return 0 }
+  lost = loss_up_to(network.pipes, network.fittings, pipe)
+  max(0, network.supply - lost - network.pipes[pipe].elevation)
+}
+
+// Only an open hole has a jet, and no jet rises higher than the supply could lift it.
+pub proof fn jets_come_from_the_supply(network: Network, pipe: Int) {
+  require 0 <= pipe < network.pipes.size
+  claim if network.fittings[pipe] != :hole(:open) { jet_height(network, pipe) == 0 }
+  claim jet_height(network, pipe) <= network.supply
+}
+
+// Nothing comes out anywhere beyond a shut valve.
+pub proof fn cut_off_gives_nothing(network: Network, valve: Int, pipe: Int) {
+  require 0 <= valve < pipe < network.pipes.size
+  require network.fittings[valve] == :valve(:shut), is_on_route(network.pipes, valve, pipe)
+  decreases pipe
+  claim not is_wet(network.pipes, network.fittings, pipe)
+  claim jet_height(network, pipe) == 0
+
+  upstream = network.pipes[pipe].upstream
+  if upstream != valve { cut_off_gives_nothing(network, valve, upstream) }
+}
+
+// The two differ only in that one leak has been plugged.
+spec fn is_plugged(pipes: [Pipe], before: [Fitting], after: [Fitting], plug: Int) -> Bool {
+  is_tree(pipes)
+    and before.size == pipes.size
+    and 0 <= plug < pipes.size
+    and is_leak(pipes, before, plug)
+    and after == before.with_item_at(plug, :hole(:blocked))
+}
+
+// Plugging one leak makes every other jet rise.
+pub proof fn plugging_raises_the_rest(before: Network, after: Network, plug: Int, other: Int) {
+  require after.supply == before.supply, after.pipes == before.pipes
+  require is_plugged(before.pipes, before.fittings, after.fittings, plug)
+  require 0 <= other < before.pipes.size, other != plug, jet_height(before, other) > 0
+  claim jet_height(after, other) > jet_height(before, other)
+
+  plug_dries_nothing(before.pipes, before.fittings, after.fittings, plug, other)
+  plug_lowers_loss(before.pipes, before.fittings, after.fittings, plug, other)
+}
+
+proof fn plug_dries_nothing(
+  pipes: [Pipe],
+  before: [Fitting],
+  after: [Fitting],
+  plug: Int,
+  pipe: Int,
+) {
+  require is_plugged(pipes, before, after, plug), 0 <= pipe < pipes.size
+  decreases pipe
+  claim is_wet(pipes, after, pipe) == is_wet(pipes, before, pipe)
+
+  if pipe > 0 {
+    plug_dries_nothing(pipes, before, after, plug, pipes[pipe].upstream)
+  }
+}
+
+proof fn plug_lowers_flow(
+  pipes: [Pipe],
+  before: [Fitting],
+  after: [Fitting],
+  plug: Int,
+  pipe: Int,
+  count: Int,
+) {
+  require is_plugged(pipes, before, after, plug), 0 <= count <= pipes.size
+  decreases count
+  claim leaks_through(pipes, after, pipe, count)
+    == leaks_through(pipes, before, pipe, count)
+      - Int(plug < count and is_on_route(pipes, pipe, plug))
+
+  if count > 0 {
+    plug_dries_nothing(pipes, before, after, plug, count - 1)
+    plug_lowers_flow(pipes, before, after, plug, pipe, count - 1)
+  }
+}
+
+proof fn plug_lowers_loss(
+  pipes: [Pipe],
+  before: [Fitting],
+  after: [Fitting],
+  plug: Int,
+  pipe: Int,
+) {
+  require is_plugged(pipes, before, after, plug), 0 <= pipe < pipes.size
+  decreases pipe
+  claim loss_up_to(pipes, after, pipe) + pipes[0].loss <= loss_up_to(pipes, before, pipe)
+
+  plug_lowers_flow(pipes, before, after, plug, pipe, pipes.size)
+  if pipe > 0 {
+    plug_lowers_loss(pipes, before, after, plug, pipes[pipe].upstream)
+  }
+}
