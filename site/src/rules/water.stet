@@ -1,0 +1,114 @@
+// Where the jets hit the car, and how they push it. A jet is a bundle of thin upright streams, and
+// each stream pushes only at the first point of the car that it meets.
+import ./car { Car, gravity }
+import ./vector { Vector, xy }
+
+// Where a jet's streams are, from its middle.
+pub const stream_offsets = [-0.4, -0.2, 0.0, 0.2, 0.4]
+pub const stream_width = 0.2
+
+// Water rises at its full speed until it's this near the top of its jet.
+const slowing_depth = 1.5
+const full_speed = 9.0
+
+// Water that rises at this speed just holds the car up, if every stream hits.
+const hover_speed = 4.6
+
+// With the sunroof open, most of the water goes in by the rusty floor and straight out at the top.
+const share_caught_when_open = 0.15
+
+pub data Jet { pipe: Int, x: F64, base: F64, top: F64 }
+
+// A place where one of a jet's streams meets the car.
+pub data Hit { jet: Jet, point: Vector }
+
+// Whether a point is in one of the jet's streams.
+pub spec fn is_in_jet(point: Vector, jet: Jet) -> Bool {
+  jet.base <= point.y < jet.top
+    and any offset in stream_offsets { identical(point.x, jet.x + offset) }
+}
+
+// Whether a point is on an edge of the outline, as far as the edge's corners can tell.
+pub spec fn is_on_outline(point: Vector, outline: [Vector]) -> Bool {
+  any at in 0..outline.size {
+    is_between(point, outline[at], outline[(at + 1) % outline.size])
+  }
+}
+
+spec fn is_between(point: Vector, a: Vector, b: Vector) -> Bool {
+  a.x <= point.x < b.x and min(a.y, b.y) <= point.y <= max(a.y, b.y)
+}
+
+// The point of an outline that water meets when it rises at `x`. An outline goes counterclockwise,
+// so the edges that face down are those that run to the right.
+fn underside(outline: [Vector], x: F64) -> Vector? {
+  claim if result is some(point) { identical(point.x, x) and is_on_outline(point, outline) }
+
+  for at, a in outline {
+    b = outline[(at + 1) % outline.size]
+    if not (a.x <= x < b.x) { continue }
+    y = a.y + (b.y - a.y) * (x - a.x) / (b.x - a.x)
+
+    // Rounding can put y just past a corner.
+    (low, high) = (min(a.y, b.y), max(a.y, b.y))
+    if low <= high {
+      return xy(x, if y > high { high } else if y >= low { y } else { low })
+    }
+  }
+
+  none
+}
+
+pub fn find_hits(outline: [Vector], jets: [Jet]) -> List<Hit> {
+  claim every hit in result {
+    is_in_jet(hit.point, hit.jet)
+      and is_on_outline(hit.point, outline)
+      and any jet in jets { identical(jet, hit.jet) }
+  }
+
+  var hits = List<Hit>()
+  for jet in jets {
+    for offset in stream_offsets {
+      point = underside(outline, jet.x + offset) else continue
+      if jet.base <= point.y < jet.top { hits.push(Hit { jet, point }) }
+    }
+  }
+
+  hits
+}
+
+pub fn push(edit car: Car, hits: [Hit], seconds: F64) {
+  claim if hits.is_empty() { identical(car, old car) }
+
+  for hit in hits { push_at(edit car, hit, seconds / F64(stream_offsets.size)) }
+}
+
+fn push_at(edit car: Car, hit: Hit, seconds: F64) {
+  lift = lift_of(hit, car)
+  arm = hit.point.x - car.position.x
+  car.velocity += xy(sideways_push(car, arm, lift), lift) * seconds
+  car.turn_rate += twist(car, arm, lift) * seconds
+}
+
+// A stream pushes harder the faster it's rising past the car, and never pulls.
+fn lift_of(hit: Hit, car: Car) -> F64 {
+  depth = hit.jet.top - hit.point.y
+  speed = full_speed * min(depth / slowing_depth, 1.0).sqrt()
+  caught = if car.is_sunroof_open { speed * share_caught_when_open } else { speed }
+  max(0.0, caught - car.velocity.y) * gravity / hover_speed
+}
+
+// A tilted floor turns water aside, and slides the car downhill. Unless the driver leans, the water
+// also holds the car near its middle, as a fountain does a ball.
+fn sideways_push(car: Car, arm: F64, lift: F64) -> F64 {
+  slide = -0.65 * lift * (2.0 * car.angle).sin()
+  hold = 0.42 * lift * arm * (1.0 - car.lean.abs())
+  is_leaning_along = car.lean * car.velocity.x > 0.0
+  drag = car.velocity.x * (if is_leaning_along { 0.45 } else { 2.2 })
+  slide + hold - drag
+}
+
+// A stream that's off center tips the car, and so does the driver. The heavy floor rights it.
+fn twist(car: Car, arm: F64, lift: F64) -> F64 {
+  0.17 * lift * arm - 4.2 * car.lean - 11.0 * car.angle.sin() - 2.5 * car.turn_rate
+}
