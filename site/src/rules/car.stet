@@ -40,6 +40,7 @@ pub data Car {
   wheel_speed: F64 = 0.0,
   wheel_angle: F64 = 0.0,
   is_sunroof_open: Bool = false,
+  is_on_road: Bool = false,
 }
 
 // Where a point that's measured from the center of a level car is in the street.
@@ -49,11 +50,11 @@ pub fn Car.outline(self) -> List<Vector> { body.map(corner => @place(corner)) }
 
 pub fn Car.is_upright(self) -> Bool { @angle.abs() < 0.35 }
 
-// Spinning the wheels one way turns the body the other, as it does a stunt bike in midair.
+// Off the road, spinning the wheels one way turns the body the other, as it does a stunt bike.
 pub fn Car.obey(edit self, controls: Controls, seconds: F64) {
   claim identical(@position, old @position) and identical(@velocity, old @velocity)
 
-  spin = controls.wheels.sign
+  spin = if @is_on_road { 0.0 } else { controls.wheels.sign }
   @is_sunroof_open = controls.is_sunroof_open
   @lean = approach(@lean, controls.lean.sign, lean_rate * seconds)
   @wheel_speed = approach(@wheel_speed, spin * top_wheel_speed, 40.0 * seconds)

@@ -1,0 +1,194 @@
+// One attempt at a street: the car, the pipes, and what each does to the other.
+import ./car { Car, Controls }
+import ./ground { Touch }
+import ./network { Network }
+import ./street { Street, meters }
+import ./vector { Vector, xy }
+import ./water { Hit, Jet }
+
+// The game moves in equal ticks, so that it plays the same on every screen.
+pub const ticks_a_second = 120
+const tick_seconds = 1.0 / F64(ticks_a_second)
+
+// How long the car has to keep still on something, and how near its middle.
+pub const settling_ticks = 84
+const settling_reach = 1.15
+const leaving_reach = 2.0
+const parking_reach = 2.2
+const resting_speed = 0.8
+
+// A fall of about three and a half meters is a hard landing.
+pub const hard_speed = 8.0
+const shock_reach = 2.4
+const bump_speed = 2.0
+
+const duck_reach = 1.7
+
+// Something that the car can settle on.
+pub type Spot = fitting(Int) | bay
+
+pub type Event =
+  | bumped(speed: F64)
+  | blocked(pipe: Int)
+  | turned(pipe: Int)
+  | burst(pipe: Int)
+  | found_duck
+  | parked
+
+pub type Game {
+  pub readonly street: Street,
+  pub readonly network: Network,
+  pub readonly car: Car,
+  // What the car is resting on, and for how long it has been.
+  pub readonly spot: Spot? = none,
+  pub readonly rested_ticks: Int = 0,
+  // The valve that the car has just turned. It has to go away before it can turn that one back.
+  turned_valve: Int? = none,
+  // The clock starts when the driver first does something.
+  pub readonly ticks: Int = 0,
+  pub readonly has_duck: Bool = false,
+  pub readonly is_parked: Bool = false,
+}
+
+pub fn Game.new(take street: Street) -> Game {
+  network = street.network()
+  jet = jet_of(street, network, street.start)
+  Game { street, network, car: Car { position: xy(jet.x, jet.top - 0.6) } }
+}
+
+// No height is ever stored. Whatever needs a jet asks the network for it here.
+pub fn jet_of(street: Street, network: Network, pipe: Int) -> Jet {
+  claim identical(result.top, result.base + meters(network.height(pipe)))
+
+  mouth = street.mouth(pipe)
+  Jet { pipe, x: mouth.x, base: mouth.y, top: mouth.y + meters(network.height(pipe)) }
+}
+
+pub fn jets_of(street: Street, network: Network) -> List<Jet> {
+  claim every jet in result {
+    0 <= jet.pipe < network.pipes.size
+      and network.height(jet.pipe) > 0
+      and identical(jet, jet_of(street, network, jet.pipe))
+  }
+
+  var jets = List<Jet>()
+  for pipe in 0..network.pipes.size {
+    if network.height(pipe) > 0 { jets.push(jet_of(street, network, pipe)) }
+  }
+
+  jets
+}
+
+pub fn Game.jets(self) -> List<Jet> { jets_of(@street, @network) }
+
+pub fn Game.hits(self) -> List<Hit> { water.find_hits(@car.outline(), @jets()) }
+
+pub fn Game.tick(edit self, asked: Controls) -> List<Event> {
+  // A hole stays a hole, and the pipes and their supply never change.
+  claim @network.supply == old @network.supply and @network.pipes == old @network.pipes
+  claim every pipe, fitting in old @network.fittings {
+    if fitting is :hole(_) { @network.fittings[pipe] is :hole(_) }
+  }
+
+  // Once the car is parked, the result stands.
+  claim if old @is_parked {
+    @is_parked and @ticks == old @ticks and @has_duck == old @has_duck
+  }
+
+  var events = List<Event>()
+  controls = if @is_parked { Controls {} } else { asked }
+  touch = @move_car(controls)
+  if @is_parked { return events }
+  if @ticks > 0 or controls != Controls {} { @ticks += 1 }
+
+  if touch.landing_speed >= bump_speed { events.push(:bumped(touch.landing_speed)) }
+  strike_road(edit @network, @street, @car.position.x, touch, edit events)
+  @settle(touch, edit events)
+  if not @has_duck and (@car.position - @street.duck).length() < duck_reach {
+    @has_duck = true
+    events.push(:found_duck)
+  }
+
+  events
+}
+
+fn Game.move_car(edit self, controls: Controls) -> Touch {
+  claim identical(self, Game { ..old self, car: @car })
+
+  hits = @hits()
+  @car.obey(controls, tick_seconds)
+  water.push(edit @car, hits, tick_seconds)
+  @car.fly(tick_seconds)
+  touch = ground.collide(edit @car, @street.blocks(), controls)
+  ground.roll(edit @car, touch, controls, tick_seconds)
+  touch
+}
+
+// A hard landing bursts the cracks around it, and knocks the plugs out of blocked holes.
+fn strike_road(
+  edit network: Network,
+  street: Street,
+  x: F64,
+  touch: Touch,
+  edit events: List<Event>,
+) {
+  claim network.supply == old network.supply and network.pipes == old network.pipes
+  claim if not (touch.landing_speed >= hard_speed) { identical(network, old network) }
+  claim every pipe, fitting in old network.fittings {
+    network.fittings[pipe] == fitting or network.fittings[pipe] == :hole(:open)
+  }
+
+  if not (touch.landing_speed >= hard_speed) { return }
+  for pipe in 0..network.pipes.size {
+    is_weak = network.fittings[pipe] is :crack | :hole(:blocked)
+    if is_weak and is_near(street.mouth(pipe), xy(x, touch.floor), shock_reach) {
+      network.strike(pipe)
+      events.push(:burst(pipe))
+    }
+  }
+}
+
+fn is_near(mouth: Vector, foot: Vector, reach: F64) -> Bool {
+  (mouth.x - foot.x).abs() <= reach and mouth.y == foot.y
+}
+
+fn Game.settle(edit self, touch: Touch, edit events: List<Event>) {
+  if @turned_valve is some(pipe)
+      and (@street.mouth(pipe) - @car.position).length() > leaving_reach {
+    @turned_valve = none
+  }
+
+  spot = @spot_under(touch)
+  @rested_ticks = if spot is not none and spot == @spot { @rested_ticks + 1 } else { 0 }
+  @spot = spot
+  if @rested_ticks != settling_ticks { return }
+
+  match spot {
+    some(:fitting(pipe)) => {
+      is_valve = @network.fittings[pipe] is :valve(_)
+      if is_valve { @turned_valve = pipe }
+      events.push(if is_valve { :turned(pipe) } else { :blocked(pipe) })
+      @network.press(pipe)
+    }
+    some(:bay) => {
+      @is_parked = true
+      events.push(:parked)
+    }
+    none => {}
+  }
+}
+
+fn Game.spot_under(self, touch: Touch) -> Spot? {
+  if not (touch.wheels > 0 and @car.is_upright() and @car.velocity.length() < resting_speed) {
+    return none
+  }
+
+  foot = xy(@car.position.x, touch.floor)
+  if is_near(@street.bay(), foot, parking_reach) { return :bay }
+  for pipe, fitting in @network.fittings {
+    is_pressable = fitting is :hole(:open) | :valve(_) and @turned_valve != pipe
+    if is_pressable and is_near(@street.mouth(pipe), foot, settling_reach) { return :fitting(pipe) }
+  }
+
+  none
+}

@@ -1,0 +1,131 @@
+import ./car { Side, ride_height }
+import ./ground { Block }
+import ./street { Prop, Run }
+
+// From the left it has a valve, two holes, a crack and a hole on a terrace.
+const yard = Street {
+  name: "Yard",
+  tip: "",
+  hour: :noon,
+  width: 50.0,
+  pump_x: 0.0,
+  supply: 1000,
+  runs: [
+    Run { from: 0, x: 4.0, depth: 2.0, loss: 100, fitting: :valve(:open) },
+    Run { from: 0, x: 10.0, depth: 2.0, loss: 20 },
+    Run { from: 1, x: 16.0, depth: 2.0, loss: 20 },
+    Run { from: 2, x: 24.0, depth: 2.0, loss: 20, fitting: :crack },
+    Run { from: 3, x: 32.0, depth: 2.0, loss: 20 },
+  ],
+  props: [Prop { look: :terrace, block: Block { left: 29.0, right: 35.0, top: 2.0 } }],
+  garage: Block { left: 40.0, right: 50.0, top: 8.0 },
+  start: 1,
+  duck: xy(20.0, 3.0),
+  par_seconds: 10,
+}
+
+const sink = Controls { is_sunroof_open: true }
+
+fn with_car_at(x: F64, y: F64) -> Game { Game { ..Game(yard), car: Car { position: xy(x, y) } } }
+
+// Plays for a while, and returns all that happened but the bumps.
+fn play(edit game: Game, controls: Controls, seconds: F64) -> List<Event> {
+  var events = List<Event>()
+  for _ in 0..(seconds * 120.0).to_int_clamped() { events.append(game.tick(controls)) }
+  events.filter(event => event is not :bumped(_))
+}
+
+fn tops(game: Game) -> List<Text> { game.jets().map(jet => "{jet.x}: {jet.top.to_fixed(1)}") }
+
+test "the jets stand where their holes are, as high as the network says" {
+  expect tops(Game(yard)) == ["10: 6.4", "16: 6.0", "32: 5.6"]
+  expect Game(yard).jets()[2].base == 2.0
+  expect yard.landmarks().map(pipe => yard.label(pipe)) == ["1", "A", "B", "C", "D"]
+}
+
+test "nothing happens, and the clock waits, until the driver does something" {
+  var game = Game(yard)
+  expect play(edit game, Controls {}, 10.0).is_empty() and game.ticks == 0
+  _ = play(edit game, sink, 0.5)
+  _ = play(edit game, Controls {}, 0.5)
+  expect game.ticks == 120
+}
+
+test "sinking onto a hole blocks it, and the other jets rise" {
+  var game = Game(yard)
+  expect play(edit game, sink, 5.0) == [:blocked(1)]
+  expect tops(game) == ["16: 7.2", "32: 6.8"]
+}
+
+test "driving over a hole doesn't block it" {
+  var game = with_car_at(20.0, ride_height)
+  expect play(edit game, Controls { ..sink, wheels: :left }, 3.0).is_empty()
+  expect game.car.position.x < 9.0
+}
+
+test "a car that's on its roof doesn't block a hole" {
+  var game = Game { ..Game(yard), car: Car { position: xy(4.0, 1.0), angle: 3.1 } }
+  expect play(edit game, sink, 4.0).is_empty()
+}
+
+test "a hard landing bursts a crack, which lifts the car" {
+  var game = with_car_at(24.5, 5.5)
+  expect play(edit game, Controls {}, 6.0) == [:burst(3)]
+  expect tops(game) == ["10: 5.2", "16: 4.6", "24: 4.2", "32: 4.0"]
+  expect game.car.position.y > 3.5
+}
+
+test "a soft landing on a crack, or a hard one far from it, opens nothing" {
+  var game = each(with_car_at(24.0, 4.0), with_car_at(26.8, 9.0))
+  expect play(edit game, Controls {}, 4.0).is_empty()
+}
+
+test "a hard landing knocks a plug out" {
+  var game = with_car_at(10.0, 8.0)
+  game.network.press(1)
+  expect play(edit game, Controls {}, 4.0) == [:burst(1)]
+}
+
+test "resting on a valve turns it once, and coming back turns it again" {
+  var game = with_car_at(4.0, 1.5)
+  expect play(edit game, Controls {}, 6.0) == [:turned(0)]
+  expect game.jets().is_empty()
+  _ = play(edit game, Controls { wheels: :right }, 0.7)
+  _ = play(edit game, Controls {}, 1.0)
+  _ = play(edit game, Controls { wheels: :left }, 0.7)
+  expect play(edit game, Controls {}, 2.0) == [:turned(0)]
+  expect game.network == yard.network()
+}
+
+test "shuffling about on a valve doesn't turn it back" {
+  var game = with_car_at(4.0, 1.5)
+  _ = play(edit game, Controls {}, 2.0)
+  _ = play(edit game, Controls { wheels: :right }, 0.2)
+  expect play(edit game, Controls {}, 2.0).is_empty()
+}
+
+test "the duck is found once" {
+  var game = with_car_at(20.0, 4.0)
+  expect play(edit game, Controls {}, 3.0) == [:found_duck] and game.has_duck
+}
+
+test "the car parks in the bay, and not at the edge of the roof" {
+  var game = with_car_at(41.5, 9.5)
+  expect play(edit game, Controls {}, 3.0).is_empty()
+  _ = play(edit game, Controls { wheels: :right }, 0.6)
+  expect play(edit game, Controls {}, 2.0) == [:parked]
+  parked_at = game.car.position
+  expect play(edit game, Controls { wheels: :left }, 2.0).is_empty()
+  expect (game.car.position - parked_at).length() < 0.01
+}
+
+test "however it's driven, the car stays in the street and out of the walls" (
+  moves: List<Controls>,
+) {
+  var game = Game(yard)
+  for controls in moves[..min(moves.size, 12)] {
+    _ = play(edit game, controls, 0.8)
+    at = game.car.position
+    expect 0.0 < at.x < yard.width and yard.surface(at.x) < at.y < 15.0
+  }
+}

@@ -1,0 +1,128 @@
+// How the car meets solid things: bouncing, sliding, driving and rolling back onto its wheels.
+import ./car { Car, Controls, axles, wheel_radius }
+import ./vector { Vector, approach, xy }
+
+const inertia = 1.4
+const bounce = 0.12
+const paint_friction = 0.25
+const tire_friction = 1.2
+const driving_speed = 5.0
+const fallen_angle = 0.6
+const righting_rate = 3.2
+
+// Something solid, which reaches down forever.
+pub data Block { left: F64, right: F64, top: F64 }
+
+// What the car touched during one moment.
+pub data Touch {
+  wheels: Int = 0,
+  is_touching: Bool = false,
+  // How fast the car was falling, if it came down on top of something.
+  landing_speed: F64 = 0.0,
+  // The height of whatever it came down on.
+  floor: F64 = 0.0,
+}
+
+// To solid things, the car is a cluster of balls.
+data Ball { center: Vector, radius: F64, is_wheel: Bool = false }
+
+const balls = [
+  Ball { center: axles[0], radius: wheel_radius, is_wheel: true },
+  Ball { center: axles[1], radius: wheel_radius, is_wheel: true },
+  Ball { center: xy(-1.22, -0.1), radius: 0.4 },
+  Ball { center: xy(1.22, -0.1), radius: 0.4 },
+  Ball { center: xy(-0.3, -0.1), radius: 0.45 },
+  Ball { center: xy(0.3, -0.1), radius: 0.45 },
+  Ball { center: xy(-0.55, 0.45), radius: 0.5 },
+  Ball { center: xy(0.3, 0.45), radius: 0.5 },
+]
+
+// No part of the car is further than this from its center.
+const car_reach = 1.8
+
+data Contact { point: Vector, normal: Vector, depth: F64 }
+
+fn contact_with(block: Block, center: Vector, radius: F64) -> Contact? {
+  point = xy(center.x.clamp(block.left, block.right), min(center.y, block.top))
+  distance = (center - point).length()
+  if distance >= radius { return none }
+  if distance > 1e-9 {
+    return Contact { point, normal: (center - point) / distance, depth: radius - distance }
+  }
+
+  // The ball's center is inside the block, so it leaves by the nearest face.
+  [
+    Contact { point, normal: xy(0.0, 1.0), depth: block.top - center.y + radius },
+    Contact { point, normal: xy(-1.0, 0.0), depth: center.x - block.left + radius },
+    Contact { point, normal: xy(1.0, 0.0), depth: block.right - center.x + radius },
+  ].min_by(contact => contact.depth)
+}
+
+pub fn collide(edit car: Car, blocks: [Block], controls: Controls) -> Touch {
+  var touch = Touch {}
+  falling_speed = -car.velocity.y
+  for block in blocks {
+    if contact_with(block, car.position, car_reach) is none { continue }
+    for ball in balls {
+      contact = contact_with(block, car.place(ball.center), ball.radius) else continue
+      is_floor = contact.normal.y > 0.7
+
+      // A tire that gripped while the car was tipped up could wedge it against a wall.
+      has_grip = ball.is_wheel and is_floor and car.is_upright()
+      rebound(edit car, contact, if has_grip { throttle(controls) } else { none })
+      touch.is_touching = true
+      if is_floor {
+        touch.wheels += Int(ball.is_wheel)
+        touch.landing_speed = falling_speed
+        touch.floor = block.top
+      }
+    }
+  }
+
+  touch
+}
+
+// On the ground, a lean is enough to roll the car that way.
+fn throttle(controls: Controls) -> F64 {
+  if controls.wheels != :neither { controls.wheels.sign } else { controls.lean.sign }
+}
+
+// Stops the car going further into what it's touching. `tire` is the throttle of a wheel that's on
+// a floor, which brakes when that's 0. Anything else just scrapes.
+fn rebound(edit car: Car, contact: Contact, tire: F64?) {
+  arm = contact.point - car.position
+  car.position += contact.normal * max(0.0, contact.depth - 0.01) * 0.5
+
+  closing = -(car.velocity + arm.perpendicular() * car.turn_rate).dot(contact.normal)
+  if closing <= 0.0 { return }
+  blow = closing * (1.0 + bounce) / give(arm, contact.normal)
+  apply_impulse(edit car, arm, contact.normal * blow)
+
+  along = -contact.normal.perpendicular()
+  if tire is some(throttle) {
+    // A tire pushes through the car's center, so that pulling away doesn't flip it.
+    slip = throttle * driving_speed - car.velocity.dot(along)
+    car.velocity += along * slip.clamp(-tire_friction * blow, tire_friction * blow)
+  } else {
+    slip = -(car.velocity + arm.perpendicular() * car.turn_rate).dot(along) / give(arm, along)
+    apply_impulse(edit car, arm, along * slip.clamp(-paint_friction * blow, paint_friction * blow))
+  }
+}
+
+// How much a point of the car speeds up in a direction, for each unit of impulse there.
+fn give(arm: Vector, direction: Vector) -> F64 { 1.0 + arm.cross(direction).powi(2) / inertia }
+
+fn apply_impulse(edit car: Car, arm: Vector, impulse: Vector) {
+  car.velocity += impulse
+  car.turn_rate += arm.cross(impulse) / inertia
+}
+
+// Wheels that are on the ground turn with it. A car that has fallen over rocks back onto them when
+// its driver tries to move, so that it's never stuck on its roof.
+pub fn roll(edit car: Car, touch: Touch, controls: Controls, seconds: F64) {
+  car.is_on_road = touch.wheels > 0
+  if car.is_on_road { car.wheel_speed = car.velocity.x / wheel_radius }
+  if touch.is_touching and car.angle.abs() > fallen_angle and throttle(controls) != 0.0 {
+    car.turn_rate = approach(car.turn_rate, -car.angle.sign() * righting_rate, 150.0 * seconds)
+  }
+}
