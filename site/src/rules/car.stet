@@ -2,7 +2,7 @@
 import math { pi, tau }
 import ./vector { Vector, approach, xy }
 
-pub const gravity = 9.0
+pub const gravity = 7.5
 pub const wheel_radius = 0.4
 pub const axles = [xy(-0.95, -0.5), xy(0.95, -0.5)]
 
@@ -14,7 +14,7 @@ const body = [
   xy(-1.6, -0.5), xy(1.6, -0.5), xy(1.6, 0.15), xy(0.55, 0.95), xy(-0.85, 0.95), xy(-1.6, 0.2),
 ]
 
-const lean_rate = 7.0
+const lean_rate = 10.0
 const top_wheel_speed = 16.0
 const wheel_torque = 7.5
 const air_turn_drag = 2.2

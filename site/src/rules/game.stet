@@ -18,7 +18,7 @@ const parking_reach = 2.2
 const resting_speed = 0.8
 
 // A fall of about three and a half meters is a hard landing.
-pub const hard_speed = 8.0
+pub const hard_speed = 7.2
 const shock_reach = 2.4
 const bump_speed = 2.0
 

@@ -88,7 +88,8 @@ fn throttle(controls: Controls) -> F64 {
 }
 
 // Stops the car going further into what it's touching. `tire` is the throttle of a wheel that's on
-// a floor, which brakes when that's 0. Anything else just scrapes.
+// a floor, which brakes when that's 0. Anything else just scrapes, and walls are too wet even for
+// that.
 fn rebound(edit car: Car, contact: Contact, tire: F64?) {
   arm = contact.point - car.position
   car.position += contact.normal * max(0.0, contact.depth - 0.01) * 0.5
@@ -103,7 +104,7 @@ fn rebound(edit car: Car, contact: Contact, tire: F64?) {
     // A tire pushes through the car's center, so that pulling away doesn't flip it.
     slip = throttle * driving_speed - car.velocity.dot(along)
     car.velocity += along * slip.clamp(-tire_friction * blow, tire_friction * blow)
-  } else {
+  } else if contact.normal.y > 0.0 {
     slip = -(car.velocity + arm.perpendicular() * car.turn_rate).dot(along) / give(arm, along)
     apply_impulse(edit car, arm, along * slip.clamp(-paint_friction * blow, paint_friction * blow))
   }
@@ -122,6 +123,9 @@ fn apply_impulse(edit car: Car, arm: Vector, impulse: Vector) {
 pub fn roll(edit car: Car, touch: Touch, controls: Controls, seconds: F64) {
   car.is_on_road = touch.wheels > 0
   if car.is_on_road { car.wheel_speed = car.velocity.x / wheel_radius }
+
+  // The springs soak up the spin that a slightly crooked landing would give.
+  if car.is_on_road and car.is_upright() { car.turn_rate = car.turn_rate.clamp(-2.5, 2.5) }
   if touch.is_touching and car.angle.abs() > fallen_angle and throttle(controls) != 0.0 {
     car.turn_rate = approach(car.turn_rate, -car.angle.sign() * righting_rate, 150.0 * seconds)
   }

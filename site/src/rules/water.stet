@@ -8,7 +8,7 @@ pub const stream_offsets = [-0.4, -0.2, 0.0, 0.2, 0.4]
 pub const stream_width = 0.2
 
 // Water rises at its full speed until it's this near the top of its jet.
-const slowing_depth = 1.5
+const slowing_depth = 3.8
 const full_speed = 9.0
 
 // Water that rises at this speed just holds the car up, if every stream hits.
@@ -86,29 +86,31 @@ pub fn push(edit car: Car, hits: [Hit], seconds: F64) {
 fn push_at(edit car: Car, hit: Hit, seconds: F64) {
   lift = lift_of(hit, car)
   arm = hit.point.x - car.position.x
-  car.velocity += xy(sideways_push(car, arm, lift), lift) * seconds
+  car.velocity += xy(sideways_push(car, arm), lift) * seconds
   car.turn_rate += twist(car, arm, lift) * seconds
 }
 
-// A stream pushes harder the faster it's rising past the car, and never pulls.
+// A stream pushes harder the faster it's rising past the car, and never pulls. A leaning car's
+// raised end cups the water, which gives it a kick as it leaves.
 fn lift_of(hit: Hit, car: Car) -> F64 {
   depth = hit.jet.top - hit.point.y
-  speed = full_speed * min(depth / slowing_depth, 1.0).sqrt()
+  kick = (car.lean * (car.position.x - hit.point.x)).clamp(0.0, 1.0)
+  speed = full_speed * min(depth / slowing_depth + kick, 1.0).sqrt()
   caught = if car.is_sunroof_open { speed * share_caught_when_open } else { speed }
   max(0.0, caught - car.velocity.y) * gravity / hover_speed
 }
 
 // A tilted floor turns water aside, and slides the car downhill. Unless the driver leans, the water
 // also holds the car near its middle, as a fountain does a ball.
-fn sideways_push(car: Car, arm: F64, lift: F64) -> F64 {
-  slide = -0.65 * lift * (2.0 * car.angle).sin()
-  hold = 0.42 * lift * arm * (1.0 - car.lean.abs())
+fn sideways_push(car: Car, arm: F64) -> F64 {
+  slide = -46.0 * (2.0 * car.angle).sin()
+  hold = 14.0 * arm * (1.0 - car.lean.abs())
   is_leaning_along = car.lean * car.velocity.x > 0.0
-  drag = car.velocity.x * (if is_leaning_along { 0.45 } else { 2.2 })
-  slide + hold - drag
+  drag = car.velocity.x * (if is_leaning_along { 3.6 } else { 6.0 })
+  (slide + hold - drag) * (if car.is_sunroof_open { 0.3 } else { 1.0 })
 }
 
 // A stream that's off center tips the car, and so does the driver. The heavy floor rights it.
 fn twist(car: Car, arm: F64, lift: F64) -> F64 {
-  0.17 * lift * arm - 4.2 * car.lean - 11.0 * car.angle.sin() - 2.5 * car.turn_rate
+  0.3 * lift * arm - 10.0 * car.lean - 32.0 * car.angle.sin() - 5.5 * car.turn_rate
 }

@@ -61,18 +61,18 @@ test "water under one end lifts that end" {
 
 test "a car that's left alone comes to rest, level, on top of its jet" {
   car = ride(Car { position: xy(10.9, 2.0), angle: 0.4 }, Controls {}, 12)
-  expect (car.position - xy(10.0, 6.1)).length() < 0.1
+  expect (car.position - xy(10.0, 5.5)).length() < 0.1
   expect car.angle.abs() < 0.02
 }
 
 test "leaning slides the car off that side" {
-  start = Car { position: xy(10.0, 6.1) }
+  start = Car { position: xy(10.0, 5.5) }
   expect ride(start, Controls { lean: :right }, 2).position.x > 13.0
   expect ride(start, Controls { lean: :left }, 2).position.x < 7.0
 }
 
 test "with the sunroof open, the car sinks gently" {
-  car = ride(Car { position: xy(10.0, 6.1) }, Controls { is_sunroof_open: true }, 1)
+  car = ride(Car { position: xy(10.0, 5.5) }, Controls { is_sunroof_open: true }, 1)
   expect -3.5 < car.velocity.y < -2.0
 }
 

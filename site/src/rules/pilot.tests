@@ -1,0 +1,72 @@
+// A driver for tests. It has only a player's controls, and changes them ten times a second.
+import ./car { Controls, Side }
+import ./game { Game, ticks_a_second }
+
+// A hole, a crack or a valve is named by its label.
+pub type Move = ride(Text) | settle(Text) | smash(Text) | stop_at(F64) | park
+
+const reaction_ticks = 12
+const patience_seconds = 20
+
+// Returns the first move that the driver couldn't make, if any.
+pub fn drive(edit game: Game, moves: [Move]) -> Move? {
+  for move in moves {
+    before = copy game
+    var ticks = 0
+    while not is_done(move, before, game) {
+      if ticks > patience_seconds * ticks_a_second { return move }
+      controls = controls_for(move, game)
+      for _ in 0..reaction_ticks { _ = game.tick(controls) }
+      ticks += reaction_ticks
+    }
+  }
+
+  none
+}
+
+pub fn pipe_labeled(game: Game, label: Str) -> Int {
+  game.street.landmarks().first_where(pipe => game.street.label(pipe) == label)
+    else panic("this street has no such label")
+}
+
+fn is_done(move: Move, before: Game, game: Game) -> Bool {
+  car = game.car
+  is_there = (car.position.x - goal_of(move, game)).abs() < 0.7 and car.velocity.length() < 1.0
+  match move {
+    :ride(_) =>
+      is_there and not car.is_on_road and game.hits().any(hit => hit.jet.top - hit.point.y < 1.3)
+    :settle(label) | :smash(label) => {
+      pipe = pipe_labeled(game, label)
+      game.network.fittings[pipe] != before.network.fittings[pipe]
+    }
+    :stop_at(_) => is_there and car.is_on_road
+    :park => game.is_parked
+  }
+}
+
+fn goal_of(move: Move, game: Game) -> F64 {
+  match move {
+    :ride(label) | :settle(label) | :smash(label) => game.street.runs[pipe_labeled(game, label)].x
+    :stop_at(x) => x
+    :park => game.street.bay().x
+  }
+}
+
+fn controls_for(move: Move, game: Game) -> Controls {
+  car = game.car
+  goal = goal_of(move, game)
+  distance = goal - car.position.x
+  has_fallen = car.velocity.length() < 0.5 and not car.is_upright() and game.hits().is_empty()
+
+  // A jet finishes the job of centering the car, so the driver lets go early.
+  slack = if car.is_on_road { 0.6 } else { 1.7 }
+  Controls {
+    lean: if has_fallen { :right } else { side_of(distance - car.velocity.x * 0.25, slack) },
+    wheels: if car.is_on_road { :neither } else { side_of(-car.angle - car.turn_rate * 0.3, 0.45) },
+    is_sunroof_open: move is :settle(_) and (distance.abs() < 1.2 or car.is_on_road),
+  }
+}
+
+fn side_of(value: F64, slack: F64) -> Side {
+  if value > slack { :right } else if value < -slack { :left } else { :neither }
+}

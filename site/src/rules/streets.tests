@@ -1,0 +1,65 @@
+import ./car { Controls }
+import ./game { Game, ticks_a_second }
+import ./pilot { Move, drive }
+
+// For each street, a way to collect its duck and park.
+const routes: List<List<Move>> = [
+  [:ride("B"), :ride("C"), :ride("D"), :park],
+  [:settle("A"), :ride("B"), :settle("B"), :ride("C"), :park],
+  [:settle("A"), :ride("B"), :ride("C"), :settle("C"), :ride("D"), :ride("E"), :park],
+  [:settle("A"), :ride("B"), :settle("B"), :ride("C"), :smash("D"), :ride("D"), :park],
+  [:ride("B"), :ride("C"), :settle("1"), :ride("D"), :park],
+  [
+    :ride("A"), :settle("1"), :settle("A"), :ride("B"), :ride("C"), :settle("C"), :ride("D"),
+    :ride("E"), :park,
+  ],
+  [:ride("C"), :ride("E"), :ride("G"), :ride("I"), :park],
+  [
+    :settle("A"), :ride("B"), :settle("B"), :ride("C"), :ride("D"), :settle("D"), :ride("E"),
+    :settle("1"), :smash("F"), :ride("F"), :park,
+  ],
+]
+
+test "every street can be finished with its duck, within its par time" {
+  expect routes.size == streets.size
+  number = each(0..streets.size)
+  var game = Game(streets[number])
+  expect drive(edit game, routes[number]) is none
+  expect game.is_parked and game.has_duck
+  expect game.ticks <= game.street.par_seconds * ticks_a_second
+}
+
+test "the middle streets can't be finished by skipping their plumbing" {
+  number = each(1, 2, 3, 4, 5, 7)
+  var game = Game(streets[number])
+  _ = drive(edit game, routes[number].filter(move => move is :ride(_) | :park))
+  expect not game.is_parked
+}
+
+test "every car starts afloat, and stays so until its driver moves" {
+  var game = Game(streets[each(0..streets.size)])
+  for _ in 0..10 * ticks_a_second { expect game.tick(Controls {}).is_empty() }
+  expect game.hits().size == 5 and not game.car.is_on_road
+}
+
+// The more leaks there are, the lower the jets, so this is the worst that a player can do.
+test "even with everything open, every hole has a jet to show for it" {
+  var network = streets[each(0..streets.size)].network()
+  for pipe in 0..network.pipes.size {
+    if network.fittings[pipe] == :valve(:shut) { network.press(pipe) }
+    network.strike(pipe)
+  }
+
+  for pipe, fitting in network.fittings {
+    expect (network.height(pipe) > 0) == (fitting is :hole(_))
+  }
+}
+
+test "no jet comes up through a wall, and no two markers overlap" {
+  street = streets[each(0..streets.size)]
+  mouths = street.landmarks().map(pipe => street.mouth(pipe))
+  for at, mouth in mouths {
+    expect street.surface(mouth.x - 1.0) == mouth.y and street.surface(mouth.x + 1.0) == mouth.y
+    if at > 0 { expect mouth.x - mouths[at - 1].x >= 3.5 }
+  }
+}
