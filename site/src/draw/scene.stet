@@ -1,12 +1,40 @@
 // One whole picture of a game, from the back to the front.
 import ../rules/game { Game }
-import ./brush { Brush }
+import ../rules/vector { Vector, xy }
+import ./brush { Brush, ink }
 import ./camera { Camera }
+import ./jets
+import ./pipes
 import ./solids
 import ./town
+import ./vehicle
 
 // `time` is in seconds, and only moves things that are decoration.
 pub fn draw(brush: Brush, camera: Camera, game: Game, time: F64) {
   town.draw(brush, camera, game.street, time)
   solids.draw(brush, camera, game.street)
+  pipes.draw(brush, game.street, game.network, time)
+
+  hits = game.hits()
+  for jet in game.jets() { jets.draw(brush, jet, hits, time) }
+  if not game.has_duck { draw_duck(brush, game.street.duck, time) }
+  vehicle.draw(brush, game.car, not hits.is_empty(), time)
+}
+
+// The duck hangs from a balloon.
+fn draw_duck(brush: Brush, center: Vector, time: F64) {
+  brush.at(center + xy(0.0, 0.12 * (time * 2.0).sin()), 0.08 * (time * 1.3).sin(), () => {
+    brush.line("#ffffffcc", 0.04, [xy(0.0, 0.0), xy(0.0, 1.0)])
+    brush.oval("#ff6fa5", xy(0.0, 1.35), 0.36, 0.44)
+    brush.oval("#ffffff88", xy(-0.12, 1.5), 0.07, 0.11)
+    brush.polygon("#ffd23f", [xy(0.3, -0.2), xy(0.68, 0.18), xy(0.1, 0.0)])
+    brush.stroke(ink, 0.06)
+    brush.oval("#ffd23f", xy(0.0, -0.18), 0.52, 0.34)
+    brush.stroke(ink, 0.06)
+    brush.oval("#ff7a33", xy(-0.58, 0.17), 0.18, 0.08)
+    brush.disc("#ffd23f", xy(-0.26, 0.22), 0.27)
+    brush.stroke(ink, 0.06)
+    brush.disc(ink, xy(-0.34, 0.28), 0.045)
+    brush.oval("#f2b134", xy(0.1, -0.18), 0.24, 0.14)
+  })
 }

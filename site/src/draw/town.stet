@@ -16,7 +16,7 @@ data Light {
 }
 
 table light_at(hour: Hour) -> Light {
-  :morning => Light { zenith: "#6fb7e8", horizon: "#ffe3c2", sun: "#fff6d6", cloud: "#ffffffb0", skyline: "#b4bfdc", haze: "#f3d9c866", lit_share: 0.0 }
+  :morning => Light { zenith: "#62b6f5", horizon: "#ffe9e0", sun: "#fff6d6", cloud: "#ffffffb0", skyline: "#bcc8ea", haze: "#f3d9c866", lit_share: 0.0 }
   :noon    => Light { zenith: "#3f9be0", horizon: "#cdeef7", sun: "#fffbe6", cloud: "#ffffffd0", skyline: "#a3c6e0", haze: "#d5e6ee59", lit_share: 0.0 }
   :evening => Light { zenith: "#4b3f8f", horizon: "#ffa66b", sun: "#ffe2a1", cloud: "#ffc4b066", skyline: "#9a6490", haze: "#8a4a7c8c", lit_share: 0.3 }
   :night   => Light { zenith: "#0a1030", horizon: "#3a3f85", sun: "#f3f1dc", cloud: "#8f9bdc26", skyline: "#232a5c", haze: "#171c48c4", lit_share: 0.45 }
