@@ -1,15 +1,64 @@
 // The page: a bar of buttons, the street, and the driver's controls.
+import icons { Icon }
+import widgets/shortcuts { Command }
+import ./input { Pads }
 import ./play
+import ./rules/marker { markers }
 import ./stage { Stage }
+import ./words
+
+type Order = restart
+
+const commands = [Command { id: Order.restart, label: "Start this street again", keys: "r" }]
+
+var listener = shortcuts.Listener()
+
+fn press_key(event: KeyEvent) {
+  input.press_key(event)
+  if event.repeat { return }
+  order = @listener.press(event, commands) else return
+  match order {
+    :restart => play.restart()
+  }
+}
 
 view Page() {
-  <main class="game dark">
-    <header class="bar">
-      <hgroup>
-        <h1>"Parked on a Fountain"</h1>
-        <p>{play.game.street.name}</p>
-      </hgroup>
-    </header>
-    <div class="stage"><Stage/></div>
+  <main class="game dark" on.keydown={press_key(event)} on.keyup={input.release_key(event)}>
+    <Bar/>
+    <div class="stage">
+      <Stage/>
+      <p class="tip" role="status">{play.game.street.tip}</p>
+      <Readout/>
+    </div>
+    <Pads/>
   </main>
+}
+
+view Bar() {
+  <header class="bar">
+    <hgroup>
+      <h1>"Parked on a Fountain"</h1>
+      <p>"{play.street_number + 1}. {play.game.street.name}"</p>
+    </hgroup>
+    <p class="clock">
+      <b role="timer">{words.clock(play.game.ticks)}</b>
+      <small>"par {play.game.street.par_seconds} s"</small>
+    </p>
+    <button class="ghost" aria-label="Restart" on.click={play.restart()}>
+      <Icon name={icons.rotate_ccw}/>
+      <span>"Restart"</span>
+    </button>
+  </header>
+}
+
+// What the canvas shows, for a screen reader.
+view Readout() {
+  <div class="sr-only">
+    <p id="whereabouts">{words.whereabouts(play.game)}</p>
+    <ul id="markers" aria-label="Holes and valves">
+      for marker in markers(play.game.street, play.game.network) key marker.pipe {
+        <li>{marker.sentence()}</li>
+      }
+    </ul>
+  </div>
 }

@@ -1,11 +1,81 @@
-import test_tabs { css, open_tab, wait }
+import test_tabs { css, wait }
+import ./helpers { clock, hold, marker_texts, open_game, whereabouts }
 
 with test_tabs
 
-test "the page opens on the first street" {
-  tab = open_tab("/")
-  wait(100ms)
-  expect tab.is_visible("Puddle Lane")
-  sky = tab.color_at(css("canvas"), 400.0, 2.0)
-  expect sky.b > sky.r and sky.a == 255
+const first_markers: List<Text> = [
+  "A open, 4.4 m", "B open, 5.1 m", "C open, 6.1 m", "D open, 7.3 m",
+]
+
+test "the page opens with the car afloat, and the clock waits for the driver" {
+  tab = open_game()
+  wait(2s)
+  expect tab.is_visible("1. Puddle Lane") and tab.is_visible("par 15 s")
+  expect marker_texts(tab) == first_markers
+  expect whereabouts(tab) == "The car is on jet A." and clock(tab) == "0.0 s"
+}
+
+test "a lean carries the car to the next jet" {
+  tab = open_game()
+  hold(tab, "right", 800ms)
+  wait(2s)
+  expect whereabouts(tab) == "The car is on jet B."
+  expect clock(tab) is "2.8 s" | "2.9 s"
+}
+
+test "the sunroof sinks the car onto its hole, which raises the rest, and R starts again" {
+  tab = open_game()
+  hold(tab, each("down", "s"), 3s)
+  expect marker_texts(tab) == ["A blocked", "B open, 6.9 m", "C open, 7.4 m", "D open, 8.2 m"]
+  tab.press("r")
+  expect marker_texts(tab) == first_markers and clock(tab) == "0.0 s"
+}
+
+fn is_lit(tab: test_tabs.BrowserTab, pad: Str) -> Bool {
+  tab.attribute(pad, "aria-pressed") == "true"
+}
+
+test "two keys for one control hold it until both are let go" {
+  tab = open_game()
+  tab.key_down("s")
+  hold(tab, "down", 100ms)
+  expect is_lit(tab, "Open sunroof")
+  tab.key_up("s")
+  expect not is_lit(tab, "Open sunroof")
+}
+
+test "leaning both ways at once does nothing" {
+  tab = open_game()
+  tab.key_down("left")
+  hold(tab, "right", 1s)
+  expect whereabouts(tab) == "The car is on jet A." and clock(tab) == "0.0 s"
+}
+
+test "leaving the window lets go of the keys" {
+  tab = open_game()
+  tab.key_down("d")
+  expect is_lit(tab, "Spin right")
+  tab.hide()
+  tab.show()
+  expect not is_lit(tab, "Spin right")
+}
+
+test "a pad works while it's held, and lets go wherever the pointer does" {
+  tab = open_game()
+  tab.point_at("Lean right", 10.0, 10.0)
+  tab.pointer_down()
+  wait(800ms)
+  tab.point_at(css("canvas"), 10.0, 10.0)
+  tab.pointer_up()
+  wait(2s)
+  expect whereabouts(tab) == "The car is on jet B."
+}
+
+test "two fingers hold two pads, until the touch is interrupted" {
+  tab = open_game()
+  tab.finger_down("Spin left", 10.0, 10.0)
+  tab.finger_down("Open sunroof", 10.0, 10.0, finger: 2)
+  expect is_lit(tab, "Spin left") and is_lit(tab, "Open sunroof")
+  tab.cancel_touch()
+  expect not is_lit(tab, "Spin left") and not is_lit(tab, "Open sunroof")
 }

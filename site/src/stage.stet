@@ -16,13 +16,16 @@ pub view Stage() {
 
 fn animate(canvas: HTMLCanvasElement) {
   pen = canvas.get_context("2d") else return
+  var last_frame = await Window.next_frame()
   loop {
     now = await Window.next_frame()
-    paint(canvas, Brush { pen }, now / 1000.0)
+    play.advance((now - last_frame) / 1000.0)
+    last_frame = now
+    paint(canvas, Brush { pen })
   }
 }
 
-fn paint(canvas: HTMLCanvasElement, brush: Brush, time: F64) {
+fn paint(canvas: HTMLCanvasElement, brush: Brush) {
   size = xy(F64(canvas.client_width), F64(canvas.client_height))
   if size.x < 1.0 or size.y < 1.0 { return }
 
@@ -35,5 +38,5 @@ fn paint(canvas: HTMLCanvasElement, brush: Brush, time: F64) {
 
   camera = Camera(play.game.street, size, play.game.car.position.x)
   brush.aim(camera, density)
-  scene.draw(brush, camera, play.game, time)
+  scene.draw(brush, camera, play.game, play.time)
 }

@@ -1,0 +1,86 @@
+// The keys and the buttons that the driver is holding down.
+import ./rules/car { Controls, Side }
+
+pub table Input | label: Literal | cap: Literal {
+  lean_left     | "Lean left"    | "←"
+  lean_right    | "Lean right"   | "→"
+  sunroof       | "Open sunroof" | "↓"
+  spin_left     | "Spin left"    | "A"
+  spin_right    | "Spin right"   | "D"
+}
+
+// Keys go by where they are, so that A, S and D are neighbors in any layout.
+table input_of(code: Str) -> Input? {
+  "ArrowLeft"           => :lean_left
+  "ArrowRight"          => :lean_right
+  "ArrowDown" or "KeyS" => :sunroof
+  "KeyA"                => :spin_left
+  "KeyD"                => :spin_right
+  else                  => none
+}
+
+// Each hold is kept under what made it, so that letting go of one key or finger leaves the others.
+type Source = key(Text) | pointer(Int)
+
+var holds = Map<Source, Input>()
+
+pub live controls = Controls {
+  lean: side_between(:lean_left, :lean_right),
+  wheels: side_between(:spin_left, :spin_right),
+  is_sunroof_open: is_held(:sunroof),
+}
+
+pub fn is_held(input: Input) -> Bool { @holds.any((_, held) => held == input) }
+
+fn side_between(left: Input, right: Input) -> Side {
+  if is_held(left) == is_held(right) { :neither } else if is_held(left) { :left } else { :right }
+}
+
+pub fn press_key(event: KeyEvent) {
+  if event.ctrl or event.meta or event.alt { return }
+  input = input_of(event.code) else return
+  event.prevent_default()
+  @holds[:key(event.code)] = input
+}
+
+pub fn release_key(event: KeyEvent) { _ = @holds.swap_remove(:key(event.code)) }
+
+pub fn release_all() { @holds.clear() }
+
+// A key that's let go in another window is never reported.
+task release_on_blur {
+  loop {
+    await Window.wait_for(["blur"])
+    release_all()
+  }
+}
+
+// Buttons for a finger or a mouse, which also show the keys.
+pub view Pads() {
+  <footer class="pads">
+    <div class="cluster"><Pad input={:spin_left}/><Pad input={:spin_right}/></div>
+    <div class="cluster">
+      <Pad input={:lean_left}/><Pad input={:sunroof}/><Pad input={:lean_right}/>
+    </div>
+  </footer>
+}
+
+view Pad(input: Input) {
+  fn release(event: PointerEvent) { _ = @holds.swap_remove(:pointer(event.id)) }
+
+  // An element that has a move handler keeps the pointer, and so hears it let go anywhere.
+  <button
+    class="pad"
+    tabindex="-1"
+    aria-label={input.label}
+    aria-pressed={is_held(input)}
+    on.pointerdown={if event.button == 0 { @holds[:pointer(event.id)] = input }}
+    on.pointermove={}
+    on.pointerup={release(event)}
+    on.pointercancel={release(event)}
+    on.contextmenu.prevent={}
+  >
+    <kbd>{input.cap}</kbd>
+    <span>{input.label}</span>
+  </button>
+}

@@ -1,0 +1,20 @@
+// What the page says about a game.
+import ./rules/game { Game, ticks_a_second }
+
+// A time is rounded up, so that one that's shown as par really is within it.
+pub fn clock(ticks: Int) -> Text {
+  tenths = (ticks * 10).ceil_div(ticks_a_second)
+  "{tenths / 10}.{tenths % 10} s"
+}
+
+expect [0, 1, 120, 1801].map(clock) == ["0.0 s", "0.1 s", "1.0 s", "15.1 s"]
+
+// Where the car is, for someone who can't see the canvas.
+pub fn whereabouts(game: Game) -> Text {
+  if game.is_parked { return "The car is parked on the roof." }
+  if game.hits().first() is some(hit) {
+    return "The car is on jet {game.street.label(hit.jet.pipe)}."
+  }
+
+  if game.car.is_on_road { "The car is on its wheels." } else { "The car is off the jets." }
+}
