@@ -2,6 +2,7 @@
 import browser
 import ./draw/brush { Brush }
 import ./draw/camera { Camera }
+import ./draw/flourishes
 import ./draw/scene
 import ./play
 import ./rules/vector { xy }
@@ -38,5 +39,10 @@ fn paint(canvas: HTMLCanvasElement, brush: Brush) {
 
   camera = Camera(play.game.street, size, play.game.car.position.x)
   brush.aim(camera, density)
-  scene.draw(brush, camera, play.game, play.time)
+  is_calm = Window.matches_media("(prefers-reduced-motion: reduce)")
+  jolt = if is_calm { xy(0.0, 0.0) } else { flourishes.jolt(play.decorations) }
+  brush.at(jolt, 0.0, () => {
+    scene.draw(brush, camera, play.game, play.time)
+    flourishes.draw(brush, camera, play.game, play.decorations)
+  })
 }
