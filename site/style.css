@@ -74,3 +74,71 @@ body { margin: 0; background: var(--night) }
   color: var(--ink);
   font: 800 1rem var(--font-sans);
 }
+
+.result {
+  position: absolute;
+  inset: 8% 12px auto;
+  display: grid;
+  gap: 16px;
+  width: min(26rem, 100% - 24px);
+  margin: 0 auto;
+  padding: 20px;
+  border-radius: 22px;
+  background: #171a2eee;
+  color: white;
+  text-align: center;
+  box-shadow: 0 12px 40px #0006;
+}
+
+.result h2 { margin: 0; font-size: 1.7rem; font-weight: 800 }
+.result .row { justify-content: center }
+
+.goals { display: grid; grid-template-columns: repeat(3, 1fr); margin: 0; padding: 0; list-style: none }
+.goals li { display: grid; justify-items: center; align-content: start; gap: 6px; margin: 0 }
+.goals svg { width: 46px; height: 46px }
+.goals svg, .stars svg { color: #8d94bd }
+.goals .met svg, .stars .met svg { color: var(--gold); fill: var(--gold) }
+
+@media (prefers-reduced-motion: no-preference) {
+  .result { animation: pop 0.35s cubic-bezier(0.3, 1.5, 0.6, 1) }
+}
+
+@keyframes pop { from { scale: 0.7 } }
+
+.game dialog { width: min(50rem, 100% - 24px); max-width: none; background: var(--night) }
+.game dialog h2 { margin: 0; font-size: 1.4rem; font-weight: 800 }
+.game dialog h2 small { margin-left: 8px; font-size: 0.9rem; color: var(--gold) }
+
+.streets ol {
+  display: grid;
+  grid-template-columns: repeat(auto-fill, minmax(9.5rem, 1fr));
+  gap: 10px;
+  margin: 14px 0 0;
+  padding: 0;
+  list-style: none;
+}
+
+.streets li { margin: 0 }
+
+.tile {
+  display: grid;
+  align-content: space-between;
+  justify-content: start;
+  gap: 8px;
+  width: 100%;
+  height: 100%;
+  padding: 14px;
+  border-radius: 14px;
+  color: white;
+  text-align: start;
+}
+
+.tile.morning { background: linear-gradient(#2a6ca8, #6d5f8e) }
+.tile.noon { background: linear-gradient(#1868b5, #17748a) }
+.tile.evening { background: linear-gradient(#4b3f8f, #a34d47) }
+.tile.night { background: linear-gradient(#10184a, #3a3f85) }
+.tile:hover { filter: brightness(1.15) }
+.tile[aria-current="true"] { box-shadow: inset 0 0 0 2px white }
+.tile small { color: inherit }
+.stars { display: flex; gap: 2px }
+.stars svg { width: 22px; height: 22px }

@@ -2,6 +2,7 @@
 import icons { Icon }
 import widgets/shortcuts { Command }
 import ./input { Pads }
+import ./panels { Result, StreetList }
 import ./play
 import ./rules/marker { markers }
 import ./stage { Stage }
@@ -27,10 +28,15 @@ view Page() {
     <Bar/>
     <div class="stage">
       <Stage/>
-      <p class="tip" role="status">{play.game.street.tip}</p>
+      if play.game.is_parked {
+        <Result/>
+      } else {
+        <p class="tip" role="status">{play.game.street.tip}</p>
+      }
       <Readout/>
     </div>
     <Pads/>
+    if play.mode == :streets { <StreetList/> }
   </main>
 }
 
@@ -44,11 +50,17 @@ view Bar() {
       <b role="timer">{words.clock(play.game.ticks)}</b>
       <small>"par {play.game.street.par_seconds} s"</small>
     </p>
-    <button class="ghost" aria-label="Restart" on.click={play.restart()}>
-      <Icon name={icons.rotate_ccw}/>
-      <span>"Restart"</span>
-    </button>
+    <BarButton label="Restart" on.press={play.restart()}><Icon name={icons.rotate_ccw}/></BarButton>
+    <BarButton label="Streets" on.press={play.show(:streets)}>
+      <Icon name={icons.signpost}/>
+    </BarButton>
   </header>
+}
+
+view BarButton(label: Str, children: view(), on.press) {
+  <button class="ghost" aria-label={label} on.click={on.press()}>
+    children()<span>{label}</span>
+  </button>
 }
 
 // What the canvas shows, for a screen reader.

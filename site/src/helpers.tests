@@ -21,3 +21,17 @@ pub fn marker_texts(tab: BrowserTab) -> List<Text> { tab.texts(css("#markers li"
 pub fn whereabouts(tab: BrowserTab) -> Text { tab.texts(css("#whereabouts")).join("") }
 
 pub fn clock(tab: BrowserTab) -> Text { tab.texts(role(:timer)).join("") }
+
+pub fn go_to(tab: BrowserTab, street: Str) {
+  tab.click("Streets")
+  tab.click(css(".tile b", text: street))
+  wait(300ms)
+}
+
+// Hops along Puddle Lane and onto its roof, waiting on each jet for `pause`.
+pub fn finish_first_street(tab: BrowserTab, pause: Duration) {
+  for _ in 0..4 {
+    hold(tab, "right", 800ms)
+    wait(pause)
+  }
+}

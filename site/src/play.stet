@@ -1,14 +1,19 @@
 // The game that's being played, and the clock that moves it on.
 import ./effects { Effect }
 import ./input
-import ./rules/game { Game, ticks_a_second }
+import ./progress
+import ./rules/game { Event, Game, ticks_a_second }
 import ./rules/streets { streets }
 
 // A hidden tab gets no frames, so a long gap between two counts as a short one.
 const longest_frame = 0.1
 
-pub var street_number = 0
-pub var game = Game(streets[0])
+// The game only moves while the player is driving.
+pub type Mode = driving | streets
+
+pub var mode = Mode.driving
+pub var street_number = progress.best.next_up(streets)
+pub var game = Game(streets[@street_number])
 pub var decorations = List<Effect>()
 
 // Seconds of animation, and how much of that the game has yet to catch up with.
@@ -19,6 +24,13 @@ pub fn start(number: Int) {
   @street_number = number
   @game = Game(streets[number])
   @decorations.clear()
+  @mode = :driving
+}
+
+// A dialog keeps key presses to itself, so nothing that was held can be trusted afterward.
+pub fn show(next: Mode) {
+  @mode = next
+  input.release_all()
 }
 
 pub fn restart() { start(@street_number) }
@@ -26,14 +38,20 @@ pub fn restart() { start(@street_number) }
 pub fn advance(frame_seconds: F64) {
   seconds = min(frame_seconds, longest_frame)
   @time += seconds
-  @time_owed += seconds
   effects.age(edit @decorations, seconds)
+  if @mode != :driving { return }
 
+  @time_owed += seconds
   jets_before = @game.jets()
   while @time_owed > 0.0 {
     @time_owed -= 1.0 / F64(ticks_a_second)
-    for event in @game.tick(input.controls) { effects.add(edit @decorations, event, @game) }
+    for event in @game.tick(input.controls) { react_to(event) }
   }
 
   @decorations.append(effects.changes(jets_before, @game.jets()))
+}
+
+fn react_to(event: Event) {
+  effects.add(edit @decorations, event, @game)
+  if event == :parked { progress.save(@game) }
 }

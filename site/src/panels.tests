@@ -1,0 +1,78 @@
+import test_tabs { css, wait }
+import ./helpers { clock, finish_first_street, go_to, hold, marker_texts, open_game, whereabouts }
+
+with test_tabs
+
+test "parking shows the result, saves it and leads to the next street" {
+  tab = open_game()
+  finish_first_street(tab, 2500ms)
+  expect whereabouts(tab) == "The car is parked on the roof."
+  time = clock(tab)
+  expect tab.texts(css(".goals .met")) == ["On the roof", "Duck rescued", "{time} (par 15)"]
+  wait(1s)
+  expect clock(tab) == time
+
+  tab.press("enter")
+  expect tab.is_visible("2. Plughole Parade") and not tab.is_visible("Parked!")
+  tab.reload()
+  expect tab.is_visible("2. Plughole Parade")
+  tab.click("Streets")
+  expect tab.texts(css(".tile small"))[..2] == ["Best {time}", "Not parked yet"]
+  expect tab.is_visible("3 of 24 stars")
+}
+
+test "a slow finish misses the star for par" {
+  tab = open_game()
+  finish_first_street(tab, 5s)
+  expect tab.texts(css(".goals .met")) == ["On the roof", "Duck rescued"]
+  tab.click("Try again")
+  expect whereabouts(tab) == "The car is on jet A."
+}
+
+test "the list shows each street's own stars" {
+  tab = open_game()
+  tab.store(:local, "records", `{"by_street":{"Market Day":{"ticks":9000,"has_duck":true}}}`)
+  tab.click("Streets")
+  expect tab.is_visible("2 of 24 stars") and tab.count(css(".tile .met")) == 2
+  expect tab.count(css("li:nth-child(3) .met")) == 2
+  expect tab.texts(css(".tile small"))[2] == "Best 75.0 s"
+}
+
+test "records that can't be read count as none" {
+  tab = open_game()
+  tab.store(:local, "records", "puddle")
+  tab.reload()
+  tab.click("Streets")
+  expect tab.is_visible("0 of 24 stars")
+}
+
+test "the game can be finished when storage is full" {
+  tab = open_game()
+  tab.set_storage_full(true)
+  finish_first_street(tab, 2500ms)
+  tab.click("Next street")
+  hold(tab, "down", 4s)
+  expect marker_texts(tab) == ["A blocked", "B open, 7.2 m", "C open, 6.8 m"]
+}
+
+test "the list pauses the game, and forgets the keys that were held" {
+  tab = open_game()
+  tab.key_down("d")
+  wait(500ms)
+  tab.click("Streets")
+  time = clock(tab)
+  wait(2s)
+  tab.press("escape")
+  expect clock(tab) == time and tab.attribute("Spin right", "aria-pressed") == "false"
+  wait(500ms)
+  expect clock(tab) != time
+}
+
+test "any street can be chosen" {
+  tab = open_game()
+  go_to(tab, "6. Dry Hill")
+  expect marker_texts(tab) == [
+    "1 valve shut", "A open, 10.5 m", "B open, 11.7 m", "C open, cut off", "D open, cut off",
+    "E open, cut off",
+  ]
+}

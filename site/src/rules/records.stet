@@ -1,0 +1,49 @@
+// The player's best on each street, and the stars that it earns.
+import json { Json }
+import ./game { ticks_a_second }
+import ./street { Street }
+
+pub data Record { ticks: Size, has_duck: Bool }
+pub Record is Json
+
+// Records go by a street's name, so that streets can be added or reordered.
+pub data Records { by_street: Map<Text, Record> = Map() }
+pub Records is Json
+
+// The time and the duck may come from different attempts.
+pub fn Records.add(edit self, name: Str, run: Record) {
+  // The attempt counts.
+  claim @by_street.get(name) is some(best) and is_as_good(best, run)
+
+  // Nothing that was earned is ever lost.
+  claim every street, was in old @by_street {
+    @by_street.get(street) is some(best) and is_as_good(best, was)
+  }
+
+  was = @by_street.get(name) else run
+  @by_street[name] = Record {
+    ticks: min(was.ticks, run.ticks),
+    has_duck: was.has_duck or run.has_duck,
+  }
+}
+
+spec fn is_as_good(a: Record, b: Record) -> Bool {
+  a.ticks <= b.ticks and (a.has_duck or not b.has_duck)
+}
+
+pub fn Record.is_within_par(self, street: Street) -> Bool {
+  @ticks <= street.par_seconds * ticks_a_second
+}
+
+// There's one star for parking, one for the duck and one for par.
+pub const stars_a_street = 3
+
+pub fn Records.stars(self, street: Street) -> Int {
+  best = @by_street.get(street.name) else return 0
+  1 + Int(best.has_duck) + Int(best.is_within_par(street))
+}
+
+// The first street that hasn't been finished, or else the first of all.
+pub fn Records.next_up(self, streets: [Street]) -> Int {
+  streets.find_where(street => not @by_street.has(street.name)) else 0
+}
