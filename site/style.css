@@ -142,3 +142,13 @@ body { margin: 0; background: var(--night) }
 .tile small { color: inherit }
 .stars { display: flex; gap: 2px }
 .stars svg { width: 22px; height: 22px }
+
+.tip small { display: block; color: var(--gold) }
+canvas.planning { cursor: pointer }
+
+.pads, .choices { box-sizing: border-box; min-height: 66px }
+.choices { display: flex; flex-wrap: wrap; justify-content: center; align-items: center; gap: 6px; padding: 8px 12px }
+.choice { display: grid; gap: 0; height: auto; padding: 4px 12px; border: 0; background: #2a2f4f; color: white }
+.choice small { color: var(--water) }
+.choice[aria-pressed="true"] { background: var(--gold); color: var(--ink) }
+.choice[aria-pressed="true"] small { color: inherit }

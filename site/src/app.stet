@@ -3,14 +3,18 @@ import icons { Icon }
 import widgets/shortcuts { Command }
 import ./input { Pads }
 import ./panels { Result, StreetList }
+import ./planner
 import ./play
 import ./rules/marker { markers }
 import ./stage { Stage }
 import ./words
 
-type Order = restart
+type Order = plan | restart
 
-const commands = [Command { id: Order.restart, label: "Start this street again", keys: "r" }]
+const commands = [
+  Command { id: Order.plan, label: "Pause and plan, or drive on", keys: "p" },
+  Command { id: Order.restart, label: "Start this street again", keys: "r" },
+]
 
 var listener = shortcuts.Listener()
 
@@ -19,6 +23,7 @@ fn press_key(event: KeyEvent) {
   if event.repeat { return }
   order = @listener.press(event, commands) else return
   match order {
+    :plan => planner.open_or_close()
     :restart => play.restart()
   }
 }
@@ -28,14 +33,19 @@ view Page() {
     <Bar/>
     <div class="stage">
       <Stage/>
-      if play.game.is_parked {
+      if play.mode == :planning {
+        <p class="tip" role="status">
+          <small>"Paused. Pick changes below to try them out."</small>
+          {planner.verdict}
+        </p>
+      } else if play.game.is_parked {
         <Result/>
       } else {
         <p class="tip" role="status">{play.game.street.tip}</p>
       }
       <Readout/>
     </div>
-    <Pads/>
+    if play.mode == :planning { <planner.Choices/> } else { <Pads/> }
     if play.mode == :streets { <StreetList/> }
   </main>
 }
@@ -50,6 +60,9 @@ view Bar() {
       <b role="timer">{words.clock(play.game.ticks)}</b>
       <small>"par {play.game.street.par_seconds} s"</small>
     </p>
+    <BarButton label="Plan" on.press={planner.open_or_close()}>
+      <Icon name={icons.pencil_ruler}/>
+    </BarButton>
     <BarButton label="Restart" on.press={play.restart()}><Icon name={icons.rotate_ccw}/></BarButton>
     <BarButton label="Streets" on.press={play.show(:streets)}>
       <Icon name={icons.signpost}/>

@@ -1,18 +1,45 @@
 // The canvas, and the loop that paints it.
 import browser
+import ./draw/blueprint
 import ./draw/brush { Brush }
 import ./draw/camera { Camera }
 import ./draw/flourishes
+import ./draw/pipes
 import ./draw/scene
+import ./draw/town
+import ./planner
 import ./play
-import ./rules/vector { xy }
+import ./rules/vector { Vector, xy }
+
+// How near a marker a click has to be, in meters.
+const click_reach = 1.75
 
 pub view Stage() {
   <canvas
     role="img"
     aria-label="The street, and the pipes under it"
+    class.planning={play.mode == :planning}
     on.mount={await animate(element)}
+    on.click={mark_change(event)}
   ></canvas>
+}
+
+// A plan shows the whole street, however small the screen.
+fn camera_for(size: Vector) -> Camera {
+  Camera(
+    play.game.street,
+    size,
+    if play.mode == :planning { none } else { play.game.car.position.x },
+  )
+}
+
+fn mark_change(event: PointerEvent) {
+  if play.mode != :planning { return }
+  street = play.game.street
+  point = camera_for(xy(event.width, event.height)).to_street(xy(event.x, event.y))
+  for pipe in street.landmarks() {
+    if (pipes.marker_center(street, pipe) - point).length() < click_reach { planner.toggle(pipe) }
+  }
 }
 
 fn animate(canvas: HTMLCanvasElement) {
@@ -30,19 +57,29 @@ fn paint(canvas: HTMLCanvasElement, brush: Brush) {
   size = xy(F64(canvas.client_width), F64(canvas.client_height))
   if size.x < 1.0 or size.y < 1.0 { return }
 
-  // More than two pixels to a point costs speed, and nobody can see the difference.
+  // More than two pixels to a point costs speed, and is hard to see.
   density = min(window.device_pixel_ratio, 2.0)
-  (width, height) =
-    ((size.x * density).round().to_int_clamped(), (size.y * density).round().to_int_clamped())
-  if canvas.width != width { canvas.width = width }
-  if canvas.height != height { canvas.height = height }
-
-  camera = Camera(play.game.street, size, play.game.car.position.x)
+  resize(canvas, size * density)
+  camera = camera_for(size)
   brush.aim(camera, density)
+  town.draw(brush, camera, play.game.street, play.time)
+  if play.mode == :planning {
+    blueprint.draw_grid(brush, camera)
+    scene.draw(brush, camera, play.game, play.time)
+    blueprint.draw(brush, camera, play.game, planner.sketch, planner.changes)
+    return
+  }
+
   is_calm = Window.matches_media("(prefers-reduced-motion: reduce)")
-  jolt = if is_calm { xy(0.0, 0.0) } else { flourishes.jolt(play.decorations) }
-  brush.at(jolt, 0.0, () => {
+  brush.at(if is_calm { Vector {} } else { flourishes.jolt(play.decorations) }, 0.0, () => {
     scene.draw(brush, camera, play.game, play.time)
     flourishes.draw(brush, camera, play.game, play.decorations)
   })
+}
+
+// Setting a canvas's size wipes it, even if that's the size that it has.
+fn resize(canvas: HTMLCanvasElement, size: Vector) {
+  (width, height) = (size.x.round().to_int_clamped(), size.y.round().to_int_clamped())
+  if canvas.width != width { canvas.width = width }
+  if canvas.height != height { canvas.height = height }
 }

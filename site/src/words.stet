@@ -18,3 +18,20 @@ pub fn whereabouts(game: Game) -> Text {
 
   if game.car.is_on_road { "The car is on its wheels." } else { "The car is off the jets." }
 }
+
+// A car floats a little under the top of its jet, so it needs about this much to spare.
+const room_to_land = 1.0
+
+pub fn verdict(clearance: F64?) -> Text {
+  above = clearance else return "There'd be no jet beside the garage."
+  gap = "{above.abs().to_fixed(1)} m"
+  if above < 0.0 {
+    return "The jet beside the garage would be {gap} short of the roof."
+  }
+
+  // The comparison allows for rounding, so that it agrees with the figure that's shown.
+  ending = if above < room_to_land - 0.05 { "That's tight." } else { "That'll do." }
+  "The jet beside the garage would clear the roof by {gap}. {ending}"
+}
+
+expect verdict(0.3) == "The jet beside the garage would clear the roof by 0.3 m. That's tight."

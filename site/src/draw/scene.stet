@@ -1,4 +1,4 @@
-// One whole picture of a game, from the back to the front.
+// Everything in a game that the car can meet, from the back to the front.
 import ../rules/game { Game }
 import ../rules/vector { Vector, xy }
 import ./brush { Brush, ink }
@@ -6,12 +6,10 @@ import ./camera { Camera }
 import ./jets
 import ./pipes
 import ./solids
-import ./town
 import ./vehicle
 
 // `time` is in seconds, and only moves things that are decoration.
 pub fn draw(brush: Brush, camera: Camera, game: Game, time: F64) {
-  town.draw(brush, camera, game.street, time)
   solids.draw(brush, camera, game.street)
   pipes.draw(brush, game.street, game.network, time)
 

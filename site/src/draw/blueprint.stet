@@ -1,0 +1,51 @@
+// The plan, drawn over the street: dashed jets as they would be, and a line at the roof's height.
+import ../rules/game { Game, jets_of }
+import ../rules/network { Network }
+import ../rules/vector { xy }
+import ./brush { Brush, ink, white }
+import ./camera { Camera }
+import ./pipes
+
+const pencil = "#ffd23f"
+
+pub fn draw(brush: Brush, camera: Camera, game: Game, sketch: Network, changes: Set<Int>) {
+  roof = game.street.garage
+  brush.dashed(0.4, 0.35, 0.0, () => {
+    brush.line(white, 0.08, [xy(camera.left, roof.top), xy(roof.left, roof.top)])
+  })
+
+  for jet in jets_of(game.street, sketch) {
+    brush.box("#ffd23f28", jet.x - 0.7, jet.base, 1.4, jet.top - jet.base, radius: 0.2)
+    brush.dashed(0.35, 0.3, 0.0, () => brush.stroke(pencil, 0.12))
+    brush.box(pencil, jet.x - 1.25, jet.top + 0.25, 2.5, 0.95, radius: 0.3)
+    brush.text(
+      ink,
+      "{(jet.top - jet.base).to_fixed(1)} m",
+      xy(jet.x, jet.top + 0.7),
+      0.6,
+      room: 2.2,
+    )
+  }
+
+  // The markers still say what's really so. A planned change only gets a ring around its marker.
+  for pipe in changes {
+    center = pipes.marker_center(game.street, pipe)
+    brush.box("#ffd23f22", center.x - 1.75, center.y - 0.9, 3.5, 2.7, radius: 0.45)
+    brush.dashed(0.35, 0.3, 0.0, () => brush.stroke(pencil, 0.14))
+  }
+}
+
+// Blue paper that goes over the town, and behind everything that matters.
+pub fn draw_grid(brush: Brush, camera: Camera) {
+  brush.wash(camera, 0.0, camera.top + 1.0, "#0d2f6bd0", "#0d2f6bf0")
+  for meter in 1..camera.top.to_int_clamped() + 1 {
+    y = F64(meter)
+    brush.line(if meter % 5 == 0 { "#ffffff40" } else { "#ffffff18" }, 0.04, [
+      xy(camera.left, y),
+      xy(camera.right, y),
+    ])
+    if meter % 5 == 0 {
+      brush.text("#ffffffcc", "{meter} m", xy(camera.left + 1.1, y + 0.4), 0.5)
+    }
+  }
+}

@@ -1,0 +1,36 @@
+// Trying out changes on a copy of the network. The same rules work out the real jets.
+import ./game { jet_of }
+import ./network { Fitting, Network }
+import ./street { Street }
+
+// The one thing that a car could do to a fitting.
+pub table verb_for(fitting: Fitting) -> Literal {
+  :hole(:open)    => "Block"
+  :hole(:blocked) => "Unplug"
+  :crack          => "Burst"
+  :valve(:open)   => "Shut valve"
+  :valve(:shut)   => "Open valve"
+  :joint          => ""
+}
+
+// The network as it would be once the car had done that to each of these pipes.
+pub fn sketch(take network: Network, changes: Set<Int>) -> Network {
+  for pipe in 0..network.pipes.size {
+    if not changes.has(pipe) { continue }
+    if network.fittings[pipe] is :crack | :hole(:blocked) {
+      network.strike(pipe)
+    } else {
+      network.press(pipe)
+    }
+  }
+
+  network
+}
+
+// How far the jet that's beside the garage rises above its roof. That's negative if it falls short,
+// and none if there's no jet there.
+pub fn clearance(street: Street, network: Network) -> F64? {
+  pipe = try street.landmarks().last()
+  if network.height(pipe) == 0 { return none }
+  jet_of(street, network, pipe).top - street.garage.top
+}
