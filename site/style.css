@@ -107,7 +107,7 @@ body { margin: 0; background: var(--night) }
 
 .game dialog { width: min(50rem, 100% - 24px); max-width: none; background: var(--night) }
 .game dialog h2 { margin: 0; font-size: 1.4rem; font-weight: 800 }
-.game dialog h2 small { margin-left: 8px; font-size: 0.9rem; color: var(--gold) }
+.game dialog h2 small { font-size: 0.9rem; color: var(--gold) }
 
 .streets ol {
   display: grid;
@@ -152,3 +152,7 @@ canvas.planning { cursor: pointer }
 .choice small { color: var(--water) }
 .choice[aria-pressed="true"] { background: var(--gold); color: var(--ink) }
 .choice[aria-pressed="true"] small { color: inherit }
+
+.help h3 { margin: 12px 0 0; color: var(--water) }
+.help p { margin: 10px 0 }
+.help kbd { font-size: 0.9rem }

@@ -2,18 +2,19 @@
 import icons { Icon }
 import widgets/shortcuts { Command }
 import ./input { Pads }
-import ./panels { Result, StreetList }
+import ./panels { Help, Result, StreetList }
 import ./planner
 import ./play
 import ./rules/marker { markers }
 import ./stage { Stage }
 import ./words
 
-type Order = plan | restart
+type Order = plan | restart | help
 
 const commands = [
   Command { id: Order.plan, label: "Pause and plan, or drive on", keys: "p" },
   Command { id: Order.restart, label: "Start this street again", keys: "r" },
+  Command { id: Order.help, label: "Show this help", keys: "?" },
 ]
 
 var listener = shortcuts.Listener()
@@ -25,6 +26,7 @@ fn press_key(event: KeyEvent) {
   match order {
     :plan => planner.open_or_close()
     :restart => play.restart()
+    :help => play.show(:help)
   }
 }
 
@@ -41,12 +43,13 @@ view Page() {
       } else if play.game.is_parked {
         <Result/>
       } else {
-        <p class="tip" role="status">{play.game.street.tip}</p>
+        <p class="tip" role="status">{words.tip(play.game)}</p>
       }
       <Readout/>
     </div>
     if play.mode == :planning { <planner.Choices/> } else { <Pads/> }
     if play.mode == :streets { <StreetList/> }
+    if play.mode == :help { <Help><shortcuts.Sheet commands={commands}/></Help> }
   </main>
 }
 
@@ -67,6 +70,7 @@ view Bar() {
     <BarButton label="Streets" on.press={play.show(:streets)}>
       <Icon name={icons.signpost}/>
     </BarButton>
+    <BarButton label="Help" on.press={play.show(:help)}><Icon name={icons.circle_help}/></BarButton>
   </header>
 }
 

@@ -81,6 +81,36 @@ view StreetTile(number: Int) {
   </button>
 }
 
+// The children list the page's shortcuts.
+pub view Help(children: view()) {
+  <dialog.Dialog class="help" aria-label="How to play" on.close={play.show(:driving)}>
+    <Heading>"How to play"</Heading>
+    <p>"A water main has burst under your car. The only free parking space is on the roof."</p>
+    <div class="columns">
+      <section>
+        <h3>"The car"</h3>
+        <p>
+          <kbd>"←"</kbd>" "<kbd>"→"</kbd>" Lean to slide off a jet. On the ground, this drives."
+        </p>
+        <p>
+          <kbd>"A"</kbd>" "
+          <kbd>"D"</kbd>
+          " Spin the wheels. In the air, the car turns the other way."
+        </p>
+        <p><kbd>"↓"</kbd>" Open the sunroof. Water goes straight through, and you sink."</p>
+        children()
+      </section>
+      <section>
+        <h3>"The pipes"</h3>
+        <p><b>"Settle on a hole"</b>" to block it. Every other jet rises."</p>
+        <p><b>"Land hard"</b>" to burst a crack, or to knock a plug out. Every other jet falls."</p>
+        <p><b>"Settle on a valve"</b>" to turn it. Nothing comes out beyond one that's shut."</p>
+        <p><b>"Earn stars"</b>" by parking, by rescuing the duck, and by beating par."</p>
+      </section>
+    </div>
+  </dialog.Dialog>
+}
+
 view Heading(children: view()) {
   <header class="row">
     <h2>children()</h2>

@@ -76,3 +76,21 @@ test "any street can be chosen" {
     "E open, cut off",
   ]
 }
+
+test "the help opens by its key, and lists the shortcuts" {
+  tab = open_game()
+  tab.press("?")
+  expect tab.is_visible("How to play") and tab.is_visible("Start this street again")
+  tab.click("Close")
+  expect not tab.is_visible("How to play")
+}
+
+test "a driver who blocks the only way out is told to restart" {
+  tab = open_game()
+  go_to(tab, "5. Stopcock Square")
+  expect tab.has_text(css(".tip"), "Settle on a valve")
+  hold(tab, "down", 4s)
+  expect tab.has_text(css(".tip"), "High and dry!")
+  tab.click("Restart")
+  expect tab.has_text(css(".tip"), "Settle on a valve")
+}

@@ -9,7 +9,7 @@ import ./rules/streets { streets }
 const longest_frame = 0.1
 
 // The game only moves while the player is driving.
-pub type Mode = driving | planning | streets
+pub type Mode = driving | planning | streets | help
 
 pub var mode = Mode.driving
 pub var street_number = progress.best.next_up(streets)

@@ -1,5 +1,6 @@
 // What the page says about a game.
 import ./rules/game { Game, ticks_a_second }
+import ./rules/trouble { trouble_in }
 
 // A time is rounded up, so that one that's shown as par really is within it.
 pub fn clock(ticks: Int) -> Text {
@@ -35,3 +36,12 @@ pub fn verdict(clearance: F64?) -> Text {
 }
 
 expect verdict(0.3) == "The jet beside the garage would clear the roof by 0.3 m. That's tight."
+
+pub fn tip(game: Game) -> Text {
+  match trouble_in(game) {
+    some(:fallen) =>
+      "Lean either way to rock back onto your wheels. In the air, spin them to stay level."
+    some(:stranded) => "High and dry! No jet can reach you here, so restart the street (R)."
+    none => game.street.tip
+  }
+}

@@ -1,0 +1,25 @@
+import ./car { Controls }
+import ./pilot { drive }
+import ./streets { streets }
+
+test "a car is stranded once it has blocked the last jet between two walls" {
+  var game = Game(streets[2])
+  expect drive(edit game, [:settle("A")]) is none and trouble_in(game) is none
+  expect drive(edit game, [:ride("B"), :settle("B")]) is none and trouble_in(game) == :stranded
+}
+
+test "a car that can still reach a valve or a jet isn't stranded" {
+  var game = Game(streets[4])
+  expect drive(edit game, [:ride("B"), :ride("C"), :settle("1")]) is none
+  expect trouble_in(game) is none
+  expect drive(edit game, [:ride("D"), :settle("D")]) is none
+  expect game.jets().is_empty() and trouble_in(game) is none
+}
+
+test "a car that spins in the air and lands on its roof has fallen" {
+  var game = Game(streets[3])
+  for _ in 0..90 { _ = game.tick(Controls { lean: :left }) }
+  for _ in 0..80 { _ = game.tick(Controls { wheels: :left }) }
+  for _ in 0..400 { _ = game.tick(Controls {}) }
+  expect trouble_in(game) == :fallen
+}
