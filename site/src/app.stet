@@ -6,32 +6,41 @@ import ./panels { Help, Result, StreetList }
 import ./planner
 import ./play
 import ./rules/marker { markers }
+import ./sound
 import ./stage { Stage }
 import ./words
 
-type Order = plan | restart | help
+type Order = plan | restart | mute | help
 
 const commands = [
   Command { id: Order.plan, label: "Pause and plan, or drive on", keys: "p" },
   Command { id: Order.restart, label: "Start this street again", keys: "r" },
+  Command { id: Order.mute, label: "Turn the sound off or on", keys: "m" },
   Command { id: Order.help, label: "Show this help", keys: "?" },
 ]
 
 var listener = shortcuts.Listener()
 
 fn press_key(event: KeyEvent) {
+  sound.wake()
   input.press_key(event)
   if event.repeat { return }
   order = @listener.press(event, commands) else return
   match order {
     :plan => planner.open_or_close()
     :restart => play.restart()
+    :mute => sound.toggle()
     :help => play.show(:help)
   }
 }
 
 view Page() {
-  <main class="game dark" on.keydown={press_key(event)} on.keyup={input.release_key(event)}>
+  <main
+    class="game dark"
+    on.keydown={press_key(event)}
+    on.keyup={input.release_key(event)}
+    on.pointerup={sound.wake()}
+  >
     <Bar/>
     <div class="stage">
       <Stage/>
@@ -69,6 +78,9 @@ view Bar() {
     <BarButton label="Restart" on.press={play.restart()}><Icon name={icons.rotate_ccw}/></BarButton>
     <BarButton label="Streets" on.press={play.show(:streets)}>
       <Icon name={icons.signpost}/>
+    </BarButton>
+    <BarButton label={if sound.is_muted { "Unmute" } else { "Mute" }} on.press={sound.toggle()}>
+      <Icon name={if sound.is_muted { icons.volume_x } else { icons.volume_2 }}/>
     </BarButton>
     <BarButton label="Help" on.press={play.show(:help)}><Icon name={icons.circle_help}/></BarButton>
   </header>

@@ -79,3 +79,13 @@ test "two fingers hold two pads, until the touch is interrupted" {
   tab.cancel_touch()
   expect not is_lit(tab, "Spin left") and not is_lit(tab, "Open sunroof")
 }
+
+test "muting is remembered" {
+  tab = open_game()
+  tab.click("Mute")
+  tab.reload()
+  expect tab.is_visible("Unmute")
+  tab.press("m")
+  hold(tab, "down", 3s)
+  expect tab.is_visible("Mute") and tab.browser_messages().is_empty()
+}

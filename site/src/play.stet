@@ -4,6 +4,7 @@ import ./input
 import ./progress
 import ./rules/game { Event, Game, ticks_a_second }
 import ./rules/streets { streets }
+import ./sound
 
 // A hidden tab gets no frames, so a long gap between two counts as a short one.
 const longest_frame = 0.1
@@ -49,9 +50,11 @@ pub fn advance(frame_seconds: F64) {
   }
 
   @decorations.append(effects.changes(jets_before, @game.jets()))
+  sound.set_rush(0.02 * F64(jets_before.size).sqrt() + 0.012 * F64(@game.hits().size))
 }
 
 fn react_to(event: Event) {
   effects.add(edit @decorations, event, @game)
+  sound.announce(event)
   if event == :parked { progress.save(@game) }
 }
