@@ -92,6 +92,7 @@ body { margin: 0; background: var(--night) }
 
 .result h2 { margin: 0; font-size: 1.7rem; font-weight: 800 }
 .result .row { justify-content: center }
+.result button:not(.primary) { background: #3a4070; color: white }
 
 .goals { display: grid; grid-template-columns: repeat(3, 1fr); margin: 0; padding: 0; list-style: none }
 .goals li { display: grid; justify-items: center; align-content: start; gap: 6px; margin: 0 }
@@ -122,7 +123,7 @@ body { margin: 0; background: var(--night) }
 
 .tile {
   display: grid;
-  align-content: space-between;
+  grid-template-rows: 1fr auto auto;
   justify-content: start;
   gap: 8px;
   width: 100%;
@@ -155,4 +156,37 @@ canvas.planning { cursor: pointer }
 
 .help h3 { margin: 12px 0 0; color: var(--water) }
 .help p { margin: 10px 0 }
-.help kbd { font-size: 0.9rem }
+.help kbd { border: 0; border-radius: 6px; background: white; color: var(--ink); font-weight: 800 }
+
+/* A narrow screen keeps only the buttons' icons. */
+@media (max-width: 1100px) {
+  .bar button span { display: none }
+}
+
+@media (max-width: 760px) {
+  .bar { flex-wrap: wrap; gap: 0; padding: 6px 10px 2px }
+  .bar hgroup { flex: 1 0 100%; justify-content: space-between; gap: 8px }
+  .bar h1 { font-size: 1rem }
+  .bar hgroup p { overflow: hidden; text-overflow: ellipsis }
+  .clock { margin-right: auto }
+  .bar button { padding-inline: 11px }
+  .tip { font-size: 0.9rem }
+  .pads { gap: 14px; padding-inline: 8px }
+  .cluster { gap: 5px; flex: 2 1 0 }
+  .cluster:last-child { flex-grow: 3 }
+  .pad { flex: 1 1 0; flex-direction: column; justify-content: start; gap: 4px; min-width: 0; padding: 10px 2px 6px }
+  .pad span { font-size: 0.75rem; line-height: 1.1; white-space: normal }
+}
+
+/* On a phone that's on its side, the pads float over the cutaway's corners, under the thumbs. */
+@media (max-height: 480px) {
+  .bar { flex-wrap: nowrap; padding-block: 0 }
+  .bar hgroup { flex: 0 1 auto }
+  .tip { inset: 4px 4px auto; padding: 3px 12px; font-size: 0.8rem }
+  .pads { position: absolute; inset: auto 0 0; justify-content: space-between; min-height: 0; pointer-events: none }
+  .cluster, .cluster:last-child { flex: none }
+  .pad { flex: none; padding: 10px; opacity: 0.8; pointer-events: auto }
+  .pad span { display: none }
+  .choices { min-height: 0; padding-block: 4px }
+  .result { gap: 8px; padding: 12px }
+}

@@ -1,5 +1,5 @@
 import test_tabs { css, wait }
-import ./helpers { clock, hold, marker_texts, open_game, whereabouts }
+import ./helpers { clock, go_to, hold, marker_texts, open_game, whereabouts }
 
 with test_tabs
 
@@ -88,4 +88,18 @@ test "muting is remembered" {
   tab.press("m")
   hold(tab, "down", 3s)
   expect tab.is_visible("Mute") and tab.browser_messages().is_empty()
+}
+
+test "the page fits a phone, whether driving or planning" {
+  tab = open_game()
+  go_to(tab, "8. Waterworks Tower")
+  (width, height) = each((360, 700), (700, 360))
+  tab.resize(width, height)
+  for _ in 0..2 {
+    for box in tab.bounding_boxes(css("button")) {
+      expect box.x >= 0.0 and box.x + box.width <= F64(width) and box.y + box.height <= F64(height)
+    }
+
+    tab.press("p")
+  }
 }

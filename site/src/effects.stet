@@ -17,11 +17,6 @@ pub table lifetime(kind: Kind) -> F64 {
 // Adds the effects of an event. The driver says one thing at a time.
 pub fn add(edit effects: List<Effect>, event: Event, game: Game) {
   here = game.car.position
-  if remark_on(event, game) is some(words) {
-    effects.retain(effect => effect.kind is not :remark(_))
-    effects.push(Effect { kind: :remark(words), at: here })
-  }
-
   effects.push(match event {
     :bumped(speed) => Effect { kind: if speed >= hard_speed { :shake } else { :dust }, at: here }
     :burst(pipe) => Effect { kind: :rubble, at: game.street.mouth(pipe) }
@@ -29,6 +24,11 @@ pub fn add(edit effects: List<Effect>, event: Event, game: Game) {
     :found_duck => Effect { kind: :sparkle, at: game.street.duck }
     :parked => Effect { kind: :confetti, at: here }
   })
+
+  if remark_on(event, game) is some(words) {
+    effects.retain(effect => effect.kind is not :remark(_))
+    effects.push(Effect { kind: :remark(words), at: here })
+  }
 }
 
 fn remark_on(event: Event, game: Game) -> Text? {

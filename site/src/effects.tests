@@ -20,7 +20,7 @@ test "the driver's latest remark replaces the last, and everything fades" {
   var effects = List<Effect>()
   add(edit effects, :blocked(0), game)
   add(edit effects, :parked, game)
-  expect effects.map(effect => effect.kind) == [:sparkle, :remark("Perfectly legal."), :confetti]
+  expect effects.map(effect => effect.kind) == [:sparkle, :confetti, :remark("Perfectly legal.")]
   age(edit effects, 3.0)
   expect effects.map(effect => effect.kind) == [:confetti]
 }

@@ -20,21 +20,18 @@ pub view Stage() {
     aria-label="The street, and the pipes under it"
     class.planning={play.mode == :planning}
     on.mount={await animate(element)}
-    on.click={mark_change(event)}
+    on.pointerdown={mark_change(event)}
   ></canvas>
 }
 
 // A plan shows the whole street, however small the screen.
 fn camera_for(size: Vector) -> Camera {
-  Camera(
-    play.game.street,
-    size,
-    if play.mode == :planning { none } else { play.game.car.position.x },
-  )
+  Camera(play.game.street, size, if play.mode == :planning { none } else { play.game.car.position })
 }
 
+// The plan's buttons do the same for a keyboard.
 fn mark_change(event: PointerEvent) {
-  if play.mode != :planning { return }
+  if play.mode != :planning or event.button != 0 { return }
   street = play.game.street
   point = camera_for(xy(event.width, event.height)).to_street(xy(event.x, event.y))
   for pipe in street.landmarks() {

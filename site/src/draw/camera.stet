@@ -5,6 +5,9 @@ import ../rules/vector { Vector, xy }
 // On a screen that would make the street smaller than this, the camera follows the car instead.
 const least_pixels_a_meter = 19.0
 
+// The camera rises to keep this much sky above the car.
+const headroom = 3.2
+
 pub data Camera {
   // Pixels for each meter.
   scale: F64,
@@ -15,7 +18,7 @@ pub data Camera {
 }
 
 // `size` is the canvas's, in pixels. With no `follow`, the whole street is shown, however small.
-pub fn Camera.new(street: Street, size: Vector, follow: F64?) -> Camera {
+pub fn Camera.new(street: Street, size: Vector, follow: Vector?) -> Camera {
   tallest = max(street.garage.top + 5.0, 11.0)
   cutaway_depth = (street.runs.map(run => run.depth).max() else 0.0) + 1.6
   to_fit = size.x / street.width
@@ -24,14 +27,15 @@ pub fn Camera.new(street: Street, size: Vector, follow: F64?) -> Camera {
   shown = size / scale
 
   spare = street.width - shown.x
-  left = if follow is some(x) and spare > 0.0 {
-    (x - shown.x / 2.0).clamp(0.0, spare)
+  left = if follow is some(car) and spare > 0.0 {
+    (car.x - shown.x / 2.0).clamp(0.0, spare)
   } else {
     spare / 2.0
   }
 
   // Most of any spare height goes to the sky.
-  bottom = -cutaway_depth - (shown.y - tallest - cutaway_depth) * 0.2
+  resting = -cutaway_depth - (shown.y - tallest - cutaway_depth) * 0.2
+  bottom = if follow is some(car) { max(resting, car.y + headroom - shown.y) } else { resting }
   Camera { scale, left, right: left + shown.x, bottom, top: bottom + shown.y }
 }
 

@@ -5,10 +5,15 @@ const screens = [xy(1280.0, 560.0), xy(1920.0, 900.0), xy(390.0, 600.0), xy(800.
 test "on any screen, the car, the roof's height and the deepest pipe are in view" {
   street = streets[each(0..streets.size)]
   x = each(1.6, 20.0, street.width - 1.6)
-  camera = Camera(street, screens[each(0..screens.size)], x)
+  camera = Camera(street, screens[each(0..screens.size)], xy(x, 1.0))
   expect camera.left <= x - 1.59 and x + 1.59 <= camera.right
   expect camera.top > street.garage.top + 4.0
   expect street.runs.all(run => camera.bottom < -run.depth - 0.5)
+}
+
+test "the camera rises with a car that's thrown above the roof" {
+  camera = Camera(streets[2], screens[each(0..screens.size)], xy(20.0, 18.0))
+  expect camera.top > 21.0 and camera.bottom < 16.0
 }
 
 test "a camera that follows nothing shows the whole street" {
@@ -18,7 +23,7 @@ test "a camera that follows nothing shows the whole street" {
 }
 
 test "a pixel leads back to its point" {
-  camera = Camera(streets[0], xy(390.0, 600.0), 20.0)
+  camera = Camera(streets[0], xy(390.0, 600.0), xy(20.0, 1.0))
   expect (camera.to_street(camera.to_pixels(xy(18.0, -2.0))) - xy(18.0, -2.0)).length() < 1e-9
   expect camera.to_pixels(xy(20.0, camera.top)) == xy(195.0, 0.0)
 }

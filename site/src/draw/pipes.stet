@@ -126,8 +126,11 @@ fn draw_gate(brush: Brush, status: Status) {
 }
 
 fn draw_marker(brush: Brush, marker: Marker) {
-  heading = "{marker.label} {marker.status.word.upper_ascii()}"
-  reading = marker.reading()
+  (heading, reading) = match marker.status.word.upper_ascii().cut(' ') {
+    (kind, some(state)) => ("{kind} {marker.label}", some("{state}"))
+    (state, none) => ("{marker.label} {state}", marker.reading())
+  }
+
   height = if reading is none { 0.85 } else { 1.4 }
   brush.box(color_of(marker.status), -1.6, 0.7 - height, 3.2, height, radius: 0.3)
   brush.stroke(ink, 0.08)

@@ -13,10 +13,20 @@ pub fn draw(brush: Brush, camera: Camera, game: Game, time: F64) {
   solids.draw(brush, camera, game.street)
   pipes.draw(brush, game.street, game.network, time)
 
+  if not game.is_parked { draw_bay_arrow(brush, game.street.bay(), time) }
+
   hits = game.hits()
   for jet in game.jets() { jets.draw(brush, jet, hits, time) }
   if not game.has_duck { draw_duck(brush, game.street.duck, time) }
   vehicle.draw(brush, game.car, not hits.is_empty(), time)
+}
+
+fn draw_bay_arrow(brush: Brush, bay: Vector, time: F64) {
+  brush.at(bay + xy(0.0, 1.0 + 0.15 * (time * 3.0).sin()), 0.0, () => {
+    brush.polygon("#ffd23f", [xy(0.0, 0.0), xy(0.45, 0.55), xy(-0.45, 0.55)])
+    brush.box("#ffd23f", -1.9, 0.5, 3.8, 0.95, radius: 0.3)
+    brush.text(ink, "PARK HERE", xy(0.0, 0.95), 0.56, room: 3.4)
+  })
 }
 
 // The duck hangs from a balloon.

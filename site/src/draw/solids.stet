@@ -87,7 +87,7 @@ fn draw_deck(brush: Brush, block: Block, floor: F64, height: F64) {
 
 fn draw_parking_sign(brush: Brush, block: Block) {
   x = block.right - 1.0
-  brush.line(ink, 0.13, [xy(x, block.top), xy(x, block.top + 2.2)])
+  brush.line("#8f96ad", 0.13, [xy(x, block.top), xy(x, block.top + 2.2)])
   brush.box(parking_blue, x - 0.7, block.top + 1.9, 1.4, 1.4, radius: 0.25)
   brush.stroke(white, 0.1)
   brush.text(white, "P", xy(x, block.top + 2.55), 1.15)
@@ -158,11 +158,11 @@ fn draw_store(brush: Brush, block: Block, color: Str, name: Str) {
     )
   }
 
-  brush.text(white, name, xy(block.left + width / 2.0, 2.5), 0.62, room: width - 0.6)
-  for row in 0..((block.top - 3.4) / 1.9).to_int_clamped(0, 5) {
+  brush.text(color, name, xy(block.left + width / 2.0, 0.95), 0.62, room: width - 1.2)
+  for row in 0..((block.top - 2.6) / 1.9).to_int_clamped(0, 5) {
     for column in 0..3 {
       x = block.left + width * (F64(column) + 0.5) / 3.0
-      brush.box("#ffe9b8", x - 0.45, 3.4 + F64(row) * 1.9, 0.9, 1.2, radius: 0.1)
+      brush.box("#ffe9b8", x - 0.45, 2.8 + F64(row) * 1.9, 0.9, 1.2, radius: 0.1)
     }
   }
 

@@ -24,15 +24,16 @@ pub data Touch {
 }
 
 // To solid things, the car is a cluster of balls.
-data Ball { center: Vector, radius: F64, is_wheel: Bool = false }
+type Part = wheel | belly | shell
+data Ball { center: Vector, radius: F64, part: Part = :shell }
 
 const balls = [
-  Ball { center: axles[0], radius: wheel_radius, is_wheel: true },
-  Ball { center: axles[1], radius: wheel_radius, is_wheel: true },
+  Ball { center: axles[0], radius: wheel_radius, part: :wheel },
+  Ball { center: axles[1], radius: wheel_radius, part: :wheel },
   Ball { center: xy(-1.22, -0.1), radius: 0.4 },
   Ball { center: xy(1.22, -0.1), radius: 0.4 },
-  Ball { center: xy(-0.3, -0.1), radius: 0.45 },
-  Ball { center: xy(0.3, -0.1), radius: 0.45 },
+  Ball { center: xy(-0.3, -0.1), radius: 0.45, part: :belly },
+  Ball { center: xy(0.3, -0.1), radius: 0.45, part: :belly },
   Ball { center: xy(-0.55, 0.45), radius: 0.5 },
   Ball { center: xy(0.3, 0.45), radius: 0.5 },
 ]
@@ -66,13 +67,11 @@ pub fn collide(edit car: Car, blocks: [Block], controls: Controls) -> Touch {
     for ball in balls {
       contact = contact_with(block, car.place(ball.center), ball.radius) else continue
       is_floor = contact.normal.y > 0.7
-
-      // A tire that gripped while the car was tipped up could wedge it against a wall.
-      has_grip = ball.is_wheel and is_floor and car.is_upright()
+      has_grip = is_floor and can_grip(ball.part, car)
       rebound(edit car, contact, if has_grip { throttle(controls) } else { none })
       touch.is_touching = true
       if is_floor {
-        touch.wheels += Int(ball.is_wheel)
+        touch.wheels += Int(ball.part == :wheel)
         touch.landing_speed = falling_speed
         touch.floor = block.top
       }
@@ -82,13 +81,23 @@ pub fn collide(edit car: Car, blocks: [Block], controls: Controls) -> Touch {
   touch
 }
 
+fn can_grip(part: Part, car: Car) -> Bool {
+  match part {
+    // A tire that gripped while the car was tipped up could wedge it against a wall.
+    :wheel => car.is_upright()
+    // A car that's caught on an edge with its wheels in the air has to be able to wriggle off.
+    :belly => true
+    :shell => false
+  }
+}
+
 // On the ground, a lean is enough to roll the car that way.
 fn throttle(controls: Controls) -> F64 {
   if controls.wheels != :neither { controls.wheels.sign } else { controls.lean.sign }
 }
 
-// Stops the car going further into what it's touching. `tire` is the throttle of a wheel that's on
-// a floor, which brakes when that's 0. Anything else just scrapes, and walls are too wet even for
+// Stops the car going further into what it's touching. `tire` is the throttle of a part that has
+// grip, which brakes when that's 0. Anything else just scrapes, and walls are too wet even for
 // that.
 fn rebound(edit car: Car, contact: Contact, tire: F64?) {
   arm = contact.point - car.position
@@ -126,7 +135,12 @@ pub fn roll(edit car: Car, touch: Touch, controls: Controls, seconds: F64) {
 
   // The springs soak up the spin that a slightly crooked landing would give.
   if car.is_on_road and car.is_upright() { car.turn_rate = car.turn_rate.clamp(-2.5, 2.5) }
-  if touch.is_touching and car.angle.abs() > fallen_angle and throttle(controls) != 0.0 {
+
+  // A car that's getting nowhere with even a slight tilt has a wheel hooked over an edge.
+  is_stalled = car.velocity.x.abs() < 0.6 and car.angle.abs() > 0.1
+  if touch.is_touching
+      and (is_stalled or car.angle.abs() > fallen_angle)
+      and throttle(controls) != 0.0 {
     car.turn_rate = approach(car.turn_rate, -car.angle.sign() * righting_rate, 150.0 * seconds)
   }
 }

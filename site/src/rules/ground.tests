@@ -54,3 +54,11 @@ test "a car on its roof or its nose can get back on its wheels" {
   fallen = run(Car { position: xy(x, 2.0), angle }, Controls {}, 2)
   expect run(run(fallen, Controls { lean: side }, 3), Controls {}, 1).is_upright()
 }
+
+test "a car that comes down across an edge can drive off either way" {
+  x = 13.0 + F64(each(0..20)) / 10.0
+  perched =
+    run(Car { position: xy(x, 4.5), angle: each(-1.4, -0.5, 0.0, 0.5, 0.9, 3.0) }, Controls {}, 2)
+  freed = run(perched, Controls { lean: each(Side.left, Side.right) }, 6)
+  expect freed.position.y < 1.1 and freed.is_upright()
+}

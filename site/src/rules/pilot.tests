@@ -3,7 +3,7 @@ import ./car { Controls, Side }
 import ./game { Game, ticks_a_second }
 
 // A hole, a crack or a valve is named by its label.
-pub type Move = ride(Text) | settle(Text) | smash(Text) | stop_at(F64) | park
+pub type Move = ride(Text) | settle(Text) | smash(Text) | grab_duck | park
 
 const reaction_ticks = 12
 const patience_seconds = 20
@@ -39,7 +39,7 @@ fn is_done(move: Move, before: Game, game: Game) -> Bool {
       pipe = pipe_labeled(game, label)
       game.network.fittings[pipe] != before.network.fittings[pipe]
     }
-    :stop_at(_) => is_there and car.is_on_road
+    :grab_duck => game.has_duck
     :park => game.is_parked
   }
 }
@@ -47,7 +47,7 @@ fn is_done(move: Move, before: Game, game: Game) -> Bool {
 fn goal_of(move: Move, game: Game) -> F64 {
   match move {
     :ride(label) | :settle(label) | :smash(label) => game.street.runs[pipe_labeled(game, label)].x
-    :stop_at(x) => x
+    :grab_duck => game.street.duck.x
     :park => game.street.bay().x
   }
 }
@@ -57,13 +57,16 @@ fn controls_for(move: Move, game: Game) -> Controls {
   goal = goal_of(move, game)
   distance = goal - car.position.x
   has_fallen = car.velocity.length() < 0.5 and not car.is_upright() and game.hits().is_empty()
+  is_flying = not car.is_on_road and game.hits().is_empty()
+  wants_down =
+    move is :settle(_) or (move is :grab_duck and game.street.duck.y < car.position.y - 2.0)
 
   // A jet finishes the job of centering the car, so the driver lets go early.
   slack = if car.is_on_road { 0.6 } else { 1.7 }
   Controls {
     lean: if has_fallen { :right } else { side_of(distance - car.velocity.x * 0.25, slack) },
-    wheels: if car.is_on_road { :neither } else { side_of(-car.angle - car.turn_rate * 0.3, 0.45) },
-    is_sunroof_open: move is :settle(_) and (distance.abs() < 1.2 or car.is_on_road),
+    wheels: if is_flying { side_of(-car.angle - car.turn_rate * 0.3, 0.3) } else { :neither },
+    is_sunroof_open: wants_down and (distance.abs() < 1.2 or car.is_on_road),
   }
 }
 

@@ -15,7 +15,7 @@ fn prop(look: Look, left: F64, right: F64, top: F64) -> Prop {
 fn puddle_lane() -> Street {
   Street {
     name: "Puddle Lane",
-    tip: "Lean right to slide off one jet, and let go when the next one catches you.",
+    tip: "A burst main has your car. Lean (→) to hop from jet to jet, let each one lift you, and park on the roof.",
     hour: :morning,
     width: 36.0,
     pump_x: 32.5,
@@ -36,7 +36,7 @@ fn puddle_lane() -> Street {
 fn plughole_parade() -> Street {
   Street {
     name: "Plughole Parade",
-    tip: "Open the sunroof to sink, and settle on a hole to block it. The other jets will rise.",
+    tip: "Hold the sunroof open (↓) to sink, and settle on a hole to block it. The other jets will rise.",
     hour: :morning,
     width: 36.0,
     pump_x: 2.5,
@@ -56,15 +56,15 @@ fn plughole_parade() -> Street {
 fn market_day() -> Street {
   Street {
     name: "Market Day",
-    tip: "Leave yourself a jet to get over each obstacle. Open the plan to try out a plug first.",
+    tip: "Leave yourself a jet to get over each obstacle. Open the plan (P) to try out a plug first.",
     hour: :noon,
     width: 48.0,
-    pump_x: 22.0,
+    pump_x: 23.0,
     supply: 1690,
     runs: [
-      Run { from: 0, x: 17.0, depth: 4.4, loss: 200, fitting: :joint },
-      Run { from: 0, x: 9.5, depth: 3.0, loss: 60 },
-      Run { from: 1, x: 4.0, depth: 3.0, loss: 50 },
+      Run { from: 0, x: 16.0, depth: 4.6, loss: 200, fitting: :joint },
+      Run { from: 0, x: 9.0, depth: 2.7, loss: 60 },
+      Run { from: 1, x: 5.0, depth: 2.7, loss: 50 },
       Run { from: 0, x: 20.0, depth: 2.7, loss: 30 },
       Run { from: 3, x: 26.0, depth: 2.7, loss: 30 },
       Run { from: 4, x: 37.0, depth: 2.7, loss: 20 },
@@ -72,7 +72,7 @@ fn market_day() -> Street {
     props: [prop(:van, 12.0, 17.0, 2.8), prop(:shop, 29.0, 34.0, 5.6)],
     garage: Block { left: 40.0, right: 48.0, top: 8.0 },
     start: 2,
-    duck: xy(31.5, 6.6),
+    duck: xy(5.0, 8.4),
     par_seconds: 35,
   }
 }
@@ -119,15 +119,15 @@ fn stopcock_square() -> Street {
     ],
     garage: Block { left: 40.0, right: 48.0, top: 10.0 },
     start: 4,
-    duck: xy(18.5, 5.2),
-    par_seconds: 30,
+    duck: xy(32.5, 12.4),
+    par_seconds: 35,
   }
 }
 
 fn dry_hill() -> Street {
   Street {
     name: "Dry Hill",
-    tip: "The hill's pipe is shut off, and its valve is on the kiosk. Level the car with its wheels.",
+    tip: "The hill's pipe is shut off, and its valve is on the kiosk. Spin the wheels (A, D) to land level.",
     hour: :evening,
     width: 50.0,
     pump_x: 20.0,
@@ -138,9 +138,9 @@ fn dry_hill() -> Street {
       Run { from: 0, x: 20.0, depth: 2.7, loss: 500 },
       Run { from: 1, x: 9.5, depth: 2.7, loss: 600 },
       Run { from: 1, x: 3.0, depth: 4.4, loss: 10, fitting: :valve(:shut) },
-      Run { from: 4, x: 27.0, depth: 5.6, loss: 20 },
-      Run { from: 5, x: 33.0, depth: 5.6, loss: 20 },
-      Run { from: 6, x: 39.0, depth: 5.6, loss: 20 },
+      Run { from: 4, x: 27.0, depth: 6.3, loss: 20 },
+      Run { from: 5, x: 33.0, depth: 6.3, loss: 20 },
+      Run { from: 6, x: 39.0, depth: 6.3, loss: 20 },
     ],
     props: [
       prop(:kiosk, 0.0, 6.5, 3.4), prop(:terrace, 23.0, 36.0, 3.0), prop(:terrace, 36.0, 42.0, 5.0),
@@ -173,7 +173,7 @@ fn eggshell_row() -> Street {
     ],
     garage: Block { left: 36.0, right: 44.0, top: 8.6 },
     start: 8,
-    duck: xy(22.5, 8.6),
+    duck: xy(19.0, 3.4),
     par_seconds: 25,
   }
 }

@@ -6,14 +6,14 @@ import ./pilot { Move, drive }
 const routes: List<List<Move>> = [
   [:ride("B"), :ride("C"), :ride("D"), :park],
   [:settle("A"), :ride("B"), :settle("B"), :ride("C"), :park],
-  [:settle("A"), :ride("B"), :ride("C"), :settle("C"), :ride("D"), :ride("E"), :park],
+  [:ride("B"), :settle("B"), :ride("A"), :ride("C"), :settle("C"), :ride("D"), :ride("E"), :park],
   [:settle("A"), :ride("B"), :settle("B"), :ride("C"), :smash("D"), :ride("D"), :park],
-  [:ride("B"), :ride("C"), :settle("1"), :ride("D"), :park],
+  [:ride("B"), :ride("C"), :settle("1"), :ride("D"), :grab_duck, :ride("D"), :park],
   [
     :ride("A"), :settle("1"), :settle("A"), :ride("B"), :ride("C"), :settle("C"), :ride("D"),
     :ride("E"), :park,
   ],
-  [:ride("C"), :ride("E"), :ride("G"), :ride("I"), :park],
+  [:ride("C"), :ride("E"), :grab_duck, :ride("E"), :ride("G"), :ride("I"), :park],
   [
     :settle("A"), :ride("B"), :settle("B"), :ride("C"), :ride("D"), :settle("D"), :ride("E"),
     :settle("1"), :smash("F"), :ride("F"), :park,

@@ -17,9 +17,10 @@ test "a car that can still reach a valve or a jet isn't stranded" {
 }
 
 test "a car that spins in the air and lands on its roof has fallen" {
-  var game = Game(streets[3])
-  for _ in 0..90 { _ = game.tick(Controls { lean: :left }) }
-  for _ in 0..80 { _ = game.tick(Controls { wheels: :left }) }
+  var game = Game(streets[5])
+  for _ in 0..90 { _ = game.tick(Controls { lean: :right }) }
+  expect trouble_in(game) is none
+  while game.car.angle.abs() < 1.8 { _ = game.tick(Controls { wheels: :left }) }
   for _ in 0..400 { _ = game.tick(Controls {}) }
   expect trouble_in(game) == :fallen
 }

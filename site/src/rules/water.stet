@@ -14,6 +14,10 @@ const full_speed = 9.0
 // Water that rises at this speed just holds the car up, if every stream hits.
 const hover_speed = 4.6
 
+// How quickly the push grows as the water gains on the car. Less than this makes the car overshoot
+// the top of a jet, where it's too dry to hop.
+const firmness = 3.2
+
 // With the sunroof open, most of the water goes in by the rusty floor and straight out at the top.
 const share_caught_when_open = 0.15
 
@@ -94,10 +98,10 @@ fn push_at(edit car: Car, hit: Hit, seconds: F64) {
 // raised end cups the water, which gives it a kick as it leaves.
 fn lift_of(hit: Hit, car: Car) -> F64 {
   depth = hit.jet.top - hit.point.y
-  kick = (car.lean * (car.position.x - hit.point.x)).clamp(0.0, 1.0)
+  kick = (car.lean * (car.position.x - hit.point.x)).clamp(0.0, 0.7)
   speed = full_speed * min(depth / slowing_depth + kick, 1.0).sqrt()
   caught = if car.is_sunroof_open { speed * share_caught_when_open } else { speed }
-  max(0.0, caught - car.velocity.y) * gravity / hover_speed
+  max(0.0, gravity + firmness * (caught - car.velocity.y - hover_speed))
 }
 
 // A tilted floor turns water aside, and slides the car downhill. Unless the driver leans, the water
