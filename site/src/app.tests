@@ -103,3 +103,5 @@ test "the page fits a phone, whether driving or planning" {
     tab.press("p")
   }
 }
+
+test "random clicking and typing breaks nothing" { open_game().run_random_steps(40) }

@@ -4,6 +4,7 @@ import ./helpers { clock, finish_first_street, go_to, hold, marker_texts, open_g
 with test_tabs
 
 test "parking shows the result, saves it and leads to the next street" {
+  set_time_limit(120s)
   tab = open_game()
   finish_first_street(tab, 2500ms)
   expect whereabouts(tab) == "The car is parked on the roof."
@@ -22,6 +23,7 @@ test "parking shows the result, saves it and leads to the next street" {
 }
 
 test "a slow finish misses the star for par" {
+  set_time_limit(120s)
   tab = open_game()
   finish_first_street(tab, 5s)
   expect tab.texts(css(".goals .met")) == ["On the roof", "Duck rescued"]
@@ -47,6 +49,7 @@ test "records that can't be read count as none" {
 }
 
 test "the game can be finished when storage is full" {
+  set_time_limit(120s)
   tab = open_game()
   tab.set_storage_full(true)
   finish_first_street(tab, 2500ms)

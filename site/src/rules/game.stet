@@ -81,7 +81,16 @@ pub fn jets_of(street: Street, network: Network) -> List<Jet> {
 
 pub fn Game.jets(self) -> List<Jet> { jets_of(@street, @network) }
 
-pub fn Game.hits(self) -> List<Hit> { water.find_hits(@car.outline(), @jets()) }
+pub fn Game.hits(self) -> List<Hit> {
+  // Whatever hits the car is a jet that the network is throwing right now.
+  claim every hit in result {
+    0 <= hit.jet.pipe < @network.pipes.size
+      and @network.height(hit.jet.pipe) > 0
+      and water.is_in_jet(hit.point, jet_of(@street, @network, hit.jet.pipe))
+  }
+
+  water.find_hits(@car.outline(), @jets())
+}
 
 pub fn Game.tick(edit self, asked: Controls) -> List<Event> {
   // A hole stays a hole, and the pipes and their supply never change.
