@@ -105,3 +105,21 @@ test "the page fits a phone, whether driving or planning" {
 }
 
 test "random clicking and typing breaks nothing" { open_game().run_random_steps(40) }
+
+test "on the road, the wheels drive the way that they spin" {
+  tab = open_game()
+  hold(tab, "down", 3s)
+  hold(tab, "d", 1200ms)
+  wait(2s)
+  expect whereabouts(tab) == "The car is on jet B."
+}
+
+test "time in another tab doesn't count" {
+  tab = open_game()
+  hold(tab, "d", 500ms)
+  tab.hide()
+  wait(60s)
+  tab.show()
+  wait(200ms)
+  expect clock(tab) is "0.6 s" | "0.7 s" | "0.8 s"
+}

@@ -97,3 +97,17 @@ test "a driver who blocks the only way out is told to restart" {
   tab.click("Restart")
   expect tab.has_text(css(".tip"), "Settle on a valve")
 }
+
+test "driving along the road, under the duck, misses its star" {
+  set_time_limit(120s)
+  tab = open_game()
+  tab.key_down("down")
+  hold(tab, "right", 5s)
+  tab.key_up("down")
+  hold(tab, "left", 300ms)
+  wait(4s)
+  hold(tab, "right", 800ms)
+  wait(3s)
+  expect tab.is_visible("Duck missed")
+  expect tab.texts(css(".goals .met")) == ["On the roof", "{clock(tab)} (par 15)"]
+}

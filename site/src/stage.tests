@@ -1,6 +1,8 @@
 // These read the canvas itself. They use the streets at night, where only water is bright.
 import test_tabs { BrowserTab, TestColor, css, wait }
 import ./helpers { go_to, hold, marker_texts, open_game }
+import ./rules/car { Controls }
+import ./rules/game { Game }
 import ./rules/streets { streets }
 
 with test_tabs
@@ -82,4 +84,20 @@ test "a click on a marker plans a change, which the blueprint shows" {
   expect tab.texts(css(".choice[aria-pressed=true] b")) == ["Block A"]
   expect has_label_at(tab, 33.0, 11.1) and not has_label_at(tab, 33.0, 10.0)
   expect marker_texts(tab)[0] == "A open, 8.0 m"
+}
+
+test "the car is drawn where the rules put it, and tilted the same way" {
+  var game = Game(streets[eggshell_row])
+  for _ in 0..240 { _ = game.tick(Controls {}) }
+  for _ in 0..60 { _ = game.tick(Controls { lean: :right }) }
+
+  tab = open_game()
+  go_to(tab, "7. Eggshell Row")
+  wait(1700ms)
+  hold(tab, "right", 500ms)
+  for x in [-1.15, 1.15] {
+    panel = game.car.place(xy(x, -0.05))
+    color = color_of(tab, eggshell_row, panel.x, panel.y)
+    expect color.r > 180 and color.b < 130
+  }
 }

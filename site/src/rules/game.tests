@@ -129,3 +129,11 @@ test "however it's driven, the car stays in the street and out of the walls" (
     expect 0.0 < at.x < yard.width and yard.surface(at.x) < at.y < 15.0
   }
 }
+
+test "a hard landing on a terrace doesn't burst a crack in the road beside it" {
+  var street = copy yard
+  street.runs[3].x = 28.0
+  var game = Game { ..Game(street), car: Car { position: xy(30.2, 9.0) } }
+  game.network.press(0)
+  expect play(edit game, Controls {}, 3.0).is_empty()
+}
