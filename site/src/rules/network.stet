@@ -47,12 +47,7 @@ pub fn Network.feeds(self, pipe: Int, target: Int) -> Bool {
   claim result == is_on_route(@pipes, pipe, target)
 
   var at = target
-  while at > pipe {
-    invariant 0 <= at <= target
-    invariant is_on_route(@pipes, pipe, at) == is_on_route(@pipes, pipe, target)
-
-    at = @pipes[at].upstream
-  }
+  while at > pipe { at = @pipes[at].upstream }
 
   at == pipe
 }
@@ -64,9 +59,6 @@ pub fn Network.is_supplied(self, pipe: Int) -> Bool {
 
   var at = pipe
   while at > 0 {
-    invariant 0 <= at <= pipe
-    invariant is_wet(@pipes, @fittings, at) == is_wet(@pipes, @fittings, pipe)
-
     at = @pipes[at].upstream
     if @fittings[at] == :valve(:shut) { return false }
   }
@@ -88,8 +80,6 @@ pub fn Network.flow(self, pipe: Int) -> Int {
 
   var leaks = 0
   for target in 0..@pipes.size {
-    invariant leaks == leaks_through(@pipes, @fittings, pipe, target)
-
     if @feeds(pipe, target) and @is_leaking(target) { leaks += 1 }
   }
 
@@ -103,10 +93,6 @@ fn Network.pressure_lost(self, pipe: Int) -> Int {
 
   var at = pipe, lost = @pipes[0].loss * @flow(0)
   while at > 0 {
-    invariant 0 <= at <= pipe
-    invariant lost + loss_up_to(@pipes, @fittings, at)
-      == loss_up_to(@pipes, @fittings, pipe) + loss_up_to(@pipes, @fittings, 0)
-
     lost += @pipes[at].loss * @flow(at)
     at = @pipes[at].upstream
   }

@@ -128,6 +128,7 @@ proof fn plug_lowers_flow(
       - Int(plug < count and is_on_route(pipes, pipe, plug))
 
   if count > 0 {
+    // Every other leak is still supplied, so only the plug drops out of the count.
     plug_dries_nothing(pipes, before, after, plug, count - 1)
     plug_lowers_flow(pipes, before, after, plug, pipe, count - 1)
   }
