@@ -9,7 +9,6 @@ import ./camera { Camera }
 const confetti_colors = ["#ffd23f", "#ff6fa5", "#7fe0ff", "#8fe388", "#ffffff"]
 
 pub fn draw(brush: Brush, camera: Camera, game: Game, effects: [Effect]) {
-  draw_settling(brush, game)
   for effect in effects {
     brush.faded((lifetime(effect.kind) - effect.age) * 3.0, () => match effect.kind {
       :change(meters) => draw_change(brush, effect, meters)
@@ -21,6 +20,8 @@ pub fn draw(brush: Brush, camera: Camera, game: Game, effects: [Effect]) {
       :remark(words) => draw_remark(brush, camera, game.car.position, words)
     })
   }
+
+  draw_settling(brush, game)
 }
 
 // How far a hard landing has jolted the picture.
