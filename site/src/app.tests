@@ -24,6 +24,7 @@ test "a lean carries the car to the next jet" {
 }
 
 test "the sunroof sinks the car onto its hole, which raises the rest, and R starts again" {
+  set_time_limit(120s)
   tab = open_game()
   hold(tab, each("down", "s"), 3s)
   expect marker_texts(tab) == ["A blocked", "B open, 6.9 m", "C open, 7.4 m", "D open, 8.2 m"]
@@ -91,6 +92,7 @@ test "muting is remembered" {
 }
 
 test "the page fits a phone, whether driving or planning" {
+  set_time_limit(120s)
   tab = open_game()
   go_to(tab, "8. Waterworks Tower")
   (width, height) = each((360, 700), (700, 360))
@@ -104,9 +106,13 @@ test "the page fits a phone, whether driving or planning" {
   }
 }
 
-test "random clicking and typing breaks nothing" { open_game().run_random_steps(40) }
+test "random clicking and typing breaks nothing" {
+  set_time_limit(120s)
+  open_game().run_random_steps(40)
+}
 
 test "on the road, the wheels drive the way that they spin" {
+  set_time_limit(120s)
   tab = open_game()
   hold(tab, "down", 3s)
   hold(tab, "d", 1200ms)

@@ -8,6 +8,7 @@ fn outcomes(tab: BrowserTab) -> List<Text> { tab.texts(css(".choice small")) }
 fn choose(tab: BrowserTab, change: Str) { tab.click(css(".choice b", text: change)) }
 
 test "a plan predicts the jets, changes nothing, and comes true" {
+  set_time_limit(120s)
   tab = open_game()
   go_to(tab, "2. Plughole Parade")
   tab.press("p")

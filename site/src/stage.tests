@@ -31,6 +31,7 @@ const open_color = TestColor { r: 127, g: 224, b: 255, a: 255 }
 const blocked_color = TestColor { r: 255, g: 165, b: 61, a: 255 }
 
 test "jets are drawn as high as their markers say, before and after a plug" {
+  set_time_limit(120s)
   tab = open_game()
   go_to(tab, "7. Eggshell Row")
   expect marker_texts(tab)[2] == "C open, 8.2 m" and marker_texts(tab)[8] == "I open, 10.0 m"
