@@ -104,7 +104,10 @@ pub view Help(children: view()) {
         <h3>"The pipes"</h3>
         <p><b>"Settle on a hole"</b>" to block it. Every other jet rises."</p>
         <p><b>"Land hard"</b>" to burst a crack, or to knock a plug out. Every other jet falls."</p>
-        <p><b>"Settle on a valve"</b>" to turn it. Nothing comes out beyond one that's shut."</p>
+        <p>
+          <b>"Settle on a valve"</b>
+          " to turn it. Nothing comes out beyond one that's shut, so blocking or opening a hole there moves no jet."
+        </p>
         <p><b>"Earn stars"</b>" by parking, by rescuing the duck, and by beating par."</p>
       </section>
     </div>

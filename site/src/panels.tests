@@ -84,6 +84,7 @@ test "the help opens by its key, and lists the shortcuts" {
   tab = open_game()
   tab.press("?")
   expect tab.is_visible("How to play") and tab.is_visible("Start this street again")
+  expect tab.has_text(css(".help"), "blocking or opening a hole there moves no jet")
   tab.click("Close")
   expect not tab.is_visible("How to play")
 }

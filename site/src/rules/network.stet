@@ -33,6 +33,16 @@ pub type Network {
 
 // Returns none unless the pipes form a tree that grows from pipe 0.
 pub fn Network.of(supply: Size, take pipes: List<Pipe>, take fittings: List<Fitting>) -> Network? {
+  spec given = old pipes
+  claim (result is not none)
+    == (given.size > 0
+      and given[0].loss > 0
+      and (old fittings).size == given.size
+      and is_tree(given))
+  claim if result is some(network) {
+    network.supply == supply and network.pipes == given and network.fittings == old fittings
+  }
+
   if pipes.is_empty() or pipes[0].loss == 0 or fittings.size != pipes.size { return none }
   for at in 1..pipes.size {
     if pipes[at].upstream >= at { return none }
@@ -56,6 +66,7 @@ pub fn Network.feeds(self, pipe: Int, target: Int) -> Bool {
 pub fn Network.is_supplied(self, pipe: Int) -> Bool {
   require 0 <= pipe < @pipes.size
   claim result == is_wet(@pipes, @fittings, pipe)
+  claim result == not is_cut_off(self, pipe) by { only_a_valve_cuts_off(self, pipe) }
 
   var at = pipe
   while at > 0 {
@@ -77,6 +88,10 @@ pub fn Network.is_leaking(self, pipe: Int) -> Bool {
 pub fn Network.flow(self, pipe: Int) -> Int {
   require 0 <= pipe < @pipes.size
   claim result == leaks_through(@pipes, @fittings, pipe, @pipes.size)
+  claim if is_cut_off(self, pipe) { result == 0 } by {
+    only_a_valve_cuts_off(self, pipe)
+    nothing_flows_when_dry(@pipes, @fittings, pipe, @pipes.size)
+  }
 
   var leaks = 0
   for target in 0..@pipes.size {
@@ -104,6 +119,7 @@ fn Network.pressure_lost(self, pipe: Int) -> Int {
 pub fn Network.height(self, pipe: Int) -> Int {
   require 0 <= pipe < @pipes.size
   claim result == jet_height(self, pipe)
+  claim if is_cut_off(self, pipe) { result == 0 } by { only_a_valve_cuts_off(self, pipe) }
 
   if not @is_leaking(pipe) { return 0 }
   max(0, @supply - @pressure_lost(pipe) - @pipes[pipe].elevation)
@@ -115,6 +131,9 @@ pub fn Network.press(edit self, pipe: Int) {
   claim identical(self, Network { ..old self, fittings: @fittings })
   claim every other in 0..@pipes.size { other == pipe or @fittings[other] == old @fittings[other] }
   claim if old @fittings[pipe] is :hole(_) { @fittings[pipe] == :hole(:blocked) }
+  claim if old @fittings[pipe] == :valve(:open) { @fittings[pipe] == :valve(:shut) }
+  claim if old @fittings[pipe] == :valve(:shut) { @fittings[pipe] == :valve(:open) }
+  claim if old @fittings[pipe] is :joint | :crack { @fittings[pipe] == old @fittings[pipe] }
 
   // Plugging one leak makes every other jet rise.
   claim every other in 0..@pipes.size {
@@ -123,6 +142,15 @@ pub fn Network.press(edit self, pipe: Int) {
     }
   } by {
     plugging_raises_the_rest(old self, self, pipe, other)
+  }
+
+  // Plugging a hole that's cut off changes no jet.
+  claim every other in 0..@pipes.size {
+    if old @fittings[pipe] == :hole(:open) and is_cut_off(old self, pipe) {
+      jet_height(self, other) == jet_height(old self, other)
+    }
+  } by {
+    a_dry_hole_changes_nothing(old self, self, pipe, other)
   }
 
   @fittings[pipe] = pressed(@fittings[pipe])
@@ -134,6 +162,25 @@ pub fn Network.strike(edit self, pipe: Int) {
   claim identical(self, Network { ..old self, fittings: @fittings })
   claim every other in 0..@pipes.size { other == pipe or @fittings[other] == old @fittings[other] }
   claim if old @fittings[pipe] is :hole(_) | :crack { @fittings[pipe] == :hole(:open) }
+  claim if old @fittings[pipe] is :joint | :valve(_) { @fittings[pipe] == old @fittings[pipe] }
+
+  // A new leak makes every other running jet fall, and starts none but its own.
+  claim every other in 0..@pipes.size {
+    if is_weak(old @fittings[pipe]) and not is_cut_off(old self, pipe) and other != pipe {
+      jet_height(self, other) <= max(0, jet_height(old self, other) - 1)
+    }
+  } by {
+    bursting_lowers_the_rest(old self, self, pipe, other)
+  }
+
+  // Opening a hole that's cut off changes no jet.
+  claim every other in 0..@pipes.size {
+    if is_weak(old @fittings[pipe]) and is_cut_off(old self, pipe) {
+      jet_height(self, other) == jet_height(old self, other)
+    }
+  } by {
+    a_dry_hole_changes_nothing(self, old self, pipe, other)
+  }
 
   @fittings[pipe] = struck(@fittings[pipe])
 }

@@ -51,6 +51,15 @@ test "a hole that's cut off gives nothing and costs nothing" {
   expect heights(network) == [900, 0, 0, 0, 0]
 }
 
+test "plugging a hole that's cut off gains nothing until its valve is opened" {
+  var network = sample()
+  network.press(1)
+  network.press(3)
+  expect heights(network) == [900, 0, 0, 0, 0]
+  network.press(1)
+  expect heights(network) == [800, 0, 750, 0, 0]
+}
+
 test "a strike knocks a plug out, and leaves a valve alone" {
   var network = sample()
   network.press(0)
