@@ -59,6 +59,7 @@ pub fn Game.new(take street: Street) -> Game {
 // No height is ever stored. Whatever needs a jet asks the network for it here.
 pub fn jet_of(street: Street, network: Network, pipe: Int) -> Jet {
   claim identical(result.top, result.base + meters(network.height(pipe)))
+  claim result.pipe == pipe and identical(xy(result.x, result.base), street.mouth(pipe))
 
   mouth = street.mouth(pipe)
   Jet { pipe, x: mouth.x, base: mouth.y, top: mouth.y + meters(network.height(pipe)) }
@@ -69,6 +70,11 @@ pub fn jets_of(street: Street, network: Network) -> List<Jet> {
     0 <= jet.pipe < network.pipes.size
       and network.height(jet.pipe) > 0
       and identical(jet, jet_of(street, network, jet.pipe))
+  }
+
+  // Every jet that the network throws is there, and only once.
+  claim every pipe in 0..network.pipes.size {
+    result.count(jet => jet.pipe == pipe) == Int(network.height(pipe) > 0)
   }
 
   var jets = List<Jet>()
@@ -87,7 +93,11 @@ pub fn Game.hits(self) -> List<Hit> {
     0 <= hit.jet.pipe < @network.pipes.size
       and @network.height(hit.jet.pipe) > 0
       and water.is_in_jet(hit.point, jet_of(@street, @network, hit.jet.pipe))
+      and water.is_on_outline(hit.point, @car.outline())
   }
+
+  // Every stream that reaches the car hits it.
+  claim identical(result, water.all_hits(@car.outline(), jets_of(@street, @network)))
 
   water.find_hits(@car.outline(), @jets())
 }

@@ -43,10 +43,34 @@ spec fn is_between(point: Vector, a: Vector, b: Vector) -> Bool {
   a.x <= point.x < b.x and min(a.y, b.y) <= point.y <= max(a.y, b.y)
 }
 
+// Whether one of the outline's edges faces down, and has a corner on each side of `x`.
+spec fn is_overhead(outline: [Vector], x: F64) -> Bool {
+  any at in 0..outline.size {
+    (a, b) = (outline[at], outline[(at + 1) % outline.size])
+    a.x <= x < b.x and min(a.y, b.y) <= max(a.y, b.y)
+  }
+}
+
+// Where one of a jet's streams meets the outline, if it gets that high.
+spec fn stream_hit(outline: [Vector], jet: Jet, offset: F64) -> Hit? {
+  point = try underside(outline, jet.x + offset)
+  if jet.base <= point.y < jet.top { Hit { jet, point } } else { none }
+}
+
+spec fn hits_of(outline: [Vector], jet: Jet, offsets: [F64]) -> [Hit] {
+  offsets.filter_map(offset => stream_hit(outline, jet, offset))
+}
+
+// One hit for each stream of each jet that reaches the outline.
+pub spec fn all_hits(outline: [Vector], jets: [Jet]) -> [Hit] {
+  jets.flat_map(jet => hits_of(outline, jet, stream_offsets))
+}
+
 // The point of an outline that water meets when it rises at `x`. An outline goes counterclockwise,
 // so the edges that face down are those that run to the right.
 fn underside(outline: [Vector], x: F64) -> Vector? {
   claim if result is some(point) { identical(point.x, x) and is_on_outline(point, outline) }
+  claim (result is not none) == is_overhead(outline, x)
 
   for at, a in outline {
     b = outline[(at + 1) % outline.size]
@@ -70,9 +94,17 @@ pub fn find_hits(outline: [Vector], jets: [Jet]) -> List<Hit> {
       and any jet in jets { identical(jet, hit.jet) }
   }
 
+  // No stream is left out, and none hits twice.
+  claim identical(result, all_hits(outline, jets))
+
   var hits = List<Hit>()
-  for jet in jets {
-    for offset in stream_offsets {
+  for done, jet in jets {
+    invariant identical(hits, all_hits(outline, jets[..done]))
+
+    spec earlier = hits
+    for stream, offset in stream_offsets {
+      invariant identical(hits, earlier + hits_of(outline, jet, stream_offsets[..stream]))
+
       point = underside(outline, jet.x + offset) else continue
       if jet.base <= point.y < jet.top { hits.push(Hit { jet, point }) }
     }
@@ -83,6 +115,11 @@ pub fn find_hits(outline: [Vector], jets: [Jet]) -> List<Hit> {
 
 pub fn push(edit car: Car, hits: [Hit], seconds: F64) {
   claim if hits.is_empty() { identical(car, old car) }
+
+  // Each hit pushes once, and all that a push changes is how fast the car is moving and turning.
+  claim push_at.calls.size == hits.size
+  claim before push_at(_, hit, _) { identical(hits.get(push_at.calls.size), some(hit)) }
+  claim identical(car, Car { ..old car, velocity: car.velocity, turn_rate: car.turn_rate })
 
   for hit in hits { push_at(edit car, hit, seconds / F64(stream_offsets.size)) }
 }

@@ -25,6 +25,19 @@ test "a car that's beside a jet or above it isn't hit" {
   expect hits_on(Car { position: xy(10.0, 6.6) }).is_empty()
 }
 
+test "a car that lies across two jets is hit by both, and each lifts its own end" {
+  other = Jet { ..jet, pipe: 1, x: 13.0 }
+  var car = Car { position: xy(11.5, 4.0) }
+  hits = find_hits(car.outline(), [jet, other])
+  expect hits.map(hit => hit.point.x) == [10.0, 10.2, 10.4, 12.6, 12.8, 13.0]
+
+  var on_one = copy car
+  push(edit on_one, hits_on(car), 0.01)
+  push(edit car, hits, 0.01)
+  expect car.velocity.y.is_near(2.0 * on_one.velocity.y, 0.01)
+  expect car.turn_rate.abs() < 0.1 * on_one.turn_rate.abs()
+}
+
 // How far outside the outline a point is, which is negative if it's inside.
 fn distance_outside(point: Vector, outline: [Vector]) -> F64 {
   var furthest = -100.0
