@@ -1,3 +1,4 @@
+import math
 import ./car { Side, ride_height }
 import ./ground { Block }
 import ./street { Prop, Run }
@@ -66,6 +67,12 @@ test "driving over a hole doesn't block it" {
 test "a car that's on its roof doesn't block a hole" {
   var game = Game { ..Game(yard), car: Car { position: xy(4.0, 1.0), angle: 3.1 } }
   expect play(edit game, sink, 4.0).is_empty()
+}
+
+test "a car whose roof has sunk a little into the road is still hit by the jet under it" {
+  game = Game { ..Game(yard), car: Car { position: xy(10.0, 0.94), angle: math.pi } }
+  expect game.car.outline().any(corner => corner.y < 0.0)
+  expect game.hits().size == 5
 }
 
 test "a hard landing bursts a crack, which lifts the car" {

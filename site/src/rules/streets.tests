@@ -1,6 +1,9 @@
-import ./car { Controls }
+import random
+import ./car { Controls, Side }
 import ./game { Game, ticks_a_second }
 import ./pilot { Move, drive }
+import ./vector { Vector }
+import ./water { stream_offsets }
 
 // For each street, a way to collect its duck and park.
 const routes: List<List<Move>> = [
@@ -61,5 +64,49 @@ test "no jet comes up through a wall, and no two markers overlap" {
   for at, mouth in mouths {
     expect street.surface(mouth.x - 1.0) == mouth.y and street.surface(mouth.x + 1.0) == mouth.y
     if at > 0 { expect mouth.x - mouths[at - 1].x >= 3.5 }
+  }
+}
+
+// Whether a point is inside the car, by more than rounding could account for.
+fn is_inside(point: Vector, outline: [Vector]) -> Bool {
+  for at, a in outline {
+    if (point - a).cross(outline[(at + 1) % outline.size] - a) > -1e-9 { return false }
+  }
+
+  true
+}
+
+test "however wildly it's driven, no stream gets into the car without hitting it" {
+  street = streets[each(0..streets.size)]
+  var rng = random.new(1)
+  for _ in 0..20 {
+    var game = Game(street)
+    for _ in 0..30 {
+      controls = Controls {
+        lean: Side.all[rng.below(3)],
+        wheels: Side.all[rng.below(3)],
+        is_sunroof_open: rng.below(3) == 0,
+      }
+
+      for _ in 0..20 + rng.below(150) {
+        _ = game.tick(controls)
+        expect_no_stream_is_missed(game)
+      }
+    }
+  }
+}
+
+fn expect_no_stream_is_missed(game: Game) {
+  (outline, hits) = (game.car.outline(), game.hits())
+  for jet in game.jets() {
+    for offset in stream_offsets {
+      // The car is likeliest to be missed at the very bottom or top of a stream.
+      for y in [jet.base, min(max(game.car.position.y, jet.base), jet.top), jet.top] {
+        drop = xy(jet.x + offset, y)
+        if is_inside(drop, outline) {
+          expect hits.any(hit => hit.point.x == drop.x and hit.point.y <= drop.y)
+        }
+      }
+    }
   }
 }

@@ -7,6 +7,10 @@ import ./vector { Vector, xy }
 pub const stream_offsets = [-0.4, -0.2, 0.0, 0.2, 0.4]
 pub const stream_width = 0.2
 
+// A stream begins this far down its hole, since a tumbling car's corners dip a little into the
+// road.
+const mouth_depth = 0.2
+
 // Water rises at its full speed until it's this near the top of its jet.
 const slowing_depth = 3.8
 const full_speed = 9.0
@@ -28,7 +32,7 @@ pub data Hit { jet: Jet, point: Vector }
 
 // Whether a point is in one of the jet's streams.
 pub spec fn is_in_jet(point: Vector, jet: Jet) -> Bool {
-  jet.base <= point.y < jet.top
+  jet.base - mouth_depth <= point.y < jet.top
     and any offset in stream_offsets { identical(point.x, jet.x + offset) }
 }
 
@@ -54,7 +58,7 @@ spec fn is_overhead(outline: [Vector], x: F64) -> Bool {
 // Where one of a jet's streams meets the outline, if it gets that high.
 spec fn stream_hit(outline: [Vector], jet: Jet, offset: F64) -> Hit? {
   point = try underside(outline, jet.x + offset)
-  if jet.base <= point.y < jet.top { Hit { jet, point } } else { none }
+  if jet.base - mouth_depth <= point.y < jet.top { Hit { jet, point } } else { none }
 }
 
 spec fn hits_of(outline: [Vector], jet: Jet, offsets: [F64]) -> [Hit] {
@@ -106,7 +110,7 @@ pub fn find_hits(outline: [Vector], jets: [Jet]) -> List<Hit> {
       invariant identical(hits, earlier + hits_of(outline, jet, stream_offsets[..stream]))
 
       point = underside(outline, jet.x + offset) else continue
-      if jet.base <= point.y < jet.top { hits.push(Hit { jet, point }) }
+      if jet.base - mouth_depth <= point.y < jet.top { hits.push(Hit { jet, point }) }
     }
   }
 
