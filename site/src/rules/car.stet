@@ -62,6 +62,9 @@ pub fn Car.obey(edit self, controls: Controls, seconds: F64) {
 }
 
 pub fn Car.fly(edit self, seconds: F64) {
+  claim identical(@velocity, xy(old @velocity.x, old @velocity.y - gravity * seconds))
+  claim identical(@position, old @position + @velocity * seconds)
+
   @velocity.y -= gravity * seconds
   @position += @velocity * seconds
   @angle = (@angle + @turn_rate * seconds + pi).floor_mod(tau) - pi

@@ -1,6 +1,6 @@
 // One attempt at a street: the car, the pipes, and what each does to the other.
-import ./car { Car, Controls }
-import ./ground { Touch }
+import ./car { Car, Controls, gravity }
+import ./ground { Block, Touch }
 import ./network { Network }
 import ./street { Street, meters }
 import ./vector { Vector, xy }
@@ -114,9 +114,19 @@ pub fn Game.tick(edit self, asked: Controls) -> List<Event> {
     @is_parked and @ticks == old @ticks and @has_duck == old @has_duck
   }
 
+  // The jets have no say in where the car goes, except through their hits.
+  spec motion = (old self).next_motion(asked)
+  claim identical(@car, motion.car)
+
+  // A car that nothing hits or touches falls freely, however near it is to a jet.
+  claim if (old self).hits().is_empty() and not motion.touch.is_touching {
+    falls_freely(old @car, @car)
+  }
+
   var events = List<Event>()
   controls = if @is_parked { Controls {} } else { asked }
-  touch = @move_car(controls)
+  Motion { car, touch } = moved(@car, @hits(), @street.blocks(), controls)
+  @car = car
   if @is_parked { return events }
   if @ticks > 0 or controls != Controls {} { @ticks += 1 }
 
@@ -131,16 +141,34 @@ pub fn Game.tick(edit self, asked: Controls) -> List<Event> {
   events
 }
 
-fn Game.move_car(edit self, controls: Controls) -> Touch {
-  claim identical(self, Game { ..old self, car: @car })
+// The car after one tick, and what it touched on the way.
+data Motion { car: Car, touch: Touch }
 
-  hits = @hits()
-  @car.obey(controls, tick_seconds)
-  water.push(edit @car, hits, tick_seconds)
-  @car.fly(tick_seconds)
-  touch = ground.collide(edit @car, @street.blocks(), controls)
-  ground.roll(edit @car, touch, controls, tick_seconds)
-  touch
+spec fn Game.next_motion(self, asked: Controls) -> Motion {
+  moved(@car, @hits(), @street.blocks(), if @is_parked { Controls {} } else { asked })
+}
+
+spec fn falls_freely(before: Car, after: Car) -> Bool {
+  identical(after.velocity, xy(before.velocity.x, before.velocity.y - gravity * tick_seconds))
+    and identical(after.position, before.position + after.velocity * tick_seconds)
+}
+
+// This is given the hits and not the jets, so water that misses the car can't move it.
+fn moved(take car: Car, hits: [Hit], blocks: [Block], controls: Controls) -> Motion {
+  claim if hits.is_empty() and not result.touch.is_touching { falls_freely(old car, result.car) }
+
+  // All of the hits push, for the whole tick.
+  claim water.push.calls.size == 1
+  claim before water.push(_, pushing, seconds) {
+    identical(pushing, hits) and seconds == tick_seconds
+  }
+
+  car.obey(controls, tick_seconds)
+  water.push(edit car, hits, tick_seconds)
+  car.fly(tick_seconds)
+  touch = ground.collide(edit car, blocks, controls)
+  ground.roll(edit car, touch, controls, tick_seconds)
+  Motion { car, touch }
 }
 
 // A hard landing bursts the cracks around it, and knocks the plugs out of blocked holes.

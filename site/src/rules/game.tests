@@ -75,6 +75,27 @@ test "a car whose roof has sunk a little into the road is still hit by the jet u
   expect game.hits().size == 5
 }
 
+test "a car that just misses a jet moves exactly as it would with the water off" {
+  (x, y) = each((7.95, 4.0), (12.05, 4.0), (10.0, 9.0), (7.95, ride_height))
+  var wet = with_car_at(x, y), dry = with_car_at(x, y)
+  dry.network.press(0)
+  for _ in 0..90 {
+    expect wet.hits().is_empty() and not wet.jets().is_empty() and dry.jets().is_empty()
+    _ = wet.tick(Controls {})
+    _ = dry.tick(Controls {})
+    expect wet.car == dry.car
+  }
+}
+
+test "two jets hold up a car that lies across them" {
+  var street = copy yard
+  street.runs[2].x = 12.6
+  var game = Game { ..Game(street), car: Car { position: xy(11.3, 3.0) } }
+  expect game.hits().map(hit => hit.jet.pipe) == [1, 1, 1, 1, 2, 2, 2, 2]
+  _ = play(edit game, Controls {}, 0.2)
+  expect game.car.position.y > 3.3 and game.car.angle.abs() < 0.02
+}
+
 test "a hard landing bursts a crack, which lifts the car" {
   var game = with_car_at(24.5, 5.5)
   expect play(edit game, Controls {}, 6.0) == [:burst(3)]

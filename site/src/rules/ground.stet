@@ -43,7 +43,23 @@ const car_reach = 1.8
 
 data Contact { point: Vector, normal: Vector, depth: F64 }
 
+// Whether all of a ball is outside a block.
+spec fn is_outside(block: Block, center: Vector, radius: F64) -> Bool {
+  nearest = xy(center.x.clamp(block.left, block.right), min(center.y, block.top))
+  (center - nearest).length() >= radius
+}
+
+// Whether the car is in the air, with nothing solid touching it.
+pub spec fn is_clear(car: Car, blocks: [Block]) -> Bool {
+  every block in blocks {
+    is_outside(block, car.position, car_reach)
+      or every ball in balls { is_outside(block, car.place(ball.center), ball.radius) }
+  }
+}
+
 fn contact_with(block: Block, center: Vector, radius: F64) -> Contact? {
+  claim (result is none) == is_outside(block, center, radius)
+
   point = xy(center.x.clamp(block.left, block.right), min(center.y, block.top))
   distance = (center - point).length()
   if distance >= radius { return none }
@@ -60,11 +76,33 @@ fn contact_with(block: Block, center: Vector, radius: F64) -> Contact? {
 }
 
 pub fn collide(edit car: Car, blocks: [Block], controls: Controls) -> Touch {
+  // Only something solid can touch the car, and what doesn't touch it doesn't move it.
+  claim result.is_touching == not is_clear(old car, blocks)
+  claim if not result.is_touching { identical(car, old car) and identical(result, Touch {}) }
+
+  // A landing is on top of a block, at the speed that the car was falling.
+  claim if result.wheels > 0 or result.landing_speed != 0.0 {
+    identical(result.landing_speed, -(old car).velocity.y)
+      and any block in blocks { identical(result.floor, block.top) }
+  }
+
   var touch = Touch {}
   falling_speed = -car.velocity.y
   for block in blocks {
+    invariant if touch.is_touching {
+      not is_clear(old car, blocks)
+    } else {
+      identical(car, old car)
+    }
+
     if contact_with(block, car.position, car_reach) is none { continue }
     for ball in balls {
+      invariant if touch.is_touching {
+        not is_clear(old car, blocks)
+      } else {
+        identical(car, old car)
+      }
+
       contact = contact_with(block, car.place(ball.center), ball.radius) else continue
       is_floor = contact.normal.y > 0.7
       has_grip = is_floor and can_grip(ball.part, car)
@@ -130,6 +168,8 @@ fn apply_impulse(edit car: Car, arm: Vector, impulse: Vector) {
 // Wheels that are on the ground turn with it. A car that has fallen over rocks back onto them when
 // its driver tries to move, so that it's never stuck on its roof.
 pub fn roll(edit car: Car, touch: Touch, controls: Controls, seconds: F64) {
+  claim identical(car.position, old car.position) and identical(car.velocity, old car.velocity)
+
   car.is_on_road = touch.wheels > 0
   if car.is_on_road { car.wheel_speed = car.velocity.x / wheel_radius }
 
