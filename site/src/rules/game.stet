@@ -1,10 +1,12 @@
 // One attempt at a street: the car, the pipes, and what each does to the other.
 import ./car { Car, Controls, gravity }
 import ./ground { Block, Touch }
-import ./network { Network }
+import ./network { Network, is_cut_off, is_weak, jet_height }
 import ./street { Street, meters }
 import ./vector { Vector, xy }
 import ./water { Hit, Jet }
+
+part game_model
 
 // The game moves in equal ticks, so that it plays the same on every screen.
 pub const ticks_a_second = 120
@@ -49,6 +51,14 @@ pub type Game {
   pub readonly has_duck: Bool = false,
   pub readonly is_parked: Bool = false,
 }
+  claim if @turned_valve is some(pipe) {
+    0 <= pipe < @network.pipes.size and @network.fittings[pipe] is :valve(_)
+  }
+
+  // The car only ever starts to settle on an open hole or a valve.
+  claim if @spot is some(:fitting(pipe)) and @rested_ticks < settling_ticks {
+    0 <= pipe < @network.pipes.size and @network.fittings[pipe] is :hole(:open) | :valve(_)
+  }
 
 pub fn Game.new(take street: Street) -> Game {
   network = street.network()
@@ -123,6 +133,55 @@ pub fn Game.tick(edit self, asked: Controls) -> List<Event> {
     falls_freely(old @car, @car)
   }
 
+  // A crack or a plug opens when the car lands hard beside it, and at no other time.
+  spec is_playing = not old @is_parked
+  claim every pipe, was in old @network.fittings {
+    if is_weak(was) {
+      is_opened = is_playing and lands_hard_by(@street.mouth(pipe), motion)
+      @network.fittings[pipe] == if is_opened { :hole(:open) } else { was }
+    }
+  }
+
+  // A hole is blocked, or a valve turned, when the car has settled on it, and at no other time.
+  claim every pipe, was in old @network.fittings {
+    if not is_weak(was) {
+      is_pressed = is_playing and @has_just_settled_on(:fitting(pipe))
+      @network.fittings[pipe] == if is_pressed { network.pressed(was) } else { was }
+    }
+  }
+
+  claim if is_playing { @is_parked == @has_just_settled_on(:bay) }
+
+  // To settle is to rest on one spot, tick after tick.
+  claim if is_playing and @spot is some(spot) {
+    @rests_on(spot, motion.touch)
+      and @rested_ticks == if old @spot == spot { old @rested_ticks + 1 } else { 0 }
+  }
+
+  // No rest goes uncounted, except on a valve that the car hasn't left since it turned it.
+  claim if is_playing and @spot is none { not @rests_on_anything(motion.touch) }
+  claim if is_playing and @turned_valve is some(pipe) {
+    @has_just_settled_on(:fitting(pipe)) or (old @turned_valve == pipe and not @has_left(pipe))
+  }
+
+  // Nothing that the car does in the air changes the pipes.
+  claim if not motion.touch.is_touching { @network.fittings == old @network.fittings }
+
+  // Settling on a leak makes every other jet rise, and opening one makes every other jet fall.
+  // A tick that did both could go either way.
+  claim if is_playing and not is_hard(motion.touch) and @spot is some(:fitting(pipe)) {
+    if @rested_ticks == settling_ticks and (old @network).is_leaking(pipe) {
+      others_rise(old @network, @network, pipe)
+    }
+  }
+
+  claim if @rested_ticks != settling_ticks and has_new_leak(old @network, @network) {
+    others_fall(old @network, @network)
+  }
+
+  // The page saves a result when it hears that the car has parked.
+  claim result.has(:parked) == (@is_parked and is_playing)
+
   var events = List<Event>()
   controls = if @is_parked { Controls {} } else { asked }
   Motion { car, touch } = moved(@car, @hits(), @street.blocks(), controls)
@@ -143,15 +202,6 @@ pub fn Game.tick(edit self, asked: Controls) -> List<Event> {
 
 // The car after one tick, and what it touched on the way.
 data Motion { car: Car, touch: Touch }
-
-spec fn Game.next_motion(self, asked: Controls) -> Motion {
-  moved(@car, @hits(), @street.blocks(), if @is_parked { Controls {} } else { asked })
-}
-
-spec fn falls_freely(before: Car, after: Car) -> Bool {
-  identical(after.velocity, xy(before.velocity.x, before.velocity.y - gravity * tick_seconds))
-    and identical(after.position, before.position + after.velocity * tick_seconds)
-}
 
 // This is given the hits and not the jets, so water that misses the car can't move it.
 fn moved(take car: Car, hits: [Hit], blocks: [Block], controls: Controls) -> Motion {
@@ -182,13 +232,23 @@ fn strike_road(
   claim network.supply == old network.supply and network.pipes == old network.pipes
   claim if not (touch.landing_speed >= hard_speed) { identical(network, old network) }
   claim every pipe, fitting in old network.fittings {
-    network.fittings[pipe] == fitting or network.fittings[pipe] == :hole(:open)
+    is_opened =
+      is_weak(fitting) and is_hard(touch) and stands_by(street.mouth(pipe), x, touch, shock_reach)
+    network.fittings[pipe] == if is_opened { :hole(:open) } else { fitting }
   }
+
+  claim if has_new_leak(old network, network) { others_fall(old network, network) }
 
   if not (touch.landing_speed >= hard_speed) { return }
   for pipe in 0..network.pipes.size {
-    is_weak = network.fittings[pipe] is :crack | :hole(:blocked)
-    if is_weak and is_near(street.mouth(pipe), xy(x, touch.floor), shock_reach) {
+    invariant every other, was in old network.fittings {
+      if was == :hole(:open) { jet_height(network, other) <= jet_height(old network, other) }
+    }
+
+    invariant if has_new_leak(old network, network) { others_fall(old network, network) }
+
+    can_open = network.fittings[pipe] is :crack | :hole(:blocked)
+    if can_open and is_near(street.mouth(pipe), xy(x, touch.floor), shock_reach) {
       network.strike(pipe)
       events.push(:burst(pipe))
     }

@@ -64,8 +64,9 @@ test "driving over a hole doesn't block it" {
   expect game.car.position.x < 9.0
 }
 
-test "a car that's on its roof doesn't block a hole" {
-  var game = Game { ..Game(yard), car: Car { position: xy(4.0, 1.0), angle: 3.1 } }
+test "a car that's on its roof doesn't turn a valve or block a hole" {
+  var game = Game { ..Game(yard), car: Car { position: xy(each(4.0, 10.0), 1.0), angle: 3.1 } }
+  game.network.press(0)
   expect play(edit game, sink, 4.0).is_empty()
 }
 
@@ -106,6 +107,43 @@ test "a hard landing bursts a crack, which lifts the car" {
 test "a soft landing on a crack, or a hard one far from it, opens nothing" {
   var game = each(with_car_at(24.0, 4.0), with_car_at(26.8, 9.0))
   expect play(edit game, Controls {}, 4.0).is_empty()
+}
+
+test "a fall of 3.7 m is a hard landing, and one of 3.3 m isn't" {
+  var hard = with_car_at(24.0, ride_height + 3.7), soft = with_car_at(24.0, ride_height + 3.3)
+  expect play(edit hard, Controls {}, 2.0) == [:burst(3)]
+  expect play(edit soft, Controls {}, 2.0).is_empty()
+}
+
+test "a hard landing opens a crack or a plug that's cut off, and no water comes of it yet" {
+  (x, pipe) = each((24.0, 3), (10.0, 1))
+  var game = with_car_at(x + 2.0, 5.5)
+  game.network.press(0)
+  game.network.press(1)
+  expect play(edit game, Controls {}, 3.0) == [:burst(pipe)]
+  expect game.network.fittings[pipe] == :hole(:open) and game.jets().is_empty()
+}
+
+test "one hard landing opens everything that's in reach" {
+  var street = copy yard
+  street.runs[3].x = 13.5
+  street.runs[2].x = 21.0
+  var game = Game { ..Game(street), car: Car { position: xy(11.75, 5.5) } }
+  game.network.press(1)
+  expect play(edit game, Controls {}, 1.2) == [:burst(1), :burst(3)]
+}
+
+test "it takes 0.7 s of rest to block a hole, even one that's cut off" {
+  var game = with_car_at(11.0, ride_height)
+  game.network.press(0)
+  expect play(edit game, Controls {}, 0.65).is_empty()
+  expect play(edit game, Controls {}, 0.1) == [:blocked(1)]
+}
+
+test "resting beside a hole, or on a crack, changes nothing" {
+  var game = with_car_at(each(11.3, 8.7, 24.0), ride_height)
+  game.network.press(0)
+  expect play(edit game, Controls {}, 3.0).is_empty()
 }
 
 test "a hard landing knocks a plug out" {
