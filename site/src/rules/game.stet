@@ -51,6 +51,7 @@ pub type Game {
   pub readonly has_duck: Bool = false,
   pub readonly is_parked: Bool = false,
 }
+  claim @street.owns(@network)
   claim if @turned_valve is some(pipe) {
     0 <= pipe < @network.pipes.size and @network.fittings[pipe] is :valve(_)
   }
@@ -61,6 +62,8 @@ pub type Game {
   }
 
 pub fn Game.new(take street: Street) -> Game {
+  claim identical(result.street, old street) and result.network == (old street).network()
+
   network = street.network()
   jet = jet_of(street, network, street.start)
   Game { street, network, car: Car { position: xy(jet.x, jet.top - 0.6) } }
@@ -114,6 +117,7 @@ pub fn Game.hits(self) -> List<Hit> {
 
 pub fn Game.tick(edit self, asked: Controls) -> List<Event> {
   // A hole stays a hole, and the pipes and their supply never change.
+  claim identical(@street, old @street)
   claim @network.supply == old @network.supply and @network.pipes == old @network.pipes
   claim every pipe, fitting in old @network.fittings {
     if fitting is :hole(_) { @network.fittings[pipe] is :hole(_) }

@@ -13,8 +13,24 @@ pub table verb_for(fitting: Fitting) -> Literal {
   :joint          => ""
 }
 
+// What each of those verbs leads a player to expect.
+spec fn as_promised(fitting: Fitting) -> Fitting {
+  match fitting {
+    :hole(:open) => :hole(:blocked)
+    :hole(:blocked) | :crack => :hole(:open)
+    :valve(:open) => :valve(:shut)
+    :valve(:shut) => :valve(:open)
+    :joint => :joint
+  }
+}
+
 // The network as it would be once the car had done that to each of these pipes.
 pub fn sketch(take network: Network, changes: Set<Int>) -> Network {
+  claim result.supply == old network.supply and result.pipes == old network.pipes
+  claim every pipe, was in old network.fittings {
+    result.fittings[pipe] == if changes.has(pipe) { as_promised(was) } else { was }
+  }
+
   for pipe in 0..network.pipes.size {
     if not changes.has(pipe) { continue }
     if network.fittings[pipe] is :crack | :hole(:blocked) {

@@ -72,7 +72,21 @@ pub fn Street.bay(self) -> Vector {
   Vector { x: (@garage.left + @garage.right) / 2.0, y: @garage.top }
 }
 
+// Whether a network is this street's, whatever has since been blocked, burst or turned.
+pub spec fn Street.owns(self, network: Network) -> Bool {
+  network.supply == @supply and network.pipes.size == @runs.size and every at, run in @runs {
+    (pipe, fitting) = (network.pipes[at], network.fittings[at])
+    pipe.upstream == run.from
+      and pipe.loss == run.loss
+      and (fitting == :joint) == (run.fitting == :joint)
+      and (fitting is :valve(_)) == (run.fitting is :valve(_))
+  }
+}
+
 pub fn Street.network(self) -> Network {
+  claim @owns(result)
+  claim every at, run in @runs { result.fittings[at] == run.fitting }
+
   pipes = @runs.map(run => {
     elevation = (@surface(run.x) * 100.0).round().to_int_clamped(0, 100_000)
     Pipe { upstream: run.from, loss: run.loss, elevation }
@@ -95,10 +109,19 @@ pub fn Street.label(self, pipe: Int) -> Text {
 
 // The runs that have a hole, a crack or a valve, from left to right.
 pub fn Street.landmarks(self) -> List<Int> {
+  claim is_permutation(
+    result,
+    range_list(0, @runs.size).filter(pipe => @runs[pipe].fitting != :joint),
+  )
+
   List
     .filled_by(@runs.size, pipe => pipe)
     .filter(pipe => @runs[pipe].fitting != :joint)
     .sorted_by(pipe => @runs[pipe].x.ordered_bits())
 }
 
-pub fn meters(centimeters: Int) -> F64 { F64(centimeters) / 100.0 }
+pub fn meters(centimeters: Int) -> F64 {
+  claim if 0 <= centimeters <= 100_000 { (result * 100.0 - F64(centimeters)).abs() <= 1e-9 }
+
+  F64(centimeters) / 100.0
+}
