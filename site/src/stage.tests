@@ -10,10 +10,20 @@ with test_tabs
 const eggshell_row = 6
 const dry_hill = 5
 
-// The window is wide enough to show all of these streets.
+// The window has to be wide enough for the whole street, or the camera would follow the car.
 fn pixel_of(tab: BrowserTab, street: Int, x: F64, y: F64) -> Vector {
   box = tab.bounding_box(css("canvas"))
-  Camera(streets[street], xy(box.width, box.height), none).to_pixels(xy(x, y))
+  size = xy(box.width, box.height)
+  camera = Camera(streets[street], size, none)
+  expect camera == Camera(streets[street], size, Vector {})
+  camera.to_pixels(xy(x, y))
+}
+
+fn open_dry_hill() -> BrowserTab {
+  tab = open_game()
+  tab.resize(1000, 660)
+  go_to(tab, "6. Dry Hill")
+  tab
 }
 
 fn color_of(tab: BrowserTab, street: Int, x: F64, y: F64) -> TestColor {
@@ -28,6 +38,7 @@ fn jet_ends_at(tab: BrowserTab, x: F64, top: F64) -> Bool {
 }
 
 const open_color = TestColor { r: 127, g: 224, b: 255, a: 255 }
+const empty_color = TestColor { r: 44, g: 40, b: 56, a: 255 }
 const blocked_color = TestColor { r: 255, g: 165, b: 61, a: 255 }
 
 test "jets are drawn as high as their markers say, before and after a plug" {
@@ -54,10 +65,48 @@ test "a jet is drawn up to the car that it hits, and no further" {
 }
 
 test "a pipe is drawn full as far as a shut valve, and empty beyond it" {
-  tab = open_game()
-  go_to(tab, "6. Dry Hill")
+  tab = open_dry_hill()
   expect color_of(tab, dry_hill, 6.0, -4.4) == TestColor { r: 31, g: 159, b: 224, a: 255 }
-  expect color_of(tab, dry_hill, 6.0, -6.3) == TestColor { r: 44, g: 40, b: 56, a: 255 }
+  expect color_of(tab, dry_hill, 6.0, -6.3) == empty_color
+}
+
+test "a hole that's cut off has an empty riser and no jet, and keeps its marker" {
+  tab = open_dry_hill()
+  expect color_of(tab, dry_hill, 9.5, -2.3).b > 220 and color_of(tab, dry_hill, 9.5, 1.5).b > 220
+  for (x, road) in [(27.0, 3.0), (33.0, 3.0), (39.0, 5.0)] {
+    for y in [-5.0, -4.5, -4.0] { expect color_of(tab, dry_hill, x, y) == empty_color }
+    expect color_of(tab, dry_hill, x, road + 1.5).b < 220
+    expect color_of(tab, dry_hill, x - 1.4, road - 0.9) == open_color
+    expect heading_width(tab, dry_hill, x, road) > 1.0
+  }
+}
+
+// How wide the first line of letters is on the marker of a hole at `x`, in meters.
+fn heading_width(tab: BrowserTab, street: Int, x: F64, road: F64) -> F64 {
+  inked = List.filled_by(59, step => step).filter(step => {
+    color_of(tab, street, x - 1.45 + F64(step) * 0.05, road - 1.1).g < 110
+  })
+
+  F64((inked.last() else 0) - (inked.first() else 0)) * 0.05
+}
+
+test "a marker's letters grow from OPEN to BLOCKED with its hole, and not with a plan" {
+  set_time_limit(120s)
+  tab = open_game()
+  go_to(tab, "7. Eggshell Row")
+  open_width = heading_width(tab, eggshell_row, 5.0, 0.0)
+  expect open_width > 1.0
+
+  tab.press("p")
+  wait(200ms)
+  click_at(tab, 5.0, -1.3)
+  expect has_label_at(tab, 33.0, 11.1)
+  expect heading_width(tab, eggshell_row, 5.0, 0.0).is_near(open_width, 0.15)
+  expect color_of(tab, eggshell_row, 3.6, -0.9).b > 200
+
+  tab.press("p")
+  hold(tab, "down", 7s)
+  expect heading_width(tab, eggshell_row, 5.0, 0.0) > open_width + 0.4
 }
 
 fn click_at(tab: BrowserTab, x: F64, y: F64) {

@@ -1,6 +1,6 @@
 // The cutaway: pipes, the pump, and the fitting and marker at the end of each pipe.
 import ../rules/marker { Marker, Status, markers }
-import ../rules/network { Network }
+import ../rules/network { Network, is_cut_off }
 import ../rules/street { Street }
 import ../rules/vector { Vector, xy }
 import ./brush { Brush, ink, white }
@@ -18,10 +18,32 @@ pub table color_of(status: Status) -> Literal {
   :valve_shut => "#ff8080"
 }
 
-// A length of pipe as it's drawn. `flow` is how many leaks it feeds.
-data Stretch { path: List<Vector>, bore: F64, is_wet: Bool, flow: Int }
+// A pipe, or the riser at its end, as it's drawn. `flow` is how many leaks it feeds.
+data Stretch { pipe: Int, path: List<Vector>, bore: F64, is_wet: Bool, flow: Int }
+
+spec fn Stretch.is_true(self, network: Network) -> Bool {
+  0 <= @pipe < network.pipes.size
+    and if is_cut_off(network, @pipe) { not @is_wet and @flow == 0 } else { @is_wet }
+}
 
 pub fn draw(brush: Brush, street: Street, network: Network, time: F64) {
+  proved require street.owns(network)
+
+  // Every hole, crack and valve gets a marker, and every marker is true.
+  claim every pipe, fitting in network.fittings {
+    if fitting != :joint {
+      any draw_marker(_, marker) returned _ { marker.pipe == pipe }
+    }
+  }
+
+  claim before draw_marker(_, marker) { marker.is_true(street, network) }
+
+  // Pipes and risers are drawn full unless they're cut off, and then they're empty and still.
+  claim before draw_bore(_, stretch, _) { stretch.is_true(network) }
+  claim every pipe in 0..network.pipes.size {
+    any draw_bore(_, stretch, _) returned _ { stretch.pipe == pipe }
+  }
+
   shown = markers(street, network)
   var stretches = List.filled_by(street.runs.size, pipe => stretch_of(street, network, pipe))
   for marker in shown {
@@ -51,6 +73,7 @@ fn stretch_of(street: Street, network: Network, pipe: Int) -> Stretch {
   end = end_of(street, pipe)
   start = if pipe == 0 { xy(street.pump_x, end.y) } else { end_of(street, run.from) }
   Stretch {
+    pipe,
     path: [start, xy(start.x, end.y), end],
     bore: if pipe == 0 { 0.6 } else if run.loss >= 100 { 0.17 } else { 0.4 },
     is_wet: network.is_supplied(pipe),
@@ -65,11 +88,20 @@ fn rise_of(street: Street, pipe: Int) -> List<Vector> {
 
 fn riser_of(street: Street, marker: Marker) -> Stretch {
   path = rise_of(street, marker.pipe)
-  Stretch { path, bore: riser_bore, is_wet: marker.is_supplied, flow: Int(marker.height > 0) }
+  Stretch {
+    pipe: marker.pipe,
+    path,
+    bore: riser_bore,
+    is_wet: marker.is_supplied,
+    flow: Int(marker.height > 0),
+  }
 }
 
 // Bubbles run along a pipe faster the more leaks it feeds.
 fn draw_bore(brush: Brush, stretch: Stretch, time: F64) {
+  claim Brush.line(color: if stretch.is_wet { wet } else { dry }) called
+  claim before Brush.line(_, color, _, _) { stretch.is_wet or stretch.flow != 0 or color == dry }
+
   brush.line(if stretch.is_wet { wet } else { dry }, stretch.bore, stretch.path)
   if stretch.flow == 0 { return }
   brush.dashed(0.25, 0.75, -time * (0.8 + 0.7 * F64(stretch.flow)), () => {
@@ -126,6 +158,12 @@ fn draw_gate(brush: Brush, status: Status) {
 }
 
 fn draw_marker(brush: Brush, marker: Marker) {
+  claim Brush.box(color: color_of(marker.status)) called
+
+  // A hole's marker spells out which it is, and nothing else is written on it but its reading.
+  claim if marker.status == :open { writes_only(marker, "{marker.label} OPEN") }
+  claim if marker.status == :blocked { writes_only(marker, "{marker.label} BLOCKED") }
+
   (heading, reading) = match marker.status.word.upper_ascii().cut(' ') {
     (kind, some(state)) => ("{kind} {marker.label}", some("{state}"))
     (state, none) => ("{marker.label} {state}", marker.reading())
@@ -136,4 +174,11 @@ fn draw_marker(brush: Brush, marker: Marker) {
   brush.stroke(ink, 0.08)
   brush.text(ink, heading, xy(0.0, 0.25), 0.52, room: 2.9)
   if reading is some(words) { brush.text(ink, words, xy(0.0, -0.33), 0.52) }
+}
+
+spec fn writes_only(marker: Marker, heading: Str) -> Bool {
+  Brush.text(words: heading) called
+    and every Brush.text(_, _, words, _, _, _) returned _ {
+      words == heading or marker.reading() == words
+    }
 }

@@ -10,6 +10,18 @@ import ./vehicle
 
 // `time` is in seconds, and only moves things that are decoration.
 pub fn draw(brush: Brush, camera: Camera, game: Game, time: F64) {
+  // The cutaway shows the game's own network.
+  claim pipes.draw called
+  claim before pipes.draw(_, street, network, _) {
+    identical(street, game.street) and identical(network, game.network)
+  }
+
+  // The jets that are drawn are exactly those that the network is throwing.
+  claim jets.draw.calls.size == game.jets().size
+  claim before jets.draw(_, jet, hits, _) {
+    identical(game.jets().get(jets.draw.calls.size), some(jet)) and identical(hits, game.hits())
+  }
+
   solids.draw(brush, camera, game.street)
   pipes.draw(brush, game.street, game.network, time)
 
