@@ -1,5 +1,6 @@
 // Steps and questions that the page tests share.
 import test_tabs { BrowserTab, css, open_tab, role, wait }
+import ./rules/car { Controls }
 
 // Every frame is really painted, so the tests use a small window and few frames.
 pub fn open_game() -> BrowserTab {
@@ -34,4 +35,29 @@ pub fn finish_first_street(tab: BrowserTab, pause: Duration) {
     hold(tab, "right", 800ms)
     wait(pause)
   }
+}
+
+// Holds the keys for each of these controls in turn, for a tenth of a second each.
+pub fn replay(tab: BrowserTab, log: [Controls]) {
+  var held = List<Text>()
+  for controls in log {
+    keys = keys_for(controls)
+    for key in held.filter(key => not keys.has(key)) { tab.key_up(key) }
+    for key in keys.filter(key => not held.has(key)) { tab.key_down(key) }
+    held = keys
+    wait(100ms)
+  }
+
+  for key in held { tab.key_up(key) }
+}
+
+fn keys_for(controls: Controls) -> List<Text> {
+  var keys = List<Text>()
+  if controls.lean != :neither { keys.push(controls.lean.name) }
+  if controls.wheels != :neither {
+    keys.push(if controls.wheels == :left { "a" } else { "d" })
+  }
+
+  if controls.is_sunroof_open { keys.push("down") }
+  keys
 }

@@ -1,5 +1,10 @@
 import test_tabs { css, wait }
-import ./helpers { clock, finish_first_street, go_to, hold, marker_texts, open_game, whereabouts }
+import ./helpers {
+  clock, finish_first_street, go_to, hold, marker_texts, open_game, replay, whereabouts,
+}
+import ./rules/car { Controls }
+import ./rules/game { Game }
+import ./rules/pilot { drive_and_log, routes }
 
 with test_tabs
 
@@ -20,6 +25,30 @@ test "parking shows the result, saves it and leads to the next street" {
   tab.click("Streets")
   expect tab.texts(css(".tile small"))[..2] == ["Best {time}", "Not parked yet"]
   expect tab.is_visible("3 of 24 stars")
+}
+
+test "the last street's result leads to the list, since there's no next street" {
+  set_time_limit(240s)
+  var game = Game(streets[7]), log = List<Controls>()
+  expect drive_and_log(edit game, routes[7], edit log) is none
+
+  tab = open_game()
+  go_to(tab, "8. Waterworks Tower")
+  tab.press("r")
+  replay(tab, log)
+  wait(300ms)
+  expect marker_texts(tab) == [
+    "A blocked, cut off", "B blocked, cut off", "C open, cut off", "D blocked, cut off",
+    "E open, cut off", "1 valve shut", "F open, 16.8 m",
+  ]
+  expect tab.texts(css(".result h2")) == ["The best space in town!"]
+  expect tab.texts(css(".result button")) == ["Try again", "See all streets"]
+  time = clock(tab)
+  expect time == words.clock(game.ticks)
+  expect tab.texts(css(".goals .met")) == ["On the roof", "Duck rescued", "{time} (par 55)"]
+
+  tab.press("enter")
+  expect tab.is_visible("3 of 24 stars") and tab.texts(css(".tile small"))[7] == "Best {time}"
 }
 
 test "a slow finish misses the star for par" {

@@ -5,17 +5,42 @@ import ./game { Game, ticks_a_second }
 // A hole, a crack or a valve is named by its label.
 pub type Move = ride(Text) | settle(Text) | smash(Text) | grab_duck | park
 
+// For each street, a way to collect its duck and park.
+pub const routes: List<List<Move>> = [
+  [:ride("B"), :ride("C"), :ride("D"), :park],
+  [:settle("A"), :ride("B"), :settle("B"), :ride("C"), :park],
+  [:ride("B"), :settle("B"), :ride("A"), :ride("C"), :settle("C"), :ride("D"), :ride("E"), :park],
+  [:settle("A"), :ride("B"), :settle("B"), :ride("C"), :smash("D"), :ride("D"), :park],
+  [:ride("B"), :ride("C"), :settle("1"), :ride("D"), :grab_duck, :ride("D"), :park],
+  [
+    :ride("A"), :settle("1"), :settle("A"), :ride("B"), :ride("C"), :settle("C"), :ride("D"),
+    :ride("E"), :park,
+  ],
+  [:ride("C"), :ride("E"), :grab_duck, :ride("E"), :ride("G"), :ride("I"), :park],
+  [
+    :settle("A"), :ride("B"), :settle("B"), :ride("C"), :ride("D"), :settle("D"), :ride("E"),
+    :settle("1"), :smash("F"), :ride("F"), :park,
+  ],
+]
+
 const reaction_ticks = 12
 const patience_seconds = 20
 
 // Returns the first move that the driver couldn't make, if any.
 pub fn drive(edit game: Game, moves: [Move]) -> Move? {
+  var unread = List<Controls>()
+  drive_and_log(edit game, moves, edit unread)
+}
+
+// Also adds the controls that the driver held for each tenth of a second to `log`.
+pub fn drive_and_log(edit game: Game, moves: [Move], edit log: List<Controls>) -> Move? {
   for move in moves {
     before = copy game
     var ticks = 0
     while not is_done(move, before, game) {
       if ticks > patience_seconds * ticks_a_second { return move }
       controls = controls_for(move, game)
+      log.push(controls)
       for _ in 0..reaction_ticks { _ = game.tick(controls) }
       ticks += reaction_ticks
     }

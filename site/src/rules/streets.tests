@@ -1,27 +1,9 @@
 import random
 import ./car { Controls, Side }
 import ./game { Game, ticks_a_second }
-import ./pilot { Move, drive }
+import ./pilot { drive, routes }
 import ./vector { Vector }
 import ./water { stream_offsets }
-
-// For each street, a way to collect its duck and park.
-const routes: List<List<Move>> = [
-  [:ride("B"), :ride("C"), :ride("D"), :park],
-  [:settle("A"), :ride("B"), :settle("B"), :ride("C"), :park],
-  [:ride("B"), :settle("B"), :ride("A"), :ride("C"), :settle("C"), :ride("D"), :ride("E"), :park],
-  [:settle("A"), :ride("B"), :settle("B"), :ride("C"), :smash("D"), :ride("D"), :park],
-  [:ride("B"), :ride("C"), :settle("1"), :ride("D"), :grab_duck, :ride("D"), :park],
-  [
-    :ride("A"), :settle("1"), :settle("A"), :ride("B"), :ride("C"), :settle("C"), :ride("D"),
-    :ride("E"), :park,
-  ],
-  [:ride("C"), :ride("E"), :grab_duck, :ride("E"), :ride("G"), :ride("I"), :park],
-  [
-    :settle("A"), :ride("B"), :settle("B"), :ride("C"), :ride("D"), :settle("D"), :ride("E"),
-    :settle("1"), :smash("F"), :ride("F"), :park,
-  ],
-]
 
 test "every street can be finished with its duck, within its par time" {
   expect routes.size == streets.size
