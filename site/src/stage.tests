@@ -9,6 +9,7 @@ with test_tabs
 
 const eggshell_row = 6
 const dry_hill = 5
+const waterworks_tower = 7
 
 // The window has to be wide enough for the whole street, or the camera would follow the car.
 fn pixel_of(tab: BrowserTab, street: Int, x: F64, y: F64) -> Vector {
@@ -39,6 +40,8 @@ fn jet_ends_at(tab: BrowserTab, x: F64, top: F64) -> Bool {
 
 const open_color = TestColor { r: 127, g: 224, b: 255, a: 255 }
 const empty_color = TestColor { r: 44, g: 40, b: 56, a: 255 }
+const plug_color = TestColor { r: 201, g: 121, b: 31, a: 255 }
+const shut_color = TestColor { r: 255, g: 128, b: 128, a: 255 }
 const blocked_color = TestColor { r: 255, g: 165, b: 61, a: 255 }
 
 test "jets are drawn as high as their markers say, before and after a plug" {
@@ -49,12 +52,14 @@ test "jets are drawn as high as their markers say, before and after a plug" {
   expect jet_ends_at(tab, 12.0, 8.2) and jet_ends_at(tab, 33.0, 10.0)
   expect not is_water(tab, 15.5, 2.0)
   expect color_of(tab, eggshell_row, 3.6, -0.9) == open_color
+  expect color_of(tab, eggshell_row, 5.0, -0.3) != plug_color
 
   hold(tab, "down", 7s)
   expect marker_texts(tab)[2] == "C open, 9.9 m" and marker_texts(tab)[8] == "I open, 11.1 m"
   expect jet_ends_at(tab, 12.0, 9.9) and jet_ends_at(tab, 33.0, 11.1)
   expect not is_water(tab, 5.0, 4.5)
   expect color_of(tab, eggshell_row, 3.52, -1.08) == blocked_color
+  expect color_of(tab, eggshell_row, 5.0, -0.3) == plug_color
 }
 
 test "a jet is drawn up to the car that it hits, and no further" {
@@ -64,10 +69,26 @@ test "a jet is drawn up to the car that it hits, and no further" {
   expect is_water(tab, 5.0, 1.0) and not is_water(tab, 5.0, 7.5)
 }
 
+test "a jet on a terrace is drawn from the terrace, as high as its marker says" {
+  tab = open_game()
+  tab.resize(1100, 720)
+  go_to(tab, "8. Waterworks Tower")
+  hold(tab, "right", 800ms)
+  wait(1500ms)
+  expect marker_texts(tab)[0] == "A open, 2.7 m"
+  for (y, is_wet) in [(2.5, true), (4.4, true), (5.1, false), (6.2, false)] {
+    expect (color_of(tab, waterworks_tower, 4.0, y).b > 220) == is_wet
+  }
+}
+
 test "a pipe is drawn full as far as a shut valve, and empty beyond it" {
   tab = open_dry_hill()
   expect color_of(tab, dry_hill, 6.0, -4.4) == TestColor { r: 31, g: 159, b: 224, a: 255 }
   expect color_of(tab, dry_hill, 6.0, -6.3) == empty_color
+
+  // The gate lies across its pipe.
+  expect color_of(tab, dry_hill, 3.0, -4.1) == shut_color
+  expect color_of(tab, dry_hill, 3.3, -4.4) != shut_color
 }
 
 test "a hole that's cut off has an empty riser and no jet, and keeps its marker" {

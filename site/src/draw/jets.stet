@@ -9,7 +9,24 @@ import ./brush { Brush, scatter, white }
 const deep = "#2ab4f0"
 const pale = "#b8efff"
 
+// A stream that hits nothing ends this far under its jet's top, and foam makes up the rest.
+const foam_depth = 0.3
+
+spec fn is_stream_end(end: Vector, jet: Jet, hits: [Hit]) -> Bool {
+  if every hit in hits { hit.jet.pipe != jet.pipe or hit.point.x != end.x } {
+    identical(end.y, jet.top - foam_depth)
+  } else {
+    any hit in hits { hit.jet.pipe == jet.pipe and identical(hit.point, end) }
+  }
+}
+
 pub fn draw(brush: Brush, jet: Jet, all_hits: [Hit], time: F64) {
+  // Each stream is drawn up to the car if it hits, and otherwise to the top of its jet.
+  claim draw_column called
+  claim before draw_column(_, _, ends) {
+    ends.size == stream_offsets.size and every end in ends { is_stream_end(end, jet, all_hits) }
+  }
+
   hits = all_hits.filter(hit => hit.jet.pipe == jet.pipe)
   tops = stream_offsets.map(offset => stream_top(jet, offset, hits))
   draw_column(brush, jet, tops)
@@ -31,7 +48,7 @@ pub fn draw(brush: Brush, jet: Jet, all_hits: [Hit], time: F64) {
 
 fn stream_top(jet: Jet, offset: F64, hits: [Hit]) -> Vector {
   x = jet.x + offset
-  hits.first_where(hit => hit.point.x == x)?.point else xy(x, jet.top - 0.3)
+  hits.first_where(hit => hit.point.x == x)?.point else xy(x, jet.top - foam_depth)
 }
 
 fn draw_column(brush: Brush, jet: Jet, tops: [Vector]) {

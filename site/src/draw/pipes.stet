@@ -163,6 +163,12 @@ fn draw_marker(brush: Brush, marker: Marker) {
   // A hole's marker spells out which it is, and nothing else is written on it but its reading.
   claim if marker.status == :open { writes_only(marker, "{marker.label} OPEN") }
   claim if marker.status == :blocked { writes_only(marker, "{marker.label} BLOCKED") }
+  claim if marker.status is :open | :blocked and marker.reading() is some(reading) {
+    Brush.text(words: reading) called
+  }
+
+  claim if marker.status == :valve_open { Brush.text(words: "OPEN") called }
+  claim if marker.status == :valve_shut { Brush.text(words: "SHUT") called }
 
   (heading, reading) = match marker.status.word.upper_ascii().cut(' ') {
     (kind, some(state)) => ("{kind} {marker.label}", some("{state}"))

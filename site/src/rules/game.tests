@@ -44,6 +44,11 @@ test "the jets stand where their holes are, as high as the network says" {
   expect yard.landmarks().map(pipe => yard.label(pipe)) == ["1", "A", "B", "C", "D"]
 }
 
+test "a fitting comes out on top of whatever stands over it" {
+  expect [28.9, 29.0, 35.0, 35.1, 45.0].map(x => yard.surface(x)) == [0.0, 2.0, 2.0, 0.0, 8.0]
+  expect yard.network().pipes.map(pipe => pipe.elevation) == [0, 0, 0, 0, 200]
+}
+
 test "nothing happens, and the clock waits, until the driver does something" {
   var game = Game(yard)
   expect play(edit game, Controls {}, 10.0).is_empty() and game.ticks == 0
@@ -115,6 +120,19 @@ test "a fall of 3.7 m is a hard landing, and one of 3.3 m isn't" {
   expect play(edit soft, Controls {}, 2.0).is_empty()
 }
 
+test "a hard landing reaches a crack 2.3 m away, on either side, and not one 2.5 m away" {
+  side = each(-1.0, 1.0)
+  var near = with_car_at(24.0 + side * 2.3, 5.5), far = with_car_at(24.0 + side * 2.5, 5.5)
+  expect play(edit near, Controls {}, 2.0).has(:burst(3))
+  expect not play(edit far, Controls {}, 2.0).has(:burst(3))
+}
+
+test "a hard landing on the roof or the nose counts too" {
+  angle = each(math.pi, 1.6, -1.6)
+  var game = Game { ..Game(yard), car: Car { position: xy(24.0, 6.5), angle } }
+  expect play(edit game, Controls {}, 1.5) == [:burst(3)]
+}
+
 test "a hard landing opens a crack or a plug that's cut off, and no water comes of it yet" {
   (x, pipe) = each((24.0, 3), (10.0, 1))
   var game = with_car_at(x + 2.0, 5.5)
@@ -138,6 +156,18 @@ test "it takes 0.7 s of rest to block a hole, even one that's cut off" {
   game.network.press(0)
   expect play(edit game, Controls {}, 0.65).is_empty()
   expect play(edit game, Controls {}, 0.1) == [:blocked(1)]
+}
+
+test "a car that's rolling or tipped up hasn't begun to settle" {
+  (speed, angle, is_settling) =
+    each((0.6, 0.0, true), (1.1, 0.0, false), (0.0, 0.3, true), (0.0, 0.4, false))
+
+  // The lower wheel is just touching the road.
+  height = 0.39 + 0.5 * angle.cos() + 0.95 * angle.sin()
+  car = Car { position: xy(4.0, height), velocity: xy(speed, 0.0), angle }
+  var game = Game { ..Game(yard), car }
+  _ = game.tick(Controls {})
+  expect game.car.is_on_road and (game.spot == :fitting(0)) == is_settling
 }
 
 test "resting beside a hole, or on a crack, changes nothing" {

@@ -20,6 +20,13 @@ pub fn Records.add(edit self, name: Str, run: Record) {
     @by_street.get(street) is some(best) and is_as_good(best, was)
   }
 
+  // Nothing is awarded that no attempt earned.
+  claim every street, best in @by_street {
+    was = (old @by_street).get(street)
+    (was?.ticks == best.ticks or (street == name and run.ticks == best.ticks))
+      and (was?.has_duck == best.has_duck or (street == name and run.has_duck == best.has_duck))
+  }
+
   was = @by_street.get(name) else run
   @by_street[name] = Record {
     ticks: min(was.ticks, run.ticks),

@@ -41,6 +41,11 @@ pub data Street {
 const wall_height = 1000.0
 
 pub fn Street.blocks(self) -> List<Block> {
+  claim any block in result { identical(block, @garage) }
+  claim every prop in @props {
+    any block in result { identical(block, prop.block) }
+  }
+
   var blocks: List<Block> = [
     Block { left: -10.0, right: @width + 10.0, top: 0.0 },
     Block { left: -10.0, right: 0.0, top: wall_height },

@@ -138,6 +138,8 @@ fn push_at(edit car: Car, hit: Hit, seconds: F64) {
 // A stream pushes harder the faster it's rising past the car, and never pulls. A leaning car's
 // raised end cups the water, which gives it a kick as it leaves.
 fn lift_of(hit: Hit, car: Car) -> F64 {
+  claim not (result < 0.0)
+
   depth = hit.jet.top - hit.point.y
   kick = (car.lean * (car.position.x - hit.point.x)).clamp(0.0, 0.7)
   speed = full_speed * min(depth / slowing_depth + kick, 1.0).sqrt()
