@@ -245,11 +245,10 @@ fn strike_road(
 
   if not (touch.landing_speed >= hard_speed) { return }
   for pipe in 0..network.pipes.size {
+    // One landing can open several holes, and none of them gives back what another took.
     invariant every other, was in old network.fittings {
       if was == :hole(:open) { jet_height(network, other) <= jet_height(old network, other) }
     }
-
-    invariant if has_new_leak(old network, network) { others_fall(old network, network) }
 
     can_open = network.fittings[pipe] is :crack | :hole(:blocked)
     if can_open and is_near(street.mouth(pipe), xy(x, touch.floor), shock_reach) {

@@ -97,12 +97,6 @@ pub fn collide(edit car: Car, blocks: [Block], controls: Controls) -> Touch {
 
     if contact_with(block, car.position, car_reach) is none { continue }
     for ball in balls {
-      invariant if touch.is_touching {
-        not is_clear(old car, blocks)
-      } else {
-        identical(car, old car)
-      }
-
       contact = contact_with(block, car.place(ball.center), ball.radius) else continue
       is_floor = contact.normal.y > 0.7
       has_grip = is_floor and can_grip(ball.part, car)

@@ -66,7 +66,7 @@ pub fn Network.feeds(self, pipe: Int, target: Int) -> Bool {
 pub fn Network.is_supplied(self, pipe: Int) -> Bool {
   require 0 <= pipe < @pipes.size
   claim result == is_wet(@pipes, @fittings, pipe)
-  claim result == not is_cut_off(self, pipe) by { only_a_valve_cuts_off(self, pipe) }
+  claim result == not is_cut_off(self, pipe)
 
   var at = pipe
   while at > 0 {
@@ -119,7 +119,7 @@ fn Network.pressure_lost(self, pipe: Int) -> Int {
 pub fn Network.height(self, pipe: Int) -> Int {
   require 0 <= pipe < @pipes.size
   claim result == jet_height(self, pipe)
-  claim if is_cut_off(self, pipe) { result == 0 } by { only_a_valve_cuts_off(self, pipe) }
+  claim if is_cut_off(self, pipe) { result == 0 }
 
   if not @is_leaking(pipe) { return 0 }
   max(0, @supply - @pressure_lost(pipe) - @pipes[pipe].elevation)

@@ -152,7 +152,6 @@ proof fn bursting_lowers_the_rest(before: Network, after: Network, burst: Int, o
   claim jet_height(after, other) <= max(0, jet_height(before, other) - 1)
 
   only_a_valve_cuts_off(before, burst)
-  plug_dries_nothing(before.pipes, after.fittings, before.fittings, burst, burst)
   if jet_height(after, other) > 0 { plugging_raises_the_rest(after, before, burst, other) }
 }
 

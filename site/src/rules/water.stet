@@ -103,6 +103,7 @@ pub fn find_hits(outline: [Vector], jets: [Jet]) -> List<Hit> {
 
   var hits = List<Hit>()
   for done, jet in jets {
+    // The jets so far have all of their hits, and this one's are added a stream at a time.
     invariant identical(hits, all_hits(outline, jets[..done]))
 
     spec earlier = hits
