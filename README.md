@@ -31,37 +31,64 @@ each loses a fixed height of water for every leak that it feeds. Jets change hei
 
 **Jet heights always come from the shared network.** No height is stored.
 - Proved: for any tree of pipes, a jet's height is the supply, less the losses along its route and
-  the height of its hole, and is never negative. Blocking a leak raises every other running jet. Any
-  jet that hits the car is one that the network is throwing at that moment.
-- Only tested: turning a street's layout into a network, and drawing each jet at its height.
+  the height of its hole, and is never negative. A game keeps its street's supply and pipes
+  throughout. The jets that can hit the car, and those that are drawn, are exactly the ones that the
+  network is throwing at that moment.
+- Proved: settling on a leak makes every other running jet rise. Bursting a crack or knocking out a
+  plug makes every other running jet fall, unless its pipe is cut off. This leaves out a tick in which
+  the car both lands hard and finishes settling.
+- Only tested: the height of the ground at a hole, and that the canvas shows a jet at its height.
 
 **A pipe that's cut off gives nothing.**
-- Proved: there's no jet anywhere beyond a shut valve, or at anything but an open hole.
-- Only tested: that such a pipe is drawn empty.
+- Proved: a pipe is dry exactly when there's a shut valve between it and the supply. Nothing flows in
+  it and it has no jet, and blocking or opening its hole changes no other jet. Nor is there a jet at
+  anything but an open hole.
+- Proved: a pipe or a riser is drawn full unless it's cut off, and then it's drawn empty and still.
+- Only tested: where those are drawn, and that a hole has a riser at all.
 
 **Water pushes the car only where it hits.**
-- Proved: every hit is in one of a jet's five streams, between its hole and its top, and lies between
-  the two corners of an edge of the car. With no hits, the water's push leaves the car as it was.
-- Only tested: that a hit is exactly where its stream first touches the car, that none is missed, how
-  hard it pushes, and that the game applies the push. The spray is decoration.
+- Proved: every hit is in one of a jet's five streams, and lies between the two corners of an edge of
+  the car. A stream runs from 20 cm down its hole to the top of its jet, since a tumbling car's corners
+  dip a little into the road. Each stream that reaches the car's underside hits it once, whichever jet
+  it belongs to, and each hit pushes once.
+- Proved: in a whole tick, the jets affect the car only through those hits. If nothing hits it and
+  nothing solid touches it, it falls freely, however near it is to a jet.
+- Proved: a jet's column is drawn up to the car where it hits, and otherwise to the foam at its top.
+- Only tested: the car's outline, exactly where on an edge a stream meets it, that no stream gets
+  into the car unnoticed, and how hard a hit pushes. The spray is decoration.
 
 **Each hole is open or blocked, and its marker says which.** A crack isn't a hole until it bursts.
-- Proved: a hole stays a hole throughout a game. The marker that's worked out for it says "open"
-  exactly when it's open, and "blocked" exactly when it's blocked. No jet runs at any other marker.
-- Only tested: that the canvas and the screen reader's list show those markers, and that a plan
-  leaves them alone. The tests read a drawn marker's color, and not its letters.
+- Proved: a hole stays a hole throughout a game. Until the car is parked, a crack or a plug opens when
+  the car lands hard beside it, and at no other time. A hole is blocked, or a valve turned, when the car
+  has rested on it for long enough without a break, and at no other time. Being cut off makes no
+  difference to either. If two things are in reach, it's only proved that the car rests on one of them.
+- Proved: every hole has a marker drawn for it, even if it's cut off. That's lettered OPEN if the hole
+  is open and BLOCKED if it's blocked, with nothing else but its label and its reading. The sentence
+  for a screen reader says the same. No jet runs at any other marker.
+- Only tested: which collisions count as a landing or as standing on the wheels, and the limits
+  themselves, such as 0.7 s of rest and a fall of 3.5 m. The claims take those from the code.
+- Only tested: that each marker is in its place and can be seen, that the page lists all the
+  sentences, and that a plan leaves both alone.
 
-It's also proved that parking freezes the time and the duck, and that adding a result to the records
-never loses a best time or a duck.
+The proofs about drawing stop at the calls to draw/brush.stet, and to `draw_column` for a jet. They say
+which words, colors and heights are asked for. Tests then read pixels from the canvas, where they tell
+OPEN from BLOCKED by color and by the width of the letters. Every proof is about calls that return, and
+a street whose pipes aren't a tree panics when it starts.
 
-The rest is only tested: collisions, when a car has settled or landed hard, the plan, the controls
+It's also proved that the car parks when it has settled in the bay and at no other time, that parking
+freezes the time and the duck, and that a plan makes just the changes that were picked. Adding a result
+to the records never loses a best time or a duck, and never awards one that wasn't earned.
+
+The rest is only tested: bouncing and driving, the duck, the stars, the plan's verdict, the controls
 and saving. A test driver with a player's controls finishes every street, with its duck and within
-par. No test listens to the sound, or opens the last street's result card.
+par. Its keys for the last street are replayed in the page, which has to finish in the same time. No
+test listens to the sound, or checks that muting silences it.
 
 ## The code
 
 - site/src/rules has the game, with no vars or views. Start at network.stet, water.stet and
-  game.stet. The streets are in streets.stet.
+  game.stet. The streets are in streets.stet. The two files that end in _model.stet define the words
+  that the claims use.
 - site/src/draw paints the canvas, and changes nothing.
 - The rest of site/src is the page. play.stet has the state, and app.stet the outermost view.
 
