@@ -70,3 +70,16 @@ test "marks on a long street don't follow the player to a short one" {
   tab.press("p")
   expect outcomes(tab) == ["5.8 m", "5.0 m", "4.6 m"]
 }
+
+test "reading the help keeps the plan, and the game stays paused" {
+  tab = open_game()
+  hold(tab, "d", 300ms)
+  tab.press("p")
+  choose(tab, "Block A")
+  time = clock(tab)
+  tab.press("?")
+  tab.press("escape")
+  wait(1s)
+  expect clock(tab) == time
+  expect tab.texts(css(".choice[aria-pressed=true] b")) == ["Block A"]
+}
