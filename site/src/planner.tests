@@ -83,3 +83,19 @@ test "reading the help keeps the plan, and the game stays paused" {
   expect clock(tab) == time
   expect tab.texts(css(".choice[aria-pressed=true] b")) == ["Block A"]
 }
+
+test "opening any dialog and closing it again leaves the page as it was" {
+  set_time_limit(120s)
+  tab = open_game()
+  hold(tab, "d", 300ms)
+  if each(false, true) {
+    tab.press("p")
+    choose(tab, "Block B")
+  }
+
+  before = tab.screen()
+  tab.click(each("Help", "Streets"))
+  wait(500ms)
+  if each(false, true) { tab.press("escape") } else { tab.click("Close") }
+  expect tab.screen() == before
+}
