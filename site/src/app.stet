@@ -57,8 +57,8 @@ view Page() {
       <Readout/>
     </div>
     if play.mode == :planning { <planner.Choices/> } else { <Pads/> }
-    if play.mode == :streets { <StreetList/> }
-    if play.mode == :help { <Help><shortcuts.Sheet commands={commands}/></Help> }
+    if play.dialog == :streets { <StreetList/> }
+    if play.dialog == :help { <Help><shortcuts.Sheet commands={commands}/></Help> }
   </main>
 }
 

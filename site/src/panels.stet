@@ -45,7 +45,7 @@ view Goal(is_met: Bool, children: view()) {
 pub view StreetList() {
   live earned = streets.sum(street => progress.best.stars(street))
 
-  <dialog.Dialog class="streets" aria-label="Streets" on.close={play.show(:driving)}>
+  <dialog.Dialog class="streets" aria-label="Streets" on.close={play.close_dialog()}>
     <Heading>
       "Streets " <small>"{@earned} of {streets.size * stars_a_street} stars"</small>
     </Heading>
@@ -83,7 +83,7 @@ view StreetTile(number: Int) {
 
 // The children list the page's shortcuts.
 pub view Help(children: view()) {
-  <dialog.Dialog class="help" aria-label="How to play" on.close={play.show(:driving)}>
+  <dialog.Dialog class="help" aria-label="How to play" on.close={play.close_dialog()}>
     <Heading>"How to play"</Heading>
     <p>"A water main has burst under your car. The only free parking space is on the roof."</p>
     <div class="columns">
@@ -117,7 +117,7 @@ pub view Help(children: view()) {
 view Heading(children: view()) {
   <header class="row">
     <h2>children()</h2>
-    <button class="ghost icon end" aria-label="Close" on.click={play.show(:driving)}>
+    <button class="ghost icon end" aria-label="Close" on.click={play.close_dialog()}>
       <Icon name={icons.x}/>
     </button>
   </header>

@@ -12,7 +12,7 @@ pub live verdict = words.verdict(plan.clearance(play.game.street, @sketch))
 // Each plan starts from the street as it now is.
 pub fn open_or_close() {
   @changes = Set<Int>()
-  play.show(if play.mode == :planning { :driving } else { :planning })
+  play.pause_or_resume()
 }
 
 pub fn toggle(pipe: Int) {

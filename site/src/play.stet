@@ -9,10 +9,12 @@ import ./sound
 // A hidden tab gets no frames, so a long gap between two counts as a short one.
 const longest_frame = 0.1
 
-// The game only moves while the player is driving.
-pub type Mode = driving | planning | streets | help
+// The game only moves while the player is driving, with no dialog over it.
+pub type Mode = driving | planning
+pub type Dialog = streets | help
 
 pub var mode = Mode.driving
+pub var dialog: Dialog? = none
 pub var street_number = progress.best.next_up(streets)
 pub var game = Game(streets[@street_number])
 pub var decorations = List<Effect>()
@@ -26,13 +28,21 @@ pub fn start(number: Int) {
   @game = Game(streets[number])
   @decorations.clear()
   @mode = :driving
+  @dialog = none
+}
+
+pub fn pause_or_resume() {
+  @mode = if @mode == :planning { :driving } else { :planning }
+  input.release_all()
 }
 
 // A dialog keeps key presses to itself, so nothing that was held can be trusted afterward.
-pub fn show(next: Mode) {
-  @mode = next
+pub fn show(next: Dialog) {
+  @dialog = next
   input.release_all()
 }
+
+pub fn close_dialog() { @dialog = none }
 
 pub fn restart() { start(@street_number) }
 
@@ -40,7 +50,7 @@ pub fn advance(frame_seconds: F64) {
   seconds = min(frame_seconds, longest_frame)
   @time += seconds
   effects.age(edit @decorations, seconds)
-  if @mode != :driving { return }
+  if @mode != :driving or @dialog is not none { return }
 
   @time_owed += seconds
   jets_before = @game.jets()
