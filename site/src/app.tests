@@ -129,3 +129,14 @@ test "time in another tab doesn't count" {
   wait(200ms)
   expect clock(tab) is "0.6 s" | "0.7 s" | "0.8 s"
 }
+
+test "a lean that's held while leaving the plan carries the car to the next jet" {
+  tab = open_game()
+  tab.press("p")
+  tab.key_down("right")
+  tab.press("p")
+  wait(800ms)
+  tab.key_up("right")
+  wait(2s)
+  expect whereabouts(tab) == "The car is on jet B."
+}
