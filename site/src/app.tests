@@ -140,3 +140,33 @@ test "a lean that's held while leaving the plan carries the car to the next jet"
   wait(2s)
   expect whereabouts(tab) == "The car is on jet B."
 }
+
+// At each step, a key or a finger goes down or up, or the plan opens or closes.
+test "whatever happens around a plan, a control is on just while it's held" {
+  set_time_limit(120s)
+  steps = each(
+    "key plan plan",
+    "plan key plan",
+    "key plan key plan",
+    "plan key key plan",
+    "finger plan finger plan",
+    "key finger plan finger plan",
+  )
+
+  tab = open_game()
+  var is_key_down = false, is_finger_down = false
+  for step in steps.split(' ') {
+    if step == "plan" { tab.press("p") }
+    if step == "key" {
+      if is_key_down { tab.key_up("d") } else { tab.key_down("d") }
+      is_key_down = not is_key_down
+    }
+
+    if step == "finger" {
+      if is_finger_down { tab.finger_up() } else { tab.finger_down("Spin right", 10.0, 10.0) }
+      is_finger_down = not is_finger_down
+    }
+  }
+
+  expect is_lit(tab, "Spin right") == is_key_down
+}
