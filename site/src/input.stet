@@ -45,6 +45,8 @@ pub fn press_key(event: KeyEvent) {
 
 pub fn release_key(event: KeyEvent) { _ = @holds.swap_remove(:key(event.code)) }
 
+pub fn release_pads() { @holds.retain((source, _) => source is :key(_)) }
+
 pub fn release_all() { @holds.clear() }
 
 // A key that's let go in another window is never reported.

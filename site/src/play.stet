@@ -31,9 +31,10 @@ pub fn start(number: Int) {
   @dialog = none
 }
 
+// The plan takes the pads away, so they'd never hear a finger lift. Keys are still heard.
 pub fn pause_or_resume() {
   @mode = if @mode == :planning { :driving } else { :planning }
-  input.release_all()
+  input.release_pads()
 }
 
 // A dialog keeps key presses to itself, so nothing that was held can be trusted afterward.
