@@ -27,3 +27,13 @@ test "a pixel leads back to its point" {
   expect (camera.to_street(camera.to_pixels(xy(18.0, -2.0))) - xy(18.0, -2.0)).length() < 1e-9
   expect camera.to_pixels(xy(20.0, camera.top)) == xy(195.0, 0.0)
 }
+
+// With its other holes blocked, Eggshell Row's last jet is 14.4 m high.
+test "riding the highest jet leaves the markers in view" {
+  camera = Camera(streets[6], xy(1366.0, 536.0), xy(33.0, 13.9))
+  expect camera.bottom < -2.05
+}
+
+test "a plan shows the top of the highest jet, and its label" {
+  expect Camera(streets[6], xy(1366.0, 536.0), none).top > 14.4 + 1.2
+}
