@@ -1,3 +1,5 @@
+import ../rules/game { jets_of }
+import ../rules/plan
 import ../rules/streets { streets }
 
 const screens = [xy(1280.0, 560.0), xy(1920.0, 900.0), xy(390.0, 600.0), xy(800.0, 250.0)]
@@ -36,4 +38,29 @@ test "riding the highest jet leaves the markers in view" {
 
 test "a plan shows the top of the highest jet, and its label" {
   expect Camera(streets[6], xy(1366.0, 536.0), none).top > 14.4 + 1.2
+}
+
+test "however high the car is, both it and the whole depth of the cutaway are in view" {
+  street = streets[each(0..streets.size)]
+  screen = screens[each(0..screens.size)]
+  for meter in 1..=25 {
+    camera = Camera(street, screen, xy(20.0, F64(meter)))
+    expect camera.top > F64(meter) + 3.0
+    expect street.runs.all(run => camera.bottom < -run.depth - 0.5)
+  }
+}
+
+test "whatever is planned, every jet and its label are in view, and so is the cutaway" {
+  street = streets[each(0..streets.size)]
+  cameras = screens.map(screen => Camera(street, screen, none))
+  for camera in cameras {
+    expect street.runs.all(run => camera.bottom < -run.depth - 0.5)
+  }
+
+  for picks in 0..1 << street.runs.size {
+    changes = Set.of(street.landmarks().filter(pipe => (picks >> pipe) & 1 == 1))
+    for jet in jets_of(street, plan.sketch(street.network(), changes)) {
+      for camera in cameras { expect camera.top > jet.top + 1.2 }
+    }
+  }
 }
