@@ -11,7 +11,7 @@ const eggshell_row = 6
 const dry_hill = 5
 const waterworks_tower = 7
 
-// The window has to be wide enough for the whole street, or the camera would follow the car.
+// The window has to be large enough that driving and planning both show the same view.
 fn pixel_of(tab: BrowserTab, street: Int, x: F64, y: F64) -> Vector {
   box = tab.bounding_box(css("canvas"))
   size = xy(box.width, box.height)
@@ -22,7 +22,7 @@ fn pixel_of(tab: BrowserTab, street: Int, x: F64, y: F64) -> Vector {
 
 fn open_dry_hill() -> BrowserTab {
   tab = open_game()
-  tab.resize(1000, 660)
+  tab.resize(1000, 740)
   go_to(tab, "6. Dry Hill")
   tab
 }

@@ -1,12 +1,13 @@
 // Which part of a street the canvas shows.
-import ../rules/street { Street }
+import ../rules/street { Street, meters }
 import ../rules/vector { Vector, xy }
 
 // On a screen that would make the street smaller than this, the camera follows the car instead.
 const least_pixels_a_meter = 19.0
 
-// The camera rises to keep this much sky above the car.
+// The camera keeps this much sky above the car, or in a plan above the highest that a jet could be.
 const headroom = 3.2
+const label_room = 1.2
 
 pub data Camera {
   // Pixels for each meter.
@@ -23,7 +24,10 @@ pub fn Camera.new(street: Street, size: Vector, follow: Vector?) -> Camera {
   cutaway_depth = (street.runs.map(run => run.depth).max() else 0.0) + 1.6
   to_fit = size.x / street.width
   across = if follow is none { to_fit } else { max(to_fit, least_pixels_a_meter) }
-  scale = min(across, size.y / (tallest + cutaway_depth))
+
+  // To see higher, the camera draws back, since rising would lose the markers and the pipes.
+  sky = if follow is some(car) { car.y + headroom } else { meters(street.supply) + label_room }
+  scale = min(across, size.y / (max(tallest, sky) + cutaway_depth))
   shown = size / scale
 
   spare = street.width - shown.x
@@ -35,7 +39,7 @@ pub fn Camera.new(street: Street, size: Vector, follow: Vector?) -> Camera {
 
   // Most of any spare height goes to the sky.
   resting = -cutaway_depth - (shown.y - tallest - cutaway_depth) * 0.2
-  bottom = if follow is some(car) { max(resting, car.y + headroom - shown.y) } else { resting }
+  bottom = max(resting, sky - shown.y)
   Camera { scale, left, right: left + shown.x, bottom, top: bottom + shown.y }
 }
 

@@ -13,7 +13,7 @@ test "on any screen, the car, the roof's height and the deepest pipe are in view
   expect street.runs.all(run => camera.bottom < -run.depth - 0.5)
 }
 
-test "the camera rises with a car that's thrown above the roof" {
+test "the view grows with a car that's thrown above the roof" {
   camera = Camera(streets[2], screens[each(0..screens.size)], xy(20.0, 18.0))
   expect camera.top > 21.0 and camera.bottom < 16.0
 }
