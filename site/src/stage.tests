@@ -172,3 +172,22 @@ test "the car is drawn where the rules put it, and tilted the same way" {
     expect color.r > 180 and color.b < 130
   }
 }
+
+// Whether the plan's scale has a figure at this height, just inside the street's left end.
+fn has_figure_at(tab: BrowserTab, meters: Int) -> Bool {
+  box = tab.bounding_box(css("canvas"))
+  camera = Camera(streets[eggshell_row], xy(box.width, box.height), none)
+  List.filled_by(14, step => step).any(step => {
+    pixel = camera.to_pixels(xy(0.6 + F64(step) * 0.04, F64(meters) + 0.4))
+    tab.color_at(css("canvas"), pixel.x, pixel.y).r > 120
+  })
+}
+
+test "a plan's scale of heights can be read in a wide window" {
+  tab = open_game()
+  tab.resize(1366, 650)
+  go_to(tab, "7. Eggshell Row")
+  tab.press("p")
+  wait(200ms)
+  expect has_figure_at(tab, 5) and has_figure_at(tab, 10) and not has_figure_at(tab, 7)
+}
