@@ -183,9 +183,11 @@ fn has_figure_at(tab: BrowserTab, meters: Int) -> Bool {
   })
 }
 
-test "a plan's scale of heights can be read in a wide window" {
+test "a plan's scale of heights can be read in a window of any shape" {
+  set_time_limit(120s)
   tab = open_game()
-  tab.resize(1366, 650)
+  (width, height) = each((1366, 650), (1900, 600), (1000, 740), (800, 1000))
+  tab.resize(width, height)
   go_to(tab, "7. Eggshell Row")
   tab.press("p")
   wait(200ms)
