@@ -44,8 +44,8 @@ pub fn draw_grid(brush: Brush, camera: Camera) {
       xy(camera.left, y),
       xy(camera.right, y),
     ])
-    if meter % 5 == 0 {
-      brush.text("#ffffffcc", "{meter} m", xy(camera.left + 1.1, y + 0.4), 0.5)
-    }
+
+    // The figures are inside the street, since its end wall is drawn over the paper.
+    if meter % 5 == 0 { brush.text("#ffffffcc", "{meter} m", xy(1.1, y + 0.4), 0.5) }
   }
 }
