@@ -1,5 +1,5 @@
 // These read the canvas itself. They use the streets at night, where only water is bright.
-import test_tabs { BrowserTab, TestColor, css, wait }
+import test_tabs { BoundingBox, BrowserTab, TestColor, css, wait }
 import ./helpers { go_to, hold, marker_texts, open_game }
 import ./rules/car { Controls }
 import ./rules/game { Game }
@@ -192,4 +192,21 @@ test "a plan's scale of heights can be read in a window of any shape" {
   tab.press("p")
   wait(200ms)
   expect has_figure_at(tab, 5) and has_figure_at(tab, 10) and not has_figure_at(tab, 7)
+}
+
+test "on a phone that's on its side, no pad covers the marker under the car" {
+  tab = open_game()
+  go_to(tab, "7. Eggshell Row")
+  tab.resize(640, 300)
+  canvas = tab.bounding_box(css("canvas"))
+  camera = Camera(streets[eggshell_row], xy(canvas.width, canvas.height), xy(5.0, 7.5))
+  corner = xy(canvas.x, canvas.y) + camera.to_pixels(xy(3.4, -0.65))
+  marker = BoundingBox {
+    x: corner.x,
+    y: corner.y,
+    width: 3.2 * camera.scale,
+    height: 1.4 * camera.scale,
+  }
+
+  expect not tab.bounding_boxes(css(".pad")).any(pad => pad.overlaps(marker))
 }
