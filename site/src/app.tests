@@ -170,3 +170,18 @@ test "whatever happens around a plan, a control is on just while it's held" {
 
   expect is_lit(tab, "Spin right") == is_key_down
 }
+
+test "on any screen, no button covers the street, whether driving or planning" {
+  set_time_limit(120s)
+  tab = open_game()
+  go_to(tab, "7. Eggshell Row")
+  for (width, height) in [(360, 700), (640, 300), (740, 360), (930, 430), (1366, 650)] {
+    tab.resize(width, height)
+    for _ in 0..2 {
+      street = tab.bounding_box(css("canvas"))
+      expect street.height > F64(height) / 2.0
+      expect not tab.bounding_boxes(css("button")).any(button => button.overlaps(street))
+      tab.press("p")
+    }
+  }
+}
