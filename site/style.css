@@ -178,14 +178,14 @@ canvas.planning { cursor: pointer }
   .pad span { font-size: 0.75rem; line-height: 1.1; white-space: normal }
 }
 
-/* On a phone that's on its side, the pads float over the cutaway's corners, under the thumbs. */
+/* On a phone that's on its side, the pads are in a low row, at its ends under the thumbs. */
 @media (max-height: 480px) {
   .bar { flex-wrap: nowrap; padding-block: 0 }
   .bar hgroup { flex: 0 1 auto }
   .tip { inset: 4px 4px auto; padding: 3px 12px; font-size: 0.8rem }
-  .pads { position: absolute; inset: auto 0 0; justify-content: space-between; min-height: 0; pointer-events: none }
+  .pads { justify-content: space-between; min-height: 0; padding-block: 2px 4px }
   .cluster, .cluster:last-child { flex: none }
-  .pad { flex: none; padding: 10px; opacity: 0.8; pointer-events: auto }
+  .pad { flex: none; padding: 5px 16px }
   .pad span { display: none }
   .choices { min-height: 0; padding-block: 4px }
   .result { gap: 8px; padding: 12px }
