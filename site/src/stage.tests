@@ -1,9 +1,11 @@
 // These read the canvas itself. They use the streets at night, where only water is bright.
+import math
 import test_tabs { BoundingBox, BrowserTab, TestColor, css, wait }
 import ./helpers { go_to, hold, marker_texts, open_game }
-import ./rules/car { Controls }
+import ./rules/car { Car, Controls }
 import ./rules/game { Game }
 import ./rules/streets { streets }
+import ./rules/water { Jet }
 
 with test_tabs
 
@@ -209,4 +211,33 @@ test "on a phone that's on its side, no pad covers the marker under the car" {
   }
 
   expect not tab.bounding_boxes(css(".pad")).any(pad => pad.overlaps(marker))
+}
+
+// A large view of Eggshell Row, and the car as it floats there against the night sky.
+fn open_close_up() -> (BrowserTab, Car) {
+  var game = Game(streets[eggshell_row])
+  for _ in 0..240 { _ = game.tick(Controls {}) }
+
+  tab = open_game()
+  go_to(tab, "7. Eggshell Row")
+  wait(1500ms)
+  tab.resize(1760, 1100)
+  wait(200ms)
+  (tab, game.car)
+}
+
+// Paint, glass and lamps all have more red in them than the night does.
+fn is_bodywork(tab: BrowserTab, point: Vector) -> Bool {
+  color_of(tab, eggshell_row, point.x, point.y).r > 150
+}
+
+test "water that hits an overturned car's bonnet hits something that's drawn" {
+  set_time_limit(120s)
+  overturned = Car { position: xy(1.1, 5.0), angle: math.pi }
+  jet = Jet { pipe: 0, x: 0.0, base: 0.0, top: 4.6 }
+  expect water.find_hits(overturned.outline(), [jet]).any(hit => hit.point.x == 0.0)
+
+  // This is where on the car the very top of that jet is.
+  (tab, car) = open_close_up()
+  expect is_bodywork(tab, car.place(xy(1.1, 0.4)))
 }
