@@ -241,3 +241,21 @@ test "water that hits an overturned car's bonnet hits something that's drawn" {
   (tab, car) = open_close_up()
   expect is_bodywork(tab, car.place(xy(1.1, 0.4)))
 }
+
+test "all the way round, the car is drawn out to the outline that water hits, and no further" {
+  set_time_limit(120s)
+  (tab, car) = open_close_up()
+  outline = car.outline()
+  for at, corner in outline {
+    edge = outline[(at + 1) % outline.size] - corner
+    inward = edge.perpendicular() / edge.length()
+
+    // The wheels cover most of the floor, and there's foam below it.
+    is_floor = inward.y > 0.9
+    for share in if is_floor { [0.4, 0.45, 0.5, 0.55, 0.6] } else { [0.1, 0.35, 0.5, 0.7, 0.9] } {
+      point = corner + edge * share
+      expect is_bodywork(tab, point + inward * 0.12)
+      expect is_floor or not is_bodywork(tab, point - inward * 0.22)
+    }
+  }
+}
