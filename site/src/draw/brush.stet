@@ -87,6 +87,17 @@ pub fn Brush.polygon(self, color: Str, points: [Vector]) {
   @fill(color)
 }
 
+pub fn Brush.rounded_polygon(self, color: Str, corners: [Vector], radius: F64) {
+  @trace([(corners[corners.size - 1] + corners[0]) / 2.0])
+  for at, corner in corners {
+    next = corners[(at + 1) % corners.size]
+    @pen.arc_to(corner.x, corner.y, next.x, next.y, radius)
+  }
+
+  @pen.close_path()
+  @fill(color)
+}
+
 // Fills the whole view between two heights, shading from one color up to another.
 pub fn Brush.wash(self, camera: Camera, bottom: F64, top: F64, low: Str, high: Str) {
   shade = @pen.create_linear_gradient(0, bottom, 0, top)

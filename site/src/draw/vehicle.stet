@@ -1,12 +1,12 @@
-// The car and its driver, drawn over the outline that the water hits.
-import browser
-import ../rules/car { Car, axles, wheel_radius }
+// The car and its driver, whose body is drawn from the outline that the water hits.
+import ../rules/car { Car, axles, body, wheel_radius }
 import ../rules/vector { xy }
 import ./brush { Brush, ink, scatter, white }
 
 const paint = "#ee3b3b"
 const glass = "#d5f2ff"
 const skin = "#f2b78c"
+const windows = [xy(-1.38, 0.18), xy(1.28, 0.18), xy(0.48, 0.8), xy(-0.78, 0.8)]
 
 pub fn draw(brush: Brush, car: Car, is_wet: Bool, time: F64) {
   brush.at(car.position, car.angle, () => {
@@ -20,24 +20,9 @@ pub fn draw(brush: Brush, car: Car, is_wet: Bool, time: F64) {
 }
 
 fn draw_body(brush: Brush) {
-  pen = brush.pen
-  pen.begin_path()
-  pen.move_to(-1.55, -0.5)
-  pen.bezier_curve_to(-1.75, 0.2, -1.3, 1.0, -0.6, 1.0)
-  pen.line_to(0.2, 1.0)
-  pen.quadratic_curve_to(0.7, 1.0, 0.95, 0.3)
-  pen.bezier_curve_to(1.5, 0.25, 1.68, 0.0, 1.55, -0.5)
-  pen.close_path()
-  brush.fill(paint)
+  brush.rounded_polygon(paint, body, 0.35)
   brush.stroke(ink, 0.09)
-
-  pen.begin_path()
-  pen.move_to(-1.15, 0.18)
-  pen.quadratic_curve_to(-1.05, 0.84, -0.55, 0.84)
-  pen.line_to(0.2, 0.84)
-  pen.quadratic_curve_to(0.55, 0.84, 0.76, 0.18)
-  pen.close_path()
-  brush.fill(glass)
+  brush.rounded_polygon(glass, windows, 0.1)
 }
 
 fn draw_driver(brush: Brush, lean: F64, is_falling: Bool) {
@@ -69,7 +54,7 @@ fn draw_door(brush: Brush) {
 }
 
 fn draw_sunroof(brush: Brush, is_open: Bool) {
-  brush.at(xy(-0.65, 1.03), if is_open { 1.9 } else { 0.0 }, () => {
+  brush.at(xy(-0.65, 0.98), if is_open { 1.9 } else { 0.0 }, () => {
     brush.box("#fdf3e0", 0.0, -0.06, 0.9, 0.15, radius: 0.07)
     brush.stroke(ink, 0.06)
   })

@@ -10,7 +10,7 @@ pub const axles = [xy(-0.95, -0.5), xy(0.95, -0.5)]
 pub const ride_height = 0.9
 
 // The corners of the body, counterclockwise, measured from the center of a level car.
-const body = [
+pub const body = [
   xy(-1.6, -0.5), xy(1.6, -0.5), xy(1.6, 0.15), xy(0.55, 0.95), xy(-0.85, 0.95), xy(-1.6, 0.2),
 ]
 
