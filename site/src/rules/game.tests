@@ -1,6 +1,7 @@
 import math
 import ./car { Side, ride_height }
 import ./ground { Block }
+import ./plan
 import ./street { Prop, Run }
 
 // From the left it has a valve, two holes, a crack and a hole on a terrace.
@@ -232,4 +233,12 @@ test "a hard landing on a terrace doesn't burst a crack in the road beside it" {
   var game = Game { ..Game(street), car: Car { position: xy(30.2, 9.0) } }
   game.network.press(0)
   expect play(edit game, Controls {}, 3.0).is_empty()
+}
+
+// A game whose car stands on the road at `x`, after these changes to its street's pipes.
+pub fn on_road(street: Street, changes: Set<Int>, x: F64) -> Game {
+  network = plan.sketch(street.network(), changes)
+  var game = Game { street, network, car: Car { position: xy(x, ride_height) } }
+  _ = game.tick(Controls {})
+  game
 }
