@@ -1,5 +1,6 @@
 // Spots a driver who needs a word of advice.
 import ./game { Game }
+import ./plan
 
 pub type Trouble = fallen | stranded
 
@@ -11,8 +12,8 @@ pub fn trouble_in(game: Game) -> Trouble? {
   if car.is_on_road and is_stranded(game) { :stranded } else { none }
 }
 
-// Whether the car is walled in on a stretch of road that has no jet and no valve. This misses
-// some dead ends, such as a jet that's too low to be of use.
+// Whether the car is walled in on a stretch of road that would have no jet even with its valves
+// open. This doesn't ask whether a jet is high enough to be of use.
 fn is_stranded(game: Game) -> Bool {
   street = game.street
   x = game.car.position.x
@@ -23,8 +24,8 @@ fn is_stranded(game: Game) -> Bool {
   walls = street.blocks().filter(block => block.top > 0.0)
   left = walls.map(wall => wall.right).filter(edge => edge <= x).max() else 0.0
   right = walls.map(wall => wall.left).filter(edge => edge >= x).min() else street.width
-  not street.landmarks().any(pipe => {
-    is_useful = game.network.height(pipe) > 0 or game.network.fittings[pipe] is :valve(_)
-    is_useful and left < street.runs[pipe].x < right
-  })
+  in_reach = street.landmarks().filter(pipe => left < street.runs[pipe].x < right)
+  shut_valves = Set.of(in_reach.filter(pipe => game.network.fittings[pipe] == :valve(:shut)))
+  opened = plan.sketch(game.network, shut_valves)
+  not in_reach.any(pipe => opened.is_leaking(pipe))
 }
