@@ -12,19 +12,24 @@ const pale = "#b8efff"
 // A stream that hits nothing ends this far under its jet's top, and foam makes up the rest.
 const foam_depth = 0.3
 
-spec fn is_stream_end(end: Vector, jet: Jet, hits: [Hit]) -> Bool {
-  if every hit in hits { hit.jet.pipe != jet.pipe or hit.point.x != end.x } {
-    identical(end.y, jet.top - foam_depth)
+spec fn is_stream_end(end: Vector, x: F64, jet: Jet, hits: [Hit]) -> Bool {
+  if every hit in hits { hit.jet.pipe != jet.pipe or hit.point.x != x } {
+    identical(end, xy(x, jet.top - foam_depth))
   } else {
-    any hit in hits { hit.jet.pipe == jet.pipe and identical(hit.point, end) }
+    any hit in hits {
+      hit.jet.pipe == jet.pipe and hit.point.x == x and identical(hit.point, end)
+    }
   }
 }
 
 pub fn draw(brush: Brush, jet: Jet, all_hits: [Hit], time: F64) {
-  // Each stream is drawn up to the car if it hits, and otherwise to the top of its jet.
+  // Each stream is drawn in its own place, up to the car if it hits, and otherwise to the top of
+  // its jet.
   claim draw_column called
   claim before draw_column(_, _, ends) {
-    ends.size == stream_offsets.size and every end in ends { is_stream_end(end, jet, all_hits) }
+    ends.size == stream_offsets.size and every stream, end in ends {
+      is_stream_end(end, jet.x + stream_offsets[stream], jet, all_hits)
+    }
   }
 
   hits = all_hits.filter(hit => hit.jet.pipe == jet.pipe)

@@ -87,6 +87,8 @@ pub fn markers(street: Street, network: Network) -> List<Marker> {
 // What's coming out, for a marker where that isn't already plain from its status.
 pub fn Marker.reading(self) -> Text? {
   claim if not @is_supplied { result == "cut off" }
+  claim if @is_supplied and @status == :open { result == "{meters(@height).to_fixed(1)} m" }
+  claim if @is_supplied and @status != :open { result is none }
 
   if not @is_supplied { return "cut off" }
   if @status == :open { "{meters(@height).to_fixed(1)} m" } else { none }
