@@ -51,14 +51,24 @@ fn start_rush(context: AudioContext) -> GainNode {
 
 // Call this every frame. The rush dies away by itself if frames stop, as they do in a hidden tab.
 pub fn set_rush(loudness: F64) {
+  claim before swell(target) { target == 0.0 or not @is_muted }
+  claim swell called
+
+  swell(if @is_muted { 0.0 } else { loudness })
+}
+
+fn swell(loudness: F64) {
   Speaker { context, rush } = @speaker else return
   now = context.current_time
   rush.gain.cancel_scheduled_values(now)
-  rush.gain.set_target_at_time(if @is_muted { 0.0 } else { loudness }, now, 0.08)
+  rush.gain.set_target_at_time(loudness, now, 0.08)
   rush.gain.set_target_at_time(0.0, now + 0.3, 0.08)
 }
 
 pub fn announce(event: Event) {
+  claim if old @is_muted { note never called }
+
+  if @is_muted { return }
   match event {
     :bumped(speed) => note(:sine, 120.0, 40.0, volume: if speed >= hard_speed { 0.5 } else { 0.2 })
     :burst(_) => note(:sawtooth, 60.0, 240.0, length: 0.5)
@@ -86,7 +96,6 @@ fn note(
   length: F64 = 0.22,
   volume: F64 = 0.12,
 ) {
-  if @is_muted { return }
   context = @speaker?.context else return
   start = context.current_time + delay
   tone = OscillatorNode(context, type: wave)
