@@ -168,6 +168,17 @@ pub fn Game.tick(edit self, asked: Controls) -> List<Event> {
     @has_just_settled_on(:fitting(pipe)) or (old @turned_valve == pipe and not @has_left(pipe))
   }
 
+  // A valve that has been turned isn't turned back until the car has left it.
+  claim every pipe, was in old @network.fittings {
+    if is_playing and was is :valve(_) and @has_just_settled_on(:fitting(pipe)) {
+      @turned_valve == pipe
+    }
+  }
+
+  claim if is_playing and old @turned_valve is some(pipe) and not @has_left(pipe) {
+    @spot != :fitting(pipe) and (@turned_valve == pipe or @rested_ticks == settling_ticks)
+  }
+
   // Nothing that the car does in the air changes the pipes.
   claim if not motion.touch.is_touching { @network.fittings == old @network.fittings }
 

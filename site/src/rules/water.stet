@@ -121,6 +121,9 @@ pub fn find_hits(outline: [Vector], jets: [Jet]) -> List<Hit> {
 pub fn push(edit car: Car, hits: [Hit], seconds: F64) {
   claim if hits.is_empty() { identical(car, old car) }
 
+  // Water never pulls the car down.
+  claim if seconds > 0.0 { not (car.velocity.y < old car.velocity.y) }
+
   // Each hit pushes once, and all that a push changes is how fast the car is moving and turning.
   claim push_at.calls.size == hits.size
   claim before push_at(_, hit, _) { identical(hits.get(push_at.calls.size), some(hit)) }
