@@ -56,6 +56,9 @@ pub type Game {
     0 <= pipe < @network.pipes.size and @network.fittings[pipe] is :valve(_)
   }
 
+  // A car that's resting on something is hardly moving.
+  claim if @spot is not none and not @is_parked { @car.velocity.length() < resting_speed }
+
   // The car only ever starts to settle on an open hole or a valve.
   claim if @spot is some(:fitting(pipe)) and @rested_ticks < settling_ticks {
     0 <= pipe < @network.pipes.size and @network.fittings[pipe] is :hole(:open) | :valve(_)
@@ -183,16 +186,13 @@ pub fn Game.tick(edit self, asked: Controls) -> List<Event> {
   claim if not motion.touch.is_touching { @network.fittings == old @network.fittings }
 
   // Settling on a leak makes every other jet rise, and opening one makes every other jet fall.
-  // A tick that did both could go either way.
-  claim if is_playing and not is_hard(motion.touch) and @spot is some(:fitting(pipe)) {
+  claim if is_playing and @spot is some(:fitting(pipe)) {
     if @rested_ticks == settling_ticks and (old @network).is_leaking(pipe) {
       others_rise(old @network, @network, pipe)
     }
   }
 
-  claim if @rested_ticks != settling_ticks and has_new_leak(old @network, @network) {
-    others_fall(old @network, @network)
-  }
+  claim if has_new_leak(old @network, @network) { others_fall(old @network, @network) }
 
   // The page saves a result when it hears that the car has parked.
   claim result.has(:parked) == (@is_parked and is_playing)
@@ -206,7 +206,8 @@ pub fn Game.tick(edit self, asked: Controls) -> List<Event> {
 
   if touch.landing_speed >= bump_speed { events.push(:bumped(touch.landing_speed)) }
   strike_road(edit @network, @street, @car.position.x, touch, edit events)
-  @settle(touch, edit events)
+  last_spot = @spot.take()
+  @settle(last_spot, touch, edit events)
   if not @has_duck and (@car.position - @street.duck).length() < duck_reach {
     @has_duck = true
     events.push(:found_duck)
@@ -221,6 +222,9 @@ data Motion { car: Car, touch: Touch }
 // This is given the hits and not the jets, so water that misses the car can't move it.
 fn moved(take car: Car, hits: [Hit], blocks: [Block], controls: Controls) -> Motion {
   claim if hits.is_empty() and not result.touch.is_touching { falls_freely(old car, result.car) }
+
+  // A car at rest can't land hard, so no tick both bursts a hole and finishes settling.
+  claim if (old car).velocity.length() < resting_speed { not is_hard(result.touch) }
 
   // All of the hits push, for the whole tick.
   claim water.push.calls.size == 1
@@ -273,14 +277,14 @@ fn is_near(mouth: Vector, foot: Vector, reach: F64) -> Bool {
   (mouth.x - foot.x).abs() <= reach and mouth.y == foot.y
 }
 
-fn Game.settle(edit self, touch: Touch, edit events: List<Event>) {
+fn Game.settle(edit self, last_spot: Spot?, touch: Touch, edit events: List<Event>) {
   if @turned_valve is some(pipe)
       and (@street.mouth(pipe) - @car.position).length() > leaving_reach {
     @turned_valve = none
   }
 
   spot = @spot_under(touch)
-  @rested_ticks = if spot is not none and spot == @spot { @rested_ticks + 1 } else { 0 }
+  @rested_ticks = if spot is not none and spot == last_spot { @rested_ticks + 1 } else { 0 }
   @spot = spot
   if @rested_ticks != settling_ticks { return }
 
