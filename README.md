@@ -11,18 +11,30 @@ streets, and each has three stars: for parking, for rescuing the duck, and for m
 
 It's written in Stet, whose pages are experimental. It has only been tried in Chromium.
 
+## Questions for the owner
+
+The spec doesn't settle these, so each is left as it was built.
+- **Should A, S and D go by letter or by place?** They go by place, but are labeled for QWERTY. So on
+  AZERTY the letter A does nothing. On Colemak the key in S's place is R, which both restarts the
+  street and opens the sunroof. Going by letter would mend both, and scatter the three keys.
+- **Should water push on the wheels?** It only hits the body, and passes behind a wheel.
+- **Should a plan scroll on an upright phone?** It shows the whole street, so on the long streets its
+  markers are too small to read. Its buttons give each hole's reading.
+
 ## Playing
 
 - **← →** lean, to slide off a jet. On the ground they drive, and rock a fallen car upright.
 - **A D** spin the wheels. In the air, that turns the car the other way.
 - **↓** or **S** holds the sunroof open. Most of the water goes straight through, and the car sinks.
 - **P** pauses and opens the plan, where you can try out changes and see how high the jets would be.
+  The plan stays as it is while you look at the help or the list of streets.
 - **R** restarts, **M** mutes and **?** shows the help. The pads under the street work by touch.
 
 Keep still on a hole for a moment to block it, and it stays blocked when you leave. The same turns a
-valve. A fall of about 3.5 m is a hard landing, which bursts a nearby crack into a new hole, or knocks
-a plug out. It's possible to wall yourself in, and then you have to restart. The clock starts at your
-first move. Records stay in the browser, and stars add up over several attempts.
+valve, and you have to leave it before you can turn it back. A fall of about 3.5 m is a hard landing,
+which bursts a nearby crack into a new hole, or knocks a plug out. It's possible to wall yourself in
+with no jet, and then you're told to restart. The clock starts at your first move. Records stay in the
+browser, and stars add up over several attempts.
 
 The pipes are a game's model, and not an engineer's. They branch from one supply with no loops, and
 each loses a fixed height of water for every leak that it feeds. Jets change height at once.
@@ -35,8 +47,7 @@ each loses a fixed height of water for every leak that it feeds. Jets change hei
   throughout. The jets that can hit the car, and those that are drawn, are exactly the ones that the
   network is throwing at that moment.
 - Proved: settling on a leak makes every other running jet rise. Bursting a crack or knocking out a
-  plug makes every other running jet fall, unless its pipe is cut off. This leaves out a tick in which
-  the car both lands hard and finishes settling.
+  plug makes every other running jet fall, unless its pipe is cut off.
 - Only tested: the height of the ground at a hole, and that the canvas shows a jet at its height.
 
 **A pipe that's cut off gives nothing.**
@@ -50,25 +61,31 @@ each loses a fixed height of water for every leak that it feeds. Jets change hei
 - Proved: every hit is in one of a jet's five streams, and lies between the two corners of an edge of
   the car. A stream runs from 20 cm down its hole to the top of its jet, since a tumbling car's corners
   dip a little into the road. Each stream that reaches the car's underside hits it once, whichever jet
-  it belongs to, and each hit pushes once.
+  it belongs to, and each hit pushes once. Water never pulls the car down.
 - Proved: in a whole tick, the jets affect the car only through those hits. If nothing hits it and
   nothing solid touches it, it falls freely, however near it is to a jet.
-- Proved: a jet's column is drawn up to the car where it hits, and otherwise to the foam at its top.
-- Only tested: the car's outline, exactly where on an edge a stream meets it, that no stream gets
-  into the car unnoticed, and how hard a hit pushes. The spray is decoration.
+- Proved: each of a jet's streams is drawn in its own place, up to the car if it hits, and otherwise
+  to the foam at its top.
+- Only tested: that the car's body is drawn on the outline that's hit, exactly where on an edge a
+  stream meets it, that no stream gets into the car unnoticed, and that a hit lifts the car at all, or
+  by how much. The spray is decoration.
 
 **Each hole is open or blocked, and its marker says which.** A crack isn't a hole until it bursts.
 - Proved: a hole stays a hole throughout a game. Until the car is parked, a crack or a plug opens when
   the car lands hard beside it, and at no other time. A hole is blocked, or a valve turned, when the car
-  has rested on it for long enough without a break, and at no other time. Being cut off makes no
-  difference to either. If two things are in reach, it's only proved that the car rests on one of them.
+  has rested on it for long enough without a break, and at no other time. The valve that was last
+  turned waits until the car has left it. Being cut off makes no difference to any of this. If two
+  things are in reach, it's only proved that the car rests on one of them, but no street has two so
+  close.
 - Proved: every hole has a marker drawn for it, even if it's cut off. That's lettered OPEN if the hole
-  is open and BLOCKED if it's blocked, with nothing else but its label and its reading. The sentence
-  for a screen reader says the same. No jet runs at any other marker.
+  is open and BLOCKED if it's blocked, with nothing else but its label and its reading, which is its
+  jet's height or "cut off". The sentence for a screen reader begins with the same label and word. No
+  jet runs at any other marker.
 - Only tested: which collisions count as a landing or as standing on the wheels, and the limits
   themselves, such as 0.7 s of rest and a fall of 3.5 m. The claims take those from the code.
-- Only tested: that each marker is in its place and can be seen, that the page lists all the
-  sentences, and that a plan leaves both alone.
+- Only tested: that each marker is in its place, that neither a button nor a high jet takes it out of
+  view, that the page lists all the sentences, and that a plan leaves both alone. A narrow screen
+  follows the car, and shows only the markers near it.
 
 The proofs about drawing stop at the calls to draw/brush.stet, and to `draw_column` for a jet. They say
 which words, colors and heights are asked for. Tests then read pixels from the canvas, where they tell
@@ -78,11 +95,13 @@ a street whose pipes aren't a tree panics when it starts.
 It's also proved that the car parks when it has settled in the bay and at no other time, that parking
 freezes the time and the duck, and that a plan makes just the changes that were picked. Adding a result
 to the records never loses a best time or a duck, and never awards one that wasn't earned.
+While the game is muted, it's proved to start no note and to ask for silence from the water. No test
+listens to the sound, and a note that's already under way plays out, for up to a second.
 
-The rest is only tested: bouncing and driving, the duck, the stars, the plan's verdict, the controls
-and saving. A test driver with a player's controls finishes every street, with its duck and within
-par. Its keys for the last street are replayed in the page, which has to finish in the same time. No
-test listens to the sound, or checks that muting silences it.
+The rest is only tested: bouncing and driving, the duck, the stars, the plan's verdict, the advice
+to restart, the controls and saving. A test driver with a player's controls finishes every street, with
+its duck and within par. Its keys for the last street are replayed in the page, which has to finish in
+the same time.
 
 ## The code
 
