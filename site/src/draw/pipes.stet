@@ -47,6 +47,9 @@ pub fn draw(brush: Brush, street: Street, network: Network, time: F64) {
   shown = markers(street, network)
   var stretches = List.filled_by(street.runs.size, pipe => stretch_of(street, network, pipe))
   for marker in shown {
+    // Each riser that's added is as true as the pipes before it.
+    invariant every stretch in stretches { stretch.is_true(network) }
+
     if marker.status is :valve_open | :valve_shut {
       brush.line(casing, 0.12, rise_of(street, marker.pipe))
     } else {
@@ -69,6 +72,8 @@ pub fn marker_center(street: Street, pipe: Int) -> Vector { street.mouth(pipe) -
 fn end_of(street: Street, pipe: Int) -> Vector { xy(street.runs[pipe].x, -street.runs[pipe].depth) }
 
 fn stretch_of(street: Street, network: Network, pipe: Int) -> Stretch {
+  claim result.pipe == pipe and result.is_true(network)
+
   run = street.runs[pipe]
   end = end_of(street, pipe)
   start = if pipe == 0 { xy(street.pump_x, end.y) } else { end_of(street, run.from) }
