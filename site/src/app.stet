@@ -1,7 +1,8 @@
 // The page: a bar of buttons, the street, and the driver's controls.
 import icons { Icon }
-import widgets/shortcuts { Command }
+import widgets/shortcuts
 import ./input { Pads }
+import ./keys
 import ./panels { Help, Result, StreetList }
 import ./planner
 import ./play
@@ -10,22 +11,11 @@ import ./sound
 import ./stage { Stage }
 import ./words
 
-type Order = plan | restart | mute | help
-
-const commands = [
-  Command { id: Order.plan, label: "Pause and plan, or drive on", keys: "p" },
-  Command { id: Order.restart, label: "Start this street again", keys: "r" },
-  Command { id: Order.mute, label: "Turn the sound off or on", keys: "m" },
-  Command { id: Order.help, label: "Show this help", keys: "?" },
-]
-
-var listener = shortcuts.Listener()
-
 fn press_key(event: KeyEvent) {
   sound.wake()
   input.press_key(event)
   if event.repeat { return }
-  order = @listener.press(event, commands) else return
+  order = keys.order_of(event) else return
   match order {
     :plan => planner.open_or_close()
     :restart => play.restart()
@@ -58,7 +48,7 @@ view Page() {
     </div>
     if play.mode == :planning { <planner.Choices/> } else { <Pads/> }
     if play.dialog == :streets { <StreetList/> }
-    if play.dialog == :help { <Help><shortcuts.Sheet commands={commands}/></Help> }
+    if play.dialog == :help { <Help><shortcuts.Sheet commands={keys.commands}/></Help> }
   </main>
 }
 

@@ -1,23 +1,6 @@
 // The keys and the buttons that the driver is holding down.
+import ./keys { Input }
 import ./rules/car { Controls, Side }
-
-pub table Input | label: Literal | cap: Literal {
-  lean_left     | "Lean left"    | "←"
-  lean_right    | "Lean right"   | "→"
-  sunroof       | "Open sunroof" | "↓"
-  spin_left     | "Spin left"    | "A"
-  spin_right    | "Spin right"   | "D"
-}
-
-// Keys go by where they are, so that A, S and D are neighbors in any layout.
-table input_of(code: Str) -> Input? {
-  "ArrowLeft"           => :lean_left
-  "ArrowRight"          => :lean_right
-  "ArrowDown" or "KeyS" => :sunroof
-  "KeyA"                => :spin_left
-  "KeyD"                => :spin_right
-  else                  => none
-}
 
 // Each hold is kept under what made it, so that letting go of one key or finger leaves the others.
 type Source = key(Text) | pointer(Int)
@@ -37,8 +20,7 @@ fn side_between(left: Input, right: Input) -> Side {
 }
 
 pub fn press_key(event: KeyEvent) {
-  if event.ctrl or event.meta or event.alt { return }
-  input = input_of(event.code) else return
+  input = keys.input_of(event) else return
   event.prevent_default()
   @holds[:key(event.code)] = input
 }

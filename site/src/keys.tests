@@ -1,0 +1,32 @@
+// A page test can only type on a US keyboard, so the other layouts are tried here.
+
+// All that a key does, given what it types and where it is.
+fn effects(key: Str, code: Str, shift: Bool = false) -> List<Text> {
+  event = KeyEvent { key, code, shift }
+  var found = List<Text>()
+  if order_of(event) is some(order) { found.push(order.name) }
+  if input_of(event) is some(input) { found.push(input.name) }
+  found
+}
+
+test effects {
+  "a", "KeyA"                => ["spin_left"]
+  "s", "KeyS"                => ["sunroof"]
+  "d", "KeyD"                => ["spin_right"]
+  "ArrowLeft", "ArrowLeft"   => ["lean_left"]
+  "ArrowRight", "ArrowRight" => ["lean_right"]
+  "ArrowDown", "ArrowDown"   => ["sunroof"]
+  "r", "KeyR"                => ["restart"]
+  "q", "KeyQ"                => []
+}
+
+test "the browser keeps its own shortcuts" {
+  plain = KeyEvent { key: "d", code: "KeyD" }
+  event = each(
+    KeyEvent { ..plain, ctrl: true },
+    KeyEvent { ..plain, meta: true },
+    KeyEvent { ..plain, alt: true },
+  )
+
+  expect input_of(event) is none
+}
