@@ -30,3 +30,17 @@ test "the browser keeps its own shortcuts" {
 
   expect input_of(event) is none
 }
+
+test "on AZERTY, the key that types A spins the wheels, and the one in its place doesn't" {
+  expect effects("a", "KeyQ") == ["spin_left"] and effects("q", "KeyA") == []
+}
+
+test "on Colemak, R only restarts, and S and D do as the pads say" {
+  expect effects("r", "KeyS") == ["restart"]
+  expect effects("s", "KeyD") == ["sunroof"] and effects("d", "KeyG") == ["spin_right"]
+}
+
+test "on a Russian keyboard, the keys go by their places" {
+  expect effects("ф", "KeyA") == ["spin_left"] and effects("в", "KeyD") == ["spin_right"]
+  expect effects("Ы", "KeyS", shift: true) == ["sunroof"]
+}
