@@ -45,6 +45,17 @@ test "two keys for one control hold it until both are let go" {
   expect not is_lit(tab, "Open sunroof")
 }
 
+test "letting go of a key ends what it began, whatever Shift has done meanwhile" {
+  starts_shifted = each(false, true)
+  tab = open_game()
+  if starts_shifted { tab.key_down("shift") }
+  tab.key_down("d")
+  if starts_shifted { tab.key_up("shift") } else { tab.key_down("shift") }
+  expect is_lit(tab, "Spin right")
+  tab.key_up("d")
+  expect not is_lit(tab, "Spin right")
+}
+
 test "leaning both ways at once does nothing" {
   tab = open_game()
   tab.key_down("left")

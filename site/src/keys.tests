@@ -44,3 +44,53 @@ test "on a Russian keyboard, the keys go by their places" {
   expect effects("ф", "KeyA") == ["spin_left"] and effects("в", "KeyD") == ["spin_right"]
   expect effects("Ы", "KeyS", shift: true) == ["sunroof"]
 }
+
+const alphabet = "abcdefghijklmnopqrstuvwxyz"
+const places = alphabet.upper_ascii().chars.map(letter => "Key{letter}") + ["Semicolon", "Slash"]
+
+table promised(letter: Str) -> List<Text> {
+  "a"  => ["spin_left"]
+  "s"  => ["sunroof"]
+  "d"  => ["spin_right"]
+  "p"  => ["plan"]
+  "r"  => ["restart"]
+  "m"  => ["mute"]
+  else => []
+}
+
+test "wherever a Latin letter is, it does what the page says of that letter, and no more" {
+  for code in places {
+    for letter in "{alphabet}éÉıßąşōệ".chars {
+      (small, capital) = ("{letter}", "{letter.upper_ascii()}")
+      expect effects(small, code) == promised(small) and effects(capital, code) == promised(small)
+    }
+
+    for letter in ["a", "s", "d"] {
+      expect effects(letter.upper_ascii(), code, shift: true) == promised(letter)
+    }
+  }
+}
+
+test "a key that types no Latin letter goes by its place" {
+  key = each("ф", "α", "ש", "ش", "ち", "ฟ", "\u{094b}", "لا", ";", "7", "×", "Dead", "Process", "")
+  for code in places {
+    expect effects(key, code) == match code {
+      "KeyA" => promised("a")
+      "KeyS" => promised("s")
+      "KeyD" => promised("d")
+      else => promised("")
+    }
+  }
+}
+
+test "no key does two things at once" {
+  for code in places + ["ArrowLeft", "ArrowRight", "ArrowDown"] {
+    for byte in 32..127 {
+      for shift in [false, true] {
+        expect effects("{Char(u8(byte))}", code, shift: shift).size <= 1
+      }
+    }
+
+    expect effects("?", code, shift: true) == ["help"]
+  }
+}
