@@ -14,9 +14,6 @@ It's written in Stet, whose pages are experimental. It has only been tried in Ch
 ## Questions for the owner
 
 The spec doesn't settle these, so each is left as it was built.
-- **Should A, S and D go by letter or by place?** They go by place, but are labeled for QWERTY. So on
-  AZERTY the letter A does nothing. On Colemak the key in S's place is R, which both restarts the
-  street and opens the sunroof. Going by letter would mend both, and scatter the three keys.
 - **Should water push on the wheels?** It only hits the body, and passes behind a wheel.
 - **Should a plan scroll on an upright phone?** It shows the whole street, so on the long streets its
   markers are too small to read. Its buttons give each hole's reading.
@@ -29,6 +26,10 @@ The spec doesn't settle these, so each is left as it was built.
 - **P** pauses and opens the plan, where you can try out changes and see how high the jets would be.
   The plan stays as it is while you look at the help or the list of streets.
 - **R** restarts, **M** mutes and **?** shows the help. The pads under the street work by touch.
+
+A, S and D go by the letter that a key types, capital or small. A key that types no Latin letter, as on
+a Russian keyboard, goes by its place, unless it types **?**. No key does two things at once, and letting
+go of one always ends what it began.
 
 Keep still on a hole for a moment to block it, and it stays blocked when you leave. The same turns a
 valve, and you have to leave it before you can turn it back. A fall of about 3.5 m is a hard landing,

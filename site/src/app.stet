@@ -13,9 +13,14 @@ import ./words
 
 fn press_key(event: KeyEvent) {
   sound.wake()
-  input.press_key(event)
-  if event.repeat { return }
-  order = keys.order_of(event) else return
+  match keys.meaning_of(event) {
+    some(:hold(control)) => input.hold_key(event, control)
+    some(:order(order)) => if not event.repeat { obey(order) }
+    none => {}
+  }
+}
+
+fn obey(order: keys.Order) {
   match order {
     :plan => planner.open_or_close()
     :restart => play.restart()

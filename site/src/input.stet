@@ -19,8 +19,8 @@ fn side_between(left: Input, right: Input) -> Side {
   if is_held(left) == is_held(right) { :neither } else if is_held(left) { :left } else { :right }
 }
 
-pub fn press_key(event: KeyEvent) {
-  input = keys.input_of(event) else return
+// A key is known by its place, since what it types can change while it's down.
+pub fn hold_key(event: KeyEvent, input: Input) {
   event.prevent_default()
   @holds[:key(event.code)] = input
 }

@@ -1,4 +1,5 @@
 // What each key does.
+import unicode
 import widgets/shortcuts { Command }
 
 pub table Input | label: Literal | cap: Literal {
@@ -18,18 +19,25 @@ pub const commands = [
   Command { id: Order.help, label: "Show this help", keys: "?" },
 ]
 
-// No shortcut is a sequence of keys, so the listener has nothing to remember.
-pub fn order_of(event: KeyEvent) -> Order? {
+// A key gives an order or holds a control, and never both.
+pub type Meaning = order(Order) | hold(Input)
+
+pub fn meaning_of(event: KeyEvent) -> Meaning? {
+  // No shortcut is a sequence of keys, so the listener has nothing to remember.
   var listener = shortcuts.Listener()
-  listener.press(event, commands)
+  if listener.press(event, commands) is some(order) { return :order(order) }
+  if event.ctrl or event.meta or event.alt { return none }
+
+  // A key goes by the letter that it types, or by its place if that's no Latin letter.
+  name = if is_latin_letter(event.key) { "Key{event.key.upper_ascii()}" } else { event.code }
+  :hold(try input_named(name))
 }
 
-pub fn input_of(event: KeyEvent) -> Input? {
-  if event.ctrl or event.meta or event.alt { none } else { input_at(event.code) }
+fn is_latin_letter(key: Str) -> Bool {
+  key.char_count() == 1 and key.chars.all(char => unicode.script(char) == :latin)
 }
 
-// Keys go by where they are, so that A, S and D are neighbors in any layout.
-table input_at(code: Str) -> Input? {
+table input_named(name: Str) -> Input? {
   "ArrowLeft"           => :lean_left
   "ArrowRight"          => :lean_right
   "ArrowDown" or "KeyS" => :sunroof

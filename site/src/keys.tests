@@ -2,11 +2,11 @@
 
 // All that a key does, given what it types and where it is.
 fn effects(key: Str, code: Str, shift: Bool = false) -> List<Text> {
-  event = KeyEvent { key, code, shift }
-  var found = List<Text>()
-  if order_of(event) is some(order) { found.push(order.name) }
-  if input_of(event) is some(input) { found.push(input.name) }
-  found
+  match meaning_of(KeyEvent { key, code, shift }) {
+    some(:order(order)) => [order.name]
+    some(:hold(input)) => [input.name]
+    none => []
+  }
 }
 
 test effects {
@@ -28,7 +28,7 @@ test "the browser keeps its own shortcuts" {
     KeyEvent { ..plain, alt: true },
   )
 
-  expect input_of(event) is none
+  expect meaning_of(event) is none
 }
 
 test "on AZERTY, the key that types A spins the wheels, and the one in its place doesn't" {
