@@ -56,6 +56,15 @@ test "letting go of a key ends what it began, whatever Shift has done meanwhile"
   expect not is_lit(tab, "Spin right")
 }
 
+// A Mac never reports a key that's let go while ⌘ is down.
+test "pressing ⌘ lets go of the keys" {
+  tab = open_game()
+  tab.key_down("d")
+  expect is_lit(tab, "Spin right")
+  tab.key_down("meta")
+  expect not is_lit(tab, "Spin right")
+}
+
 test "leaning both ways at once does nothing" {
   tab = open_game()
   tab.key_down("left")
