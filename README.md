@@ -29,7 +29,7 @@ The spec doesn't settle these, so each is left as it was built.
 
 A, S and D go by the letter that a key types, capital or small. A key that types no Latin letter, as on
 a Russian keyboard, goes by its place, unless it types **?**. No key does two things at once, and letting
-go of one always ends what it began.
+go of one always ends what it began. So does pressing ⌘, since a Mac then stops reporting that.
 
 Keep still on a hole for a moment to block it, and it stays blocked when you leave. The same turns a
 valve, and you have to leave it before you can turn it back. A fall of about 3.5 m is a hard landing,

@@ -13,6 +13,9 @@ import ./words
 
 fn press_key(event: KeyEvent) {
   sound.wake()
+
+  // A Mac never reports a key that's let go while ⌘ is down.
+  if event.meta { input.release_all() }
   match keys.meaning_of(event) {
     some(:hold(control)) => input.hold_key(event, control)
     some(:order(order)) => if not event.repeat { obey(order) }
