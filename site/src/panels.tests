@@ -141,3 +141,15 @@ test "driving along the road, under the duck, misses its star" {
   expect tab.is_visible("Duck missed")
   expect tab.texts(css(".goals .met")) == ["On the roof", "{clock(tab)} (par 15)"]
 }
+
+test "a driver who overshoots the bay is told the way back, and can park" {
+  set_time_limit(120s)
+  tab = open_game()
+  hold(tab, "right", 8s)
+  wait(2s)
+  expect whereabouts(tab) == "The car is on its wheels."
+  expect tab.texts(css(".tip")) == ["Nearly! Drive left (←), and stop under PARK HERE."]
+  hold(tab, "left", 600ms)
+  wait(2s)
+  expect tab.is_visible("Parked!")
+}
