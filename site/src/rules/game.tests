@@ -242,3 +242,10 @@ pub fn on_road(street: Street, changes: Set<Int>, x: F64) -> Game {
   _ = game.tick(Controls {})
   game
 }
+
+// A game whose car has been left like this for a tick.
+pub fn with_car(street: Street, car: Car) -> Game {
+  var game = Game { ..Game(street), car }
+  _ = game.tick(Controls {})
+  game
+}

@@ -1,0 +1,55 @@
+import ./rules/car { Car, Controls, Side, ride_height }
+import ./rules/game { with_car }
+import ./rules/street { Street }
+import ./rules/streets { streets }
+import ./rules/vector { xy }
+
+const go_left = "Nearly! Drive left (←), and stop under PARK HERE."
+const go_right = "Nearly! Drive right (→), and stop under PARK HERE."
+
+// A car that has stood at `x` for a second, on whatever is there.
+fn standing_at(street: Street, x: F64) -> Game {
+  var game = with_car(street, Car { position: xy(x, street.surface(x) + ride_height) })
+  for _ in 0..ticks_a_second { _ = game.tick(Controls {}) }
+  game
+}
+
+test "a car 2.5 m from the bay's middle is told the way, and one 2.1 m from it parks" {
+  street = streets[0]
+  expect tip(standing_at(street, street.bay().x - 2.5)) == go_right
+  expect tip(standing_at(street, street.bay().x + 2.5)) == go_left
+  expect standing_at(street, street.bay().x + each(-2.1, 2.1)).is_parked
+}
+
+test "wherever a car stands on a garage, it parks, or doing as it's told parks it" {
+  street = streets[each(0..streets.size)]
+  var x = street.garage.left + 0.5
+  while x < street.width - 1.6 {
+    var game = standing_at(street, x)
+    advice = tip(game)
+    expect game.is_parked != (advice == go_left or advice == go_right)
+
+    lean = if advice == go_left { Side.left } else { :right }
+    for _ in 0..3 * ticks_a_second {
+      _ = game.tick(if tip(game) == advice { Controls { lean } } else { Controls {} })
+    }
+
+    expect game.is_parked
+    x += 0.25
+  }
+}
+
+test "a car that stands anywhere else, such as on a shop, isn't told that it's nearly there" {
+  street = streets[each(0..streets.size)]
+  for meter in 2..street.garage.left.to_int_clamped() - 1 {
+    expect not tip(standing_at(street, F64(meter))).starts_with("Nearly")
+  }
+}
+
+test "over the garage, only a car on its wheels is told the way, however fast it's going" {
+  street = streets[0]
+  standing = Car { position: xy(28.5, 5.0 + ride_height) }
+  expect tip(with_car(street, Car { ..standing, velocity: xy(7.0, 0.0) })) == go_right
+  expect tip(with_car(street, Car { position: xy(28.5, 7.0) })) == street.tip
+  expect tip(with_car(street, Car { ..standing, angle: each(1.6, 3.1) })).starts_with("Lean either")
+}
