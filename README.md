@@ -34,8 +34,9 @@ go of one always ends what it began. So does pressing ⌘, since a Mac then stop
 Keep still on a hole for a moment to block it, and it stays blocked when you leave. The same turns a
 valve, and you have to leave it before you can turn it back. A fall of about 3.5 m is a hard landing,
 which bursts a nearby crack into a new hole, or knocks a plug out. It's possible to wall yourself in
-with no jet, and then you're told to restart. The clock starts at your first move. Records stay in the
-browser, and stars add up over several attempts.
+with no jet, and then you're told to restart. A car that's on its wheels on the garage, but outside the
+bay, is told which way to drive. The clock starts at your first move. Records stay in the browser, and
+stars add up over several attempts.
 
 The pipes are a game's model, and not an engineer's. They branch from one supply with no loops, and
 each loses a fixed height of water for every leak that it feeds. Jets change height at once.
@@ -100,7 +101,7 @@ While the game is muted, it's proved to start no note and to ask for silence fro
 listens to the sound, and a note that's already under way plays out, for up to a second.
 
 The rest is only tested: bouncing and driving, the duck, the stars, the plan's verdict, the advice
-to restart, the controls and saving. A test driver with a player's controls finishes every street, with
+to restart or to find the bay, the controls and saving. A test driver with a player's controls finishes every street, with
 its duck and within par. Its keys for the last street are replayed in the page, which has to finish in
 the same time.
 

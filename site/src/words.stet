@@ -42,6 +42,8 @@ pub fn tip(game: Game) -> Text {
     some(:fallen) =>
       "Lean either way to rock back onto your wheels. In the air, spin them to stay level."
     some(:stranded) => "High and dry! No jet can reach you here, so restart the street (R)."
+    some(:left_of_bay) => "Nearly! Drive right (→), and stop under PARK HERE."
+    some(:right_of_bay) => "Nearly! Drive left (←), and stop under PARK HERE."
     none => game.street.tip
   }
 }

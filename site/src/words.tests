@@ -23,7 +23,9 @@ test "a car 2.5 m from the bay's middle is told the way, and one 2.1 m from it p
 
 test "wherever a car stands on a garage, it parks, or doing as it's told parks it" {
   street = streets[each(0..streets.size)]
-  var x = street.garage.left + 0.5
+
+  // Any nearer the edge, it would lie on its belly with its wheels in the air.
+  var x = street.garage.left + 0.75
   while x < street.width - 1.6 {
     var game = standing_at(street, x)
     advice = tip(game)

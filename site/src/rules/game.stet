@@ -16,7 +16,7 @@ const tick_seconds = 1.0 / F64(ticks_a_second)
 pub const settling_ticks = 84
 const settling_reach = 1.15
 const leaving_reach = 2.0
-const parking_reach = 2.2
+pub const parking_reach = 2.2
 const resting_speed = 0.8
 
 // A fall of about three and a half meters is a hard landing.

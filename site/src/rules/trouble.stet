@@ -1,15 +1,31 @@
 // Spots a driver who needs a word of advice.
-import ./game { Game }
+import ./car { axles, wheel_radius }
+import ./game { Game, parking_reach }
 import ./plan
 
-pub type Trouble = fallen | stranded
+pub type Trouble = fallen | stranded | left_of_bay | right_of_bay
 
 pub fn trouble_in(game: Game) -> Trouble? {
   car = game.car
-  if game.is_parked or car.velocity.length() > 6.0 { return none }
+  if game.is_parked { return none }
+  offset = car.position.x - game.street.bay().x
+  if is_on_garage(game) and offset.abs() > parking_reach {
+    return if offset < 0.0 { :left_of_bay } else { :right_of_bay }
+  }
+
+  if car.velocity.length() > 6.0 { return none }
   is_low = car.position.y - game.street.surface(car.position.x) < 1.7
   if is_low and car.angle.abs() > 0.9 { return :fallen }
   if car.is_on_road and is_stranded(game) { :stranded } else { none }
+}
+
+// Whether the car is on its wheels on the garage's roof, even if it hangs over the edge.
+fn is_on_garage(game: Game) -> Bool {
+  (car, garage) = (game.car, game.street.garage)
+  car.is_on_road and car.is_upright() and axles.any(axle => {
+    wheel = car.place(axle)
+    wheel.y > garage.top and garage.left - wheel_radius < wheel.x < garage.right + wheel_radius
+  })
 }
 
 // Whether the car is walled in on a stretch of road that would have no jet even with its valves
