@@ -90,8 +90,8 @@ each loses a fixed height of water for every leak that it feeds. Jets change hei
   follows the car, and shows only the markers near it.
 
 The proofs about drawing stop at the calls to draw/brush.stet, and to `draw_column` for a jet. They say
-which words, colors and heights are asked for. Tests then read pixels from the canvas, where they tell
-OPEN from BLOCKED by color and by the width of the letters. Every proof is about calls that return, and
+which words, colors and heights are asked for. Tests then read pixels from the canvas. They tell OPEN
+from BLOCKED by color, and read one marker in both states, letter by letter from left to right. Every proof is about calls that return, and
 a street whose pipes aren't a tree panics when it starts.
 
 It's also proved that the car parks when it has settled in the bay and at no other time, that parking

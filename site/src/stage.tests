@@ -2,6 +2,7 @@
 import math
 import test_tabs { BoundingBox, BrowserTab, TestColor, css, wait }
 import ./helpers { go_to, hold, marker_texts, open_game }
+import ./reader { read_line }
 import ./rules/car { Car, Controls }
 import ./rules/game { Game }
 import ./rules/streets { streets }
@@ -130,6 +131,25 @@ test "a marker's letters grow from OPEN to BLOCKED with its hole, and not with a
   tab.press("p")
   hold(tab, "down", 7s)
   expect heading_width(tab, eggshell_row, 5.0, 0.0) > open_width + 0.4
+}
+
+// What the first line of marker A says, on Puddle Lane. The window is large only while that's read.
+fn first_heading(tab: BrowserTab) -> Text {
+  tab.resize(1600, 1000, pixel_ratio: 2.0)
+  wait(200ms)
+  box = tab.bounding_box(css("canvas"))
+  camera = Camera(streets[0], xy(box.width, box.height), Vector {})
+  heading = read_line(tab, camera, xy(7.0, -1.08), xy(3.0, 0.56))
+  tab.resize(900, 600)
+  heading
+}
+
+test "a marker reads A OPEN from left to right, and A BLOCKED once the car has settled on it" {
+  set_time_limit(120s)
+  tab = open_game()
+  expect first_heading(tab) == "A OPEN"
+  hold(tab, "down", 3s)
+  expect first_heading(tab) == "A BLOCKED"
 }
 
 fn click_at(tab: BrowserTab, x: F64, y: F64) {
