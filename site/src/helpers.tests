@@ -29,6 +29,8 @@ pub fn go_to(tab: BrowserTab, street: Str) {
   wait(300ms)
 }
 
+pub fn choose(tab: BrowserTab, change: Str) { tab.click(css(".choice b", text: change)) }
+
 // Hops along Puddle Lane and onto its roof, waiting on each jet for `pause`.
 pub fn finish_first_street(tab: BrowserTab, pause: Duration) {
   for _ in 0..4 {

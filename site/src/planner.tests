@@ -1,11 +1,9 @@
 import test_tabs { BrowserTab, css, role, wait }
-import ./helpers { clock, go_to, hold, marker_texts, open_game }
+import ./helpers { choose, clock, go_to, hold, marker_texts, open_game }
 
 with test_tabs
 
 fn outcomes(tab: BrowserTab) -> List<Text> { tab.texts(css(".choice small")) }
-
-fn choose(tab: BrowserTab, change: Str) { tab.click(css(".choice b", text: change)) }
 
 test "a plan predicts the jets, changes nothing, and comes true" {
   set_time_limit(120s)
