@@ -56,3 +56,19 @@ test "the jets that a valve would stop are faint while it's picked, and their ma
   shown.pick(["Shut valve 1"])
   for pipe in 3..=7 { expect shown.look_of(pipe) == "bright" }
 }
+
+test "as each change is picked in turn, a jet is faint just if the plan would stop it" {
+  set_time_limit(120s)
+  shown = open_plan(each(0..streets.size), 1100, 720)
+  (street, network) = (shown.street, shown.street.network())
+  var changes = Set<Int>()
+  for _, pipe in reverse street.landmarks() {
+    shown.pick(["{plan.verb_for(network.fittings[pipe])} {street.label(pipe)}"])
+    changes.add(pipe)
+    kept = jets_of(street, plan.sketch(network, changes))
+    for jet in jets_of(street, network) {
+      is_kept = kept.any(other => other.pipe == jet.pipe)
+      expect shown.look_of(jet.pipe) == if is_kept { "bright" } else { "faint" }
+    }
+  }
+}
