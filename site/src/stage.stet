@@ -62,14 +62,14 @@ fn paint(canvas: HTMLCanvasElement, brush: Brush) {
   town.draw(brush, camera, play.game.street, play.time)
   if play.mode == :planning {
     blueprint.draw_grid(brush, camera)
-    scene.draw(brush, camera, play.game, play.time)
+    scene.draw(brush, camera, play.game, planner.sketch, play.time)
     blueprint.draw(brush, camera, play.game, planner.sketch, planner.changes)
     return
   }
 
   is_calm = Window.matches_media("(prefers-reduced-motion: reduce)")
   brush.at(if is_calm { Vector {} } else { flourishes.jolt(play.decorations) }, 0.0, () => {
-    scene.draw(brush, camera, play.game, play.time)
+    scene.draw(brush, camera, play.game, play.game.network, play.time)
     flourishes.draw(brush, camera, play.game, play.decorations)
   })
 }

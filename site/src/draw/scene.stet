@@ -1,5 +1,6 @@
 // Everything in a game that the car can meet, from the back to the front.
 import ../rules/game { Game }
+import ../rules/network { Network }
 import ../rules/vector { Vector, xy }
 import ./brush { Brush, ink }
 import ./camera { Camera }
@@ -8,8 +9,11 @@ import ./pipes
 import ./solids
 import ./vehicle
 
-// `time` is in seconds, and only moves things that are decoration.
-pub fn draw(brush: Brush, camera: Camera, game: Game, time: F64) {
+const stopped_opacity = 0.16
+
+// `sketch` is the network as it's planned, or else the game's own. `time` is in seconds, and only
+// moves things that are decoration.
+pub fn draw(brush: Brush, camera: Camera, game: Game, sketch: Network, time: F64) {
   // The cutaway shows the game's own network.
   claim pipes.draw called
   claim before pipes.draw(_, street, network, _) {
@@ -28,7 +32,11 @@ pub fn draw(brush: Brush, camera: Camera, game: Game, time: F64) {
   if not game.is_parked { draw_bay_arrow(brush, game.street.bay(), time) }
 
   hits = game.hits()
-  for jet in game.jets() { jets.draw(brush, jet, hits, time) }
+  for jet in game.jets() {
+    opacity = if sketch.height(jet.pipe) > 0 { 1.0 } else { stopped_opacity }
+    brush.faded(opacity, () => jets.draw(brush, jet, hits, time))
+  }
+
   if not game.has_duck { draw_duck(brush, game.street.duck, time) }
   vehicle.draw(brush, game.car, not hits.is_empty(), time)
 }
