@@ -1,5 +1,5 @@
 // These read the plan off the canvas.
-import test_tabs { BrowserTab, TestColor, css, wait }
+import test_tabs { BrowserTab, TestColor, css, role, wait }
 import ./draw/camera { Camera }
 import ./helpers { choose, go_to, marker_texts, open_game }
 import ./rules/game { jets_of }
@@ -10,6 +10,7 @@ import ./rules/vector { Vector, xy }
 
 with test_tabs
 
+const market_day = 2
 const waterworks_tower = 7
 
 // A tab whose plan is open.
@@ -71,4 +72,15 @@ test "as each change is picked in turn, a jet is faint just if the plan would st
       expect shown.look_of(jet.pipe) == if is_kept { "bright" } else { "faint" }
     }
   }
+}
+
+test "the banner is clear of a high jet's figure" {
+  shown = open_plan(market_day, 1366, 650)
+  shown.pick(["Block A", "Block B", "Block C", "Block E"])
+  camera = shown.camera()
+  expect camera.left <= 0.0 and camera.right >= 48.0
+
+  banner = shown.tab.bounding_box(role(:status))
+  figure_top = shown.tab.bounding_box(css("canvas")).y + camera.to_pixels(xy(26.0, 15.5)).y
+  expect banner.y + banner.height <= figure_top
 }
