@@ -97,3 +97,23 @@ test "opening any dialog and closing it again leaves the page as it was" {
   if each(false, true) { tab.press("escape") } else { tab.click("Close") }
   expect tab.screen() == before
 }
+
+test "on any screen, all of the banner shows, beside the street, and a pick moves neither" {
+  set_time_limit(120s)
+  tab = open_game()
+  go_to(tab, "8. Waterworks Tower")
+  for (width, height) in [(320, 568), (390, 844), (568, 320), (760, 490), (844, 390), (1366, 650)] {
+    tab.resize(width, height)
+    tab.press("p")
+    street = tab.bounding_box(css("canvas"))
+    for change in ["Burst F", "Shut valve 1"] {
+      choose(tab, change)
+      banner = tab.bounding_box(role(:status))
+      expect not banner.overlaps(street) and not tab.overflows_horizontally(role(:status))
+      expect banner.x >= 0.0 and banner.x + banner.width <= F64(width)
+      expect tab.bounding_box(css("canvas")) == street
+    }
+
+    tab.press("p")
+  }
+}
