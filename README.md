@@ -25,7 +25,8 @@ The spec doesn't settle these, so each is left as it was built.
 - **↓** or **S** holds the sunroof open. Most of the water goes straight through, and the car sinks.
 - **P** pauses and opens the plan, where you can try out changes and see how high the jets would be.
   A jet that it would stop is faint, while the markers still say what's really so.
-  The plan stays as it is while you look at the help or the list of streets.
+  The plan stays as it is while you look at the help or the list of streets. Its banner covers none of
+  the street.
 - **R** restarts, **M** mutes and **?** shows the help. The pads under the street work by touch.
 
 A, S and D go by the letter that a key types, capital or small. A key that types no Latin letter, as on

@@ -25,8 +25,8 @@ body { margin: 0; background: var(--night) }
 .bar h1 { margin: 0; font-size: 1.25rem; font-weight: 800; color: var(--water); white-space: nowrap }
 .bar hgroup p { margin: 0; font-weight: 700; color: white; white-space: nowrap }
 
-.stage { position: relative; overflow: hidden }
-.stage canvas { position: absolute; inset: 0; width: 100%; height: 100% }
+.stage { position: relative; display: grid; grid-template: auto minmax(0, 1fr) / minmax(0, 1fr); overflow: hidden }
+.stage canvas { position: absolute; grid-area: 2 / 1; inset: 0; width: 100%; height: 100% }
 
 .clock { display: flex; align-items: baseline; gap: 8px; margin: 0 12px 0 0; white-space: nowrap }
 .clock b { font-size: 1.25rem; font-variant-numeric: tabular-nums; color: white }
@@ -144,7 +144,9 @@ body { margin: 0; background: var(--night) }
 .stars { display: flex; gap: 2px }
 .stars svg { width: 22px; height: 22px }
 
-.tip small { display: block; color: var(--gold) }
+/* The plan's banner has a row of its own, with room for its longest verdict, so a pick moves nothing. */
+.tip.banner { position: static; width: auto; margin: 0; padding: 0 8px 6px; line-height: 1.125rem }
+.banner small { margin-inline: 12px; color: var(--gold) }
 canvas.planning { cursor: pointer }
 
 .pads, .choices { box-sizing: border-box; min-height: 66px }
@@ -161,6 +163,7 @@ canvas.planning { cursor: pointer }
 /* A narrow screen keeps only the buttons' icons. */
 @media (max-width: 1100px) {
   .bar button span { display: none }
+  .banner small { display: block; margin: 0 }
 }
 
 @media (max-width: 760px) {
@@ -178,6 +181,17 @@ canvas.planning { cursor: pointer }
   .pad span { font-size: 0.75rem; line-height: 1.1; white-space: normal }
 }
 
+@media (max-width: 560px) {
+  .banner span { display: block; min-height: 2lh }
+}
+
+/* On a phone, the plan's buttons are small, to leave room for the street. */
+@media (max-width: 760px), (max-height: 480px) {
+  .choices { gap: 4px; padding-inline: 4px }
+  .choices button { padding-inline: 4px; font-size: 0.75rem; line-height: 1.3 }
+  .choice small { font-size: 0.7rem }
+}
+
 /* On a phone that's on its side, the pads are in a low row, at its ends under the thumbs. */
 @media (max-height: 480px) {
   .bar { flex-wrap: nowrap; padding-block: 0 }
@@ -187,6 +201,8 @@ canvas.planning { cursor: pointer }
   .cluster, .cluster:last-child { flex: none }
   .pad { flex: none; padding: 5px 16px }
   .pad span { display: none }
-  .choices { min-height: 0; padding-block: 4px }
+  .tip.banner { padding-bottom: 2px; line-height: 1rem }
+  .choices { gap: 2px; min-height: 0; padding-block: 4px }
+  .choices button { padding-inline: 3px; font-size: 0.7rem }
   .result { gap: 8px; padding: 12px }
 }

@@ -43,9 +43,9 @@ view Page() {
     <div class="stage">
       <Stage/>
       if play.mode == :planning {
-        <p class="tip" role="status">
+        <p class="tip banner" role="status">
           <small>"Paused. Pick changes below to try them out."</small>
-          {planner.verdict}
+          <span>{planner.verdict}</span>
         </p>
       } else if play.game.is_parked {
         <Result/>

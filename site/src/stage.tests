@@ -14,12 +14,12 @@ const eggshell_row = 6
 const dry_hill = 5
 const waterworks_tower = 7
 
-// The window has to be large enough that driving and planning both show the same view.
+// The window has to be wide enough that the view doesn't follow the car.
 fn pixel_of(tab: BrowserTab, street: Int, x: F64, y: F64) -> Vector {
   box = tab.bounding_box(css("canvas"))
-  size = xy(box.width, box.height)
-  camera = Camera(streets[street], size, none)
-  expect camera == Camera(streets[street], size, Vector {})
+  follow = if tab.is_visible("Drive on") { none } else { some(Vector {}) }
+  camera = Camera(streets[street], xy(box.width, box.height), follow)
+  expect camera.right > streets[street].width - 1e-9
   camera.to_pixels(xy(x, y))
 }
 
