@@ -2,6 +2,7 @@
 import test_tabs { BrowserTab, TestColor, css, role, wait }
 import ./draw/camera { Camera }
 import ./helpers { choose, go_to, marker_texts, open_game }
+import ./reader { measures, read_line }
 import ./rules/game { jets_of }
 import ./rules/plan
 import ./rules/street { Street }
@@ -10,17 +11,18 @@ import ./rules/vector { Vector, xy }
 
 with test_tabs
 
+const puddle_lane = 0
 const market_day = 2
 const waterworks_tower = 7
 
 // A tab whose plan is open.
 data Plan { tab: BrowserTab, street: Street }
 
-fn open_plan(number: Int, width: Int, height: Int) -> Plan {
+fn open_plan(number: Int, width: Int, height: Int, pixel_ratio: F64 = 1.0) -> Plan {
   (tab, street) = (open_game(), streets[number])
   go_to(tab, "{number + 1}. {street.name}")
   tab.press("p")
-  tab.resize(width, height)
+  tab.resize(width, height, pixel_ratio: pixel_ratio)
   wait(200ms)
   Plan { tab, street }
 }
@@ -74,8 +76,25 @@ test "as each change is picked in turn, a jet is faint just if the plan would st
   }
 }
 
+// The heights at which a color is seen, straight up from the road at `x`.
+fn Plan.heights_of(self, color: TestColor, x: F64) -> List<F64> {
+  camera = @camera()
+  List.filled_by((camera.top * 20.0).to_int_clamped(), step => F64(step) / 20.0).filter(y => {
+    pixel = camera.to_pixels(xy(x, y))
+    @tab.color_at(css("canvas"), pixel.x, pixel.y) == color
+  })
+}
+
+// What's written on the yellow label that's in line with the jet at `x`.
+fn Plan.figure_at(self, x: F64) -> Text {
+  heights = @heights_of(TestColor { r: 255, g: 210, b: 63, a: 255 }, x + 1.16)
+  middle = heights.get(heights.size / 2) else return "no label"
+  read_line(@tab, @camera(), xy(x, middle), xy(2.3, 0.6), measures)
+}
+
 test "the banner is clear of a high jet's figure" {
-  shown = open_plan(market_day, 1366, 650)
+  set_time_limit(120s)
+  shown = open_plan(market_day, 1366, 650, pixel_ratio: 2.0)
   shown.pick(["Block A", "Block B", "Block C", "Block E"])
   camera = shown.camera()
   expect camera.left <= 0.0 and camera.right >= 48.0
@@ -83,4 +102,20 @@ test "the banner is clear of a high jet's figure" {
   banner = shown.tab.bounding_box(role(:status))
   figure_top = shown.tab.bounding_box(css("canvas")).y + camera.to_pixels(xy(26.0, 15.5)).y
   expect banner.y + banner.height <= figure_top
+  expect shown.figure_at(26.0) == "14.3 m"
+}
+
+test "the duck, the whole car and all four figures can be seen on Puddle Lane" {
+  set_time_limit(180s)
+  shown = open_plan(puddle_lane, 1280, 800)
+  expect [7.0, 12.5, 18.0, 23.5].map(x => shown.figure_at(x))
+    == ["4.4 m", "5.1 m", "6.1 m", "7.3 m"]
+
+  beak = TestColor { r: 255, g: 122, b: 51, a: 255 }
+  expect not shown.heights_of(beak, 17.4).is_empty()
+
+  sunroof = TestColor { r: 253, g: 243, b: 224, a: 255 }
+  face = TestColor { r: 242, g: 183, b: 140, a: 255 }
+  door = TestColor { r: 238, g: 59, b: 59, a: 255 }
+  for color in [sunroof, face, door] { expect not shown.heights_of(color, 6.8).is_empty() }
 }

@@ -4,46 +4,55 @@ import ./draw/camera { Camera }
 import ./rules/vector { Vector, xy }
 
 // Each shape has five rows of three cells, from the top.
-const capitals = [
+type Font = List<(Text, Text)>
+
+pub const capitals: Font = [
   ("A", ".#. .#. #.# ### #.#"), ("B", "### #.# ### #.# ###"), ("C", ".## #.. #.. #.. .##"),
   ("D", "##. #.# #.# #.# ##."), ("E", "### #.. ### #.. ###"), ("K", "#.# ##. ##. ##. #.#"),
   ("L", "#.. #.. #.. #.. ###"), ("N", "#.# ### ### ### #.#"), ("O", ".#. #.# #.# #.# .#."),
   ("P", "### #.# ### #.. #.."),
 ]
 
-// The canvas is sampled this finely, in meters. A wider gap than `space` is one between words.
-const step = xy(0.0125, 0.04)
-const space = 0.13
+pub const measures: Font = [
+  ("1", "##. .#. .#. .#. ###"), ("3", "### ..# .## ..# ###"), ("4", ".#. .#. #.# ### ..#"),
+  ("5", "### #.. ### ..# ###"), ("6", ".## #.. ### #.# ###"), ("7", "### ..# .#. .#. #.."),
+  ("8", "### #.# ### #.# ###"), ("m", "### ### ### ### ###"),
+]
+
+// A line is sampled in this many rows, and twice as finely across.
+const rows_a_line = 14
 
 type Column = List<Bool>
 
-// Reads the one line of capitals that's in a box of this size.
-pub fn read_line(tab: BrowserTab, camera: Camera, center: Vector, size: Vector) -> Text {
-  var line = "", letter = List<Column>(), gap = 0.0
-  for across in 0..(size.x / step.x).to_int_clamped() {
-    column = List.filled_by((size.y / step.y).to_int_clamped(), down => {
-      offset = xy(F64(across) * step.x - size.x / 2.0, size.y / 2.0 - F64(down) * step.y)
-      pixel = camera.to_pixels(center + offset)
+// Reads the one line that's in a box of this size. It needs about 35 real pixels to a meter.
+pub fn read_line(tab: BrowserTab, camera: Camera, center: Vector, size: Vector, font: Font) -> Text {
+  corner = center + xy(-size.x, size.y) / 2.0
+  step = size.y / F64(rows_a_line)
+  var line = "", letter = List<Column>(), gap = 0
+  for across in 0..(2.0 * size.x / step).to_int_clamped() {
+    column = List.filled_by(rows_a_line, row => {
+      pixel = camera.to_pixels(corner + xy(F64(across) / 2.0, -F64(row)) * step)
       tab.color_at(css("canvas"), pixel.x, pixel.y).g < 95
     })
 
     if column.has(true) {
-      if gap > space and not line.is_empty() { line.add(" ") }
+      if gap > rows_a_line / 2 and not line.is_empty() { line.add(" ") }
       letter.push(column)
-      gap = 0.0
+      gap = 0
     } else {
-      if not letter.is_empty() { line.add(name_of(letter)) }
+      if not letter.is_empty() { line.add(name_of(letter, font)) }
       letter.clear()
-      gap += step.x
+      gap += 1
     }
   }
 
   line
 }
 
-fn name_of(letter: [Column]) -> Text {
+fn name_of(letter: [Column], font: Font) -> Text {
+  if letter.all(column => not column[..rows_a_line / 2].has(true)) { return "." }
   cells = ink_by_cell(letter)
-  (name, shape) = capitals.min_by(((_, other)) => mismatch(cells, other)) else panic("no shapes")
+  (name, shape) = font.min_by(((_, other)) => mismatch(cells, other)) else panic("no shapes")
   if mismatch(cells, shape) < 3.0 { name } else { "?" }
 }
 
@@ -58,7 +67,7 @@ fn mismatch(cells: [F64], shape: Str) -> F64 {
 
 // The share of each of a letter's fifteen cells that has ink in it.
 fn ink_by_cell(letter: [Column]) -> List<F64> {
-  rows = List.filled_by(letter[0].size, row => row).filter(row => letter.any(column => column[row]))
+  rows = List.filled_by(rows_a_line, row => row).filter(row => letter.any(column => column[row]))
   var ink = List.filled(15, 0.0)
   for down in 0..50 {
     for across in 0..30 {

@@ -2,7 +2,7 @@
 import math
 import test_tabs { BoundingBox, BrowserTab, TestColor, css, wait }
 import ./helpers { go_to, hold, marker_texts, open_game }
-import ./reader { read_line }
+import ./reader { capitals, read_line }
 import ./rules/car { Car, Controls }
 import ./rules/game { Game }
 import ./rules/streets { streets }
@@ -135,11 +135,11 @@ test "a marker's letters grow from OPEN to BLOCKED with its hole, and not with a
 
 // What the first line of marker A says, on Puddle Lane. The window is large only while that's read.
 fn first_heading(tab: BrowserTab) -> Text {
-  tab.resize(1600, 1000, pixel_ratio: 2.0)
+  tab.resize(1800, 1000)
   wait(200ms)
   box = tab.bounding_box(css("canvas"))
   camera = Camera(streets[0], xy(box.width, box.height), Vector {})
-  heading = read_line(tab, camera, xy(7.0, -1.08), xy(3.0, 0.56))
+  heading = read_line(tab, camera, xy(7.0, -1.08), xy(3.0, 0.56), capitals)
   tab.resize(900, 600)
   heading
 }
