@@ -1,9 +1,10 @@
 // The plan, drawn over the street: dashed jets as they would be, and a line at the roof's height.
-import ../rules/game { Game, jets_of }
+import ../rules/game { Game }
 import ../rules/network { Network }
 import ../rules/vector { xy }
 import ./brush { Brush, ink, white }
 import ./camera { Camera }
+import ./figures { Figure }
 import ./pipes
 
 const pencil = "#ffd23f"
@@ -14,17 +15,11 @@ pub fn draw(brush: Brush, camera: Camera, game: Game, sketch: Network, changes: 
     brush.line(white, 0.08, [xy(camera.left, roof.top), xy(roof.left, roof.top)])
   })
 
-  for jet in jets_of(game.street, sketch) {
+  for figure in figures.lay_out(camera, game, sketch) {
+    jet = figure.jet
     brush.box("#ffd23f28", jet.x - 0.7, jet.base, 1.4, jet.top - jet.base, radius: 0.2)
     brush.dashed(0.35, 0.3, 0.0, () => brush.stroke(pencil, 0.12))
-    brush.box(pencil, jet.x - 1.25, jet.top + 0.25, 2.5, 0.95, radius: 0.3)
-    brush.text(
-      ink,
-      "{(jet.top - jet.base).to_fixed(1)} m",
-      xy(jet.x, jet.top + 0.7),
-      0.6,
-      room: 2.2,
-    )
+    draw_figure(brush, figure)
   }
 
   // The markers still say what's really so. A planned change only gets a ring around its marker.
@@ -33,6 +28,12 @@ pub fn draw(brush: Brush, camera: Camera, game: Game, sketch: Network, changes: 
     brush.box("#ffd23f22", center.x - 1.75, center.y - 0.9, 3.5, 2.7, radius: 0.45)
     brush.dashed(0.35, 0.3, 0.0, () => brush.stroke(pencil, 0.14))
   }
+}
+
+fn draw_figure(brush: Brush, figure: Figure) {
+  (area, size) = (figure.area, figure.area.size())
+  brush.box(pencil, area.left, area.bottom, size.x, size.y, radius: size.y * 0.3)
+  brush.text(ink, figure.words(), area.center(), figure.text_size(), room: size.x * 0.88)
 }
 
 // Blue paper that goes over the town, and behind everything that matters.
