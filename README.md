@@ -33,6 +33,10 @@ A, S and D go by the letter that a key types, capital or small. A key that types
 a Russian keyboard, goes by its place, unless it types **?**. No key does two things at once, and letting
 go of one always ends what it began. So does pressing ⌘, since a Mac then stops reporting that.
 
+In a plan, each jet's figure is in line with the jet, and joined to its top. It's just above that, or
+else at the nearest height where it covers no marker, jet's top or other figure, nor the car or the
+duck. Its text is never under 11 pixels.
+
 Keep still on a hole for a moment to block it, and it stays blocked when you leave. The same turns a
 valve, and you have to leave it before you can turn it back. A fall of about 3.5 m is a hard landing,
 which bursts a nearby crack into a new hole, or knocks a plug out. It's possible to wall yourself in

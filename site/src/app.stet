@@ -44,7 +44,7 @@ view Page() {
       <Stage/>
       if play.mode == :planning {
         <p class="tip banner" role="status">
-          <small>"Paused. Pick changes below to try them out."</small>
+          <small>"Paused. Pick changes below to try them out."</small>" "
           <span>{planner.verdict}</span>
         </p>
       } else if play.game.is_parked {

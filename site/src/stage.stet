@@ -63,13 +63,14 @@ fn paint(canvas: HTMLCanvasElement, brush: Brush) {
   if play.mode == :planning {
     blueprint.draw_grid(brush, camera)
     scene.draw(brush, camera, play.game, planner.sketch, play.time)
-    blueprint.draw(brush, camera, play.game, planner.sketch, planner.changes)
+    blueprint.draw(brush, camera, play.game, planner.sketch, planner.changes, play.time)
     return
   }
 
   is_calm = Window.matches_media("(prefers-reduced-motion: reduce)")
   brush.at(if is_calm { Vector {} } else { flourishes.jolt(play.decorations) }, 0.0, () => {
     scene.draw(brush, camera, play.game, play.game.network, play.time)
+    scene.draw_car_and_duck(brush, play.game, play.time)
     flourishes.draw(brush, camera, play.game, play.decorations)
   })
 }

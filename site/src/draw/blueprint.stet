@@ -6,21 +6,25 @@ import ./brush { Brush, ink, white }
 import ./camera { Camera }
 import ./figures { Figure }
 import ./pipes
+import ./scene
 
 const pencil = "#ffd23f"
 
-pub fn draw(brush: Brush, camera: Camera, game: Game, sketch: Network, changes: Set<Int>) {
+pub fn draw(
+  brush: Brush,
+  camera: Camera,
+  game: Game,
+  sketch: Network,
+  changes: Set<Int>,
+  time: F64,
+) {
   roof = game.street.garage
   brush.dashed(0.4, 0.35, 0.0, () => {
     brush.line(white, 0.08, [xy(camera.left, roof.top), xy(roof.left, roof.top)])
   })
 
-  for figure in figures.lay_out(camera, game, sketch) {
-    jet = figure.jet
-    brush.box("#ffd23f28", jet.x - 0.7, jet.base, 1.4, jet.top - jet.base, radius: 0.2)
-    brush.dashed(0.35, 0.3, 0.0, () => brush.stroke(pencil, 0.12))
-    draw_figure(brush, figure)
-  }
+  placed = figures.lay_out(camera, game, sketch)
+  for figure in placed { draw_planned_jet(brush, figure) }
 
   // The markers still say what's really so. A planned change only gets a ring around its marker.
   for pipe in changes {
@@ -28,6 +32,17 @@ pub fn draw(brush: Brush, camera: Camera, game: Game, sketch: Network, changes: 
     brush.box("#ffd23f22", center.x - 1.75, center.y - 0.9, 3.5, 2.7, radius: 0.45)
     brush.dashed(0.35, 0.3, 0.0, () => brush.stroke(pencil, 0.14))
   }
+
+  scene.draw_car_and_duck(brush, game, time)
+  for figure in placed { draw_figure(brush, figure) }
+}
+
+// A stem joins the jet's top to its figure, which may have had to move away.
+fn draw_planned_jet(brush: Brush, figure: Figure) {
+  jet = figure.jet
+  brush.box("#ffd23f28", jet.x - 0.7, jet.base, 1.4, jet.top - jet.base, radius: 0.2)
+  brush.dashed(0.35, 0.3, 0.0, () => brush.stroke(pencil, 0.12))
+  brush.line(pencil, figure.text_size() * 0.2, [xy(jet.x, jet.top), figure.area.center()])
 }
 
 fn draw_figure(brush: Brush, figure: Figure) {

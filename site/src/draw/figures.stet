@@ -1,19 +1,68 @@
 // Where a plan writes the height of each jet.
 import ../rules/game { Game, jets_of }
 import ../rules/network { Network }
-import ../rules/vector { xy }
+import ../rules/vector { Vector, xy }
 import ../rules/water { Jet }
 import ./area { Area, around }
 import ./camera { Camera }
+import ./pipes
+import ./scene
+import ./vehicle
+
+// A figure has these sizes in meters, and grows on a screen where its text would be too small.
+const usual_size = xy(2.5, 0.95)
+const usual_text_size = 0.6
+const least_text_pixels = 11.0
+
+const gap = 0.1
 
 pub data Figure { jet: Jet, area: Area }
 
 pub fn Figure.words(self) -> Text { "{(@jet.top - @jet.base).to_fixed(1)} m" }
 
-pub fn Figure.text_size(self) -> F64 { @area.size().y * 0.6 / 0.95 }
+pub fn Figure.text_size(self) -> F64 { usual_text_size * @area.size().y / usual_size.y }
 
-pub fn lay_out(_camera: Camera, game: Game, sketch: Network) -> List<Figure> {
-  jets_of(game.street, sketch).map(jet => {
-    Figure { jet, area: around(xy(jet.x, jet.top + 0.725), xy(2.5, 0.95)) }
-  })
+// The places don't depend on how far the plan is scrolled, so a drag never makes a figure jump.
+pub fn lay_out(camera: Camera, game: Game, sketch: Network) -> List<Figure> {
+  // Each jet that the plan would throw has a figure, in the same order.
+  claim result.size == jets_of(game.street, sketch).size
+  claim every at, figure in result { identical(figure.jet, jets_of(game.street, sketch)[at]) }
+
+  // None of them covers the car, the duck or another figure.
+  claim every at, figure in result {
+    not vehicle.area_of(game.car).overlaps(figure.area)
+      and (game.has_duck or not scene.duck_area(game.street.duck).overlaps(figure.area))
+      and every earlier in 0..at { not result[earlier].area.overlaps(figure.area) }
+  }
+
+  size = usual_size * max(1.0, least_text_pixels / (usual_text_size * camera.scale))
+  jets = jets_of(game.street, sketch)
+  var taken = jets.map(jet => around(xy(jet.x, jet.top), xy(1.4, 0.3)))
+  taken.push(vehicle.area_of(game.car))
+  if not game.has_duck { taken.push(scene.duck_area(game.street.duck)) }
+  for pipe in game.street.landmarks() { taken.push(pipes.marker_area(game.street, pipe)) }
+
+  var figures = List<Figure>()
+  for jet in jets {
+    area = place(jet, size, taken, camera.top)
+    taken.push(area)
+    figures.push(Figure { jet, area })
+  }
+
+  figures
+}
+
+// The free place in line with a jet that's nearest to its top. One in view comes first.
+fn place(jet: Jet, size: Vector, taken: [Area], ceiling: F64) -> Area {
+  claim every other in taken { not other.overlaps(result) }
+
+  reach = size.y / 2.0 + gap
+  taken
+      .flat_map(other => [other.top + reach, other.bottom - reach])
+      .map(y => around(xy(jet.x, y), size))
+      .filter(area => area.bottom >= jet.base and not taken.any(other => other.overlaps(area)))
+      .min_by(
+        area => (area.top > ceiling, (area.center().y - jet.top - reach).abs().ordered_bits())
+      )
+    else panic("there's always room above the highest thing")
 }

@@ -23,7 +23,7 @@ fn check_figures(game: Game, screen: Vector, picks: Int) {
 
   kept_clear = game.car.outline().map(corner => around(corner, xy(0.1, 0.1)))
     + axles.map(axle => around(game.car.place(axle), xy(0.8, 0.8)))
-    + [around(game.car.position, xy(1.3, 1.3)), around(street.duck + xy(0.0, 0.6), xy(1.5, 2.5))]
+    + [around(game.car.position, xy(1.3, 1.3))]
     + street.landmarks().map(pipe => around(street.mouth(pipe) - xy(0.0, 1.35), xy(3.2, 1.4)))
     + jets.map(jet => around(xy(jet.x, jet.top), xy(1.0, 0.1)))
 
@@ -33,6 +33,7 @@ fn check_figures(game: Game, screen: Vector, picks: Int) {
     expect 0.0 <= area.left and area.right <= street.width and area.top <= camera.top
     expect area.center().x.is_near(jet.x, 1e-9) and area.bottom >= jet.base
     expect not kept_clear.any(other => other.overlaps(area))
+    expect game.has_duck or not around(street.duck + xy(0.0, 0.6), xy(1.5, 2.5)).overlaps(area)
     expect figures.count(other => other.area.overlaps(area)) == 1
   }
 }

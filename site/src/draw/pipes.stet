@@ -3,6 +3,7 @@ import ../rules/marker { Marker, Status, markers }
 import ../rules/network { Network, is_cut_off }
 import ../rules/street { Street }
 import ../rules/vector { Vector, xy }
+import ./area { Area, around }
 import ./brush { Brush, ink, white }
 
 const casing = "#aab3c7"
@@ -68,6 +69,10 @@ pub fn draw(brush: Brush, street: Street, network: Network, time: F64) {
 }
 
 pub fn marker_center(street: Street, pipe: Int) -> Vector { street.mouth(pipe) - xy(0.0, 1.35) }
+
+pub fn marker_area(street: Street, pipe: Int) -> Area {
+  around(marker_center(street, pipe), xy(3.2, 1.4))
+}
 
 fn end_of(street: Street, pipe: Int) -> Vector { xy(street.runs[pipe].x, -street.runs[pipe].depth) }
 

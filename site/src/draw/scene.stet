@@ -2,6 +2,7 @@
 import ../rules/game { Game }
 import ../rules/network { Network }
 import ../rules/vector { Vector, xy }
+import ./area { Area, around }
 import ./brush { Brush, ink }
 import ./camera { Camera }
 import ./jets
@@ -37,8 +38,12 @@ pub fn draw(brush: Brush, camera: Camera, game: Game, sketch: Network, time: F64
     brush.faded(opacity, () => jets.draw(brush, jet, hits, time))
   }
 
+}
+
+// These go in front of the rest, and of a plan's lines.
+pub fn draw_car_and_duck(brush: Brush, game: Game, time: F64) {
   if not game.has_duck { draw_duck(brush, game.street.duck, time) }
-  vehicle.draw(brush, game.car, not hits.is_empty(), time)
+  vehicle.draw(brush, game.car, not game.hits().is_empty(), time)
 }
 
 fn draw_bay_arrow(brush: Brush, bay: Vector, time: F64) {
@@ -48,6 +53,9 @@ fn draw_bay_arrow(brush: Brush, bay: Vector, time: F64) {
     brush.text(ink, "PARK HERE", xy(0.0, 0.95), 0.56, room: 3.4)
   })
 }
+
+// The duck and its balloon, however they sway.
+pub fn duck_area(center: Vector) -> Area { around(center + xy(0.0, 0.6), xy(1.6, 2.7)) }
 
 // The duck hangs from a balloon.
 fn draw_duck(brush: Brush, center: Vector, time: F64) {

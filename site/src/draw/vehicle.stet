@@ -1,6 +1,7 @@
 // The car and its driver, whose body is drawn from the outline that the water hits.
 import ../rules/car { Car, axles, body, wheel_radius }
 import ../rules/vector { xy }
+import ./area { Area, holding }
 import ./brush { Brush, ink, scatter, white }
 
 const paint = "#ee3b3b"
@@ -17,6 +18,12 @@ pub fn draw(brush: Brush, car: Car, is_wet: Bool, time: F64) {
     draw_door(brush)
     for axle in axles { brush.at(axle, -car.wheel_angle, () => draw_wheel(brush)) }
   })
+}
+
+// All that's drawn of the car, with its bumpers, its wheels and any open sunroof.
+pub fn area_of(car: Car) -> Area {
+  top = if car.is_sunroof_open { 1.9 } else { 1.1 }
+  holding([xy(-1.7, -0.9), xy(1.7, -0.9), xy(1.7, top), xy(-1.7, top)].map(point => car.place(point)))
 }
 
 fn draw_body(brush: Brush) {
