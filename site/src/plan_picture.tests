@@ -15,6 +15,8 @@ const puddle_lane = 0
 const market_day = 2
 const waterworks_tower = 7
 
+const open_color = TestColor { r: 127, g: 224, b: 255, a: 255 }
+
 // A tab whose plan is open.
 data Plan { tab: BrowserTab, street: Street }
 
@@ -54,7 +56,7 @@ test "the jets that a valve would stop are faint while it's picked, and their ma
   shown.pick(["Shut valve 1", "Burst F"])
   for pipe in 3..=7 { expect shown.look_of(pipe) == "faint" }
   expect marker_texts(shown.tab)[4] == "E open, 7.0 m"
-  expect shown.color_at(xy(28.6, -1.3)) == TestColor { r: 127, g: 224, b: 255, a: 255 }
+  expect shown.color_at(xy(28.6, -1.3)) == open_color
 
   shown.pick(["Shut valve 1"])
   for pipe in 3..=7 { expect shown.look_of(pipe) == "bright" }
@@ -118,4 +120,18 @@ test "the duck, the whole car and all four figures can be seen on Puddle Lane" {
   face = TestColor { r: 242, g: 183, b: 140, a: 255 }
   door = TestColor { r: 238, g: 59, b: 59, a: 255 }
   for color in [sunroof, face, door] { expect not shown.heights_of(color, 6.8).is_empty() }
+}
+
+// How many pixels wide the first open hole's marker is, along this height.
+fn Plan.marker_width(self, y: F64) -> Int {
+  row = @camera().to_pixels(xy(0.0, y)).y
+  columns = List
+    .filled_by(150, x => x)
+    .filter(x => { @tab.color_at(css("canvas"), F64(x), row) == open_color })
+
+  (columns.last() else 0) - (columns.first() else 0)
+}
+
+test "on an upright phone, a plan's markers are large enough to read" {
+  expect open_plan(waterworks_tower, 390, 844).marker_width(0.65) >= 50
 }
