@@ -3,7 +3,7 @@ import test_tabs { BrowserTab, TestColor, css, role, wait }
 import ./draw/camera { Camera }
 import ./helpers { choose, go_to, marker_texts, open_game }
 import ./reader { measures, read_line }
-import ./rules/game { jets_of }
+import ./rules/game { Game, jets_of }
 import ./rules/plan
 import ./rules/street { Street }
 import ./rules/streets { streets }
@@ -134,4 +134,24 @@ fn Plan.marker_width(self, y: F64) -> Int {
 
 test "on an upright phone, a plan's markers are large enough to read" {
   expect open_plan(waterworks_tower, 390, 844).marker_width(0.65) >= 50
+}
+
+test "a plan shows the whole street if driving does, and otherwise is about as large as driving" {
+  set_time_limit(120s)
+  shown = open_plan(each(0..streets.size), 900, 600)
+  (tab, street) = (shown.tab, shown.street)
+  windows = [(360, 640), (390, 844), (768, 1024), (750, 485), (640, 300), (930, 430), (1030, 900)]
+  for (width, height) in windows {
+    tab.resize(width, height)
+    planning = shown.camera()
+    tab.press("p")
+    box = tab.bounding_box(css("canvas"))
+    driving = Camera(street, xy(box.width, box.height), Game(street).car.position)
+    tab.press("p")
+    if driving.right - driving.left > street.width - 1e-9 {
+      expect planning.left <= 0.0 and planning.right > street.width - 1e-9
+    } else {
+      expect 0.8 < planning.scale / driving.scale <= 1.0
+    }
+  }
 }
