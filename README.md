@@ -15,8 +15,6 @@ It's written in Stet, whose pages are experimental. It has only been tried in Ch
 
 The spec doesn't settle these, so each is left as it was built.
 - **Should water push on the wheels?** It only hits the body, and passes behind a wheel.
-- **Should a plan scroll on an upright phone?** It shows the whole street, so on the long streets its
-  markers are too small to read. Its buttons give each hole's reading.
 
 ## Playing
 
@@ -32,6 +30,12 @@ The spec doesn't settle these, so each is left as it was built.
 A, S and D go by the letter that a key types, capital or small. A key that types no Latin letter, as on
 a Russian keyboard, goes by its place, unless it types **?**. No key does two things at once, and letting
 go of one always ends what it began. So does pressing ⌘, since a Mac then stops reporting that.
+
+A screen that shows the whole street while driving shows all of it in a plan. On a narrower one, the plan
+is about the size of driving, opens at the car, and scrolls sideways as far as the street's ends. A
+finger or a mouse drags it, and only a tap picks a marker. A change's button scrolls just enough to show
+its marker. The scale of heights has a strip of its own at the left, and it and the line at the roof's
+height stay in view. Looking around changes nothing: not the picks, the car, the pipes or the clock.
 
 In a plan, each jet's figure is in line with the jet, and joined to its top. It's just above that, or
 else at the nearest height where it covers no marker, jet's top or other figure, nor the car or the
@@ -119,5 +123,6 @@ the same time.
 - site/src/draw paints the canvas, and changes nothing.
 - The rest of site/src is the page. play.stet has the state, and app.stet the outermost view.
 
-The page uses Stet's look, icons, dialogs and shortcuts. The driving keys don't go through
-widgets/shortcuts, since that reports presses and these have to be held.
+The page uses Stet's look, icons, dialogs, shortcuts and gestures. The driving keys don't go through
+widgets/shortcuts, since that reports presses and these have to be held. The plan doesn't use
+extra/zoomable, which moves a whole picture in a frame, since its scale of heights has to stay put.

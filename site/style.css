@@ -147,7 +147,7 @@ body { margin: 0; background: var(--night) }
 /* The plan's banner has a row of its own, with room for its longest verdict, so a pick moves nothing. */
 .tip.banner { position: static; width: auto; margin: 0; padding: 0 8px 6px; line-height: 1.125rem }
 .banner small { margin-inline: 12px; color: var(--gold) }
-canvas.planning { cursor: pointer }
+canvas.planning { cursor: pointer; touch-action: pinch-zoom }
 
 .pads, .choices { box-sizing: border-box; min-height: 66px }
 .choices { display: flex; flex-wrap: wrap; justify-content: center; align-items: center; gap: 6px; padding: 8px 12px }
@@ -187,7 +187,7 @@ canvas.planning { cursor: pointer }
 
 /* On a phone, the plan's buttons are small, to leave room for the street. */
 @media (max-width: 760px), (max-height: 480px) {
-  .choices { gap: 4px; padding-inline: 4px }
+  .choices { gap: 4px; min-height: 0; padding: 6px 4px }
   .choices button { padding-inline: 4px; font-size: 0.75rem; line-height: 1.3 }
   .choice small { font-size: 0.7rem }
 }
@@ -202,7 +202,7 @@ canvas.planning { cursor: pointer }
   .pad { flex: none; padding: 5px 16px }
   .pad span { display: none }
   .tip.banner { padding-bottom: 2px; line-height: 1rem }
-  .choices { gap: 2px; min-height: 0; padding-block: 4px }
+  .choices { gap: 2px; padding-block: 4px }
   .choices button { padding-inline: 3px; font-size: 0.7rem }
   .result { gap: 8px; padding: 12px }
 }

@@ -1,7 +1,7 @@
 // These read the plan off the canvas.
 import test_tabs { BrowserTab, TestColor, css, role, wait }
 import ./draw/camera { Camera }
-import ./helpers { choose, go_to, marker_texts, open_game }
+import ./helpers { choose, clock, go_to, hold, marker_texts, open_game }
 import ./reader { measures, read_line }
 import ./rules/game { Game, jets_of }
 import ./rules/plan
@@ -16,9 +16,11 @@ const market_day = 2
 const waterworks_tower = 7
 
 const open_color = TestColor { r: 127, g: 224, b: 255, a: 255 }
+const car_paint = TestColor { r: 238, g: 59, b: 59, a: 255 }
+const garage_wall = TestColor { r: 233, g: 226, b: 212, a: 255 }
 
-// A tab whose plan is open.
-data Plan { tab: BrowserTab, street: Street }
+// A tab whose plan is open, and where that should now be scrolled to.
+data Plan { tab: BrowserTab, street: Street, middle: F64 }
 
 fn open_plan(number: Int, width: Int, height: Int, pixel_ratio: F64 = 1.0) -> Plan {
   (tab, street) = (open_game(), streets[number])
@@ -26,7 +28,7 @@ fn open_plan(number: Int, width: Int, height: Int, pixel_ratio: F64 = 1.0) -> Pl
   tab.press("p")
   tab.resize(width, height, pixel_ratio: pixel_ratio)
   wait(200ms)
-  Plan { tab, street }
+  Plan { tab, street, middle: Game(street).car.position.x }
 }
 
 fn Plan.pick(self, changes: [Str]) {
@@ -36,7 +38,7 @@ fn Plan.pick(self, changes: [Str]) {
 
 fn Plan.camera(self) -> Camera {
   box = @tab.bounding_box(css("canvas"))
-  Camera(@street, xy(box.width, box.height), none)
+  Camera.for_plan(@street, xy(box.width, box.height), Game(@street).car.position, @middle)
 }
 
 fn Plan.color_at(self, point: Vector) -> TestColor {
@@ -81,10 +83,11 @@ test "as each change is picked in turn, a jet is faint just if the plan would st
 // The heights at which a color is seen, straight up from the road at `x`.
 fn Plan.heights_of(self, color: TestColor, x: F64) -> List<F64> {
   camera = @camera()
-  List.filled_by((camera.top * 20.0).to_int_clamped(), step => F64(step) / 20.0).filter(y => {
-    pixel = camera.to_pixels(xy(x, y))
-    @tab.color_at(css("canvas"), pixel.x, pixel.y) == color
-  })
+  foot = camera.to_pixels(xy(x, 0.0))
+  List
+    .filled_by(foot.y.to_int_clamped(), row => xy(foot.x, F64(row) + 0.5))
+    .filter(pixel => @tab.color_at(css("canvas"), pixel.x, pixel.y) == color)
+    .map(pixel => camera.to_street(pixel).y)
 }
 
 // What's written on the yellow label that's in line with the jet at `x`.
@@ -99,7 +102,7 @@ test "the banner is clear of a high jet's figure" {
   shown = open_plan(market_day, 1366, 650, pixel_ratio: 2.0)
   shown.pick(["Block A", "Block B", "Block C", "Block E"])
   camera = shown.camera()
-  expect camera.left <= 0.0 and camera.right >= 48.0
+  expect camera.ruler_edge() == 0.0 and camera.right >= 48.0
 
   banner = shown.tab.bounding_box(role(:status))
   figure_top = shown.tab.bounding_box(css("canvas")).y + camera.to_pixels(xy(26.0, 15.5)).y
@@ -118,8 +121,7 @@ test "the duck, the whole car and all four figures can be seen on Puddle Lane" {
 
   sunroof = TestColor { r: 253, g: 243, b: 224, a: 255 }
   face = TestColor { r: 242, g: 183, b: 140, a: 255 }
-  door = TestColor { r: 238, g: 59, b: 59, a: 255 }
-  for color in [sunroof, face, door] { expect not shown.heights_of(color, 6.8).is_empty() }
+  for color in [sunroof, face, car_paint] { expect not shown.heights_of(color, 6.8).is_empty() }
 }
 
 // How many pixels wide the first open hole's marker is, along this height.
@@ -149,9 +151,141 @@ test "a plan shows the whole street if driving does, and otherwise is about as l
     driving = Camera(street, xy(box.width, box.height), Game(street).car.position)
     tab.press("p")
     if driving.right - driving.left > street.width - 1e-9 {
-      expect planning.left <= 0.0 and planning.right > street.width - 1e-9
+      expect planning.ruler_edge() < 1e-9 and planning.right > street.width - 1e-9
     } else {
       expect 0.8 < planning.scale / driving.scale <= 1.0
     }
   }
+}
+
+type Hand = finger | mouse
+
+// Presses on a point of the street, moves this many pixels to the right, and lets go.
+fn Plan.stroke(self, hand: Hand, point: Vector, pixels: F64) {
+  from = @camera().to_pixels(point)
+  if hand == :finger {
+    @tab.finger_down(css("canvas"), from.x, from.y)
+    @tab.finger_move(css("canvas"), from.x + pixels, from.y)
+    @tab.finger_up()
+  } else {
+    @tab.point_at(css("canvas"), from.x, from.y)
+    @tab.pointer_down()
+    @tab.point_at(css("canvas"), from.x + pixels, from.y)
+    @tab.pointer_up()
+  }
+
+  wait(200ms)
+}
+
+fn Plan.drag(edit self, hand: Hand, point: Vector, pixels: F64) {
+  @stroke(hand, point, pixels)
+  @middle = @camera().middle() - pixels / @camera().scale
+}
+
+fn Plan.picks(self) -> List<Text> { @tab.texts(css(".choice[aria-pressed=true] b")) }
+
+// Whether there's anything white in this many pixels to the right of a point.
+fn Plan.has_white_from(self, point: Vector, pixels: Int) -> Bool {
+  from = @camera().to_pixels(point)
+  List
+    .filled_by(pixels, step => from.x + F64(step))
+    .any(x => { @tab.color_at(css("canvas"), x, from.y).r > 170 })
+}
+
+fn Plan.shows_scale_and_roof_line(self) -> Bool {
+  camera = @camera()
+  [5.0, 10.0, 15.0].all(y => @has_white_from(xy(camera.left, y), 38))
+    and not @has_white_from(xy(camera.left, 7.0), 37)
+    and @has_white_from(xy(camera.ruler_edge(), @street.garage.top), 20)
+}
+
+test "on a phone, a drag scrolls the plan to the street's ends and picks nothing, and a tap picks" {
+  set_time_limit(120s)
+  hand = each(Hand.finger, :mouse)
+  var shown = open_plan(waterworks_tower, 390, 844)
+  expect not shown.heights_of(car_paint, 4.0).is_empty()
+  before = shown.tab.screen()
+
+  // Marker B comes along with the finger.
+  shown.drag(hand, xy(10.0, -1.35), -100.0)
+  expect shown.color_at(xy(8.55, -1.35)) == open_color and shown.shows_scale_and_roof_line()
+  for _ in 0..3 {
+    shown.drag(hand, xy(shown.camera().right - 1.0, 3.0), -300.0)
+  }
+
+  expect shown.camera().right.is_near(54.0, 1e-9) and shown.shows_scale_and_roof_line()
+  expect shown.color_at(xy(46.2, 3.0)) == garage_wall and shown.color_at(xy(45.7, 3.0)).r < 100
+  expect shown.tab.screen() == before and clock(shown.tab) == "0.0 s"
+
+  // The left of the valve's marker is behind the scale.
+  shown.stroke(hand, xy(34.8, 6.15), 0.0)
+  shown.stroke(hand, xy(43.0, -1.1), 2.0)
+  expect shown.picks() == ["Burst F"]
+  expect shown.tab.has_text(role(:status), "would be 7.7 m short of the roof.")
+
+  // What was dragged past the end doesn't have to be dragged back.
+  shown.drag(hand, xy(40.0, 3.0), 60.0)
+  expect shown.color_at(xy(46.2, 3.0)) == garage_wall and shown.color_at(xy(45.7, 3.0)).r < 100
+  for _ in 0..3 { shown.drag(hand, xy(shown.camera().left + 3.0, 3.0), 300.0) }
+  expect shown.marker_width(0.65) >= 50 and shown.picks() == ["Burst F"]
+}
+
+test "on a phone, picking a change by its button brings its marker into view" {
+  set_time_limit(120s)
+  var shown = open_plan(waterworks_tower, 390, 844, pixel_ratio: 2.0)
+  shown.pick(["Shut valve 1"])
+  shown.middle = shown.camera().middle_to_show(36.0)
+  expect [34.55, 37.45].all(x => shown.color_at(xy(x, 6.15)).g > 215)
+
+  shown.pick(["Burst F"])
+  shown.middle = shown.camera().middle_to_show(43.0)
+  expect [41.55, 44.45].all(x => shown.color_at(xy(x, -1.3)).r > 210)
+  expect shown.figure_at(43.0) == "16.8 m" and shown.look_of(3) == "faint"
+  expect shown.tab.has_text(role(:status), "would clear the roof by 2.3 m.")
+}
+
+test "each plan opens at the car, and looking around one leaves the game as it would have been" {
+  set_time_limit(120s)
+  var endings = List<Text>()
+  for looks_around in [false, true] {
+    var shown = open_plan(puddle_lane, 390, 844)
+    shown.tab.press("p")
+    hold(shown.tab, "right", 800ms)
+    wait(2s)
+    shown.tab.press("p")
+    shown.middle = 12.5
+    if looks_around {
+      shown.drag(:finger, xy(12.5, -1.35), -150.0)
+      shown.tab.press("p")
+      shown.tab.press("p")
+      shown.middle = 12.5
+    }
+
+    wait(200ms)
+    expect not shown.heights_of(car_paint, 12.5).is_empty()
+    shown.tab.press("p")
+    hold(shown.tab, "right", 800ms)
+    wait(2s)
+    endings.push(shown.tab.screen())
+    shown.tab.close()
+  }
+
+  expect endings[0] == endings[1] and endings[0].contains("The car is on jet C.")
+}
+
+test "two fingers on a marker pick nothing, and nor does a touch that's interrupted" {
+  shown = open_plan(waterworks_tower, 390, 844)
+  marker = shown.camera().to_pixels(xy(10.0, -1.35))
+  shown.tab.finger_down(css("canvas"), marker.x, marker.y)
+  if each(false, true) {
+    shown.tab.cancel_touch()
+  } else {
+    shown.tab.finger_down(css("canvas"), marker.x + 15.0, marker.y, finger: 2)
+    shown.tab.finger_up(finger: 2)
+    shown.tab.finger_up()
+  }
+
+  expect shown.picks().is_empty()
+  shown.stroke(:finger, xy(10.0, -1.35), 0.0)
+  expect shown.picks() == ["Block B"]
 }

@@ -25,14 +25,20 @@ const rows_a_line = 14
 type Column = List<Bool>
 
 // Reads the one line that's in a box of this size. It needs about 35 real pixels to a meter.
-pub fn read_line(tab: BrowserTab, camera: Camera, center: Vector, size: Vector, font: Font) -> Text {
+pub fn read_line(
+  tab: BrowserTab,
+  camera: Camera,
+  center: Vector,
+  size: Vector,
+  font: Font,
+) -> Text {
   corner = center + xy(-size.x, size.y) / 2.0
   step = size.y / F64(rows_a_line)
+  threshold = green_at(tab, camera, corner) * 55 / 100
   var line = "", letter = List<Column>(), gap = 0
   for across in 0..(2.0 * size.x / step).to_int_clamped() {
     column = List.filled_by(rows_a_line, row => {
-      pixel = camera.to_pixels(corner + xy(F64(across) / 2.0, -F64(row)) * step)
-      tab.color_at(css("canvas"), pixel.x, pixel.y).g < 95
+      green_at(tab, camera, corner + xy(F64(across) / 2.0, -F64(row)) * step) < threshold
     })
 
     if column.has(true) {
@@ -47,6 +53,11 @@ pub fn read_line(tab: BrowserTab, camera: Camera, center: Vector, size: Vector, 
   }
 
   line
+}
+
+fn green_at(tab: BrowserTab, camera: Camera, point: Vector) -> Int {
+  pixel = camera.to_pixels(point)
+  tab.color_at(css("canvas"), pixel.x, pixel.y).g
 }
 
 fn name_of(letter: [Column], font: Font) -> Text {

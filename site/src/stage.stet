@@ -1,8 +1,9 @@
 // The canvas, and the loop that paints it.
 import browser
+import extra/gestures
 import ./draw/blueprint
 import ./draw/brush { Brush }
-import ./draw/camera { Camera }
+import ./draw/camera { Camera, ruler_pixels }
 import ./draw/flourishes
 import ./draw/pipes
 import ./draw/scene
@@ -15,25 +16,38 @@ import ./rules/vector { Vector, xy }
 const click_reach = 1.75
 
 pub view Stage() {
+  var pointers = gestures.Pointers()
+
   <canvas
     role="img"
     aria-label="The street, and the pipes under it"
     class.planning={play.mode == :planning}
     on.mount={await animate(element)}
-    on.pointerdown={mark_change(event)}
+    on.pointerdown={if play.mode == :planning and event.button == 0 { @pointers.press(event) }}
+    on.pointermove={
+      if @pointers.move(event) is some(motion) { planner.drag(size_of(event), motion.dx) }
+    }
+    on.pointerup={if @pointers.lift(event) { mark_change(event) }}
+    on.pointercancel={@pointers.cancel(event)}
   ></canvas>
 }
 
-// A plan shows the whole street, however small the screen.
+fn size_of(event: PointerEvent) -> Vector { xy(event.width, event.height) }
+
 fn camera_for(size: Vector) -> Camera {
-  Camera(play.game.street, size, if play.mode == :planning { none } else { play.game.car.position })
+  if play.mode == :planning { return planner.camera_for(size) }
+  Camera(play.game.street, size, play.game.car.position)
 }
 
 // The plan's buttons do the same for a keyboard.
 fn mark_change(event: PointerEvent) {
-  if play.mode != :planning or event.button != 0 { return }
+  if play.mode != :planning { return }
   street = play.game.street
-  point = camera_for(xy(event.width, event.height)).to_street(xy(event.x, event.y))
+  camera = camera_for(size_of(event))
+  point = camera.to_street(xy(event.x, event.y))
+
+  // A marker that has been scrolled behind the ruler can't be picked there.
+  if point.x < camera.ruler_edge() { return }
   for pipe in street.landmarks() {
     if (pipes.marker_center(street, pipe) - point).length() < click_reach { planner.toggle(pipe) }
   }
@@ -52,7 +66,7 @@ fn animate(canvas: HTMLCanvasElement) {
 
 fn paint(canvas: HTMLCanvasElement, brush: Brush) {
   size = xy(F64(canvas.client_width), F64(canvas.client_height))
-  if size.x < 1.0 or size.y < 1.0 { return }
+  if size.x < ruler_pixels + 1.0 or size.y < 1.0 { return }
 
   // More than two pixels to a point costs speed, and is hard to see.
   density = min(window.device_pixel_ratio, 2.0)

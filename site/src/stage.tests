@@ -17,8 +17,13 @@ const waterworks_tower = 7
 // The window has to be wide enough that the view doesn't follow the car.
 fn pixel_of(tab: BrowserTab, street: Int, x: F64, y: F64) -> Vector {
   box = tab.bounding_box(css("canvas"))
-  follow = if tab.is_visible("Drive on") { none } else { some(Vector {}) }
-  camera = Camera(streets[street], xy(box.width, box.height), follow)
+  size = xy(box.width, box.height)
+  camera = if tab.is_visible("Drive on") {
+    Camera.for_plan(streets[street], size, Vector {}, 0.0)
+  } else {
+    Camera(streets[street], size, Vector {})
+  }
+
   expect camera.right > streets[street].width - 1e-9
   camera.to_pixels(xy(x, y))
 }
@@ -195,14 +200,14 @@ test "the car is drawn where the rules put it, and tilted the same way" {
   }
 }
 
-// Whether the plan's scale has a figure at this height, just inside the street's left end.
+// Whether the plan's scale has a figure at this height, just outside the street's left end.
 fn has_figure_at(tab: BrowserTab, meters: Int) -> Bool {
   box = tab.bounding_box(css("canvas"))
-  camera = Camera(streets[eggshell_row], xy(box.width, box.height), none)
-  List.filled_by(14, step => step).any(step => {
-    pixel = camera.to_pixels(xy(0.6 + F64(step) * 0.04, F64(meters) + 0.4))
-    tab.color_at(css("canvas"), pixel.x, pixel.y).r > 120
-  })
+  camera = Camera.for_plan(streets[eggshell_row], xy(box.width, box.height), Vector {}, 0.0)
+  end = camera.to_pixels(xy(0.0, F64(meters)))
+  List
+    .filled_by(30, step => end.x - 4.0 - F64(step))
+    .any(x => { tab.color_at(css("canvas"), x, end.y).r > 120 })
 }
 
 test "a plan's scale of heights can be read in a window of any shape" {

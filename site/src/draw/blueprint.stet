@@ -3,7 +3,7 @@ import ../rules/game { Game }
 import ../rules/network { Network }
 import ../rules/vector { xy }
 import ./brush { Brush, ink, white }
-import ./camera { Camera }
+import ./camera { Camera, ruler_pixels }
 import ./figures { Figure }
 import ./pipes
 import ./scene
@@ -35,6 +35,7 @@ pub fn draw(
 
   scene.draw_car_and_duck(brush, game, time)
   for figure in placed { draw_figure(brush, figure) }
+  draw_ruler(brush, camera)
 }
 
 // A stem joins the jet's top to its figure, which may have had to move away.
@@ -51,6 +52,16 @@ fn draw_figure(brush: Brush, figure: Figure) {
   brush.text(ink, figure.words(), area.center(), figure.text_size(), room: size.x * 0.88)
 }
 
+// The scale of heights has a strip of its own, and the street scrolls behind it.
+fn draw_ruler(brush: Brush, camera: Camera) {
+  (width, text_size) = (ruler_pixels / camera.scale, 12.0 / camera.scale)
+  left = camera.ruler_edge() - width
+  brush.box(ink, left, camera.bottom, width, camera.top - camera.bottom)
+  for meter in 5..=(camera.top - text_size / 2.0).to_int_clamped() by 5 {
+    brush.text(white, "{meter} m", xy(left + width / 2.0, F64(meter)), text_size, room: width * 0.9)
+  }
+}
+
 // Blue paper that goes over the town, and behind everything that matters.
 pub fn draw_grid(brush: Brush, camera: Camera) {
   brush.wash(camera, 0.0, camera.top + 1.0, "#0d2f6bd0", "#0d2f6bf0")
@@ -60,8 +71,5 @@ pub fn draw_grid(brush: Brush, camera: Camera) {
       xy(camera.left, y),
       xy(camera.right, y),
     ])
-
-    // The figures are inside the street, since its end wall is drawn over the paper.
-    if meter % 5 == 0 { brush.text("#ffffffcc", "{meter} m", xy(1.1, y + 0.4), 0.5) }
   }
 }

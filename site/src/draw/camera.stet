@@ -2,12 +2,19 @@
 import ../rules/street { Street, meters }
 import ../rules/vector { Vector, xy }
 
-// On a screen that would make the street smaller than this, the camera follows the car instead.
+// On a screen that would make the street smaller than this, the camera shows only part of it.
 const least_pixels_a_meter = 19.0
 
-// The camera keeps this much sky above the car, or in a plan above the highest that a jet could be.
+// The camera keeps this much sky above the car, and in a plan above the highest that a jet could
+// be.
 const headroom = 3.2
-const label_room = 1.2
+const label_room = 1.4
+
+// A plan keeps this many pixels at the left of the street for its scale of heights.
+pub const ruler_pixels = 38.0
+
+// A marker that's brought into view has this many meters between its middle and the edge.
+const marker_margin = 3.2
 
 pub data Camera {
   // Pixels for each meter.
@@ -18,29 +25,58 @@ pub data Camera {
   top: F64,
 }
 
-// `size` is the canvas's, in pixels. With no `follow`, the whole street is shown, however small.
-pub fn Camera.new(street: Street, size: Vector, follow: Vector?) -> Camera {
-  tallest = max(street.garage.top + 5.0, 11.0)
-  cutaway_depth = (street.runs.map(run => run.depth).max() else 0.0) + 1.6
-  to_fit = size.x / street.width
-  across = if follow is none { to_fit } else { max(to_fit, least_pixels_a_meter) }
+// The view while driving, which follows the car. `size` is the canvas's, in pixels.
+pub fn Camera.new(street: Street, size: Vector, car: Vector) -> Camera {
+  sky = car.y + headroom
+  framed(street, size, scale_for(street, size, sky), sky, car.x)
+}
 
-  // To see higher, the camera draws back, since rising would lose the markers and the pipes.
-  sky = if follow is some(car) { car.y + headroom } else { meters(street.supply) + label_room }
-  scale = min(across, size.y / (max(tallest, sky) + cutaway_depth))
+// The view of a plan that's scrolled to `middle`, or as near to that as the street's ends allow.
+pub fn Camera.for_plan(street: Street, size: Vector, car: Vector, middle: F64) -> Camera {
+  // All the water comes through the first pipe, and loses some height there.
+  highest_jet = meters(street.supply - street.runs[0].loss)
+  sky = max(car.y + headroom, highest_jet + label_room)
+  usual = scale_for(street, size, sky)
+
+  // A street that would fit without the ruler is made to fit beside it.
+  room = size - xy(ruler_pixels, 0.0)
+  scale = if usual <= size.x / street.width { min(usual, room.x / street.width) } else { usual }
+  beside = framed(street, room, scale, sky, middle)
+  Camera { ..beside, left: beside.left - ruler_pixels / scale }
+}
+
+fn tallest(street: Street) -> F64 { max(street.garage.top + 5.0, 11.0) }
+
+fn cutaway_depth(street: Street) -> F64 { (street.runs.map(run => run.depth).max() else 0.0) + 1.6 }
+
+// To see higher, the camera draws back, since rising would lose the markers and the pipes.
+fn scale_for(street: Street, size: Vector, sky: F64) -> F64 {
+  across = max(size.x / street.width, least_pixels_a_meter)
+  min(across, size.y / (max(tallest(street), sky) + cutaway_depth(street)))
+}
+
+fn framed(street: Street, size: Vector, scale: F64, sky: F64, middle: F64) -> Camera {
   shown = size / scale
-
   spare = street.width - shown.x
-  left = if follow is some(car) and spare > 0.0 {
-    (car.x - shown.x / 2.0).clamp(0.0, spare)
-  } else {
-    spare / 2.0
-  }
+  left = if spare > 0.0 { (middle - shown.x / 2.0).clamp(0.0, spare) } else { spare / 2.0 }
 
   // Most of any spare height goes to the sky.
-  resting = -cutaway_depth - (shown.y - tallest - cutaway_depth) * 0.2
+  depth = cutaway_depth(street)
+  resting = -depth - (shown.y - tallest(street) - depth) * 0.2
   bottom = max(resting, sky - shown.y)
   Camera { scale, left, right: left + shown.x, bottom, top: bottom + shown.y }
+}
+
+// Where a plan's ruler ends, and the street begins to show.
+pub fn Camera.ruler_edge(self) -> F64 { max(@left + ruler_pixels / @scale, 0.0) }
+
+// Where a plan is scrolled to.
+pub fn Camera.middle(self) -> F64 { (@left + ruler_pixels / @scale + @right) / 2.0 }
+
+// The least that a plan has to be scrolled to show the marker at `x`, as its new middle.
+pub fn Camera.middle_to_show(self, x: F64) -> F64 {
+  reach = max(@right - @middle() - marker_margin, 0.0)
+  @middle().clamp(x - reach, x + reach)
 }
 
 pub fn Camera.to_pixels(self, point: Vector) -> Vector {

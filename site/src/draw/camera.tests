@@ -18,10 +18,53 @@ test "the view grows with a car that's thrown above the roof" {
   expect camera.top > 21.0 and camera.bottom < 16.0
 }
 
-test "a camera that follows nothing shows the whole street" {
+// A plan's view when the car is on the road at `x`.
+fn plan_at(street: Street, screen: Vector, x: F64) -> Camera {
+  Camera.for_plan(street, screen, xy(x, 1.0), x)
+}
+
+fn shows(camera: Camera, left: F64, right: F64) -> Bool {
+  camera.ruler_edge() < left + 1e-9 and camera.right > right - 1e-9
+}
+
+test "a canvas that shows the whole street while driving shows all of it in a plan" {
   street = streets[each(0..streets.size)]
-  camera = Camera(street, screens[each(0..screens.size)], none)
-  expect camera.left < 1e-9 and camera.right > street.width - 1e-9
+  for width in 300..2000 by 13 {
+    for height in 150..1000 by 37 {
+      screen = xy(F64(width), F64(height))
+      driving = Camera(street, screen, xy(5.0, 1.0))
+      is_whole = driving.right > street.width - 1e-9
+      expect not is_whole or shows(plan_at(street, screen, 5.0), 0.0, street.width)
+    }
+  }
+}
+
+test "a plan opens with the car in view, however high it is" {
+  street = streets[each(0..streets.size)]
+  car = xy(each(1.6, 20.0, street.width - 1.6), each(1.0, 25.0))
+  for screen in screens {
+    camera = Camera.for_plan(street, screen, car, car.x)
+    expect shows(camera, car.x - 1.6, car.x + 1.6) and camera.top > car.y + 3.0
+  }
+}
+
+test "a plan scrolls just as far as the street's ends" {
+  street = streets[each(0..streets.size)]
+  phone = xy(390.0, 600.0)
+  expect plan_at(street, phone, -99.0).to_pixels(Vector {}).x.is_near(ruler_pixels, 1e-9)
+  expect plan_at(street, phone, 99.0).right.is_near(street.width, 1e-9)
+}
+
+test "from anywhere, a plan can be brought to show any marker, and then stays put" {
+  street = streets[each(0..streets.size)]
+  from = each(0.0, 20.0, 99.0)
+  for screen in screens {
+    for run in street.runs {
+      camera = plan_at(street, screen, plan_at(street, screen, from).middle_to_show(run.x))
+      expect shows(camera, run.x - 1.75, run.x + 1.75)
+      expect plan_at(street, screen, camera.middle_to_show(run.x)).left.is_near(camera.left, 1e-9)
+    }
+  }
 }
 
 test "a pixel leads back to its point" {
@@ -37,7 +80,7 @@ test "riding the highest jet leaves the markers in view" {
 }
 
 test "a plan shows the top of the highest jet, and its label" {
-  expect Camera(streets[6], xy(1366.0, 536.0), none).top > 14.4 + 1.2
+  expect plan_at(streets[6], xy(1366.0, 536.0), 5.0).top > 14.4 + 1.2
 }
 
 test "however high the car is, both it and the whole depth of the cutaway are in view" {
@@ -52,7 +95,7 @@ test "however high the car is, both it and the whole depth of the cutaway are in
 
 test "whatever is planned, every jet and its label are in view, and so is the cutaway" {
   street = streets[each(0..streets.size)]
-  cameras = screens.map(screen => Camera(street, screen, none))
+  cameras = screens.map(screen => plan_at(street, screen, 5.0))
   for camera in cameras {
     expect street.runs.all(run => camera.bottom < -run.depth - 0.5)
   }

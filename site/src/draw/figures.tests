@@ -16,7 +16,7 @@ fn check_figures(game: Game, screen: Vector, picks: Int) {
   street = game.street
   changes = Set.of(street.landmarks().filter(pipe => (picks >> pipe) & 1 == 1))
   sketch = plan.sketch(game.network, changes)
-  camera = Camera(street, screen, none)
+  camera = Camera.for_plan(street, screen, game.car.position, 0.0)
   figures = lay_out(camera, game, sketch)
   jets = jets_of(street, sketch)
   expect figures.size == jets.size and jets.all(jet => figures.any(figure => figure.jet == jet))

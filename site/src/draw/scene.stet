@@ -37,7 +37,6 @@ pub fn draw(brush: Brush, camera: Camera, game: Game, sketch: Network, time: F64
     opacity = if sketch.height(jet.pipe) > 0 { 1.0 } else { stopped_opacity }
     brush.faded(opacity, () => jets.draw(brush, jet, hits, time))
   }
-
 }
 
 // These go in front of the rest, and of a plan's lines.

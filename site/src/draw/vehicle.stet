@@ -23,7 +23,9 @@ pub fn draw(brush: Brush, car: Car, is_wet: Bool, time: F64) {
 // All that's drawn of the car, with its bumpers, its wheels and any open sunroof.
 pub fn area_of(car: Car) -> Area {
   top = if car.is_sunroof_open { 1.9 } else { 1.1 }
-  holding([xy(-1.7, -0.9), xy(1.7, -0.9), xy(1.7, top), xy(-1.7, top)].map(point => car.place(point)))
+  holding(
+    [xy(-1.7, -0.9), xy(1.7, -0.9), xy(1.7, top), xy(-1.7, top)].map(point => car.place(point))
+  )
 }
 
 fn draw_body(brush: Brush) {
