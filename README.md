@@ -32,10 +32,11 @@ a Russian keyboard, goes by its place, unless it types **?**. No key does two th
 go of one always ends what it began. So does pressing ⌘, since a Mac then stops reporting that.
 
 A screen that shows the whole street while driving shows all of it in a plan. On a narrower one, the plan
-is about the size of driving, opens at the car, and scrolls sideways as far as the street's ends. A
-finger or a mouse drags it, and only a tap picks a marker. A change's button scrolls just enough to show
-its marker. The scale of heights has a strip of its own at the left, and it and the line at the roof's
-height stay in view. Looking around changes nothing: not the picks, the car, the pipes or the clock.
+is about the size of driving, opens at the car, and scrolls sideways as far as the street's ends. An
+edge has a sign while there's more street that way. A finger or a mouse drags the plan, and only a tap
+picks a marker. A change's button scrolls just enough to show its marker. The scale of heights has a
+strip of its own at the left, and it and the line at the roof's height stay in view. Looking around
+changes nothing: not the picks, the car, the pipes or the clock.
 
 In a plan, each jet's figure is in line with the jet, and joined to its top. It's just above that, or
 else at the nearest height where it covers no marker, jet's top or other figure, nor the car or the

@@ -289,3 +289,25 @@ test "two fingers on a marker pick nothing, and nor does a touch that's interrup
   shown.stroke(:finger, xy(10.0, -1.35), 0.0)
   expect shown.picks() == ["Block B"]
 }
+
+// Whether there's a white sign at the foot of the plan's left edge, and of its right.
+fn Plan.signs(self) -> (Bool, Bool) {
+  camera = @camera()
+  (inset, y) = (12.0 / camera.scale, camera.bottom + 15.0 / camera.scale)
+  white = TestColor { r: 255, g: 255, b: 255, a: 255 }
+  (left, right) = (xy(camera.ruler_edge() + inset, y), xy(camera.right - inset, y))
+  (@color_at(left) == white, @color_at(right) == white)
+}
+
+test "each edge of a plan shows whether there's more street that way" {
+  set_time_limit(120s)
+  var shown = open_plan(puddle_lane, 390, 844)
+  expect shown.signs() == (false, true)
+  shown.drag(:finger, xy(17.0, 3.0), -100.0)
+  expect shown.signs() == (true, true)
+  shown.drag(:finger, xy(22.0, 3.0), -300.0)
+  expect shown.signs() == (true, false)
+  shown.tab.resize(900, 600)
+  wait(200ms)
+  expect shown.signs() == (false, false)
+}
