@@ -11,20 +11,13 @@ streets, and each has three stars: for parking, for rescuing the duck, and for m
 
 It's written in Stet, whose pages are experimental. It has only been tried in Chromium.
 
-## Questions for the owner
-
-The spec doesn't settle these, so each is left as it was built.
-- **Should water push on the wheels?** It only hits the body, and passes behind a wheel.
-
 ## Playing
 
 - **← →** lean, to slide off a jet. On the ground they drive, and rock a fallen car upright.
 - **A D** spin the wheels. In the air, that turns the car the other way.
 - **↓** or **S** holds the sunroof open. Most of the water goes straight through, and the car sinks.
 - **P** pauses and opens the plan, where you can try out changes and see how high the jets would be.
-  A jet that it would stop is faint, while the markers still say what's really so.
-  The plan stays as it is while you look at the help or the list of streets. Its banner covers none of
-  the street.
+  The plan stays as it is while you look at the help or the list of streets.
 - **R** restarts, **M** mutes and **?** shows the help. The pads under the street work by touch.
 
 A, S and D go by the letter that a key types, capital or small. A key that types no Latin letter, as on
@@ -40,7 +33,8 @@ changes nothing: not the picks, the car, the pipes or the clock.
 
 In a plan, each jet's figure is in line with the jet, and joined to its top. It's just above that, or
 else at the nearest height where it covers no marker, jet's top or other figure, nor the car or the
-duck. Its text is never under 11 pixels.
+duck. Its text is never under 11 pixels, and the banner covers none of the street. A jet that the plan
+would stop is faint, while the markers still say what's really so.
 
 Keep still on a hole for a moment to block it, and it stays blocked when you leave. The same turns a
 valve, and you have to leave it before you can turn it back. A fall of about 3.5 m is a hard landing,
@@ -70,7 +64,8 @@ each loses a fixed height of water for every leak that it feeds. Jets change hei
 - Proved: a pipe or a riser is drawn full unless it's cut off, and then it's drawn empty and still.
 - Only tested: where those are drawn, and that a hole has a riser at all.
 
-**Water pushes the car only where it hits.**
+**Water pushes the car only where it hits.** It pushes the body alone, which has a sloping nose, and
+passes behind a wheel.
 - Proved: every hit is in one of a jet's five streams, and lies between the two corners of an edge of
   the car. A stream runs from 20 cm down its hole to the top of its jet, since a tumbling car's corners
   dip a little into the road. Each stream that reaches the car's underside hits it once, whichever jet
@@ -111,10 +106,16 @@ to the records never loses a best time or a duck, and never awards one that wasn
 While the game is muted, it's proved to start no note and to ask for silence from the water. No test
 listens to the sound, and a note that's already under way plays out, for up to a second.
 
+It's proved that each jet of a plan is given a place for its figure, and that those places are clear of
+each other and of the boxes kept for the car and the duck. That there is such a place is checked on
+every call. It's only tested that those boxes hold what's drawn, and that a figure is in view, large
+enough, in line with its jet and clear of the markers. So are the plan's scrolling and its faint jets.
+
 The rest is only tested: bouncing and driving, the duck, the stars, the plan's verdict, the advice
-to restart or to find the bay, the controls and saving. A test driver with a player's controls finishes every street, with
-its duck and within par. Its keys for the last street are replayed in the page, which has to finish in
-the same time.
+to restart or to find the bay, the controls and saving. Other keyboards are tested on what a key means,
+since a page test can only type on a US one. A test driver with a player's controls finishes every
+street, with its duck and within par. Its keys for the last street are replayed in the page, which has
+to finish in the same time.
 
 ## The code
 
@@ -122,7 +123,8 @@ the same time.
   game.stet. The streets are in streets.stet. The two files that end in _model.stet define the words
   that the claims use.
 - site/src/draw paints the canvas, and changes nothing.
-- The rest of site/src is the page. play.stet has the state, and app.stet the outermost view.
+- The rest of site/src is the page. play.stet has the state, keys.stet says what each key does, and
+  app.stet has the outermost view.
 
 The page uses Stet's look, icons, dialogs, shortcuts and gestures. The driving keys don't go through
 widgets/shortcuts, since that reports presses and these have to be held. The plan doesn't use
