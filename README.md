@@ -2,7 +2,8 @@
 
 A water main has burst under your car, with you inside. Hop from jet to jet and park on the roof.
 All the jets share one network of pipes, so plugging a leak makes the others rise. There are eight
-streets, and each has three stars: for parking, for rescuing the duck, and for making par.
+streets, and each has three stars: for parking, for rescuing the duck, and for making par. You can
+also build your own, and send it to a friend as a link.
 
     stet run --watch    # serves it at http://127.0.0.1:8080
     stet test           # the page tests need Chromium
@@ -43,8 +44,49 @@ with no jet, and then you're told to restart. A car that's on its wheels on the 
 bay, is told which way to drive. The clock starts at your first move. Records stay in the browser, and
 stars add up over several attempts.
 
+While you drive with the garage off the screen, a sign at the edge points to it. A plan's verdict is
+about the hole or crack within 5 m of the garage, if there is one.
+
 The pipes are a game's model, and not an engineer's. They branch from one supply with no loops, and
 each loses a fixed height of water for every leak that it feeds. Jets change height at once.
+
+## Building a street
+
+**Build a street**, in the list of streets, keeps a copy of the current one and opens it in the workshop.
+Drag a pipe's end, an obstacle, the supply or the duck, or type its place. A drag on anything else scrolls.
+A typed value counts at Enter or on leaving its field, and one that's out of range is refused with its
+limits. Lengths are kept to the centimeter, and a drag moves in steps of 10 cm.
+
+| | Limits |
+|-|-|
+| Name | 1–24 characters (Unicode code points), without the spaces at its ends |
+| Width, supply, par | 30–60 m, 5–25 m, 5–120 whole seconds |
+| Garage | 3–16 m high. It stays at the right end, and keeps the width that it was copied with, 8–9.5 m |
+| Pipes | 1–12, each 2.5–8 m deep, with a loss of 0.05–6 m a leak |
+| Obstacles | Up to 6, each 2–30 m wide and 1–16 m high |
+| Duck | 0.5–25 m above the road |
+| Any place | 0–60 m from the left end. Narrowing a street moves nothing but its garage |
+
+Removing a pipe removes all that it feeds, and the first pipe stays. **Undo** takes back edits in turn, and
+a drag is one. It remembers 1,000, through test drives, until another street is edited or the page is reloaded.
+
+**Faults** are listed by their markers' names, and a street that has one can't be driven:
+- Two holes, cracks or valves are under 3.5 m apart, or one is under 2 m from an obstacle's side, the
+  garage or the street's end. One that's under the garage is no distance from it.
+- Obstacles overlap each other or the garage, or something lies outside the street. Touching is fine.
+- There's no starting jet, or it's under 2 m high.
+
+**Your streets** keeps up to twenty in the browser, as they're edited, faults and all. With twenty, none is
+added and none is dropped, though a link's street can still be driven. Driving never changes what was built.
+Each has its own stars and best time, which never count toward the 24. Any edit but to the name or the time
+of day clears those, and Undo brings them back. A copy starts with no stars and no link.
+
+**Copy link** is off until someone has earned all three stars in one run on the street as it now is. The
+run has to end within five minutes of the street's starting, pauses aside. The link holds the street and
+that run after its `#`, so no server sees them. Opening it drives the run again, and only then keeps the
+street, with no stars, and starts it. A street that's already kept, with the same name and time of day, isn't
+added again and keeps its stars. A link that can't be read, has a fault or breaks a limit, or whose run falls
+short, gets "This link doesn't work." and changes nothing.
 
 ## The rules that it keeps
 
