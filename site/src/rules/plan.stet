@@ -1,7 +1,10 @@
 // Trying out changes on a copy of the network. The same rules work out the real jets.
 import ./game { jet_of }
 import ./network { Fitting, Network }
-import ./street { Street }
+import ./street { Street, centimeters }
+
+// A jet is beside the garage if it's within this many centimeters of it.
+const garage_reach = 500
 
 // The one thing that a car could do to a fitting.
 pub table verb_for(fitting: Fitting) -> Literal {
@@ -46,7 +49,9 @@ pub fn sketch(take network: Network, changes: Set<Int>) -> Network {
 // How far the jet that's beside the garage rises above its roof. That's negative if it falls short,
 // and none if there's no jet there.
 pub fn clearance(street: Street, network: Network) -> F64? {
-  pipe = try street.landmarks().last()
-  if network.height(pipe) == 0 { return none }
+  pipe = try street.landmarks().last_where(it => {
+    network.height(it) > 0 and centimeters(street.garage.left - street.runs[it].x) <= garage_reach
+  })
+
   jet_of(street, network, pipe).top - street.garage.top
 }

@@ -130,3 +130,5 @@ pub fn meters(centimeters: Int) -> F64 {
 
   F64(centimeters) / 100.0
 }
+
+pub fn centimeters(length: F64) -> Int { (length * 100.0).round().to_int_clamped() }
