@@ -7,6 +7,7 @@ import ./draw/camera { Camera, ruler_pixels }
 import ./draw/flourishes
 import ./draw/pipes
 import ./draw/scene
+import ./draw/signs
 import ./draw/town
 import ./planner
 import ./play
@@ -87,6 +88,8 @@ fn paint(canvas: HTMLCanvasElement, brush: Brush) {
     scene.draw_car_and_duck(brush, play.game, play.time)
     flourishes.draw(brush, camera, play.game, play.decorations)
   })
+
+  signs.draw_way_to_garage(brush, camera, play.game.street)
 }
 
 // Setting a canvas's size wipes it, even if that's the size that it has.

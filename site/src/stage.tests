@@ -1,7 +1,7 @@
 // These read the canvas itself. They use the streets at night, where only water is bright.
 import math
 import test_tabs { BoundingBox, BrowserTab, TestColor, css, wait }
-import ./helpers { go_to, hold, marker_texts, open_game }
+import ./helpers { go_to, hold, marker_texts, open_game, points_to_garage }
 import ./reader { capitals, read_line }
 import ./rules/car { Car, Controls }
 import ./rules/game { Game }
@@ -282,5 +282,19 @@ test "all the way round, the car is drawn out to the outline that water hits, an
       expect is_bodywork(tab, point + inward * 0.12)
       expect is_floor or not is_bodywork(tab, point - inward * 0.22)
     }
+  }
+}
+
+test "a sign points to the garage until that's in view" {
+  set_time_limit(120s)
+  tab = open_game()
+  expect not points_to_garage(tab)
+  tab.resize(390, 844)
+
+  // The phone shows 10.3 m on each side of the car, and the garage is 14 m from B and 8.5 m from C.
+  for is_out_of_view in [true, false] {
+    hold(tab, "right", 800ms)
+    wait(2s)
+    expect points_to_garage(tab) == is_out_of_view
   }
 }

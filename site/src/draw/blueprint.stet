@@ -1,5 +1,4 @@
 // The plan, drawn over the street: dashed jets as they would be, and a line at the roof's height.
-import ../rules/car { Side }
 import ../rules/game { Game }
 import ../rules/network { Network }
 import ../rules/vector { xy }
@@ -8,11 +7,9 @@ import ./camera { Camera, ruler_pixels }
 import ./figures { Figure }
 import ./pipes
 import ./scene
+import ./signs
 
 const pencil = "#ffd23f"
-
-// A plan that's within this many meters of the street's end has reached it.
-const hair = 0.01
 
 pub fn draw(
   brush: Brush,
@@ -40,8 +37,7 @@ pub fn draw(
   scene.draw_car_and_duck(brush, game, time)
   for figure in placed { draw_figure(brush, figure) }
   draw_ruler(brush, camera)
-  if camera.ruler_edge() > hair { draw_more(brush, camera, :left) }
-  if camera.right < game.street.width - hair { draw_more(brush, camera, :right) }
+  signs.draw_more(brush, camera, camera.ruler_edge(), game.street.width)
 }
 
 // A stem joins the jet's top to its figure, which may have had to move away.
@@ -66,16 +62,6 @@ fn draw_ruler(brush: Brush, camera: Camera) {
   for meter in 5..=(camera.top - text_size / 2.0).to_int_clamped() by 5 {
     brush.text(white, "{meter} m", xy(left + width / 2.0, F64(meter)), text_size, room: width * 0.9)
   }
-}
-
-// A sign that there's more street this way. It's down in the soil, where it covers no marker.
-fn draw_more(brush: Brush, camera: Camera, side: Side) {
-  pixel = 1.0 / camera.scale
-  edge = if side == :left { camera.ruler_edge() } else { camera.right }
-  tip = xy(edge - side.sign * 4.0 * pixel, camera.bottom + 15.0 * pixel)
-  outline = [xy(0.0, 0.0), xy(12.0, 10.0), xy(56.0, 10.0), xy(56.0, -10.0), xy(12.0, -10.0)]
-  brush.polygon(white, outline.map(corner => tip + xy(-side.sign * corner.x, corner.y) * pixel))
-  brush.text(ink, "more", tip - xy(side.sign * 32.0 * pixel, 0.0), 12.0 * pixel)
 }
 
 // Blue paper that goes over the town, and behind everything that matters.
