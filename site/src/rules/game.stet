@@ -68,8 +68,13 @@ pub fn Game.new(take street: Street) -> Game {
   claim identical(result.street, old street) and result.network == (old street).network()
 
   network = street.network()
-  jet = jet_of(street, network, street.start)
-  Game { street, network, car: Car { position: xy(jet.x, jet.top - 0.6) } }
+  car = starting_car(street, network) else panic("a street with no starting jet can't be driven")
+  Game { street, network, car }
+}
+
+pub fn starting_car(street: Street, network: Network) -> Car? {
+  jet = jet_of(street, network, try street.start)
+  Car { position: xy(jet.x, jet.top - 0.6) }
 }
 
 // No height is ever stored. Whatever needs a jet asks the network for it here.

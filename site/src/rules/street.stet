@@ -31,8 +31,8 @@ pub data Street {
   props: List<Prop> = [],
   // The building that has the parking space on its roof.
   garage: Block,
-  // The run whose jet has lifted the car.
-  start: Size,
+  // The run whose jet has lifted the car. A street that's being built may have none.
+  start: Size?,
   duck: Vector,
   par_seconds: Int,
 }
@@ -103,11 +103,15 @@ pub fn Street.network(self) -> Network {
 
 // Holes and cracks are lettered from left to right, and valves are numbered.
 pub fn Street.label(self, pipe: Int) -> Text {
-  run = @runs[pipe]
-  is_valve = run.fitting is :valve(_)
-  before = @runs.count(other => {
-    other.x < run.x and other.fitting != :joint and (other.fitting is :valve(_)) == is_valve
-  })
+  is_valve = @runs[pipe].fitting is :valve(_)
+  var before = 0
+  for at, other in @runs {
+    // In a street that's being built, two may be in one place.
+    is_earlier = other.x < @runs[pipe].x or (other.x == @runs[pipe].x and at < pipe)
+    if is_earlier and other.fitting != :joint and (other.fitting is :valve(_)) == is_valve {
+      before += 1
+    }
+  }
 
   if is_valve { "{before + 1}" } else { "{Char(u8(65 + before))}" }
 }
