@@ -5,6 +5,12 @@ pub fn copy_of(number: Int) -> Layout {
   Layout.copy_of(streets[number]) else panic("the eight streets are within the limits")
 }
 
+pub fn changed(layout: Layout, change: fn(edit Course)) -> Layout {
+  var course = copy layout.course
+  change(edit course)
+  Layout.of(layout.name, layout.hour, course) else panic("the change breaks a limit")
+}
+
 pub fn readings(layout: Layout) -> List<Text> {
   street = layout.street()
   markers(street, street.network()).map(marker => marker.sentence())
