@@ -1,7 +1,9 @@
 // Spots a driver who needs a word of advice.
 import ./car { axles, wheel_radius }
 import ./game { Game, parking_reach }
+import ./network { Network }
 import ./plan
+import ./street { centimeters }
 
 pub type Trouble = fallen | stranded | left_of_bay | right_of_bay
 
@@ -28,20 +30,38 @@ fn is_on_garage(game: Game) -> Bool {
   })
 }
 
-// Whether the car is walled in on a stretch of road that would have no jet even with its valves
-// open. This doesn't ask whether a jet is high enough to be of use.
+// Whether the car is walled in on a level stretch that would have no jet, whatever it settled on
+// there. This doesn't ask whether a jet is high enough to be of use.
 fn is_stranded(game: Game) -> Bool {
   street = game.street
   x = game.car.position.x
+  floor = street.surface(x)
+  if game.car.position.y > floor + 1.5 { return false }
 
-  // A car that's up on something may yet drive off it, and burst a crack.
-  if game.car.position.y > 1.5 { return false }
-
-  walls = street.blocks().filter(block => block.top > 0.0)
+  walls = street.blocks().filter(block => block.top > floor)
   left = walls.map(wall => wall.right).filter(edge => edge <= x).max() else 0.0
   right = walls.map(wall => wall.left).filter(edge => edge >= x).min() else street.width
+
+  // A car that's up on something may yet drive off it, and burst a crack or reach the garage.
+  paved = street.blocks().filter(block => block.top == floor).sum(block => {
+    max(0, centimeters(min(block.right, right) - max(block.left, left)))
+  })
+
+  if paved < centimeters(right - left) or right > street.garage.left { return false }
+
   in_reach = street.landmarks().filter(pipe => left < street.runs[pipe].x < right)
-  shut_valves = Set.of(in_reach.filter(pipe => game.network.fittings[pipe] == :valve(:shut)))
-  opened = plan.sketch(game.network, shut_valves)
-  not in_reach.any(pipe => opened.is_leaking(pipe))
+  not in_reach.any(pipe => at_best(game.network, pipe, in_reach) > 0)
+}
+
+// How high a jet could be made by settling on the other holes and the valves that are in reach.
+fn at_best(network: Network, jet: Int, in_reach: [Int]) -> Int {
+  helpful = in_reach.filter(
+    pipe => pipe != jet and match network.fittings[pipe] {
+      :hole(:open) => true
+      :valve(valve) => (valve == :shut) == network.feeds(pipe, jet)
+      else => false
+    }
+  )
+
+  plan.sketch(network, Set.of(helpful)).height(jet)
 }

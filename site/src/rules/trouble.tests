@@ -1,8 +1,10 @@
-import ./car { Controls, Side }
-import ./game { on_road }
+import ./car { Car, Controls, Side, ride_height }
+import ./game { on_road, with_car }
+import ./layout { Obstacle, changed, copy_of }
 import ./pilot { drive }
 import ./streets { streets }
 import ./street { Street }
+import ./vector { xy }
 
 test "a car is stranded once it has blocked the last jet between two walls" {
   var game = Game(streets[2])
@@ -72,4 +74,40 @@ test "a car on the road is told that it's stranded just when no driving can get 
       expect (trouble_in(game) == :stranded) == not can_get_wet(game)
     }
   }
+}
+
+fn terrace(left: Int, right: Int, height: Int) -> Obstacle {
+  Obstacle { look: :terrace, left, width: right - left, height }
+}
+
+test "on a built street, a hole that has no pressure left is no way out, unless plugs would give it some" {
+  (loss, is_stuck) = each((600, true), (400, false))
+
+  // A and B are behind a wall. With the other blocked, B has 6 m before its own pipe's loss.
+  built = changed(copy_of(0), course => {
+    course.supply = 950
+    course.pipes[2].loss = loss
+    course.obstacles = [terrace(1500, 2100, 300)]
+  })
+
+  game = on_road(built.street(), Set<Int>(), 10.0)
+  expect game.jets().all(jet => jet.x > 15.0) and (trouble_in(game) == :stranded) == is_stuck
+}
+
+test "a car that's up on a terrace with no jet is stranded just if it can't drive off" {
+  (obstacles, is_stuck) = each(
+    ([terrace(1450, 1650, 600), terrace(1650, 2000, 200), terrace(2000, 2650, 200)], true),
+    ([terrace(1450, 1650, 600), terrace(1650, 2000, 200), terrace(2001, 2650, 200)], false),
+    ([terrace(1450, 1650, 600), terrace(1650, 2000, 500), terrace(2000, 2650, 500)], false),
+    ([terrace(1450, 1650, 100), terrace(1650, 2000, 200), terrace(2000, 2650, 200)], false),
+  )
+
+  street = changed(copy_of(0), course => {
+    course.pipes[0].end = :joint
+    course.pipes[1].end = :joint
+    course.obstacles = copy obstacles
+  }).street()
+
+  game = with_car(street, Car { position: xy(23.0, street.surface(23.0) + ride_height) })
+  expect game.car.is_on_road and (trouble_in(game) == :stranded) == is_stuck
 }
