@@ -45,7 +45,13 @@ fn draw_planned_jet(brush: Brush, figure: Figure) {
   jet = figure.jet
   brush.box("#ffd23f28", jet.x - 0.7, jet.base, 1.4, jet.top - jet.base, radius: 0.2)
   brush.dashed(0.35, 0.3, 0.0, () => brush.stroke(pencil, 0.12))
-  brush.line(pencil, figure.text_size() * 0.2, [xy(jet.x, jet.top), figure.area.center()])
+
+  // A stem would strike out the marker, if the figure is under that.
+  if figure.area.bottom < jet.base { return }
+  brush.line(pencil, figure.text_size() * 0.2, [
+    xy(jet.x, jet.top),
+    xy(jet.x, figure.area.center().y),
+  ])
 }
 
 fn draw_figure(brush: Brush, figure: Figure) {

@@ -45,7 +45,11 @@ pub fn Camera.for_plan(street: Street, size: Vector, car: Vector, middle: F64) -
   Camera { ..beside, left: beside.left - ruler_pixels / scale }
 }
 
-fn tallest(street: Street) -> F64 { max(street.garage.top + 5.0, 11.0) }
+fn tallest(street: Street) -> F64 {
+  var top = max(max(street.garage.top + 5.0, street.duck.y + 2.0), 11.0)
+  for prop in street.props { top = max(top, prop.block.top + 5.0) }
+  top
+}
 
 fn cutaway_depth(street: Street) -> F64 { (street.runs.map(run => run.depth).max() else 0.0) + 1.6 }
 

@@ -1,4 +1,5 @@
-import ../rules/game { jets_of }
+import ../rules/edits { random_street }
+import ../rules/game { Game, jets_of }
 import ../rules/plan
 import ../rules/streets { streets }
 
@@ -104,6 +105,25 @@ test "whatever is planned, every jet and its label are in view, and so is the cu
     changes = Set.of(street.landmarks().filter(pipe => (picks >> pipe) & 1 == 1))
     for jet in jets_of(street, plan.sketch(street.network(), changes)) {
       for camera in cameras { expect camera.top > jet.top + 1.2 }
+    }
+  }
+}
+
+test "the eight streets' ducks and obstacles leave their views as the garage sets them" {
+  street = streets[each(0..streets.size)]
+  expect tallest(street) == max(street.garage.top + 5.0, 11.0)
+}
+
+test "on a built street, the duck, every marker and every pipe are at heights that are in view" (
+  seed: u32,
+) {
+  street = random_street(seed).street()
+  car = Game(street).car.position
+  for screen in screens {
+    for camera in [Camera(street, screen, car), Camera.for_plan(street, screen, car, car.x)] {
+      expect camera.top > street.duck.y + 1.9 and camera.top > car.y + 3.0
+      expect street.landmarks().all(pipe => camera.top > street.mouth(pipe).y)
+      expect street.runs.all(run => camera.bottom < -run.depth - 0.5)
     }
   }
 }

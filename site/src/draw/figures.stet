@@ -44,7 +44,7 @@ pub fn lay_out(camera: Camera, game: Game, sketch: Network) -> List<Figure> {
 
   var figures = List<Figure>()
   for jet in jets {
-    area = place(jet, size, taken, camera.top)
+    area = place(jet, size, taken, camera)
     taken.push(area)
     figures.push(Figure { jet, area })
   }
@@ -52,17 +52,22 @@ pub fn lay_out(camera: Camera, game: Game, sketch: Network) -> List<Figure> {
   figures
 }
 
-// The free place in line with a jet that's nearest to its top. One in view comes first.
-fn place(jet: Jet, size: Vector, taken: [Area], ceiling: F64) -> Area {
+// The free place in line with a jet that's nearest to its top. One in view comes first, even
+// if a crowded street leaves none but under its marker.
+fn place(jet: Jet, size: Vector, taken: [Area], camera: Camera) -> Area {
   claim every other in taken { not other.overlaps(result) }
 
+  // On a small screen, the figure of a jet by the street's left end would be under the scale.
+  x = max(jet.x, size.x / 2.0)
   reach = size.y / 2.0 + gap
   taken
       .flat_map(other => [other.top + reach, other.bottom - reach])
-      .map(y => around(xy(jet.x, y), size))
-      .filter(area => area.bottom >= jet.base and not taken.any(other => other.overlaps(area)))
-      .min_by(
-        area => (area.top > ceiling, (area.center().y - jet.top - reach).abs().ordered_bits())
-      )
+      .map(y => around(xy(x, y), size))
+      .filter(area => not taken.any(other => other.overlaps(area)))
+      .min_by(area => {
+        is_out_of_view = area.top > camera.top or area.bottom < camera.bottom
+        distance = (area.center().y - jet.top - reach).abs()
+        (is_out_of_view, area.bottom < jet.base, distance.ordered_bits())
+      })
     else panic("there's always room above the highest thing")
 }

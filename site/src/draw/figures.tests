@@ -1,5 +1,6 @@
 import random
 import ../rules/car { Car, axles }
+import ../rules/edits { random_street }
 import ../rules/game { with_car }
 import ../rules/plan
 import ../rules/streets { streets }
@@ -12,7 +13,7 @@ const screens = [
 ]
 
 // What a player needs of the figures, where each bit of `picks` is a pipe's change.
-fn check_figures(game: Game, screen: Vector, picks: Int) {
+fn check_figures(game: Game, screen: Vector, picks: Int, may_be_crowded: Bool = false) {
   street = game.street
   changes = Set.of(street.landmarks().filter(pipe => (picks >> pipe) & 1 == 1))
   sketch = plan.sketch(game.network, changes)
@@ -31,7 +32,8 @@ fn check_figures(game: Game, screen: Vector, picks: Int) {
     (jet, area) = (figure.jet, figure.area)
     expect figure.text_size() * camera.scale > 10.9
     expect 0.0 <= area.left and area.right <= street.width and area.top <= camera.top
-    expect area.center().x.is_near(jet.x, 1e-9) and area.bottom >= jet.base
+    expect area.center().x.is_near(jet.x, 1e-9) or (area.left == 0.0 and jet.x < area.center().x)
+    expect area.bottom >= if may_be_crowded { camera.bottom } else { jet.base }
     expect not kept_clear.any(other => other.overlaps(area))
     expect game.has_duck or not around(street.duck + xy(0.0, 0.6), xy(1.5, 2.5)).overlaps(area)
     expect figures.count(other => other.area.overlaps(area)) == 1
@@ -54,4 +56,14 @@ test "wherever the car has been paused, each figure can be read and hides nothin
     game = with_car(street, Car { position: xy(x, y), angle: dice.float() * 6.2 - 3.1 })
     for screen in screens { check_figures(game, screen, dice.below(512)) }
   }
+}
+
+test "on a built street, each figure can be read and hides nothing" (seed: u32, picks: u16) {
+  game = Game(random_street(seed).street())
+  for screen in screens { check_figures(game, screen, picks, may_be_crowded: true) }
+}
+
+test "on the smallest screen, figures by the street's end or in a crowd stay in view" {
+  (seed, picks) = each((31509, 0), (1265986400, 49925))
+  check_figures(Game(random_street(u32(seed)).street()), screens[0], picks, may_be_crowded: true)
 }

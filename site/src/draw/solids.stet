@@ -1,7 +1,8 @@
 // The things that the car can stand on. Each is outlined, and fills the block that the rules use.
+import browser
 import ../rules/ground { Block }
-import ../rules/street { Prop, Street }
-import ../rules/vector { xy }
+import ../rules/street { Look, Prop, Street }
+import ../rules/vector { Vector, xy }
 import ./brush { Brush, ink, scatter, white }
 import ./camera { Camera }
 import ./town
@@ -93,14 +94,30 @@ fn draw_parking_sign(brush: Brush, block: Block) {
   brush.text(white, "P", xy(x, block.top + 2.55), 1.15)
 }
 
+// The least width and height at which all of a picture fits.
+table least_size(look: Look) -> Vector {
+  :terrace => xy(1.0, 1.0)
+  :hedge   => xy(1.0, 1.0)
+  :van     => xy(4.0, 2.6)
+  :kiosk   => xy(3.0, 2.6)
+  :shop    => xy(4.0, 2.6)
+}
+
+// One that has been built smaller than that is squashed.
 fn draw_prop(brush: Brush, prop: Prop) {
-  match prop.look {
-    :terrace => draw_terrace(brush, prop.block)
-    :hedge => draw_hedge(brush, prop.block)
-    :van => draw_van(brush, prop.block)
-    :kiosk => draw_store(brush, prop.block, "#2f8f83", "NEWS")
-    :shop => draw_store(brush, prop.block, "#b5523f", "UMBRELLAS")
-  }
+  (Block { left, right, top }, least) = (prop.block, least_size(prop.look))
+  squash = xy(min((right - left) / least.x, 1.0), min(top / least.y, 1.0))
+  block = Block { left: left / squash.x, right: right / squash.x, top: top / squash.y }
+  brush.at(Vector {}, 0.0, () => {
+    brush.pen.scale(squash.x, squash.y)
+    match prop.look {
+      :terrace => draw_terrace(brush, block)
+      :hedge => draw_hedge(brush, block)
+      :van => draw_van(brush, block)
+      :kiosk => draw_store(brush, block, "#2f8f83", "NEWS")
+      :shop => draw_store(brush, block, "#b5523f", "UMBRELLAS")
+    }
+  })
 }
 
 fn draw_terrace(brush: Brush, block: Block) {

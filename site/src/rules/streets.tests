@@ -1,5 +1,6 @@
 import random
 import ./car { Controls, Side }
+import ./edits { random_street }
 import ./game { Game, ticks_a_second }
 import ./pilot { drive, routes }
 import ./vector { Vector }
@@ -59,9 +60,20 @@ fn is_inside(point: Vector, outline: [Vector]) -> Bool {
 }
 
 test "however wildly it's driven, no stream gets into the car without hitting it" {
-  street = streets[each(0..streets.size)]
+  drive_wildly(streets[each(0..streets.size)], 20)
+}
+
+test "nor does one on a built street, where the car also starts afloat" (seed: u32) {
+  street = random_street(seed).street()
+  var game = Game(street)
+  for _ in 0..5 * ticks_a_second { _ = game.tick(Controls {}) }
+  expect game.hits().size == 5 and game.network == street.network()
+  drive_wildly(street, 1)
+}
+
+fn drive_wildly(street: Street, attempts: Int) {
   var rng = random.new(1)
-  for _ in 0..20 {
+  for _ in 0..attempts {
     var game = Game(street)
     for _ in 0..30 {
       controls = Controls {
@@ -73,6 +85,7 @@ test "however wildly it's driven, no stream gets into the car without hitting it
       for _ in 0..20 + rng.below(150) {
         _ = game.tick(controls)
         expect_no_stream_is_missed(game)
+        expect 0.0 < game.car.position.x < street.width and game.car.position.y > 0.0
       }
     }
   }
