@@ -202,9 +202,18 @@ pub fn Game.tick(edit self, asked: Controls) -> List<Event> {
   // The page saves a result when it hears that the car has parked.
   claim result.has(:parked) == (@is_parked and is_playing)
 
+  @tick_among(@jets(), asked)
+}
+
+// A tick, for a caller that has the jets already. Working them out is most of a tick's cost.
+pub fn Game.tick_among(edit self, jets: [Jet], asked: Controls) -> List<Event> {
+  proved require identical(jets, jets_of(@street, @network))
+  claim identical(@street, old @street)
+
   var events = List<Event>()
+  hits = water.find_hits(@car.outline(), jets)
   controls = if @is_parked { Controls {} } else { asked }
-  Motion { car, touch } = moved(@car, @hits(), @street.blocks(), controls)
+  Motion { car, touch } = moved(@car, hits, @street.blocks(), controls)
   @car = car
   if @is_parked { return events }
   if @ticks > 0 or controls != Controls {} { @ticks += 1 }

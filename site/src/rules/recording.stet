@@ -1,0 +1,61 @@
+// What a driver did at each tick since a street started. The game has no chance in it, and its
+// arithmetic is the same on every machine, so this is enough to drive the same run again.
+import ./car { Controls, Side }
+import ./game { Game, jets_of, ticks_a_second }
+import ./street { Street }
+
+pub const most_ticks = 5 * 60 * ticks_a_second
+
+// A number for each way to hold the controls, which keeps a link short.
+pub type Keys = Int where 0 <= it < 18
+
+fn keys_for(controls: Controls) -> Keys {
+  claim controls_for(result) == controls
+
+  Int(controls.lean) * 6 + Int(controls.wheels) * 2 + Int(controls.is_sunroof_open)
+}
+
+fn controls_for(keys: Keys) -> Controls {
+  Controls {
+    lean: Side.all[keys / 6],
+    wheels: Side.all[keys / 2 % 3],
+    is_sunroof_open: keys % 2 == 1,
+  }
+}
+
+pub data Hold { keys: Keys, ticks: Size }
+
+// The wait before the first move is here too, since the car bobs on its jet meanwhile.
+pub data Recording { holds: List<Hold> = [] }
+
+pub fn Recording.add_tick(edit self, controls: Controls) {
+  keys = keys_for(controls)
+  if @holds.last()?.keys != keys { @holds.push(Hold { keys, ticks: 0 }) }
+  @holds[@holds.size - 1].ticks += 1
+}
+
+pub fn Recording.is_within_five_minutes(self) -> Bool {
+  claim result == (@holds.sum(hold => hold.ticks) <= 36_000)
+
+  @holds.sum(hold => i128(hold.ticks)) <= most_ticks
+}
+
+// The game as this run leaves it.
+pub fn Recording.played_on(self, street: Street) -> Game {
+  require @is_within_five_minutes()
+
+  var game = Game(street)
+  var network = game.network, jets = game.jets()
+  for hold in @holds {
+    invariant network == game.network and identical(jets, jets_of(game.street, game.network))
+
+    for _ in 0..hold.ticks {
+      invariant network == game.network and identical(jets, jets_of(game.street, game.network))
+
+      _ = game.tick_among(jets, controls_for(hold.keys))
+      if game.network != network { (network, jets) = (game.network, game.jets()) }
+    }
+  }
+
+  game
+}

@@ -1,0 +1,38 @@
+import ./pilot { drive_and_log, routes }
+import ./streets { streets }
+
+// The test driver's run along one of the eight streets, after a wait, and the game that it left.
+pub fn piloted(number: Int, waiting_ticks: Int = 0) -> (Recording, Game) {
+  var game = Game(streets[number]), run = Recording {}, log = List<Controls>()
+  for _ in 0..waiting_ticks {
+    _ = game.tick(Controls {})
+    run.add_tick(Controls {})
+  }
+
+  expect drive_and_log(edit game, routes[number], edit log) is none
+  for controls in log {
+    for _ in 0..ticks_a_second / 10 { run.add_tick(controls) }
+  }
+
+  (run, game)
+}
+
+test "a recording drives the very same run again, through plugs, valves and bursts" {
+  number = each(0..streets.size)
+  (run, game) = piloted(number, waiting_ticks: each(0, 37))
+  expect game.is_parked and run.played_on(streets[number]) == game
+}
+
+test "ticks with the same controls are one hold" {
+  var run = Recording {}
+  for lean in [Side.neither, :neither, :left, :neither] { run.add_tick(Controls { lean }) }
+  expect run.holds.map(hold => hold.ticks) == [2, 1, 1]
+}
+
+test "five minutes is the limit, however it's split up or exceeded" {
+  minute = Hold { keys: 8, ticks: 7200 }
+  expect Recording { holds: List.filled(5, minute) }.is_within_five_minutes()
+  for extra in [[Hold { keys: 0, ticks: 1 }], List.filled(256, Hold { keys: 0, ticks: 1 << 56 })] {
+    expect not Recording { holds: List.filled(5, minute) + extra }.is_within_five_minutes()
+  }
+}
