@@ -3,13 +3,13 @@ import icons { Icon }
 import widgets/dialog
 import ./play
 import ./progress
-import ./rules/records { stars_a_street }
+import ./rules/records { record_of, stars_a_street }
 import ./rules/streets { streets }
 import ./words
 
 pub view Result() {
   live street = play.game.street
-  live run = progress.record_of(play.game)
+  live run = record_of(play.game)
   live is_last = play.street_number == streets.size - 1
 
   <section class="result" aria-label="Result">

@@ -1,10 +1,12 @@
 // The player's best on each street, and the stars that it earns.
 import json { Json }
-import ./game { ticks_a_second }
+import ./game { Game, ticks_a_second }
 import ./street { Street }
 
 pub data Record { ticks: Size, has_duck: Bool }
 pub Record is Json
+
+pub fn record_of(game: Game) -> Record { Record { ticks: game.ticks, has_duck: game.has_duck } }
 
 // Records go by a street's name, so that streets can be added or reordered.
 pub data Records { by_street: Map<Text, Record> = Map() }
@@ -45,9 +47,11 @@ pub fn Record.is_within_par(self, street: Street) -> Bool {
 // There's one star for parking, one for the duck and one for par.
 pub const stars_a_street = 3
 
+pub fn Record.stars(self, street: Street) -> Int { 1 + Int(@has_duck) + Int(@is_within_par(street)) }
+
 pub fn Records.stars(self, street: Street) -> Int {
   best = @by_street.get(street.name) else return 0
-  1 + Int(best.has_duck) + Int(best.is_within_par(street))
+  best.stars(street)
 }
 
 // The first street that hasn't been finished, or else the first of all.
