@@ -1,6 +1,7 @@
 // A street as its maker has built it, faults and all. Lengths here are whole centimeters, so that
 // limits and faults are exact.
 import bytes { Bytes }
+import json { Json }
 import ./ground { Block }
 import ./network { Fitting }
 import ./street { Hour, Look, Prop, Run, Street, centimeters, meters }
@@ -94,7 +95,7 @@ pub fn is_name(name: Str) -> Bool { not name.is_blank() and name.char_count() <=
 // No edit, saved text or link can make one that breaks a limit.
 pub type Layout { pub readonly name: Text, pub readonly hour: Hour, pub readonly course: Course }
   claim is_name(@name) and @course.is_within_limits()
-pub Layout is Bytes
+pub Layout is Bytes, Json
 
 // These two return none if the street breaks a limit.
 pub fn Layout.of(name: Str, hour: Hour, course: Course) -> Layout? {

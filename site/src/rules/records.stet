@@ -29,11 +29,11 @@ pub fn Records.add(edit self, name: Str, run: Record) {
       and (was?.has_duck == best.has_duck or (street == name and run.has_duck == best.has_duck))
   }
 
-  was = @by_street.get(name) else run
-  @by_street[name] = Record {
-    ticks: min(was.ticks, run.ticks),
-    has_duck: was.has_duck or run.has_duck,
-  }
+  @by_street[name] = (@by_street.get(name) else run).best_with(run)
+}
+
+pub fn Record.best_with(self, other: Record) -> Record {
+  Record { ticks: min(@ticks, other.ticks), has_duck: @has_duck or other.has_duck }
 }
 
 spec fn is_as_good(a: Record, b: Record) -> Bool {

@@ -1,0 +1,104 @@
+// The streets that a player has built or been sent, and what has been earned on each.
+import json { Json }
+import ./layout { Course, Layout }
+import ./link { Parcel }
+import ./recording { Recording }
+import ./records { Record }
+
+pub const most_streets = 20
+
+pub data Kept {
+  key id: Int,
+  layout: Layout,
+  best: Record? = none,
+  // One run that earned all three stars, which may be the sender's. A link needs it.
+  run: Recording? = none,
+}
+
+pub fn Kept.stars(self) -> Int { @best.map(best => best.stars(@layout.street())) else 0 }
+
+pub type Shelf { pub readonly streets: List<Kept> = [], next_id: Int = 1 }
+  claim @streets.size <= 20
+
+pub Shelf is Json
+
+pub fn Shelf.new() -> Shelf { Shelf {} }
+
+pub fn Shelf.get(self, id: Int) -> Kept? { @streets.first_where(kept => kept.id == id) }
+
+pub fn Shelf.is_full(self) -> Bool { @streets.size >= most_streets }
+
+// Returns the street's id, or none if there's no room.
+pub fn Shelf.add(edit self, layout: Layout, run: Recording? = none) -> Int? {
+  // No street is dropped to make room, and a new one has no stars.
+  claim (result is none) == (old @streets.size == 20)
+  claim @streets
+    == old @streets + match result {
+      some(id) => [Kept { id, layout, run }]
+      none => []
+    }
+
+  if @is_full() { return none }
+  @streets.push(Kept { id: @next_id, layout, run })
+  @next_id += 1
+  @next_id - 1
+}
+
+// The same for a link's street, which may be here already.
+pub fn Shelf.receive(edit self, parcel: Parcel) -> Int? {
+  spec is_new = every kept in old @streets { kept.layout != parcel.layout }
+  claim @streets.size == old @streets.size + Int(is_new and old @streets.size < 20)
+  claim every at, was in old @streets {
+    @streets[at].layout == was.layout and @streets[at].best == was.best
+  }
+
+  at = @streets.find_where(kept => kept.layout == parcel.layout)
+    else return @add(parcel.layout, run: copy parcel.run)
+  if @streets[at].run is none { @streets[at].run = parcel.run }
+  @streets[at].id
+}
+
+// Puts in another version of a street: an edited one, which has earned nothing, or an earlier one
+// that Undo brings back. If it only looks different, what has been earned since then stays.
+pub fn Shelf.put(edit self, version: Kept) {
+  claim @streets.size == old @streets.size and every at, was in old @streets {
+    @streets[at]
+      == if was.id != version.id {
+        was
+      } else if was.layout.course == version.layout.course {
+        Kept { ..was, layout: version.layout }
+      } else {
+        version
+      }
+  }
+
+  for edit kept in @streets {
+    if kept.id != version.id { continue }
+    if kept.layout.course == version.layout.course {
+      kept.layout = version.layout
+    } else {
+      kept = version
+    }
+  }
+}
+
+// `driven` is the course as it was when the attempt began. Another tab may have changed it since.
+pub fn Shelf.add_result(edit self, id: Int, driven: Course, record: Record, run: Recording?) {
+  // Driving never changes what was built, and earns nothing on any street but the one driven.
+  claim @streets.size == old @streets.size and every at, was in old @streets {
+    @streets[at].layout == was.layout
+      and (@streets[at] == was or (was.id == id and was.layout.course == driven))
+  }
+
+  for edit kept in @streets {
+    if kept.id != id or kept.layout.course != driven { continue }
+    kept.best = (kept.best else record).best_with(record)
+    if run is not none { kept.run = run }
+  }
+}
+
+pub fn Shelf.remove(edit self, id: Int) {
+  claim @streets == (old @streets).filter(kept => kept.id != id)
+
+  @streets.retain(kept => kept.id != id)
+}

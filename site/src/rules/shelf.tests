@@ -1,0 +1,69 @@
+import ./edits { after }
+import ./layout { copy_of }
+import ./link { parcel_of }
+
+const perfect = Record { ticks: 1500, has_duck: true }
+
+// Its streets are copies of Puddle Lane, whose ids count from 1.
+pub fn shelf_of(count: Int) -> Shelf {
+  var shelf = Shelf()
+  for _ in 0..count { _ = shelf.add(copy_of(0)) }
+  shelf
+}
+
+fn earned(shelf: Shelf) -> List<(Int, Bool)> {
+  shelf.streets.map(kept => (kept.stars(), kept.run is not none))
+}
+
+test "streets with one name have their own stars, which add up over several attempts" {
+  var shelf = shelf_of(2)
+  shelf.add_result(2, copy_of(0).course, Record { ticks: 1801, has_duck: true }, none)
+  expect earned(shelf) == [(0, false), (2, false)]
+  shelf.add_result(2, copy_of(0).course, Record { ticks: 1800, has_duck: false }, none)
+  expect earned(shelf) == [(0, false), (3, false)] and shelf.streets[1].best?.ticks == 1800
+}
+
+test "a worse attempt doesn't take away the run for a link" {
+  var shelf = shelf_of(1)
+  shelf.add_result(1, copy_of(0).course, perfect, parcel_of(0).run)
+  shelf.add_result(1, copy_of(0).course, Record { ticks: 9000, has_duck: false }, none)
+  expect earned(shelf) == [(3, true)]
+}
+
+test "stars outlast a new name or time of day and its undoing, and no other edit" {
+  var shelf = shelf_of(1)
+  first = copy shelf.streets[0]
+  shelf.put(Kept { id: 1, layout: after(first.layout, [:rename("Drip Road"), :set_hour(:night)]) })
+  shelf.add_result(1, first.layout.course, perfect, parcel_of(0).run)
+  starred = copy shelf.streets[0]
+  shelf.put(Kept { id: 1, layout: after(starred.layout, [:set(:depth(1), 330)]) })
+  expect earned(shelf) == [(0, false)]
+
+  // This attempt began before that edit.
+  shelf.add_result(1, first.layout.course, perfect, parcel_of(0).run)
+  expect earned(shelf) == [(0, false)]
+
+  shelf.put(starred)
+  shelf.put(first)
+  expect earned(shelf) == [(3, true)] and shelf.streets[0].layout == first.layout
+}
+
+test "a link's street is added once, with its run and no stars" {
+  var shelf = shelf_of(1)
+  expect [1, 1, 0].map(number => shelf.receive(parcel_of(number))) == [some(2), some(2), some(1)]
+  expect earned(shelf) == [(0, true), (0, true)]
+}
+
+test "a full shelf takes nothing new until a street is deleted, whose id isn't used again" {
+  var shelf = shelf_of(20)
+  expect shelf.add(copy_of(0)) is none and shelf.receive(parcel_of(1)) is none
+  expect shelf.receive(parcel_of(0)) == 1
+  shelf.remove(20)
+  expect shelf.add(copy_of(0)) == 21 and shelf.get(20) is none
+}
+
+test "a saved street that breaks a limit isn't read" {
+  saved = json.encode(shelf_of(1))
+  expect json.try_decode<Shelf>(saved) == shelf_of(1)
+  expect json.try_decode<Shelf>(saved.replace(`"from":2`, `"from":7`)) is none
+}
