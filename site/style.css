@@ -110,7 +110,7 @@ body { margin: 0; background: var(--night) }
 .game dialog h2 { margin: 0; font-size: 1.4rem; font-weight: 800 }
 .game dialog h2 small { font-size: 0.9rem; color: var(--gold) }
 
-.streets ol {
+.streets ol, .yours ul {
   display: grid;
   grid-template-columns: repeat(auto-fill, minmax(9.5rem, 1fr));
   gap: 10px;
@@ -144,6 +144,27 @@ body { margin: 0; background: var(--night) }
 .stars { display: flex; gap: 2px }
 .stars svg { width: 22px; height: 22px }
 
+.yours { margin-top: 20px }
+.yours h3 { margin: 0; font-size: 1.15rem; font-weight: 800 }
+.yours p { margin: 10px 0 0 }
+.streets .yours ul { grid-template-columns: repeat(auto-fill, minmax(14rem, 1fr)); outline: 0 }
+.yours .tile { box-sizing: border-box; grid-template-columns: minmax(0, 1fr); filter: none; overflow-wrap: anywhere }
+.yours .tile .row { --gap: 6px }
+.yours .tile button { border: 0; color: white }
+.yours .tile button:not(.ghost) { background: #171a2e99 }
+
+/* The tools keep one height, so that nothing that's picked or typed moves the street. */
+.workshop { grid-row: 2 / 4; display: grid; grid-template: minmax(0, 1fr) auto / minmax(0, 1fr) }
+.tools { padding: 6px 16px 10px; color: white }
+.fields { display: grid; grid-template-columns: repeat(auto-fill, minmax(6.8rem, 1fr)); align-content: start; align-items: end; gap: 6px 8px }
+.fields label { gap: 2px; margin: 0; font-size: 0.8rem; white-space: nowrap }
+.fields label small { font-size: 0.75rem }
+.fields input, .fields select { width: 100%; min-width: 0; font-size: 1rem }
+.fields .double { grid-column: span 2 }
+
+/* A phone's keyboard would hide a toast at the bottom. */
+.toasts { --toasts-inset: 4.5rem 1rem auto auto }
+
 /* The plan's banner has a row of its own, with room for its longest verdict, so a pick moves nothing. */
 .tip.banner { position: static; width: auto; margin: 0; padding: 0 8px 6px; line-height: 1.125rem }
 .banner small { margin-inline: 12px; color: var(--gold) }
@@ -171,7 +192,7 @@ canvas.planning { cursor: pointer; touch-action: pinch-zoom }
   .bar hgroup { flex: 1 0 100%; justify-content: space-between; gap: 8px }
   .bar h1 { font-size: 1rem }
   .bar hgroup p { overflow: hidden; text-overflow: ellipsis }
-  .clock { margin-right: auto }
+  .clock, .undo { margin-right: auto }
   .bar button { padding-inline: 11px }
   .tip { font-size: 0.9rem }
   .pads { gap: 14px; padding-inline: 8px }

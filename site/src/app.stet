@@ -1,22 +1,37 @@
 // The page: a bar of buttons, the street, and the driver's controls.
 import icons { Icon }
+import widgets/dialog
 import widgets/shortcuts
+import widgets/toasts
 import ./input { Pads }
+import ./keeping
 import ./keys
 import ./panels { Help, Result, StreetList }
 import ./planner
 import ./play
 import ./rules/marker { markers }
+import ./rules/network { Network }
+import ./rules/shelf { Kept }
+import ./rules/street { Street }
 import ./sound
 import ./stage { Stage }
 import ./words
+import ./workshop/bench
+import ./workshop/cutaway { Cutaway }
+import ./workshop/tools { Tools }
+
+// A street is deleted only after a question.
+claim before keeping.remove(_) { dialog.confirm returned true }
 
 fn press_key(event: KeyEvent) {
   sound.wake()
 
   // A Mac never reports a key that's let go while ⌘ is down.
   if event.meta { input.release_all() }
+  if event.in_text_field { return }
+  is_building = bench.kept is not none
   match keys.meaning_of(event) {
+    some(:hold(_) | :order(:plan | :restart)) if is_building => {}
     some(:hold(control)) => input.hold_key(event, control)
     some(:order(order)) => if not event.repeat { obey(order) }
     none => {}
@@ -40,40 +55,64 @@ view Page() {
     on.pointerup={sound.wake()}
   >
     <Bar/>
-    <div class="stage">
-      <Stage/>
-      if play.mode == :planning {
-        <p class="tip banner" role="status">
-          <small>"Paused. Pick changes below to try them out."</small>" "
-          <span>{planner.verdict}</span>
-        </p>
-      } else if play.game.is_parked {
-        <Result/>
-      } else {
-        <p class="tip" role="status">{words.tip(play.game)}</p>
-      }
-      <Readout/>
-    </div>
-    if play.mode == :planning { <planner.Choices/> } else { <Pads/> }
+    if bench.kept is some(kept) { <Workshop key={kept.id} kept={kept}/> } else { <Drive/> }
     if play.dialog == :streets { <StreetList/> }
     if play.dialog == :help { <Help><shortcuts.Sheet commands={keys.commands}/></Help> }
+    <dialog.ConfirmDialog/>
+    <toasts.ToastList/>
   </main>
+}
+
+view Drive() {
+  <div class="stage">
+    <Stage/>
+    if play.mode == :planning {
+      <p class="tip banner" role="status">
+        <small>"Paused. Pick changes below to try them out."</small>" "
+        <span>{planner.verdict}</span>
+      </p>
+    } else if play.game.is_parked {
+      <Result/>
+    } else {
+      <p class="tip" role="status">{words.tip(play.game)}</p>
+    }
+    <p id="whereabouts" class="sr-only">{words.whereabouts(play.game)}</p>
+    <Markers street={play.game.street} network={play.game.network}/>
+  </div>
+  if play.mode == :planning { <planner.Choices/> } else { <Pads/> }
+}
+
+view Workshop(kept: Kept) {
+  live street = kept.layout.street()
+
+  <div class="workshop">
+    <div class="stage"><Cutaway/><Markers street={@street} network={@street.network()}/></div>
+    <Tools kept={kept}/>
+  </div>
 }
 
 view Bar() {
   <header class="bar">
     <hgroup>
       <h1>"Parked on a Fountain"</h1>
-      <p>"{play.street_number + 1}. {play.game.street.name}"</p>
+      <p>{bench.kept?.layout.name else "{play.street_number + 1}. {play.game.street.name}"}</p>
     </hgroup>
-    <p class="clock">
-      <b role="timer">{words.clock(play.game.ticks)}</b>
-      <small>"par {play.game.street.par_seconds} s"</small>
-    </p>
-    <BarButton label="Plan" on.press={planner.open_or_close()}>
-      <Icon name={icons.pencil_ruler}/>
-    </BarButton>
-    <BarButton label="Restart" on.press={play.restart()}><Icon name={icons.rotate_ccw}/></BarButton>
+    if bench.kept is none {
+      <p class="clock">
+        <b role="timer">{words.clock(play.game.ticks)}</b>
+        <small>"par {play.game.street.par_seconds} s"</small>
+      </p>
+      <BarButton label="Plan" on.press={planner.open_or_close()}>
+        <Icon name={icons.pencil_ruler}/>
+      </BarButton>
+      <BarButton label="Restart" on.press={play.restart()}>
+        <Icon name={icons.rotate_ccw}/>
+      </BarButton>
+    } else {
+      <button class="ghost undo" disabled={not bench.can_undo} on.click={bench.take_back()}>
+        <Icon name={icons.undo_2}/>"Undo"
+      </button>
+    }
     <BarButton label="Streets" on.press={play.show(:streets)}>
       <Icon name={icons.signpost}/>
     </BarButton>
@@ -91,13 +130,8 @@ view BarButton(label: Str, children: view(), on.press) {
 }
 
 // What the canvas shows, for a screen reader.
-view Readout() {
-  <div class="sr-only">
-    <p id="whereabouts">{words.whereabouts(play.game)}</p>
-    <ul id="markers" aria-label="Holes and valves">
-      for marker in markers(play.game.street, play.game.network) key marker.pipe {
-        <li>{marker.sentence()}</li>
-      }
-    </ul>
-  </div>
+view Markers(street: Street, network: Network) {
+  <ul id="markers" class="sr-only" aria-label="Holes and valves">
+    for marker in markers(street, network) key marker.pipe { <li>{marker.sentence()}</li> }
+  </ul>
 }

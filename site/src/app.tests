@@ -1,11 +1,7 @@
 import test_tabs { css, wait }
-import ./helpers { clock, go_to, hold, marker_texts, open_game, whereabouts }
+import ./helpers { clock, first_markers, go_to, hold, marker_texts, open_game, whereabouts }
 
 with test_tabs
-
-const first_markers: List<Text> = [
-  "A open, 4.4 m", "B open, 5.1 m", "C open, 6.1 m", "D open, 7.3 m",
-]
 
 test "the page opens with the car afloat, and the clock waits for the driver" {
   tab = open_game()

@@ -72,3 +72,28 @@ pub fn points_to_garage(tab: BrowserTab) -> Bool {
     (tab.color_at(css("canvas"), box.width - across, box.height - up) == yellow) == is_yellow
   })
 }
+
+// Opens a fresh copy of the current street in the workshop.
+pub fn build_copy(tab: BrowserTab) {
+  tab.click("Streets")
+  tab.click("Build a street")
+}
+
+pub fn open_workshop() -> BrowserTab {
+  tab = open_game()
+  build_copy(tab)
+  tab
+}
+
+pub fn enter(tab: BrowserTab, field: Str, text: Str) {
+  tab.type(role(:field, field), text)
+  tab.press("enter")
+}
+
+pub fn value_in(tab: BrowserTab, field: Str) -> Text { tab.value(role(:field, field)) }
+
+pub fn your_streets(tab: BrowserTab) -> List<Text> { tab.texts(css(".yours li b")) }
+
+pub const first_markers: List<Text> = [
+  "A open, 4.4 m", "B open, 5.1 m", "C open, 6.1 m", "D open, 7.3 m",
+]

@@ -6,6 +6,7 @@ import ./progress
 import ./rules/records { record_of, stars_a_street }
 import ./rules/streets { streets }
 import ./words
+import ./your_streets { YourStreets }
 
 pub view Result() {
   live street = play.game.street
@@ -52,6 +53,7 @@ pub view StreetList() {
     <ol>
       for number in 0..streets.size { <li><StreetTile number={number}/></li> }
     </ol>
+    <YourStreets/>
   </dialog.Dialog>
 }
 

@@ -17,6 +17,9 @@ pub var mode = Mode.driving
 pub var dialog: Dialog? = none
 pub var street_number = progress.best.next_up(streets)
 pub var game = Game(streets[@street_number])
+
+// The id of the street that's in the workshop, which takes the game's place on the page.
+pub var building: Int? = none
 pub var decorations = List<Effect>()
 
 // Seconds of animation, and how much of that the game has yet to catch up with.
@@ -29,6 +32,12 @@ pub fn start(number: Int) {
   @decorations.clear()
   @mode = :driving
   @dialog = none
+  @building = none
+}
+
+pub fn build(id: Int) {
+  restart()
+  @building = id
 }
 
 // The plan takes the pads away, so they'd never hear a finger lift. Keys are still heard.

@@ -66,12 +66,7 @@ fn animate(canvas: HTMLCanvasElement) {
 }
 
 fn paint(canvas: HTMLCanvasElement, brush: Brush) {
-  size = xy(F64(canvas.client_width), F64(canvas.client_height))
-  if size.x < ruler_pixels + 1.0 or size.y < 1.0 { return }
-
-  // More than two pixels to a point costs speed, and is hard to see.
-  density = min(window.device_pixel_ratio, 2.0)
-  resize(canvas, size * density)
+  (size, density) = fit(canvas) else return
   camera = camera_for(size)
   brush.aim(camera, density)
   town.draw(brush, camera, play.game.street, play.time)
@@ -90,6 +85,18 @@ fn paint(canvas: HTMLCanvasElement, brush: Brush) {
   })
 
   signs.draw_way_to_garage(brush, camera, play.game.street)
+}
+
+// Gives a canvas the pixels for its place on the page. Returns its size and their density, or none
+// if it's too small to paint.
+pub fn fit(canvas: HTMLCanvasElement) -> (Vector, F64)? {
+  size = xy(F64(canvas.client_width), F64(canvas.client_height))
+  if size.x < ruler_pixels + 1.0 or size.y < 1.0 { return none }
+
+  // More than two pixels to a point costs speed, and is hard to see.
+  density = min(window.device_pixel_ratio, 2.0)
+  resize(canvas, size * density)
+  (size, density)
 }
 
 // Setting a canvas's size wipes it, even if that's the size that it has.

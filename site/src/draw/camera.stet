@@ -1,4 +1,5 @@
 // Which part of a street the canvas shows.
+import ../rules/game { jets_of }
 import ../rules/street { Street, meters }
 import ../rules/vector { Vector, xy }
 
@@ -43,6 +44,22 @@ pub fn Camera.for_plan(street: Street, size: Vector, car: Vector, middle: F64) -
   scale = if usual <= size.x / street.width { min(usual, room.x / street.width) } else { usual }
   beside = framed(street, room, scale, sky, middle)
   Camera { ..beside, left: beside.left - ruler_pixels / scale }
+}
+
+// The workshop's view, which scrolls as a plan's does.
+pub fn Camera.for_workshop(street: Street, size: Vector, middle: F64) -> Camera {
+  sky = (jets_of(street, street.network()).map(jet => jet.top).max() else 0.0) + headroom
+  whole = Street { ..street, width: extent(street) }
+  framed(whole, size, scale_for(whole, size, sky), sky, middle)
+}
+
+// How far the workshop's view goes, so that what has been left outside the street can be fetched.
+pub fn extent(street: Street) -> F64 {
+  places = street.runs.map(run => run.x)
+    + street.props.map(prop => prop.block.right)
+    + [street.pump_x, street.duck.x]
+  furthest = places.max() else 0.0
+  if furthest > street.width { furthest + marker_margin } else { street.width }
 }
 
 fn tallest(street: Street) -> F64 {

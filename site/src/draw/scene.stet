@@ -45,7 +45,7 @@ pub fn draw_car_and_duck(brush: Brush, game: Game, time: F64) {
   vehicle.draw(brush, game.car, not game.hits().is_empty(), time)
 }
 
-fn draw_bay_arrow(brush: Brush, bay: Vector, time: F64) {
+pub fn draw_bay_arrow(brush: Brush, bay: Vector, time: F64) {
   brush.at(bay + xy(0.0, 1.0 + 0.15 * (time * 3.0).sin()), 0.0, () => {
     brush.polygon("#ffd23f", [xy(0.0, 0.0), xy(0.45, 0.55), xy(-0.45, 0.55)])
     brush.box("#ffd23f", -1.9, 0.5, 3.8, 0.95, radius: 0.3)
@@ -57,7 +57,7 @@ fn draw_bay_arrow(brush: Brush, bay: Vector, time: F64) {
 pub fn duck_area(center: Vector) -> Area { around(center + xy(0.0, 0.6), xy(1.6, 2.7)) }
 
 // The duck hangs from a balloon.
-fn draw_duck(brush: Brush, center: Vector, time: F64) {
+pub fn draw_duck(brush: Brush, center: Vector, time: F64) {
   brush.at(center + xy(0.0, 0.12 * (time * 2.0).sin()), 0.08 * (time * 1.3).sin(), () => {
     brush.line("#ffffffcc", 0.04, [xy(0.0, 0.0), xy(0.0, 1.0)])
     brush.oval("#ff6fa5", xy(0.0, 1.35), 0.36, 0.44)

@@ -95,6 +95,7 @@ pub fn is_name(name: Str) -> Bool { not name.is_blank() and name.char_count() <=
 // No edit, saved text or link can make one that breaks a limit.
 pub type Layout { pub readonly name: Text, pub readonly hour: Hour, pub readonly course: Course }
   claim is_name(@name) and @course.is_within_limits()
+
 pub Layout is Bytes, Json
 
 // These two return none if the street breaks a limit.

@@ -47,7 +47,9 @@ pub fn Record.is_within_par(self, street: Street) -> Bool {
 // There's one star for parking, one for the duck and one for par.
 pub const stars_a_street = 3
 
-pub fn Record.stars(self, street: Street) -> Int { 1 + Int(@has_duck) + Int(@is_within_par(street)) }
+pub fn Record.stars(self, street: Street) -> Int {
+  1 + Int(@has_duck) + Int(@is_within_par(street))
+}
 
 pub fn Records.stars(self, street: Street) -> Int {
   best = @by_street.get(street.name) else return 0

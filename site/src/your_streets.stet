@@ -1,0 +1,54 @@
+// The part of the list of streets that has the player's own.
+import icons { Icon }
+import widgets/dialog
+import ./keeping
+import ./play
+import ./rules/shelf { Kept, most_streets }
+import ./workshop/bench
+
+pub view YourStreets() {
+  <section class="yours" aria-label="Your streets">
+    <header class="row">
+      <h3>"Your streets"</h3>
+      <button class="primary end" disabled={keeping.shelf.is_full()} on.click={bench.open_copy()}>
+        <Icon name={icons.hammer}/>"Build a street"
+      </button>
+    </header>
+    if keeping.shelf.is_full() {
+      <p>"There's no room for more than {most_streets} streets. Delete one to make room."</p>
+    } else if keeping.shelf.streets.is_empty() {
+      <p class="muted">"None yet. Yours begins as a copy of the street that you're on."</p>
+    }
+    <ul tabindex="-1">
+      for kept in keeping.shelf.streets { <Row kept={kept}/> }
+    </ul>
+  </section>
+}
+
+view Row(kept: Kept) {
+  <li class="tile {kept.layout.hour.name}">
+    <b>{kept.layout.name}</b>
+    <div class="row">
+      <button aria-label="Edit {kept.layout.name}" on.click={bench.open(kept.id)}>"Edit"</button>
+      <button
+        class="ghost icon end"
+        aria-label="Delete {kept.layout.name}"
+        on.click={await ask_to_delete(kept.id, kept.layout.name)}
+      >
+        <Icon name={icons.trash}/>
+      </button>
+    </div>
+  </li>
+}
+
+fn ask_to_delete(id: Int, take name: Text) {
+  detail = "Its stars go with it, and this can't be undone."
+  if await dialog.confirm(
+    "Delete {name}?",
+    detail: detail,
+    accept: "Delete",
+    is_destructive: true,
+  ) {
+    keeping.remove(id)
+  }
+}
