@@ -155,12 +155,48 @@ body { margin: 0; background: var(--night) }
 
 /* The tools keep one height, so that nothing that's picked or typed moves the street. */
 .workshop { grid-row: 2 / 4; display: grid; grid-template: minmax(0, 1fr) auto / minmax(0, 1fr) }
-.tools { padding: 6px 16px 10px; color: white }
-.fields { display: grid; grid-template-columns: repeat(auto-fill, minmax(6.8rem, 1fr)); align-content: start; align-items: end; gap: 6px 8px }
+
+.tools {
+  display: grid;
+  grid-template: "tabs notes" auto "fields notes" minmax(0, 1fr) "fields send" auto / minmax(42rem, 46rem) minmax(0, 28rem);
+  justify-content: center;
+  gap: 6px 32px;
+  box-sizing: border-box;
+  height: 10.5rem;
+  padding: 4px 16px 10px;
+  color: white;
+}
+
+.tools [role="tablist"] { grid-area: tabs; margin: 0 }
+.tools button:not(.primary, [role="tab"]) { border: 0; background: #2a2f4f; color: white }
+.fields { grid-area: fields; display: grid; grid-template-columns: repeat(12, minmax(0, 1fr)); align-content: start; align-items: end; gap: 8px; margin: 0; padding: 0 }
 .fields label { gap: 2px; margin: 0; font-size: 0.8rem; white-space: nowrap }
-.fields label small { font-size: 0.75rem }
+.fields label small { font-size: 0.7rem }
 .fields input, .fields select { width: 100%; min-width: 0; font-size: 1rem }
-.fields .double { grid-column: span 2 }
+.fields > * { grid-column: span 2 }
+.fields .half { grid-column: span 3 }
+.fields .double { grid-column: span 4 }
+.fields .buttons, .fields p { grid-column: 1 / -1; margin: 0 }
+.fields p, .notes p { color: var(--muted-foreground) }
+.buttons { display: flex; gap: 6px }
+.notes { grid-area: notes; padding-top: 4px; overflow-y: auto; font-size: 0.85rem; line-height: 1.3 }
+.faults { margin: 0; padding-left: 1.2em; color: #ff9c9c }
+.faults li { margin: 0 }
+
+@media (max-width: 1000px) {
+  .tools { grid-template: "tabs" auto "fields" 10.2rem "notes" minmax(0, 1fr) "send" auto / minmax(0, 34rem); gap: 4px; height: 19.5rem; padding: 0 10px 8px }
+  .tools [role="tablist"] { gap: 0 }
+  .tools [role="tab"] { flex: auto; padding-inline: 4px }
+  .fields { grid-template-columns: repeat(6, minmax(0, 1fr)); gap: 4px 8px }
+  .buttons button { flex: auto; padding-inline: 4px; font-size: 0.8rem }
+}
+
+/* On a phone that's on its side, the tools are beside the street. */
+@media (max-width: 1000px) and (max-height: 480px) {
+  .workshop { grid-template: minmax(0, 1fr) / minmax(0, 1fr) 22.5rem }
+  .tools { grid-template-rows: auto auto 1fr auto; height: auto; overflow-y: auto }
+  .notes { overflow: visible }
+}
 
 /* A phone's keyboard would hide a toast at the bottom. */
 .toasts { --toasts-inset: 4.5rem 1rem auto auto }

@@ -97,3 +97,19 @@ pub fn your_streets(tab: BrowserTab) -> List<Text> { tab.texts(css(".yours li b"
 pub const first_markers: List<Text> = [
   "A open, 4.4 m", "B open, 5.1 m", "C open, 6.1 m", "D open, 7.3 m",
 ]
+
+pub fn open_part(tab: BrowserTab, part: Str) { tab.click(role(:tab, part)) }
+
+pub fn pick(tab: BrowserTab, field: Str, option: Str) { tab.type(role(:field, field), option) }
+
+pub fn pick_pipe(tab: BrowserTab, name: Str) {
+  open_part(tab, "Pipes")
+  pick(tab, "Pipe", name)
+}
+
+pub fn set_supply(tab: BrowserTab, meters: Str) {
+  open_part(tab, "Supply")
+  enter(tab, "Supply", meters)
+}
+
+pub fn fault_texts(tab: BrowserTab) -> List<Text> { tab.texts(css(".faults li")) }

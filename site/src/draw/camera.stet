@@ -100,6 +100,14 @@ pub fn Camera.middle_to_show(self, x: F64) -> F64 {
   @middle().clamp(x - reach, x + reach)
 }
 
+// The same two for the workshop, which has no ruler.
+pub fn Camera.center(self) -> F64 { (@left + @right) / 2.0 }
+
+pub fn Camera.center_to_show(self, x: F64) -> F64 {
+  reach = max(@right - @center() - marker_margin, 0.0)
+  @center().clamp(x - reach, x + reach)
+}
+
 pub fn Camera.to_pixels(self, point: Vector) -> Vector {
   xy(point.x - @left, @top - point.y) * @scale
 }

@@ -27,7 +27,6 @@ pub type Edit =
   | add_pipe(from: Size)
   | remove_pipe(Int)
   | add_obstacle(look: Look, near: Int)
-  | set_look(obstacle: Int, look: Look)
   | remove_obstacle(Int)
 
 pub type Refusal = bad_name | out_of_range(Field) | too_many_pipes | too_many_obstacles | first_pipe
@@ -99,7 +98,6 @@ pub fn edited(layout: Layout, change: Edit) -> Layout {
     :add_pipe(from) => return with_pipe(layout, from)
     :remove_pipe(pipe) => return without_pipe(layout, pipe)
     :add_obstacle(look, near) => return with_obstacle(layout, look, near)
-    :set_look(at, look) => course.obstacles[at].look = look
     :remove_obstacle(at) => _ = course.obstacles.remove(at)
   }
 

@@ -114,7 +114,7 @@ pub fn random_edit(edit dice: random.Rng, course: Course) -> Edit {
   if not course.obstacles.is_empty() {
     at = dice.below(course.obstacles.size)
     fields.extend([:place(:obstacle(at)), :obstacle_width(at), :obstacle_height(at)])
-    changes.extend([:set_look(at, look), :remove_obstacle(at)])
+    changes.extend([:add_obstacle(look, 0), :remove_obstacle(at)])
   }
 
   for field in fields {

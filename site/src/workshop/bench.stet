@@ -1,11 +1,16 @@
 // The street that's in the workshop, and the edits that can be taken back.
+import page
 import extra/undo
 import widgets/toasts
+import ../draw/camera { Camera }
 import ../keeping
 import ../play
-import ../rules/edits { Edit, Field, edited }
-import ../rules/layout { Layout }
+import ../rules/edits { Edit, Field, edited, value_of }
+import ../rules/faults { Thing }
+import ../rules/layout { Course, Layout }
 import ../rules/shelf { Kept }
+import ../rules/street { Look, centimeters, meters }
+import ../rules/vector { Vector, xy }
 import ./phrases
 
 // This is none while the workshop is shut.
@@ -18,7 +23,84 @@ var last_left: (Int, Layout)? = none
 
 pub live can_undo = @history.can_undo() and @kept is some(it) and @last_left == (it.id, it.layout)
 
-pub fn open(id: Int) { play.build(id) }
+pub table Section | label: Literal {
+  street          | "Street"
+  pipes           | "Pipes"
+  obstacles       | "Obstacles"
+  supply          | "Supply"
+  duck            | "Duck"
+}
+
+pub var section = Section.street
+var pipe = 0
+var obstacle = 0
+
+// The place in the street that the view is scrolled to.
+var middle = 0.0
+
+pub fn open(id: Int) {
+  if @last_left?.0 != id { (@section, @pipe, @obstacle, @middle) = (:street, 0, 0, 0.0) }
+  play.build(id)
+}
+
+// What the fields are about. If the chosen pipe or obstacle has gone, the last one takes its place.
+pub fn selected(course: Course) -> Thing? {
+  match @section {
+    :street => none
+    :pipes => :pipe(min(@pipe, course.pipes.size - 1))
+    :obstacles if course.obstacles.is_empty() => none
+    :obstacles => :obstacle(min(@obstacle, course.obstacles.size - 1))
+    :supply => :supply
+    :duck => :duck
+  }
+}
+
+pub fn select(thing: Thing) {
+  match thing {
+    :pipe(at) => (@section, @pipe) = (:pipes, at)
+    :obstacle(at) => (@section, @obstacle) = (:obstacles, at)
+    :supply => @section = :supply
+    :duck => @section = :duck
+  }
+}
+
+pub fn choose_section(next: Section) {
+  @section = next
+  show_selected()
+}
+
+pub fn choose(thing: Thing) {
+  select(thing)
+  show_selected()
+}
+
+// `size` is the canvas's, in pixels.
+pub fn camera_for(layout: Layout, size: Vector) -> Camera {
+  Camera.for_workshop(layout.street(), size, @middle)
+}
+
+fn view_of(layout: Layout) -> Camera? {
+  canvas = try page.rect("canvas")
+  camera_for(layout, xy(canvas.width, canvas.height))
+}
+
+// Scrolls just enough to show it.
+fn show_selected() {
+  layout = @kept?.layout else return
+  x = value_of(layout.course, :place(selected(layout.course) else return))
+  @middle = (view_of(layout) else return).center_to_show(meters(x))
+}
+
+pub fn add_pipe(course: Course, from: Int) {
+  make(:add_pipe(from))
+  choose(:pipe(course.pipes.size))
+}
+
+pub fn add_obstacle(layout: Layout, look: Look) {
+  camera = view_of(layout) else return
+  make(:add_obstacle(look, centimeters(camera.center())))
+  choose(:obstacle(layout.course.obstacles.size))
+}
 
 // Opens a copy of the street that's in the workshop, or else of the one that's being driven.
 pub fn open_copy() {
@@ -39,6 +121,7 @@ pub fn make(change: Edit) {
 pub fn type_in(field: Field, typed: Str) {
   if phrases.read_number(field, typed) is some(value) {
     make(:set(field, value))
+    if field is :place(_) { show_selected() }
   } else {
     toasts.show(phrases.refusal(:out_of_range(field)), kind: :error)
   }

@@ -1,6 +1,7 @@
 import test_tabs { css, wait }
 import ../helpers {
-  build_copy, enter, first_markers, go_to, marker_texts, open_workshop, open_game, value_in,
+  build_copy, enter, first_markers, go_to, marker_texts, open_workshop, open_game, set_supply,
+  value_in,
 }
 
 with test_tabs
@@ -8,7 +9,7 @@ with test_tabs
 test "the jets follow the supply, a value out of range is refused, and Undo goes back" {
   tab = open_workshop()
   expect marker_texts(tab) == first_markers and tab.is_disabled("Undo")
-  enter(tab, "Supply", "12.9")
+  set_supply(tab, "12.9")
   raised: List<Text> = ["A open, 6.4 m", "B open, 7.1 m", "C open, 8.1 m", "D open, 9.3 m"]
   expect marker_texts(tab) == raised
   enter(tab, "Supply", "26")

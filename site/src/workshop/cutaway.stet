@@ -1,7 +1,6 @@
 // The workshop's canvas.
 import browser
 import ../draw/brush { Brush }
-import ../draw/camera { Camera }
 import ../draw/draft
 import ../draw/town
 import ../stage { fit }
@@ -24,8 +23,8 @@ fn animate(canvas: HTMLCanvasElement) {
 
 fn paint(canvas: HTMLCanvasElement, brush: Brush, time: F64) {
   (size, density) = fit(canvas) else return
-  street = (bench.kept else return).layout.street()
-  camera = Camera.for_workshop(street, size, 0.0)
+  layout = bench.kept?.layout else return
+  (street, camera) = (layout.street(), bench.camera_for(layout, size))
   brush.aim(camera, density)
   town.draw(brush, camera, street, time)
   draft.draw(brush, camera, street, time)

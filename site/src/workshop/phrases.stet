@@ -1,6 +1,8 @@
 // What the workshop says, and how it reads a number.
 import ../rules/edits { Field, Refusal, limit_of }
-import ../rules/layout { longest_name, most_obstacles, most_pipes }
+import ../rules/faults { Fault, Thing }
+import ../rules/layout { Layout, longest_name, most_obstacles, most_pipes }
+import ../rules/network { Fitting }
 import ../rules/street { centimeters, meters }
 
 pub table label(field: Field) -> Literal {
@@ -49,6 +51,52 @@ pub fn refusal(reason: Refusal) -> Text {
     :too_many_pipes => "A street has at most {most_pipes} pipes."
     :too_many_obstacles => "A street has at most {most_obstacles} obstacles."
     :first_pipe => "The first pipe stays."
+  }
+}
+
+pub const ends: List<(Fitting, Text)> = [
+  (:hole(:open), "open hole"), (:hole(:blocked), "blocked hole"), (:crack, "crack"),
+  (:valve(:open), "open valve"), (:valve(:shut), "shut valve"), (:joint, "joint"),
+]
+
+// A pipe goes by its marker, if it has one.
+pub fn name(layout: Layout, thing: Thing) -> Text {
+  course = layout.course
+  match thing {
+    :pipe(at) => match course.pipes[at].end {
+      :joint => "The joint at {meters(course.pipes[at].x)} m"
+      :valve(_) => "Valve {layout.street().label(at)}"
+      else => layout.street().label(at)
+    }
+    :obstacle(at) => "The {course.obstacles[at].look.name} at {meters(course.obstacles[at].left)} m"
+    :supply => "The supply"
+    :duck => "The duck"
+  }
+}
+
+// The same in the middle of a sentence.
+fn mention(layout: Layout, thing: Thing) -> Text {
+  name(layout, thing).replace("The ", "the ").replace("Valve", "valve")
+}
+
+pub fn fault(layout: Layout, wrong: Fault) -> Text {
+  match wrong {
+    :crowded(pipe, other) => {
+      is_leftmost = layout.course.pipes[pipe].x <= layout.course.pipes[other].x
+      (left, right) = if is_leftmost { (pipe, other) } else { (other, pipe) }
+      "{name(layout, :pipe(left))} and {mention(layout, :pipe(right))} are under 3.5 m apart."
+    }
+    :near_obstacle(pipe, at) =>
+      "{name(layout, :pipe(pipe))} is under 2 m from a side of {mention(layout, :obstacle(at))}."
+    :near_garage(pipe) => "{name(layout, :pipe(pipe))} is under 2 m from the garage."
+    :near_end(pipe) => "{name(layout, :pipe(pipe))} is under 2 m from the street's end."
+    :overlap(at, other) =>
+      "{name(layout, :obstacle(at))} overlaps {mention(layout, :obstacle(other))}."
+    :overlaps_garage(at) => "{name(layout, :obstacle(at))} overlaps the garage."
+    :outside(thing) => "{name(layout, thing)} lies outside the street."
+    :no_start => "There's no starting jet."
+    :low_start(pipe, height) =>
+      "The starting jet, {name(layout, :pipe(pipe))}, is under 2 m high, at {meters(height)} m."
   }
 }
 

@@ -1,14 +1,50 @@
 // The fields and buttons under the workshop's picture.
+import widgets/tabs
 import ../rules/edits { Field, value_of }
-import ../rules/layout { Course, Layout }
+import ../rules/faults { faults_in }
+import ../rules/layout { Course, Layout, most_obstacles, most_pipes }
 import ../rules/shelf { Kept }
-import ../rules/street { Hour }
-import ./bench
+import ../rules/street { Hour, Look }
+import ./bench { Section }
 import ./phrases
 
 pub view Tools(kept: Kept) {
+  live course = kept.layout.course
+  live faults = faults_in(kept.layout)
+
   <section class="tools" aria-label="Workshop">
-    <div class="fields"><StreetFields layout={kept.layout}/></div>
+    <tabs.Tabs
+      id="parts"
+      aria-label="What to change"
+      items={Section.all}
+      selected={bench.section}
+      on.select={bench.choose_section(value)}
+    >
+      view label(section) { {section.label} }
+    </tabs.Tabs>
+    <tabs.Panel id="parts" class="fields">
+      match bench.selected(@course) {
+        some(:pipe(at)) => <PipeFields layout={kept.layout} at={at}/>
+        some(:obstacle(at)) => <ObstacleFields layout={kept.layout} at={at}/>
+        some(:supply) => {
+          <Number course={@course} field={:supply}/>
+          <Number course={@course} field={:place(:supply)}/>
+          <p>"The supply is how high the main could lift water if nothing leaked."</p>
+        }
+        some(:duck) => {
+          <Number course={@course} field={:place(:duck)}/>
+          <Number course={@course} field={:duck_height}/>
+        }
+        none if bench.section == :street => <StreetFields layout={kept.layout}/>
+        none => <p>"There are no obstacles yet."</p>
+      }
+      if bench.section == :obstacles { <AddObstacle layout={kept.layout}/> }
+    </tabs.Panel>
+    <div class="notes" role="status">
+      <ul class="faults" aria-label="Faults">
+        for at, fault in @faults key at { <li>{phrases.fault(kept.layout, fault)}</li> }
+      </ul>
+    </div>
   </section>
 }
 
@@ -26,7 +62,76 @@ view StreetFields(layout: Layout) {
   <Number course={layout.course} field={:width}/>
   <Number course={layout.course} field={:garage_height}/>
   <Number course={layout.course} field={:par}/>
-  <Number course={layout.course} field={:supply}/>
+}
+
+view PipeFields(layout: Layout, at: Int) {
+  live course = layout.course
+  live end = @course.pipes[at].end
+  live in_order = List.filled_by(@course.pipes.size, it => it).sorted_by(it => @course.pipes[it].x)
+
+  <label class="half">
+    <span>"Pipe"</span>
+    <select value={at} on.change={bench.choose(:pipe(value))}>
+      for pipe in @in_order {
+        <option value={pipe}>{phrases.name(layout, :pipe(pipe))}</option>
+      }
+    </select>
+  </label>
+  <label class="half">
+    <span>"End"</span>
+    <select
+      value={phrases.ends.find_where(it => it.0 == @end) else panic("every end is listed")}
+      on.change={bench.make(:set_end(at, phrases.ends[value].0))}
+    >
+      for number, choice in phrases.ends key number { <option value={number}>{choice.1}</option> }
+    </select>
+  </label>
+  <Number course={@course} field={:place(:pipe(at))}/>
+  <Number course={@course} field={:depth(at)}/>
+  <Number course={@course} field={:loss(at)}/>
+  <div class="buttons">
+    <button disabled={@course.pipes.size >= most_pipes} on.click={bench.add_pipe(@course, at)}>
+      "Add a pipe from here"
+    </button>
+    <button
+      disabled={@course.start == at or @end != :hole(:open)}
+      on.click={bench.make(:start_on(at))}
+    >
+      "Start here"
+    </button>
+    <button disabled={at == 0} on.click={bench.make(:remove_pipe(at))}>"Remove"</button>
+  </div>
+}
+
+view ObstacleFields(layout: Layout, at: Int) {
+  live course = layout.course
+
+  <label class="double">
+    <span>"Obstacle"</span>
+    <select value={at} on.change={bench.choose(:obstacle(value))}>
+      for other in 0..@course.obstacles.size {
+        <option value={other}>{phrases.name(layout, :obstacle(other))}</option>
+      }
+    </select>
+  </label>
+  <button on.click={bench.make(:remove_obstacle(at))}>"Remove"</button>
+  <Number course={@course} field={:place(:obstacle(at))}/>
+  <Number course={@course} field={:obstacle_width(at)}/>
+  <Number course={@course} field={:obstacle_height(at)}/>
+}
+
+view AddObstacle(layout: Layout) {
+  <div class="buttons">
+    for look in Look.all {
+      <button
+        aria-label="Add a {look.name}"
+        disabled={layout.course.obstacles.size >= most_obstacles}
+        on.click={bench.add_obstacle(layout, look)}
+      >
+        "+ {look.name}"
+      </button>
+    }
+  </div>
 }
 
 // A value counts once it's finished, or 150 would pass through 15 on its way to being refused.
@@ -34,6 +139,7 @@ view Number(course: Course, field: Field) {
   <label>
     <span>{phrases.label(field)}" "<small>{phrases.range(field)}</small></span>
     <input
+      key={field}
       type="number"
       inputmode="decimal"
       step={if field == :par { "1" } else if field is :loss(_) { "0.05" } else { "0.1" }}
