@@ -23,7 +23,7 @@ body { margin: 0; background: var(--night) }
 .bar { display: flex; align-items: center; gap: 4px; padding: 8px 16px }
 .bar hgroup { display: flex; align-items: baseline; gap: 0 16px; margin: 0 auto 0 0; min-width: 0 }
 .bar h1 { margin: 0; font-size: 1.25rem; font-weight: 800; color: var(--water); white-space: nowrap }
-.bar hgroup p { margin: 0; font-weight: 700; color: white; white-space: nowrap }
+.bar hgroup p { margin: 0; font-weight: 700; color: white; white-space: nowrap; overflow: hidden; text-overflow: ellipsis }
 
 .stage { position: relative; display: grid; grid-template: auto minmax(0, 1fr) / minmax(0, 1fr); overflow: hidden }
 .stage canvas { position: absolute; grid-area: 2 / 1; inset: 0; width: 100%; height: 100% }
@@ -180,6 +180,9 @@ body { margin: 0; background: var(--night) }
 .fields p, .notes p { color: var(--muted-foreground) }
 .buttons { display: flex; gap: 6px }
 .notes { grid-area: notes; padding-top: 4px; overflow-y: auto; font-size: 0.85rem; line-height: 1.3 }
+.send { grid-area: send; display: flex; align-items: center; gap: 8px }
+.score { margin-right: auto; line-height: 1.1; white-space: nowrap }
+.score svg { width: 18px; height: 18px }
 .faults { margin: 0; padding-left: 1.2em; color: #ff9c9c }
 .faults li { margin: 0 }
 
@@ -227,9 +230,9 @@ canvas.planning { cursor: pointer; touch-action: pinch-zoom }
   .bar { flex-wrap: wrap; gap: 0; padding: 6px 10px 2px }
   .bar hgroup { flex: 1 0 100%; justify-content: space-between; gap: 8px }
   .bar h1 { font-size: 1rem }
-  .bar hgroup p { overflow: hidden; text-overflow: ellipsis }
   .clock, .undo { margin-right: auto }
   .bar button { padding-inline: 11px }
+  .bar.crowded button { padding-inline: min(11px, 5vw - 12px) }
   .tip { font-size: 0.9rem }
   .pads { gap: 14px; padding-inline: 8px }
   .cluster { gap: 5px; flex: 2 1 0 }

@@ -92,10 +92,18 @@ view Workshop(kept: Kept) {
 }
 
 view Bar() {
-  <header class="bar">
+  <header class="bar" class.crowded={play.kept is not none}>
     <hgroup>
       <h1>"Parked on a Fountain"</h1>
-      <p>{bench.kept?.layout.name else "{play.street_number + 1}. {play.game.street.name}"}</p>
+      <p>
+        if bench.kept is some(kept) {
+          {kept.layout.name}
+        } else if play.venue is :numbered(number) {
+          "{number + 1}. {play.game.street.name}"
+        } else {
+          {play.game.street.name}
+        }
+      </p>
     </hgroup>
     if bench.kept is none {
       <p class="clock">
@@ -108,6 +116,11 @@ view Bar() {
       <BarButton label="Restart" on.press={play.restart()}>
         <Icon name={icons.rotate_ccw}/>
       </BarButton>
+      if play.kept is some(kept) {
+        <BarButton label="Workshop" on.press={bench.open(kept.id)}>
+          <Icon name={icons.hammer}/>
+        </BarButton>
+      }
     } else {
       <button class="ghost undo" disabled={not bench.can_undo} on.click={bench.take_back()}>
         <Icon name={icons.undo_2}/>"Undo"

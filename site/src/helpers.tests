@@ -113,3 +113,15 @@ pub fn set_supply(tab: BrowserTab, meters: Str) {
 }
 
 pub fn fault_texts(tab: BrowserTab) -> List<Text> { tab.texts(css(".faults li")) }
+
+// The stars and the best time that the workshop shows.
+pub fn score(tab: BrowserTab) -> (Int, Text) {
+  (tab.count(css(".score .met")), tab.texts(css(".score small")).join(""))
+}
+
+// Earns all three stars on a street like Puddle Lane, and goes back to the workshop.
+pub fn earn_three_stars(tab: BrowserTab) {
+  tab.click("Test drive")
+  finish_first_street(tab, 2500ms)
+  tab.click("Edit street")
+}

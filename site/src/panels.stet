@@ -5,13 +5,15 @@ import ./play
 import ./progress
 import ./rules/records { record_of, stars_a_street }
 import ./rules/streets { streets }
+import ./score { Score }
 import ./words
+import ./workshop/bench
 import ./your_streets { YourStreets }
 
 pub view Result() {
   live street = play.game.street
   live run = record_of(play.game)
-  live is_last = play.street_number == streets.size - 1
+  live is_last = play.venue == :numbered(streets.size - 1)
 
   <section class="result" aria-label="Result">
     <h2>
@@ -28,12 +30,12 @@ pub view Result() {
     </ul>
     <div class="row">
       <button on.click={play.restart()}>"Try again"</button>
-      if @is_last {
-        <button class="primary" autofocus on.click={play.show(:streets)}>"See all streets"</button>
+      if play.venue is :numbered(number) and not @is_last {
+        <button class="primary" autofocus on.click={play.start(number + 1)}>"Next street"</button>
+      } else if play.kept is some(kept) {
+        <button class="primary" autofocus on.click={bench.open(kept.id)}>"Edit street"</button>
       } else {
-        <button class="primary" autofocus on.click={play.start(play.street_number + 1)}>
-          "Next street"
-        </button>
+        <button class="primary" autofocus on.click={play.show(:streets)}>"See all streets"</button>
       }
     </div>
   </section>
@@ -59,27 +61,16 @@ pub view StreetList() {
 
 view StreetTile(number: Int) {
   live street = streets[number]
-  live stars = progress.best.stars(@street)
+  live is_current = play.venue == :numbered(number) and bench.kept is none
 
   <button
     class="plain tile {@street.hour.name}"
-    aria-current={number == play.street_number}
-    autofocus={number == play.street_number}
+    aria-current={@is_current}
+    autofocus={@is_current}
     on.click={play.start(number)}
   >
     <b>"{number + 1}. {@street.name}"</b>
-    <span class="stars" role="img" aria-label={@stars.with_noun("star", "stars")}>
-      for star in 0..stars_a_street {
-        <span class.met={star < @stars}><Icon name={icons.star}/></span>
-      }
-    </span>
-    <small>
-      if progress.best.by_street.get(@street.name) is some(best) {
-        "Best {words.clock(best.ticks)}"
-      } else {
-        "Not parked yet"
-      }
-    </small>
+    <Score stars={progress.best.stars(@street)} best={progress.best.by_street.get(@street.name)}/>
   </button>
 }
 

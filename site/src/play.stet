@@ -1,8 +1,13 @@
 // The game that's being played, and the clock that moves it on.
 import ./effects { Effect }
 import ./input
+import ./keeping
 import ./progress
 import ./rules/game { Event, Game, ticks_a_second }
+import ./rules/faults { faults_in, is_sound }
+import ./rules/layout { Layout }
+import ./rules/recording { Recording }
+import ./rules/street { Street }
 import ./rules/streets { streets }
 import ./sound
 
@@ -13,31 +18,66 @@ const longest_frame = 0.1
 pub type Mode = driving | planning
 pub type Dialog = streets | help
 
+// One of the eight streets, or a built one. A link's street has no id if there was no room for it.
+pub type Venue = numbered(Int) | built(id: Int?, layout: Layout)
+
 pub var mode = Mode.driving
 pub var dialog: Dialog? = none
-pub var street_number = progress.best.next_up(streets)
-pub var game = Game(streets[@street_number])
+pub var venue = next_up()
+pub var game = Game(street_at(@venue))
+pub var decorations = List<Effect>()
+var run = Recording {}
+
+// The street that's being driven, if it's one of the player's own.
+pub live kept = if @venue is :built(some(id), _) { keeping.shelf.get(id) } else { none }
 
 // The id of the street that's in the workshop, which takes the game's place on the page.
 pub var building: Int? = none
-pub var decorations = List<Effect>()
 
 // Seconds of animation, and how much of that the game has yet to catch up with.
 pub var time = 0.0
 var time_owed = 0.0
 
-pub fn start(number: Int) {
-  @street_number = number
-  @game = Game(streets[number])
+fn next_up() -> Venue { :numbered(progress.best.next_up(streets)) }
+
+fn street_at(place: Venue) -> Street {
+  match place {
+    :numbered(number) => streets[number]
+    :built(_, layout) => layout.street()
+  }
+}
+
+pub fn start(number: Int) { begin(:numbered(number)) }
+
+pub fn start_built(id: Int?, layout: Layout) {
+  // A faulty street can't be driven.
+  claim if not is_sound(layout) { begin never called }
+
+  if faults_in(layout).is_empty() { begin(:built(id, layout)) }
+}
+
+fn begin(take next: Venue) {
+  @game = Game(street_at(next))
+  @venue = next
+  @run = Recording {}
   @decorations.clear()
   @mode = :driving
   @dialog = none
   @building = none
 }
 
+// One of the eight streets waits behind the workshop, in case its street is deleted.
 pub fn build(id: Int) {
-  restart()
+  begin(next_up())
   @building = id
+  input.release_all()
+}
+
+// Call this before a street is deleted. The list stays open.
+pub fn leave(id: Int) {
+  if @kept?.id != id { return }
+  begin(next_up())
+  @dialog = :streets
 }
 
 // The plan takes the pads away, so they'd never hear a finger lift. Keys are still heard.
@@ -54,7 +94,7 @@ pub fn show(next: Dialog) {
 
 pub fn close_dialog() { @dialog = none }
 
-pub fn restart() { start(@street_number) }
+pub fn restart() { begin(@venue) }
 
 pub fn advance(frame_seconds: F64) {
   seconds = min(frame_seconds, longest_frame)
@@ -66,6 +106,7 @@ pub fn advance(frame_seconds: F64) {
   jets_before = @game.jets()
   while @time_owed > 0.0 {
     @time_owed -= 1.0 / F64(ticks_a_second)
+    if not @game.is_parked { @run.add_tick(input.controls) }
     for event in @game.tick(input.controls) { react_to(event) }
   }
 
@@ -76,5 +117,10 @@ pub fn advance(frame_seconds: F64) {
 fn react_to(event: Event) {
   effects.add(edit @decorations, event, @game)
   sound.announce(event)
-  if event == :parked { progress.save(@game) }
+  if event != :parked { return }
+  match @venue {
+    :numbered(_) => progress.save(@game)
+    :built(some(id), layout) => keeping.add_result(id, layout, @game, @run)
+    :built(none, _) => {}
+  }
 }

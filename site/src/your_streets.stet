@@ -3,7 +3,9 @@ import icons { Icon }
 import widgets/dialog
 import ./keeping
 import ./play
+import ./rules/faults { faults_in }
 import ./rules/shelf { Kept, most_streets }
+import ./score { Score }
 import ./workshop/bench
 
 pub view YourStreets() {
@@ -26,9 +28,26 @@ pub view YourStreets() {
 }
 
 view Row(kept: Kept) {
-  <li class="tile {kept.layout.hour.name}">
+  live faults = faults_in(kept.layout).size
+  live is_current = bench.kept?.id == kept.id or play.kept?.id == kept.id
+
+  <li class="tile {kept.layout.hour.name}" aria-current={@is_current}>
     <b>{kept.layout.name}</b>
     <div class="row">
+      <Score stars={kept.stars()} best={kept.best}/>
+      if @faults > 0 {
+        <span class="badge danger">{@faults.with_noun("fault", "faults")}</span>
+      }
+    </div>
+    <div class="row">
+      <button
+        aria-label="Drive {kept.layout.name}"
+        disabled={@faults > 0}
+        autofocus={@is_current}
+        on.click={play.start_built(kept.id, kept.layout)}
+      >
+        "Drive"
+      </button>
       <button aria-label="Edit {kept.layout.name}" on.click={bench.open(kept.id)}>"Edit"</button>
       <button
         class="ghost icon end"
@@ -49,6 +68,7 @@ fn ask_to_delete(id: Int, take name: Text) {
     accept: "Delete",
     is_destructive: true,
   ) {
+    play.leave(id)
     keeping.remove(id)
   }
 }

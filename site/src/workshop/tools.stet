@@ -1,10 +1,12 @@
 // The fields and buttons under the workshop's picture.
 import widgets/tabs
+import ../play
 import ../rules/edits { Field, value_of }
 import ../rules/faults { faults_in }
 import ../rules/layout { Course, Layout, most_obstacles, most_pipes }
 import ../rules/shelf { Kept }
 import ../rules/street { Hour, Look }
+import ../score { Score }
 import ./bench { Section }
 import ./phrases
 
@@ -44,6 +46,16 @@ pub view Tools(kept: Kept) {
       <ul class="faults" aria-label="Faults">
         for at, fault in @faults key at { <li>{phrases.fault(kept.layout, fault)}</li> }
       </ul>
+    </div>
+    <div class="send">
+      <div class="score"><Score stars={kept.stars()} best={kept.best}/></div>
+      <button
+        class="primary"
+        disabled={not @faults.is_empty()}
+        on.click={play.start_built(kept.id, kept.layout)}
+      >
+        "Test drive"
+      </button>
     </div>
   </section>
 }

@@ -80,12 +80,15 @@ test "a fault names its markers" {
 test "a starting jet of 2 m is fine, and a street with a lower one is kept all the same" {
   tab = open_workshop()
   set_supply(tab, "8.5")
-  expect marker_texts(tab)[0] == "A open, 2.0 m" and fault_texts(tab).is_empty()
+  expect marker_texts(tab)[0] == "A open, 2.0 m" and tab.is_enabled("Test drive")
   set_supply(tab, "8.4")
   tab.reload()
   tab.click("Streets")
   tab.click("Edit Puddle Lane")
   expect fault_texts(tab) == ["The starting jet, A, is under 2 m high, at 1.9 m."]
+  expect tab.is_disabled("Test drive")
+  tab.click("Streets")
+  expect tab.is_disabled("Drive Puddle Lane") and tab.is_visible("1 fault")
 }
 
 test "faults name obstacles, valves, joints, the supply and the duck too" {
