@@ -74,7 +74,7 @@ pub fn marker_area(street: Street, pipe: Int) -> Area {
   around(marker_center(street, pipe), xy(3.2, 1.4))
 }
 
-fn end_of(street: Street, pipe: Int) -> Vector { xy(street.runs[pipe].x, -street.runs[pipe].depth) }
+pub fn end_of(street: Street, pipe: Int) -> Vector { xy(street.runs[pipe].x, -street.runs[pipe].depth) }
 
 fn stretch_of(street: Street, network: Network, pipe: Int) -> Stretch {
   claim result.pipe == pipe and result.is_true(network)
