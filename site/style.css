@@ -183,6 +183,9 @@ body { margin: 0; background: var(--night) }
 .send { grid-area: send; display: flex; align-items: center; gap: 8px }
 .score { margin-right: auto; line-height: 1.1; white-space: nowrap }
 .score svg { width: 18px; height: 18px }
+.notes p { margin: 0 0 2px }
+#cutaway { outline: 0; touch-action: pinch-zoom }
+#cutaway.over-grip { cursor: move }
 .faults { margin: 0; padding-left: 1.2em; color: #ff9c9c }
 .faults li { margin: 0 }
 

@@ -30,6 +30,7 @@ fn press_key(event: KeyEvent) {
   if event.meta { input.release_all() }
   if event.in_text_field { return }
   is_building = bench.kept is not none
+  if is_building and keys.is_undo(event) { bench.take_back() }
   match keys.meaning_of(event) {
     some(:hold(_) | :order(:plan | :restart)) if is_building => {}
     some(:hold(control)) => input.hold_key(event, control)
@@ -55,7 +56,11 @@ view Page() {
     on.pointerup={sound.wake()}
   >
     <Bar/>
-    if bench.kept is some(kept) { <Workshop key={kept.id} kept={kept}/> } else { <Drive/> }
+    if bench.kept is some(kept) and bench.shown is some(layout) {
+      <Workshop key={kept.id} kept={Kept { ..kept, layout }}/>
+    } else {
+      <Drive/>
+    }
     if play.dialog == :streets { <StreetList/> }
     if play.dialog == :help { <Help><shortcuts.Sheet commands={keys.commands}/></Help> }
     <dialog.ConfirmDialog/>

@@ -33,6 +33,10 @@ pub fn meaning_of(event: KeyEvent) -> Meaning? {
   :hold(try input_named(name))
 }
 
+pub fn is_undo(event: KeyEvent) -> Bool {
+  (event.ctrl or event.meta) and not event.shift and event.key.lower_ascii() == "z"
+}
+
 fn is_latin_letter(key: Str) -> Bool {
   key.char_count() == 1 and key.chars.all(char => unicode.script(char) == :latin)
 }

@@ -33,7 +33,7 @@ pub view Stage() {
   ></canvas>
 }
 
-fn size_of(event: PointerEvent) -> Vector { xy(event.width, event.height) }
+pub fn size_of(event: PointerEvent) -> Vector { xy(event.width, event.height) }
 
 fn camera_for(size: Vector) -> Camera {
   if play.mode == :planning { return planner.camera_for(size) }

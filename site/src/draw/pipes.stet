@@ -74,17 +74,23 @@ pub fn marker_area(street: Street, pipe: Int) -> Area {
   around(marker_center(street, pipe), xy(3.2, 1.4))
 }
 
-pub fn end_of(street: Street, pipe: Int) -> Vector { xy(street.runs[pipe].x, -street.runs[pipe].depth) }
+pub fn end_of(street: Street, pipe: Int) -> Vector {
+  xy(street.runs[pipe].x, -street.runs[pipe].depth)
+}
+
+pub fn path_of(street: Street, pipe: Int) -> List<Vector> {
+  end = end_of(street, pipe)
+  start = if pipe == 0 { xy(street.pump_x, end.y) } else { end_of(street, street.runs[pipe].from) }
+  [start, xy(start.x, end.y), end]
+}
 
 fn stretch_of(street: Street, network: Network, pipe: Int) -> Stretch {
   claim result.pipe == pipe and result.is_true(network)
 
   run = street.runs[pipe]
-  end = end_of(street, pipe)
-  start = if pipe == 0 { xy(street.pump_x, end.y) } else { end_of(street, run.from) }
   Stretch {
     pipe,
-    path: [start, xy(start.x, end.y), end],
+    path: path_of(street, pipe),
     bore: if pipe == 0 { 0.6 } else if run.loss >= 100 { 0.17 } else { 0.4 },
     is_wet: network.is_supplied(pipe),
     flow: network.flow(pipe),

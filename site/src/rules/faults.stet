@@ -128,3 +128,16 @@ fn start_fault(layout: Layout) -> Fault? {
   if height >= lowest_start { return none }
   if layout.course.pipes[start].end is :hole(_) { :low_start(start, height) } else { :no_start }
 }
+
+// What to point out to the maker.
+pub fn culprits(fault: Fault) -> List<Thing> {
+  match fault {
+    :crowded(pipe, other) => [:pipe(pipe), :pipe(other)]
+    :near_obstacle(pipe, obstacle) => [:pipe(pipe), :obstacle(obstacle)]
+    :near_garage(pipe) | :near_end(pipe) | :low_start(pipe, _) => [:pipe(pipe)]
+    :overlap(obstacle, other) => [:obstacle(obstacle), :obstacle(other)]
+    :overlaps_garage(obstacle) => [:obstacle(obstacle)]
+    :outside(thing) => [thing]
+    :no_start => []
+  }
+}

@@ -6,15 +6,30 @@ import ../draw/camera { Camera }
 import ../keeping
 import ../play
 import ../rules/edits { Edit, Field, edited, value_of }
-import ../rules/faults { Thing }
+import ../rules/faults { Fault, Thing, faults_in }
 import ../rules/layout { Course, Layout }
 import ../rules/shelf { Kept }
 import ../rules/street { Look, centimeters, meters }
 import ../rules/vector { Vector, xy }
+import ./grips { Grip, dragged, thing_of }
 import ./phrases
 
 // This is none while the workshop is shut.
 pub live kept = keeping.shelf.streets.first_where(it => play.building == it.id)
+
+// `offset` is how far the grip has been moved, in meters, since the street was `from`.
+data Drag { from: Layout, grip: Grip, offset: Vector = Vector {} }
+
+var dragging: Drag? = none
+
+// A drag is shown as it goes, and is saved as one edit when it ends.
+pub live shown = if @dragging is some(it) and @kept?.layout == it.from {
+  some(dragged(it.from, it.grip, it.offset))
+} else {
+  @kept?.layout
+}
+
+pub live faults = @shown.map(faults_in) else List<Fault>()
 
 var history = undo.History<Kept>.new()
 
@@ -40,6 +55,7 @@ var middle = 0.0
 
 pub fn open(id: Int) {
   if @last_left?.0 != id { (@section, @pipe, @obstacle, @middle) = (:street, 0, 0, 0.0) }
+  cancel_drag()
   play.build(id)
 }
 
@@ -74,21 +90,42 @@ pub fn choose(thing: Thing) {
   show_selected()
 }
 
-// `size` is the canvas's, in pixels.
-pub fn camera_for(layout: Layout, size: Vector) -> Camera {
-  Camera.for_workshop(layout.street(), size, @middle)
+// `size` is the canvas's, in pixels. The view goes by the saved street, so it holds still in a
+// drag.
+pub fn camera_for(size: Vector) -> Camera? {
+  Camera.for_workshop((try @kept).layout.street(), size, @middle)
 }
 
-fn view_of(layout: Layout) -> Camera? {
+fn current_view() -> Camera? {
   canvas = try page.rect("canvas")
-  camera_for(layout, xy(canvas.width, canvas.height))
+  camera_for(xy(canvas.width, canvas.height))
 }
+
+pub fn scroll(size: Vector, pixels: F64) {
+  camera = camera_for(size) else return
+  @middle = camera.center() - pixels / camera.scale
+}
+
+pub fn drag(grip: Grip, size: Vector, pixels: Vector) {
+  camera = camera_for(size) else return
+  so_far = @dragging else Drag { from: @kept?.layout else return, grip }
+  @dragging = Drag { ..so_far, offset: so_far.offset + xy(pixels.x, -pixels.y) / camera.scale }
+  select(thing_of(grip))
+}
+
+pub fn finish_drag() {
+  layout = copy @shown else return
+  cancel_drag()
+  save(layout)
+}
+
+pub fn cancel_drag() { @dragging = none }
 
 // Scrolls just enough to show it.
 fn show_selected() {
   layout = @kept?.layout else return
   x = value_of(layout.course, :place(selected(layout.course) else return))
-  @middle = (view_of(layout) else return).center_to_show(meters(x))
+  @middle = (current_view() else return).center_to_show(meters(x))
 }
 
 pub fn add_pipe(course: Course, from: Int) {
@@ -97,7 +134,7 @@ pub fn add_pipe(course: Course, from: Int) {
 }
 
 pub fn add_obstacle(layout: Layout, look: Look) {
-  camera = view_of(layout) else return
+  camera = current_view() else return
   make(:add_obstacle(look, centimeters(camera.center())))
   choose(:obstacle(layout.course.obstacles.size))
 }

@@ -2,7 +2,6 @@
 import widgets/tabs
 import ../play
 import ../rules/edits { Field, value_of }
-import ../rules/faults { faults_in }
 import ../rules/layout { Course, Layout, most_obstacles, most_pipes }
 import ../rules/shelf { Kept }
 import ../rules/street { Hour, Look }
@@ -12,7 +11,6 @@ import ./phrases
 
 pub view Tools(kept: Kept) {
   live course = kept.layout.course
-  live faults = faults_in(kept.layout)
 
   <section class="tools" aria-label="Workshop">
     <tabs.Tabs
@@ -44,14 +42,15 @@ pub view Tools(kept: Kept) {
     </tabs.Panel>
     <div class="notes" role="status">
       <ul class="faults" aria-label="Faults">
-        for at, fault in @faults key at { <li>{phrases.fault(kept.layout, fault)}</li> }
+        for at, fault in bench.faults key at { <li>{phrases.fault(kept.layout, fault)}</li> }
       </ul>
+      if bench.faults.is_empty() { <p>"Drag things to move them, or the sky to scroll."</p> }
     </div>
     <div class="send">
       <div class="score"><Score stars={kept.stars()} best={kept.best}/></div>
       <button
         class="primary"
-        disabled={not @faults.is_empty()}
+        disabled={not bench.faults.is_empty()}
         on.click={play.start_built(kept.id, kept.layout)}
       >
         "Test drive"
