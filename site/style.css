@@ -147,8 +147,10 @@ body { margin: 0; background: var(--night) }
 .yours { margin-top: 20px }
 .yours h3 { margin: 0; font-size: 1.15rem; font-weight: 800 }
 .yours p { margin: 10px 0 0 }
-.streets .yours ul { grid-template-columns: repeat(auto-fill, minmax(14rem, 1fr)); outline: 0 }
+.streets .yours ul { grid-template-columns: repeat(auto-fill, minmax(min(19rem, 100%), 1fr)); outline: 0 }
 .yours .tile { box-sizing: border-box; grid-template-columns: minmax(0, 1fr); filter: none; overflow-wrap: anywhere }
+.yours .tile { grid-template-rows: none; align-content: start }
+.yours .why, .result .why { margin: 0; font-size: 0.8rem }
 .yours .tile .row { --gap: 6px }
 .yours .tile button { border: 0; color: white }
 .yours .tile button:not(.ghost) { background: #171a2e99 }

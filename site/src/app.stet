@@ -13,6 +13,7 @@ import ./rules/marker { markers }
 import ./rules/network { Network }
 import ./rules/shelf { Kept }
 import ./rules/street { Street }
+import ./sharing
 import ./sound
 import ./stage { Stage }
 import ./words
@@ -63,6 +64,7 @@ view Page() {
     }
     if play.dialog == :streets { <StreetList/> }
     if play.dialog == :help { <Help><shortcuts.Sheet commands={keys.commands}/></Help> }
+    <sharing.UncopiedLink/>
     <dialog.ConfirmDialog/>
     <toasts.ToastList/>
   </main>

@@ -125,3 +125,12 @@ pub fn earn_three_stars(tab: BrowserTab) {
   finish_first_street(tab, 2500ms)
   tab.click("Edit street")
 }
+
+// Opens an address in a browser of its own.
+pub fn open_link(address: Str, browser: Str = "friend") -> BrowserTab {
+  tab = open_tab(address, browser: browser)
+  tab.resize(900, 600)
+  tab.set_frame_rate(10)
+  wait(300ms)
+  tab
+}

@@ -3,7 +3,7 @@
 import storage
 import ./rules/game { Game }
 import ./rules/layout { Layout }
-import ./rules/link { is_worth_sending }
+import ./rules/link { Parcel, is_worth_sending }
 import ./rules/recording { Recording }
 import ./rules/records { record_of }
 import ./rules/shelf { Kept, Shelf }
@@ -13,6 +13,8 @@ live saved = storage.slot("streets", Shelf())
 pub live shelf = @saved.value
 
 pub fn add(layout: Layout) -> Int? { @saved.change(it => it.add(layout)) }
+
+pub fn receive(parcel: Parcel) -> Int? { @saved.change(it => it.receive(parcel)) }
 
 pub fn put(version: Kept) { @saved.change(it => it.put(version)) }
 

@@ -6,6 +6,7 @@ import ./progress
 import ./rules/records { record_of, stars_a_street }
 import ./rules/streets { streets }
 import ./score { Score }
+import ./sharing { CopyLink, WhyNoLink }
 import ./words
 import ./workshop/bench
 import ./your_streets { YourStreets }
@@ -28,8 +29,10 @@ pub view Result() {
         "{words.clock(@run.ticks)} (par {@street.par_seconds})"
       </Goal>
     </ul>
+    if play.kept is some(kept) { <WhyNoLink kept={kept}/> }
     <div class="row">
       <button on.click={play.restart()}>"Try again"</button>
+      if play.kept is some(kept) { <CopyLink kept={kept}/> }
       if play.venue is :numbered(number) and not @is_last {
         <button class="primary" autofocus on.click={play.start(number + 1)}>"Next street"</button>
       } else if play.kept is some(kept) {

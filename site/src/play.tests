@@ -53,27 +53,27 @@ test "a built street's stars are its own, last through a new look, and come back
   expect score(tab) == (0, "Not parked yet")
   earn_three_stars(tab)
   earned = score(tab)
-  expect earned.0 == 3 and earned.1.starts_with("Best 1")
+  expect earned.0 == 3 and earned.1.starts_with("Best 1") and tab.is_enabled("Copy link")
   tab.click("Streets")
   expect tab.is_visible("0 of 24 stars")
   expect tab.texts(css(".tile small")) == List<Text>.filled(8, "Not parked yet") + [earned.1]
   tab.click("Close")
 
   pick(tab, "Time of day", "night")
-  expect score(tab) == earned
+  expect score(tab) == earned and tab.is_enabled("Copy link")
   set_supply(tab, "11")
-  expect score(tab) == (0, "Not parked yet")
+  expect score(tab) == (0, "Not parked yet") and tab.is_disabled("Copy link")
 
   // The last of these takes back a name from before the stars were earned.
   for _ in 0..3 {
     tab.click("Undo")
-    expect score(tab) == earned
+    expect score(tab) == earned and tab.is_enabled("Copy link")
   }
 
   tab.reload()
   tab.click("Streets")
   tab.click("Edit Drip Road, 5 pm?")
-  expect score(tab) == earned
+  expect score(tab) == earned and tab.is_enabled("Copy link")
 }
 
 test "a street can be driven from the list, and deleting it goes back to the eight" {

@@ -6,6 +6,7 @@ import ./play
 import ./rules/faults { faults_in }
 import ./rules/shelf { Kept, most_streets }
 import ./score { Score }
+import ./sharing { CopyLink, WhyNoLink }
 import ./workshop/bench
 
 pub view YourStreets() {
@@ -49,6 +50,7 @@ view Row(kept: Kept) {
         "Drive"
       </button>
       <button aria-label="Edit {kept.layout.name}" on.click={bench.open(kept.id)}>"Edit"</button>
+      <CopyLink kept={kept}/>
       <button
         class="ghost icon end"
         aria-label="Delete {kept.layout.name}"
@@ -57,6 +59,7 @@ view Row(kept: Kept) {
         <Icon name={icons.trash}/>
       </button>
     </div>
+    <WhyNoLink kept={kept}/>
   </li>
 }
 

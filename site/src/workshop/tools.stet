@@ -6,6 +6,7 @@ import ../rules/layout { Course, Layout, most_obstacles, most_pipes }
 import ../rules/shelf { Kept }
 import ../rules/street { Hour, Look }
 import ../score { Score }
+import ../sharing { CopyLink, WhyNoLink }
 import ./bench { Section }
 import ./phrases
 
@@ -45,9 +46,11 @@ pub view Tools(kept: Kept) {
         for at, fault in bench.faults key at { <li>{phrases.fault(kept.layout, fault)}</li> }
       </ul>
       if bench.faults.is_empty() { <p>"Drag things to move them, or the sky to scroll."</p> }
+      <WhyNoLink kept={kept}/>
     </div>
     <div class="send">
       <div class="score"><Score stars={kept.stars()} best={kept.best}/></div>
+      <CopyLink kept={kept}/>
       <button
         class="primary"
         disabled={not bench.faults.is_empty()}

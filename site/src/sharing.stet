@@ -1,0 +1,85 @@
+// Sending a street as a link, and opening one. It all comes after the #, which no server is sent.
+import browser
+import icons { Icon }
+import router
+import widgets/dialog
+import widgets/toasts
+import ./keeping
+import ./play
+import ./rules/link { Parcel }
+import ./rules/shelf { Kept }
+
+// A link that the browser wouldn't put on the clipboard.
+var uncopied: Text? = none
+
+fn own_address() -> Text { router.url.cut('#').0 }
+
+task open_links {
+  restart on router.fragment()
+
+  code = router.fragment()
+  if code.is_empty() { return }
+  open(code)
+
+  // Otherwise a reload would bring back a street that has since been edited or deleted.
+  if Href.on_this_site(own_address()) is some(address) { router.replace(address) }
+}
+
+fn open(code: Str) {
+  // A link that doesn't work saves nothing and starts nothing. One that does is what's started.
+  claim before keeping.receive(received) { link.open returned some(received) }
+  claim before play.start_built(_, layout) {
+    any link.open(_) returned some(parcel) { parcel.layout == layout }
+  }
+
+  parcel = link.open(code) else {
+    toasts.show("This link doesn't work.", kind: :error, duration: 15s)
+    return
+  }
+
+  id = keeping.receive(parcel)
+  if id is none {
+    toasts.show(
+      "There's no room in Your streets, so this one isn't kept.",
+      kind: :warning,
+      duration: 15s,
+    )
+  }
+
+  play.start_built(id, parcel.layout)
+}
+
+fn copy_link(kept: Kept) {
+  code = link.pack(Parcel { layout: kept.layout, run: kept.run else return })
+  address = "{window.origin}{own_address()}#{code}"
+  if await Clipboard.write(address) {
+    toasts.show("Link copied. Send it to a friend!", kind: :success)
+  } else {
+    @uncopied = address
+  }
+}
+
+pub view CopyLink(kept: Kept) {
+  <button disabled={kept.run is none} on.click={await copy_link(kept)}>
+    <Icon name={icons.link}/>"Copy link"
+  </button>
+}
+
+pub view WhyNoLink(kept: Kept) {
+  if kept.run is none {
+    <p class="why">
+      "For a link, all three stars have to come in one run, within five minutes of the street's start."
+    </p>
+  }
+}
+
+pub view UncopiedLink() {
+  if @uncopied is some(address) {
+    <dialog.Dialog aria-label="Link" on.close={@uncopied = none}>
+      <label>
+        "This browser wouldn't copy the link, so here it is." <input readonly value={address}/>
+      </label>
+      <button on.click={@uncopied = none}>"Done"</button>
+    </dialog.Dialog>
+  }
+}

@@ -1,0 +1,124 @@
+import json
+import test_tabs { BrowserTab, css, wait }
+import ./helpers {
+  earn_three_stars, enter, finish_first_street, first_markers, hold, marker_texts, open_game,
+  open_link, open_workshop, pick, score, value_in, whereabouts, your_streets,
+}
+import ./rules/edits
+import ./rules/link { parcel_of, spoiled }
+import ./rules/shelf { shelf_of }
+
+with test_tabs
+
+// Presses Copy link, and returns the link from its path on.
+fn copied_address(tab: BrowserTab) -> Text {
+  tab.click("Copy link")
+  copied = tab.copied() else panic("nothing was copied")
+  expect copied.starts_with("http") and copied.size < 2000
+  "/#{copied.cut_text("/#").1 else panic("the link has no #")}"
+}
+
+fn title(tab: BrowserTab) -> Text { tab.texts(css(".bar hgroup p")).join("") }
+
+test "a link starts its street for a friend, and is kept once, with no stars" {
+  set_time_limit(120s)
+  maker = open_workshop()
+  earn_three_stars(maker)
+  pick(maker, "Time of day", "night")
+  address = copied_address(maker)
+  maker.close()
+
+  tab = open_link(address)
+  expect title(tab) == "Puddle Lane" and marker_texts(tab) == first_markers
+  expect tab.color_at(css("canvas"), 5.0, 5.0).b < 100 and tab.address() == "/"
+  tab.click("Workshop")
+  expect score(tab) == (0, "Not parked yet") and value_in(tab, "Time of day") == "night"
+  expect copied_address(tab) == address
+
+  tab.visit(address)
+  expect tab.is_visible("Lean right")
+  tab.click("Streets")
+  expect your_streets(tab) == ["Puddle Lane"] and tab.is_enabled("Copy link")
+}
+
+test "a link that doesn't work says so, saves nothing and leaves the game playable" {
+  set_time_limit(120s)
+  codes = spoiled(link.pack(parcel_of(0))) + ["%E0%A4%A", "☔"]
+  tab = open_link("/#{codes[each(0..codes.size)]}")
+  expect tab.is_visible("This link doesn't work.") and tab.stored_keys(:local).is_empty()
+  hold(tab, "right", 800ms)
+  wait(2s)
+  expect title(tab) == "1. Puddle Lane" and whereabouts(tab) == "The car is on jet B."
+}
+
+test "one that's pasted over the workshop leaves that as it was" {
+  tab = open_workshop()
+  enter(tab, "Par", "20")
+  tab.visit("/#puddle")
+  expect tab.is_visible("This link doesn't work.") and tab.is_enabled("Undo")
+}
+
+test "three stars from two runs give no link, and one run after a wait and a plan does" {
+  set_time_limit(240s)
+  tab = open_workshop()
+  tab.click("Test drive")
+  finish_first_street(tab, 4s)
+  expect tab.texts(css(".goals .met")) == ["On the roof", "Duck rescued"]
+
+  // This run goes along the road, under the duck.
+  tab.click("Try again")
+  tab.key_down("down")
+  hold(tab, "right", 5s)
+  tab.key_up("down")
+  hold(tab, "left", 300ms)
+  wait(4s)
+  hold(tab, "right", 800ms)
+  wait(3s)
+  tab.click("Edit street")
+  expect score(tab).0 == 3 and tab.is_disabled("Copy link")
+  expect tab.has_text(css(".why"), "all three stars have to come in one run")
+
+  // The window is small for the wait, since every frame is painted.
+  tab.click("Test drive")
+  tab.resize(320, 300)
+  wait(60s)
+  hold(tab, "right", 800ms)
+  tab.press("p")
+  hold(tab, "left", 2s)
+  tab.press("p")
+  for _ in 0..3 {
+    wait(2500ms)
+    hold(tab, "right", 800ms)
+  }
+
+  wait(2500ms)
+  tab.resize(900, 600)
+  expect tab.count(css(".why")) == 0
+  expect title(open_link(copied_address(tab))) == "Puddle Lane"
+}
+
+test "with twenty kept, a link's street is driven, and nothing is dropped or earned" {
+  set_time_limit(120s)
+  tab = open_game()
+  saved = json.encode(shelf_of(20))
+  tab.store(:local, "streets", saved)
+  parcel = parcel_of(0)
+  renamed = Parcel { ..parcel, layout: edits.after(parcel.layout, [:rename("Drip Road")]) }
+  tab.visit("/#{link.pack(renamed)}")
+  expect tab.is_visible("There's no room in Your streets, so this one isn't kept.")
+  tab.press("r")
+  finish_first_street(tab, 2500ms)
+  expect title(tab) == "Drip Road"
+    and tab.texts(css(".result button")) == ["Try again", "See all streets"]
+  expect tab.stored(:local, "streets") == saved and tab.stored(:local, "records") is none
+}
+
+test "a link that opens in a second tab loses nothing of the first tab's work" {
+  tab = open_workshop()
+  enter(tab, "Name", "Drip Road")
+  other = open_link("/#{link.pack(parcel_of(2))}", browser: "tab")
+  enter(tab, "Name", "Drop Road")
+  tab.click("Undo")
+  other.click("Streets")
+  expect your_streets(other) == ["Drip Road", "Market Day"]
+}
