@@ -9,6 +9,7 @@ import ./keys
 import ./panels { Help, Result, StreetList }
 import ./planner
 import ./play
+import ./rules/link
 import ./rules/marker { markers }
 import ./rules/network { Network }
 import ./rules/shelf { Kept }
@@ -20,6 +21,9 @@ import ./words
 import ./workshop/bench
 import ./workshop/cutaway { Cutaway }
 import ./workshop/tools { Tools }
+
+// Nothing of a link is kept unless it has passed its check.
+claim before keeping.receive(received) { link.open returned some(received) }
 
 // A street is deleted only after a question.
 claim before keeping.remove(_) { dialog.confirm returned true }

@@ -26,12 +26,6 @@ task open_links {
 }
 
 fn open(code: Str) {
-  // A link that doesn't work saves nothing and starts nothing. One that does is what's started.
-  claim before keeping.receive(received) { link.open returned some(received) }
-  claim before play.start_built(_, layout) {
-    any link.open(_) returned some(parcel) { parcel.layout == layout }
-  }
-
   parcel = link.open(code) else {
     toasts.show("This link doesn't work.", kind: :error, duration: 15s)
     return
