@@ -175,6 +175,7 @@ body { margin: 0; background: var(--night) }
 .fields label { gap: 2px; margin: 0; font-size: 0.8rem; white-space: nowrap }
 .fields label small { font-size: 0.7rem }
 .fields input, .fields select { width: 100%; min-width: 0; font-size: 1rem }
+.fields select { padding-inline: 8px 24px; background-position: right 6px center }
 .fields > * { grid-column: span 2 }
 .fields .half { grid-column: span 3 }
 .fields .double { grid-column: span 4 }
@@ -188,11 +189,11 @@ body { margin: 0; background: var(--night) }
 .notes p { margin: 0 0 2px }
 #cutaway { outline: 0; touch-action: pinch-zoom }
 #cutaway.over-grip { cursor: move }
-.faults { margin: 0; padding-left: 1.2em; color: #ff9c9c }
+.faults { margin: 0 0 2px; padding-left: 1.2em; color: #ff9c9c }
 .faults li { margin: 0 }
 
 @media (max-width: 1000px) {
-  .tools { grid-template: "tabs" auto "fields" 10.2rem "notes" minmax(0, 1fr) "send" auto / minmax(0, 34rem); gap: 4px; height: 19.5rem; padding: 0 10px 8px }
+  .tools { grid-template: "tabs" auto "fields" 9.4rem "notes" minmax(0, 1fr) "send" auto / minmax(0, 34rem); gap: 4px; height: 19.5rem; padding: 0 10px 8px }
   .tools [role="tablist"] { gap: 0 }
   .tools [role="tab"] { flex: auto; padding-inline: 4px }
   .fields { grid-template-columns: repeat(6, minmax(0, 1fr)); gap: 4px 8px }

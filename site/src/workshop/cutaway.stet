@@ -118,7 +118,7 @@ fn draw_grips(brush: Brush, camera: Camera, street: Street, selected: Thing?, fa
     color = if faulty.has(thing) { alarm } else if selected == thing { pencil } else { white }
     if grip is :end(_) | :corner(_) {
       // A knob is a ring, so that a valve's gate shows through it.
-      radius = max(0.65, 9.0 * pixel)
+      radius = max(area.size().x / 2.0, 9.0 * pixel)
       brush.arc(ink, area.center(), radius, 5.0 * pixel)
       brush.stroke(color, if selected == thing { 4.0 * pixel } else { 2.0 * pixel })
     } else if color != white {

@@ -33,7 +33,7 @@ pub fn grips_of(street: Street, selected: Thing?) -> List<Grip> {
 
 pub fn area_of(street: Street, grip: Grip) -> Area {
   match grip {
-    :end(at) => around(pipes.end_of(street, at), Vector {})
+    :end(at) => around(pipes.end_of(street, at), xy(1.3, 1.3))
     :marker(at) => pipes.marker_area(street, at)
     :body(at) => {
       block = street.props[at].block
