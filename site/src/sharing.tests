@@ -5,8 +5,9 @@ import ./helpers {
   open_link, open_workshop, pick, score, value_in, whereabouts, your_streets,
 }
 import ./rules/edits
-import ./rules/link { parcel_of, spoiled }
-import ./rules/shelf { shelf_of }
+import ./rules/faults { faults_in }
+import ./rules/link { largest_parcel, parcel_of, spoiled }
+import ./rules/shelf { Shelf, shelf_of }
 
 with test_tabs
 
@@ -121,4 +122,29 @@ test "a link that opens in a second tab loses nothing of the first tab's work" {
   tab.click("Undo")
   other.click("Streets")
   expect your_streets(other) == ["Drip Road", "Market Day"]
+}
+
+test "the largest link is driven to its end, and refused" {
+  set_time_limit(120s)
+  parcel = largest_parcel()
+  expect faults_in(parcel.layout).is_empty() and parcel.run.is_within_five_minutes()
+  expect open_link("/#{link.pack(parcel)}").is_visible("This link doesn't work.")
+}
+
+test "the largest street can be driven and planned on a phone, with no button over it" {
+  set_time_limit(120s)
+  var shelf = Shelf()
+  _ = shelf.add(largest_parcel().layout)
+  tab = open_game()
+  tab.store(:local, "streets", json.encode(shelf))
+  tab.click("Streets")
+  tab.click("Drive Puddle Lane")
+  tab.press("p")
+  for (width, height) in [(360, 640), (390, 844), (740, 360)] {
+    tab.resize(width, height)
+    wait(200ms)
+    street = tab.bounding_box(css("canvas"))
+    expect street.height > F64(height) / 2.0 and tab.count(css(".choice")) == 12
+    expect not tab.bounding_boxes(css("button")).any(button => button.overlaps(street))
+  }
 }

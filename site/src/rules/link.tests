@@ -1,5 +1,5 @@
-import ./layout { Course, Pipe, changed, copy_of }
-import ./recording { piloted }
+import ./layout { Course, Obstacle, Pipe, changed, copy_of }
+import ./recording { Hold, piloted }
 import ./street { Hour }
 import ./streets { streets }
 
@@ -86,4 +86,27 @@ test "no damage to a link makes it panic" (at: u16, byte: u8) {
   var sent = bytes.encode(parcel_of(2))
   sent[Int(at) % sent.size] = byte
   expect open(codec.base64_url(sent)).map(it => faults_in(it.layout).size) is none | some(0)
+}
+
+// The most that a link can ask of the page: every pipe and obstacle, and five minutes in which the
+// controls change at each tick. The run gets nowhere.
+pub fn largest_parcel() -> Parcel {
+  layout = changed(copy_of(0), course => {
+    (course.width, course.supply, course.garage_width, course.start) = (6000, 2500, 800, 11)
+    course.pipes = List.filled_by(12, at => {
+      Pipe { from: max(at - 1, 0), x: 4600 - 400 * at, depth: 800, loss: 5, end: :hole(:open) }
+    })
+
+    course.obstacles = List.filled_by(6, at => Obstacle {
+      look: :shop,
+      left: 400 + 800 * at,
+      width: 400,
+      height: 1600,
+    })
+  })
+
+  Parcel {
+    layout,
+    run: Recording { holds: List.filled_by(36_000, at => Hold { keys: at % 18, ticks: 1 }) },
+  }
 }

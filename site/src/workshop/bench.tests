@@ -1,7 +1,7 @@
 import test_tabs { css, wait }
 import ../helpers {
-  build_copy, enter, first_markers, go_to, marker_texts, open_workshop, open_game, set_supply,
-  value_in,
+  build_copy, enter, first_markers, go_to, marker_texts, open_workshop, open_game, open_part,
+  set_supply, value_in,
 }
 
 with test_tabs
@@ -85,4 +85,11 @@ test "a street can still be built when storage is full" {
   enter(tab, "Par", "20")
   enter(tab, "Width", "40")
   expect value_in(tab, "Par") == "20" and value_in(tab, "Width") == "40"
+}
+
+test "random clicking and typing in the workshop breaks nothing" {
+  set_time_limit(120s)
+  tab = open_workshop()
+  open_part(tab, each("Street", "Pipes", "Obstacles"))
+  tab.run_random_steps(30)
 }
