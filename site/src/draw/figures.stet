@@ -1,6 +1,7 @@
 // Where a plan writes the height of each jet.
 import ../rules/game { Game, jets_of }
 import ../rules/network { Network }
+import ../rules/street { centimeters, meters }
 import ../rules/vector { Vector, xy }
 import ../rules/water { Jet }
 import ./area { Area, around }
@@ -18,7 +19,9 @@ const gap = 0.1
 
 pub data Figure { jet: Jet, area: Area }
 
-pub fn Figure.words(self) -> Text { "{(@jet.top - @jet.base).to_fixed(1)} m" }
+// It's back in whole centimeters first, so that a height such as 5.15 m rounds as its marker's
+// does.
+pub fn Figure.words(self) -> Text { "{meters(centimeters(@jet.top - @jet.base)).to_fixed(1)} m" }
 
 pub fn Figure.text_size(self) -> F64 { usual_text_size * @area.size().y / usual_size.y }
 

@@ -2,6 +2,8 @@ import random
 import ../rules/car { Car, axles }
 import ../rules/edits { random_street }
 import ../rules/game { with_car }
+import ../rules/link { largest_parcel }
+import ../rules/marker { marker_of }
 import ../rules/plan
 import ../rules/streets { streets }
 import ../rules/vector { Vector }
@@ -30,6 +32,7 @@ fn check_figures(game: Game, screen: Vector, picks: Int, may_be_crowded: Bool = 
 
   for figure in figures {
     (jet, area) = (figure.jet, figure.area)
+    expect figure.words() == marker_of(street, sketch, jet.pipe)?.reading()
     expect figure.text_size() * camera.scale > 10.9
     expect 0.0 <= area.left and area.right <= street.width and area.top <= camera.top
     expect area.center().x.is_near(jet.x, 1e-9) or (area.left == 0.0 and jet.x < area.center().x)
@@ -66,4 +69,8 @@ test "on a built street, each figure can be read and hides nothing" (seed: u32, 
 test "on the smallest screen, figures by the street's end or in a crowd stay in view" {
   (seed, picks) = each((31509, 0), (1265986400, 49925))
   check_figures(Game(random_street(u32(seed)).street()), screens[0], picks, may_be_crowded: true)
+}
+
+test "a jet of 5.15 m on a tall shop has the same figure as its marker" {
+  check_figures(Game(largest_parcel().layout.street()), screens[3], 0)
 }
