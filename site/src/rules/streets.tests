@@ -15,6 +15,24 @@ test "every street can be finished with its duck, within its par time" {
   expect game.ticks <= game.street.par_seconds * ticks_a_second
 }
 
+// Records and links outlive a version of the game, and mean nothing if its physics changes.
+test "the test driver finishes each street at the very tick and place that it always has" {
+  endings = [
+    (1113, 31.366755402137173),
+    (1825, 30.833687418932378),
+    (3021, 44.041573959613444),
+    (2703, 38.27612250659469),
+    (3476, 44.13130578176022),
+    (3672, 45.48338614468528),
+    (1911, 40.22245439504753),
+    (4591, 49.537412883918066),
+  ]
+  number = each(0..streets.size)
+  var game = Game(streets[number])
+  _ = drive(edit game, routes[number])
+  expect (game.ticks, game.car.position.x) == endings[number]
+}
+
 test "the middle streets can't be finished by skipping their plumbing" {
   number = each(1, 2, 3, 4, 5, 7)
   var game = Game(streets[number])
