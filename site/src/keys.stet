@@ -19,6 +19,13 @@ pub const commands = [
   Command { id: Order.help, label: "Show this help", keys: "?" },
 ]
 
+const workshop_commands = [Command { id: (), label: "Undo, in the workshop", keys: "mod+z" }]
+
+pub fn is_undo(event: KeyEvent) -> Bool {
+  var listener = shortcuts.Listener()
+  listener.press(event, workshop_commands) is not none
+}
+
 // A key gives an order or holds a control, and never both.
 pub type Meaning = order(Order) | hold(Input)
 
@@ -31,10 +38,6 @@ pub fn meaning_of(event: KeyEvent) -> Meaning? {
   // A key goes by the letter that it types, or by its place if that's no Latin letter.
   name = if is_latin_letter(event.key) { "Key{event.key.upper_ascii()}" } else { event.code }
   :hold(try input_named(name))
-}
-
-pub fn is_undo(event: KeyEvent) -> Bool {
-  (event.ctrl or event.meta) and not event.shift and event.key.lower_ascii() == "z"
 }
 
 fn is_latin_letter(key: Str) -> Bool {
