@@ -34,7 +34,8 @@ pub fn open(code: Str) -> Parcel? {
   // Any street that a link opens can be finished, with its duck and within par.
   claim if result is some(parcel) { can_be_finished(parcel) }
 
-  // No other link is turned away, and a street arrives as it was read.
+  // A street arrives as it was read, and none that can be finished is turned away.
+  claim if unpack(code) is none { result is none }
   claim if unpack(code) is some(parcel) { (result == parcel) == can_be_finished(parcel) }
 
   parcel = try unpack(code)

@@ -48,6 +48,10 @@ pub fn Shelf.add(edit self, layout: Layout, run: Recording? = none) -> Int? {
 pub fn Shelf.receive(edit self, parcel: Parcel) -> Int? {
   spec is_new = every kept in old @streets { kept.layout != parcel.layout }
   claim @streets.size == old @streets.size + Int(is_new and old @streets.size < 20)
+  claim every at in old @streets.size..@streets.size {
+    @streets[at].layout == parcel.layout and @streets[at].best is none
+  }
+
   claim every at, was in old @streets {
     @streets[at].layout == was.layout and @streets[at].best == was.best
   }
