@@ -34,7 +34,8 @@ changes nothing: not the picks, the car, the pipes or the clock.
 
 In a plan, each jet's figure is in line with the jet, and joined to its top. It's just above that, or
 else at the nearest height where it covers no marker, jet's top or other figure, nor the car or the
-duck. Its text is never under 11 pixels, and the banner covers none of the street. A jet that the plan
+duck. On a small screen it may move a little to stay in the street, or under its marker to stay in view.
+Its text is never under 11 pixels, and the banner covers none of the street. A jet that the plan
 would stop is faint, while the markers still say what's really so.
 
 Keep still on a hole for a moment to block it, and it stays blocked when you leave. The same turns a
@@ -53,9 +54,10 @@ each loses a fixed height of water for every leak that it feeds. Jets change hei
 ## Building a street
 
 **Build a street**, in the list of streets, keeps a copy of the current one and opens it in the workshop.
-Drag a pipe's end, an obstacle, the supply or the duck, or type its place. A drag on anything else scrolls.
+Drag a pipe's end or its marker, an obstacle, the supply or the duck, or type its place. The selected
+obstacle's corner sizes it. A drag on anything else scrolls, and so does the wheel.
 A typed value counts at Enter or on leaving its field, and one that's out of range is refused with its
-limits. Lengths are kept to the centimeter, and a drag moves in steps of 10 cm.
+limits. Lengths are kept to the centimeter, and a drag moves in steps of 10 cm and stays in the street.
 
 | | Limits |
 |-|-|
@@ -68,7 +70,9 @@ limits. Lengths are kept to the centimeter, and a drag moves in steps of 10 cm.
 | Any place | 0–60 m from the left end. Narrowing a street moves nothing but its garage |
 
 Removing a pipe removes all that it feeds, and the first pipe stays. **Undo** takes back edits in turn, and
-a drag is one. It remembers 1,000, through test drives, until another street is edited or the page is reloaded.
+a drag is one. So does Ctrl+Z or ⌘Z, outside a field. It remembers 1,000, through test drives, until another
+street is edited, another tab edits this one or the page is reloaded. There's no redo, so undoing an edit
+loses the stars that were earned after it.
 
 **Faults** are listed by their markers' names, and a street that has one can't be driven:
 - Two holes, cracks or valves are under 3.5 m apart, or one is under 2 m from an obstacle's side, the
@@ -125,8 +129,8 @@ passes behind a wheel.
   the car lands hard beside it, and at no other time. A hole is blocked, or a valve turned, when the car
   has rested on it for long enough without a break, and at no other time. The valve that was last
   turned waits until the car has left it. Being cut off makes no difference to any of this. If two
-  things are in reach, it's only proved that the car rests on one of them, but no street has two so
-  close.
+  things are in reach, it's only proved that the car rests on one of them, but no street that can be
+  driven has two so close.
 - Proved: every hole has a marker drawn for it, even if it's cut off. That's lettered OPEN if the hole
   is open and BLOCKED if it's blocked, with nothing else but its label and its reading, which is its
   jet's height or "cut off". The sentence for a screen reader begins with the same label and word. No
@@ -136,6 +140,32 @@ passes behind a wheel.
 - Only tested: that each marker is in its place, that neither a button nor a high jet takes it out of
   view, that the page lists all the sentences, and that a plan leaves both alone. A narrow screen
   follows the car, and shows only the markers near it.
+
+**Those rules hold on every built street,** since it's played by the same code, whose proofs are about any street.
+- Proved: a built street is within its limits, and its pipes are a tree, whether it comes from an edit,
+  from storage or from a link. A number is refused just when it's out of range. No fault is listed just when
+  a street has none, and the call that starts a built street does nothing if it has one.
+- Proved: the workshop draws the pipes, markers and jets of the street's own network.
+- Only tested: the limits' own numbers, reading a typed one, turning centimeters into a street, which faults are listed and in
+  what words, adding and removing, dragging and Undo. That an edit keeps to the limits is checked on every call.
+
+**Any street that a link opens can be finished, with its duck and within par.** That's checked each time
+one is opened, by driving its run again.
+- Proved: a link opens just when it can be read, its street has no fault, and its run takes at most five
+  minutes and leaves the car parked with the duck within par. A street and a run read back as they were
+  written. The page keeps nothing of a link that hasn't opened.
+- Only tested: that the page records a run as it was driven, that a replay ends as the game did, that the
+  page starts the link's street, and when Copy link is on. Stet gives the same arithmetic in every browser,
+  by its own account. A change to the car's physics would break old links, so a test pins it.
+- Measured by hand: the largest link, with twelve pipes and five minutes of driving, is refused in about
+  0.1 s in Chromium on a desktop machine.
+
+**Your streets are kept.**
+- Proved: there are never over twenty, adding one drops none, and a link's street isn't added twice. A new
+  one has no stars. A result changes nothing that was built. It counts for no street but the one that was
+  driven, and not for that if more than its name or time of day has changed since. The page deletes a street only after a yes.
+- Only tested: that stars go with an edit and come back with Undo, that they never count toward the 24, and
+  saving, in one tab or two. If two tabs save within a few milliseconds, one change may be lost.
 
 The proofs about drawing stop at the calls to draw/brush.stet, and to `draw_column` for a jet. They say
 which words, colors and heights are asked for. Tests then read pixels from the canvas. They tell OPEN
@@ -154,7 +184,7 @@ every call. It's only tested that those boxes hold what's drawn, and that a figu
 enough, in line with its jet and clear of the markers. So are the plan's scrolling and its faint jets.
 
 The rest is only tested: bouncing and driving, the duck, the stars, the plan's verdict, the advice
-to restart or to find the bay, the controls and saving. Other keyboards are tested on what a key means,
+to restart or to find the bay, the sign to the garage, the controls and saving. Other keyboards are tested on what a key means,
 since a page test can only type on a US one. A test driver with a player's controls finishes every
 street, with its duck and within par. Its keys for the last street are replayed in the page, which has
 to finish in the same time.
@@ -163,11 +193,15 @@ to finish in the same time.
 
 - site/src/rules has the game, with no vars or views. Start at network.stet, water.stet and
   game.stet. The streets are in streets.stet. The two files that end in _model.stet define the words
-  that the claims use.
+  that the claims use. A built street is layout.stet, which edits.stet changes, faults.stet checks,
+  shelf.stet keeps and link.stet sends.
+- site/src/workshop is the workshop's part of the page, and bench.stet there has its state.
 - site/src/draw paints the canvas, and changes nothing.
 - The rest of site/src is the page. play.stet has the state, keys.stet says what each key does, and
   app.stet has the outermost view.
 
-The page uses Stet's look, icons, dialogs, shortcuts and gestures. The driving keys don't go through
+The page uses Stet's look, icons, dialogs, toasts, tabs, shortcuts, gestures and undo. The driving keys don't go through
 widgets/shortcuts, since that reports presses and these have to be held. The plan doesn't use
-extra/zoomable, which moves a whole picture in a frame, since its scale of heights has to stay put.
+extra/zoomable, which moves a whole picture in a frame, since its scale of heights has to stay put. Nor
+does the workshop, where a drag has to move one thing in the picture. Pipes are chosen on the picture or from
+a select, since extra/tree_view needs more height than a phone can spare.
