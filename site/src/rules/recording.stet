@@ -50,8 +50,6 @@ pub fn Recording.played_on(self, street: Street) -> Game {
     invariant network == game.network and identical(jets, jets_of(game.street, game.network))
 
     for _ in 0..hold.ticks {
-      invariant network == game.network and identical(jets, jets_of(game.street, game.network))
-
       _ = game.tick_among(jets, controls_for(hold.keys))
       if game.network != network { (network, jets) = (game.network, game.jets()) }
     }
