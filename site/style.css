@@ -160,7 +160,7 @@ body { margin: 0; background: var(--night) }
 
 .tools {
   display: grid;
-  grid-template: "tabs notes" auto "fields notes" minmax(0, 1fr) "fields send" auto / minmax(42rem, 46rem) minmax(0, 28rem);
+  grid-template: "tabs notes" auto "fields notes" minmax(0, 1fr) "fields send" auto / minmax(42rem, 46rem) minmax(21rem, 28rem);
   justify-content: center;
   gap: 6px 32px;
   box-sizing: border-box;
@@ -175,7 +175,7 @@ body { margin: 0; background: var(--night) }
 .fields label { gap: 2px; margin: 0; font-size: 0.8rem; white-space: nowrap }
 .fields label small { font-size: 0.7rem }
 .fields input, .fields select { width: 100%; min-width: 0; font-size: 1rem }
-.fields select { padding-inline: 8px 24px; background-position: right 6px center }
+.fields select { padding-inline: 8px 24px }
 .fields > * { grid-column: span 2 }
 .fields .half { grid-column: span 3 }
 .fields .double { grid-column: span 4 }
@@ -192,7 +192,7 @@ body { margin: 0; background: var(--night) }
 .faults { margin: 0 0 2px; padding-left: 1.2em; color: #ff9c9c }
 .faults li { margin: 0 }
 
-@media (max-width: 1000px) {
+@media (max-width: 1100px) {
   .tools { grid-template: "tabs" auto "fields" 9.4rem "notes" minmax(0, 1fr) "send" auto / minmax(0, 34rem); gap: 4px; height: 19.5rem; padding: 0 10px 8px }
   .tools [role="tablist"] { gap: 0 }
   .tools [role="tab"] { flex: auto; padding-inline: 4px }
@@ -200,8 +200,15 @@ body { margin: 0; background: var(--night) }
   .buttons button { flex: auto; padding-inline: 4px; font-size: 0.8rem }
 }
 
+@media (max-width: 350px) {
+  .send button svg { display: none }
+  .buttons { gap: 3px }
+  .buttons button { padding-inline: 2px; font-size: 0.75rem }
+  .fields label { font-size: 0.7rem }
+}
+
 /* On a phone that's on its side, the tools are beside the street. */
-@media (max-width: 1000px) and (max-height: 480px) {
+@media (max-width: 1100px) and (max-height: 480px) {
   .workshop { grid-template: minmax(0, 1fr) / minmax(0, 1fr) 22.5rem }
   .tools { grid-template-rows: auto auto 1fr auto; height: auto; overflow-y: auto }
   .notes { overflow: visible }

@@ -135,7 +135,9 @@ test "on any screen, every part's fields fit, and choosing one doesn't move the 
   tab = open_workshop()
   open_part(tab, "Obstacles")
   tab.click("Add a shop")
-  for (width, height) in [(360, 640), (390, 844), (844, 390), (1024, 700), (1366, 650)] {
+  for (width, height) in [
+    (320, 568), (360, 640), (390, 844), (844, 390), (1024, 700), (1101, 700), (1366, 650),
+  ] {
     tab.resize(width, height)
     street = tab.bounding_box(css("canvas"))
     expect street.height > F64(height) / 3.0
