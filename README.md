@@ -71,8 +71,8 @@ limits. Lengths are kept to the centimeter, and a drag moves in steps of 10 cm a
 
 Removing a pipe removes all that it feeds, and the first pipe stays. **Undo** takes back edits in turn, and
 a drag is one. So does Ctrl+Z or ⌘Z, outside a field. It remembers 1,000, through test drives, until another
-street is edited, another tab edits this one or the page is reloaded. There's no redo, so undoing an edit
-loses the stars that were earned after it.
+street is edited, another tab or a link changes this one or the page is reloaded. There's no redo, so undoing
+an edit loses the stars that were earned after it, unless it was to the name, the time of day or par.
 
 **Faults** are listed by their markers' names, and a street that has one can't be driven:
 - Two holes, cracks or valves are under 3.5 m apart, or one is under 2 m from an obstacle's side, the
@@ -82,15 +82,21 @@ loses the stars that were earned after it.
 
 **Your streets** keeps up to twenty in the browser, as they're edited, faults and all. With twenty, none is
 added and none is dropped, though a link's street can still be driven. Driving never changes what was built.
-Each has its own stars and best time, which never count toward the 24. Any edit but to the name or the time
-of day clears those, and Undo brings them back. A copy starts with no stars and no link.
+Each has its own stars and best time, which never count toward the 24. Any edit but to the name, the time
+of day or par clears those, and Undo brings them back. The third star goes by the best time and par as it now
+is. A copy starts with no stars and no link.
 
-**Copy link** is off until someone has earned all three stars in one run on the street as it now is. The
-run has to end within five minutes of the street's starting, pauses aside. The link holds the street and
-that run after its `#`, so no server sees them. Opening it drives the run again, and only then keeps the
-street, with no stars, and starts it. A street that's already kept, with the same name and time of day, isn't
-added again and keeps its stars. A link that can't be read, has a fault or breaks a limit, or whose run falls
-short, gets "This link doesn't work." and changes nothing.
+**Copy link** is on while someone has made one run on the street as it now is, apart from its par, that parked
+with the duck and is within par as it now is. So raising par can turn it on, and lowering par under the quickest
+such run turns it off until par is raised again. The run has to end within five minutes of the street's
+starting, pauses aside. The link holds the street and that run after its `#`, so no server sees them. Opening it
+drives the run again, and only then keeps the street, with no stars, and starts it. A link that can't be read,
+has a fault or breaks a limit, or whose run falls short, gets "This link doesn't work." and changes nothing.
+
+**A link to a street that's already kept,** with the same name and time of day but any par, adds none. It starts
+the kept street, with its stars and its own par. If several match, that's the first with the link's par, or else
+the first. There's one exception, since any street that a link opens can be finished within par: if the kept par
+is under the link's, and neither the link's run nor the kept one makes it, par goes up to the link's and the page says so.
 
 ## The rules that it keeps
 
