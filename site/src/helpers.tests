@@ -134,3 +134,11 @@ pub fn open_link(address: Str, browser: Str = "friend") -> BrowserTab {
   wait(300ms)
   tab
 }
+
+// Presses Copy link, and returns the link from its path on.
+pub fn copied_address(tab: BrowserTab) -> Text {
+  tab.click("Copy link")
+  copied = tab.copied() else panic("nothing was copied")
+  expect copied.starts_with("http") and copied.size < 2000
+  "/#{copied.cut_text("/#").1 else panic("the link has no #")}"
+}

@@ -1,7 +1,7 @@
 import json
 import test_tabs { BrowserTab, css, wait }
 import ./helpers {
-  earn_three_stars, enter, finish_first_street, first_markers, hold, marker_texts, open_game,
+  copied_address, earn_three_stars, enter, finish_first_street, first_markers, hold, marker_texts, open_game,
   open_link, open_workshop, pick, score, value_in, whereabouts, your_streets,
 }
 import ./rules/edits
@@ -10,14 +10,6 @@ import ./rules/link { largest_parcel, parcel_of, spoiled }
 import ./rules/shelf { Shelf, shelf_of }
 
 with test_tabs
-
-// Presses Copy link, and returns the link from its path on.
-fn copied_address(tab: BrowserTab) -> Text {
-  tab.click("Copy link")
-  copied = tab.copied() else panic("nothing was copied")
-  expect copied.starts_with("http") and copied.size < 2000
-  "/#{copied.cut_text("/#").1 else panic("the link has no #")}"
-}
 
 fn title(tab: BrowserTab) -> Text { tab.texts(css(".bar hgroup p")).join("") }
 
