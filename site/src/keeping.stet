@@ -3,7 +3,7 @@
 import storage
 import ./rules/game { Game }
 import ./rules/layout { Layout }
-import ./rules/link { Parcel, is_worth_sending }
+import ./rules/link { Parcel, is_worth_keeping }
 import ./rules/recording { Recording }
 import ./rules/records { record_of }
 import ./rules/shelf { Kept, Shelf }
@@ -20,8 +20,8 @@ pub fn put(version: Kept) { @saved.change(it => it.put(version)) }
 
 // `run` is all that the driver did in `game`, which has just been finished.
 pub fn add_result(id: Int, driven: Layout, game: Game, run: Recording) {
-  to_send = if is_worth_sending(run, game) { some(copy run) } else { none }
-  @saved.change(it => it.add_result(id, driven.course, record_of(game), to_send))
+  to_keep = if is_worth_keeping(run, game) { some(copy run) } else { none }
+  @saved.change(it => it.add_result(id, driven.course, record_of(game), to_keep))
 }
 
 pub fn remove(id: Int) { @saved.change(it => it.remove(id)) }

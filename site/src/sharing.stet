@@ -54,13 +54,13 @@ fn copy_link(kept: Kept) {
 }
 
 pub view CopyLink(kept: Kept) {
-  <button disabled={kept.run is none} on.click={await copy_link(kept)}>
+  <button disabled={not kept.has_link()} on.click={await copy_link(kept)}>
     <Icon name={icons.link}/>"Copy link"
   </button>
 }
 
 pub view WhyNoLink(kept: Kept) {
-  if kept.run is none {
+  if not kept.has_link() {
     <p class="why">
       "For a link, all three stars have to come in one run, within five minutes of the street's start."
     </p>

@@ -1,8 +1,8 @@
 import json
 import test_tabs { BrowserTab, css, wait }
 import ./helpers {
-  copied_address, earn_three_stars, enter, finish_first_street, first_markers, hold, marker_texts, open_game,
-  open_link, open_workshop, pick, score, value_in, whereabouts, your_streets,
+  copied_address, earn_three_stars, enter, finish_first_street, first_markers, hold, marker_texts,
+  open_game, open_link, open_workshop, pick, score, value_in, whereabouts, your_streets,
 }
 import ./rules/edits
 import ./rules/faults { faults_in }

@@ -5,7 +5,7 @@ import ./faults { faults_in, is_sound }
 import ./game { Game }
 import ./layout { Layout }
 import ./recording { Recording }
-import ./records { record_of, stars_a_street }
+import ./records { record_of }
 
 pub data Parcel { layout: Layout, run: Recording }
 Parcel is Bytes
@@ -16,11 +16,14 @@ fn unpack(code: Str) -> Parcel? {
   bytes.try_decode<Parcel>(try codec.from_base64_exact(code, codec.base64_url_safe))
 }
 
-// Whether a run that began at the street's start, and left this game, is one to put in a link.
-pub fn is_worth_sending(run: Recording, game: Game) -> Bool {
-  run.is_within_five_minutes()
-    and game.is_parked
-    and record_of(game).stars(game.street) == stars_a_street
+// Whether a run that began at the street's start, and left this game, is one to put in a link if
+// par allows.
+pub fn is_worth_keeping(run: Recording, game: Game) -> Bool {
+  run.is_within_five_minutes() and game.is_parked and game.has_duck
+}
+
+fn is_worth_sending(run: Recording, game: Game) -> Bool {
+  is_worth_keeping(run, game) and record_of(game).is_within_par(game.street)
 }
 
 spec fn can_be_finished(parcel: Parcel) -> Bool {

@@ -40,6 +40,17 @@ pub fn Recording.is_within_five_minutes(self) -> Bool {
   @holds.sum(hold => i128(hold.ticks)) <= most_ticks
 }
 
+// The run's time by the game's clock, which starts at the first move. The page's recordings end as
+// the car parks. One that was made to go on after that seems slower than it was, and never quicker.
+pub fn Recording.timed_ticks(self) -> i128 {
+  var ticks: i128 = 0
+  for hold in @holds {
+    if ticks > 0 or controls_for(hold.keys) != Controls {} { ticks += hold.ticks }
+  }
+
+  ticks
+}
+
 // The game as this run leaves it.
 pub fn Recording.played_on(self, street: Street) -> Game {
   require @is_within_five_minutes()

@@ -36,3 +36,14 @@ test "five minutes is the limit, however it's split up or exceeded" {
     expect not Recording { holds: List.filled(5, minute) + extra }.is_within_five_minutes()
   }
 }
+
+test "a run's time is the game's, whatever comes before the first move" (holds: List<(Keys, u8)>) {
+  waiting = Hold { keys: keys_for(Controls {}), ticks: each(0, 37) }
+  run = Recording {
+    holds: [Hold { keys: 0, ticks: 0 }, waiting]
+      + holds[..min(holds.size, 6)].map(((keys, ticks)) => Hold { keys, ticks }),
+  }
+
+  // The last street takes far longer than this to finish.
+  expect run.timed_ticks() == run.played_on(streets[7]).ticks
+}

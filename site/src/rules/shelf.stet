@@ -1,5 +1,6 @@
 // The streets that a player has built or been sent, and what has been earned on each.
 import json { Json }
+import ./game { ticks_a_second }
 import ./layout { Course, Layout }
 import ./link { Parcel }
 import ./recording { Recording }
@@ -11,11 +12,21 @@ pub data Kept {
   key id: Int,
   layout: Layout,
   best: Record? = none,
-  // One run that earned all three stars, which may be the sender's. A link needs it.
+  // The quickest run that parked with the duck inside the five minutes, which may be a sender's.
+  // A link needs it. It may be slower than `best`, and it may miss par.
   run: Recording? = none,
 }
 
 pub fn Kept.stars(self) -> Int { @best.map(best => best.stars(@layout.street())) else 0 }
+
+pub fn Kept.has_link(self) -> Bool {
+  @run is some(run) and run.timed_ticks() <= @layout.course.par * ticks_a_second
+}
+
+fn Kept.add_run(edit self, run: Recording) {
+  if @run is some(held) and held.timed_ticks() <= run.timed_ticks() { return }
+  @run = run
+}
 
 pub type Shelf { pub readonly streets: List<Kept> = [], next_id: Int = 1 }
   claim @streets.size <= 20
@@ -58,7 +69,7 @@ pub fn Shelf.receive(edit self, parcel: Parcel) -> Int? {
 
   at = @streets.find_where(kept => kept.layout == parcel.layout)
     else return @add(parcel.layout, run: copy parcel.run)
-  if @streets[at].run is none { @streets[at].run = parcel.run }
+  @streets[at].add_run(parcel.run)
   @streets[at].id
 }
 
@@ -97,7 +108,7 @@ pub fn Shelf.add_result(edit self, id: Int, driven: Course, record: Record, run:
   for edit kept in @streets {
     if kept.id != id or kept.layout.course != driven { continue }
     kept.best = (kept.best else record).best_with(record)
-    if run is not none { kept.run = run }
+    if run is some(driving) { kept.add_run(driving) }
   }
 }
 

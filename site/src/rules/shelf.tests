@@ -1,6 +1,7 @@
 import ./edits { after }
 import ./layout { copy_of }
 import ./link { parcel_of }
+import ./recording { Hold }
 
 const perfect = Record { ticks: 1500, has_duck: true }
 
@@ -12,7 +13,12 @@ pub fn shelf_of(count: Int) -> Shelf {
 }
 
 fn earned(shelf: Shelf) -> List<(Int, Bool)> {
-  shelf.streets.map(kept => (kept.stars(), kept.run is not none))
+  shelf.streets.map(kept => (kept.stars(), kept.has_link()))
+}
+
+// The shelf never drives a run, so this one only has to take the right time, after a wait.
+fn run_of(ticks: Size, waiting: Size = 600) -> Recording {
+  Recording { holds: [Hold { keys: 8, ticks: waiting }, Hold { keys: 14, ticks }] }
 }
 
 test "streets with one name have their own stars, which add up over several attempts" {
@@ -28,6 +34,31 @@ test "a worse attempt doesn't take away the run for a link" {
   shelf.add_result(1, copy_of(0).course, perfect, parcel_of(0).run)
   shelf.add_result(1, copy_of(0).course, Record { ticks: 9000, has_duck: false }, none)
   expect earned(shelf) == [(3, true)]
+}
+
+test "the quickest run with the duck is kept, and gives a link if it's within par" {
+  var shelf = shelf_of(1)
+  for (ticks, waiting, quickest, has_link) in [
+    (2000, 0, 2000, false), (1801, 900, 1801, false), (1800, 900, 1800, true),
+    (1900, 0, 1800, true),
+  ] {
+    shelf.add_result(
+      1,
+      copy_of(0).course,
+      Record { ticks, has_duck: true },
+      run_of(ticks, waiting: waiting),
+    )
+    expect shelf.streets[0].run?.timed_ticks() == quickest
+      and shelf.streets[0].has_link() == has_link
+  }
+}
+
+test "a link's run takes the place of a slower one, and not of a quicker" {
+  (own, kept) = each((1801, 1700), (1600, 1600))
+  var shelf = shelf_of(1)
+  shelf.add_result(1, copy_of(0).course, Record { ticks: own, has_duck: true }, run_of(own))
+  expect shelf.receive(Parcel { layout: copy_of(0), run: run_of(1700) }) == 1
+  expect shelf.streets[0].run == run_of(kept) and shelf.streets[0].best?.ticks == own
 }
 
 test "stars outlast a new name or time of day and its undoing, and no other edit" {
