@@ -39,6 +39,17 @@ pub fn finish_first_street(tab: BrowserTab, pause: Duration) {
   }
 }
 
+// Parks on Puddle Lane within par, by going along the road and under the duck.
+pub fn finish_under_the_duck(tab: BrowserTab) {
+  tab.key_down("down")
+  hold(tab, "right", 5s)
+  tab.key_up("down")
+  hold(tab, "left", 300ms)
+  wait(4s)
+  hold(tab, "right", 800ms)
+  wait(3s)
+}
+
 // Holds the keys for each of these controls in turn, for a tenth of a second each.
 pub fn replay(tab: BrowserTab, log: [Controls]) {
   var held = List<Text>()

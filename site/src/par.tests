@@ -1,6 +1,9 @@
 // Changing a built street's par, and what that does to its stars and its links.
 import test_tabs { BrowserTab, css }
-import ./helpers { copied_address, open_game, open_link, score }
+import ./helpers {
+  copied_address, earn_three_stars, enter, finish_first_street, finish_under_the_duck, open_game,
+  open_link, open_part, open_workshop, score, set_supply, value_in,
+}
 
 with test_tabs
 
@@ -35,11 +38,119 @@ fn edit_from_list(tab: BrowserTab) {
   tab.click("Edit Puddle Lane")
 }
 
+// This parks with the duck, and misses a par of 15 s.
+fn drive_slowly(tab: BrowserTab) {
+  tab.click("Test drive")
+  finish_first_street(tab, 4s)
+  tab.click("Edit street")
+}
+
+const slow = "Best 17.3 s"
+const quick = "Best 12.8 s"
+
+test "raising par to cover a run gives the third star and a link, even after a reload" {
+  set_time_limit(120s)
+  tab = open_workshop()
+  drive_slowly(tab)
+  expect standing(tab) == (2, slow, false)
+  tab.reload()
+  edit_from_list(tab)
+  enter(tab, "Par", "17")
+  expect standing(tab) == (2, slow, false)
+  enter(tab, "Par", "18")
+  expect standing(tab) == (3, slow, true) and tab.count(css(".why")) == 0
+
+  friend = open_link(copied_address(tab))
+  expect friend.is_visible("par 18 s")
+  friend.click("Workshop")
+  expect score(friend) == (0, "Not parked yet")
+}
+
+test "stars, the best time and the link last through changes of par and their undoing" {
+  set_time_limit(120s)
+  tab = open_workshop()
+  earn_three_stars(tab)
+  for par in ["13", "120", "121"] {
+    enter(tab, "Par", par)
+    expect standing(tab) == (3, quick, true)
+  }
+
+  expect tab.is_visible("Par has to be 5–120 s, in whole seconds.")
+  tab.click("Streets")
+  expect tab.is_visible("0 of 24 stars") and tab.count(css(".yours .met")) == 3
+  tab.click("Close")
+  for par in ["13", "15"] {
+    tab.click("Undo")
+    expect value_in(tab, "Par") == par and standing(tab) == (3, quick, true)
+  }
+
+  // A link with this par wouldn't open.
+  enter(tab, "Par", "12")
+  expect standing(tab) == (2, quick, false) and tab.count(css(".why")) == 1
+  tab.click("Streets")
+  expect tab.count(css(".yours .met")) == 2 and tab.is_disabled("Copy link")
+  tab.click("Close")
+  enter(tab, "Par", "13")
+  expect standing(tab) == (3, quick, true)
+}
+
+test "without the duck, par moves the third star and never gives a link" {
+  set_time_limit(120s)
+  tab = open_workshop()
+  tab.click("Test drive")
+  finish_under_the_duck(tab)
+  tab.click("Edit street")
+  best = score(tab).1
+  expect standing(tab) == (2, best, false) and best.starts_with("Best")
+  enter(tab, "Par", "5")
+  expect standing(tab) == (1, best, false)
+  tab.click("Undo")
+  expect standing(tab) == (2, best, false)
+}
+
+test "undoing a change of par keeps what has been earned since" {
+  set_time_limit(120s)
+  tab = open_workshop()
+  enter(tab, "Par", "20")
+  earn_three_stars(tab)
+  tab.click("Undo")
+  expect value_in(tab, "Par") == "15" and standing(tab) == (3, quick, true)
+}
+
+test "par doesn't bring back what another edit has cleared, and Undo does" {
+  set_time_limit(120s)
+  tab = open_workshop()
+  drive_slowly(tab)
+  set_supply(tab, "11")
+  open_part(tab, "Street")
+  enter(tab, "Par", "18")
+  expect standing(tab) == (0, "Not parked yet", false)
+  for _ in 0..2 { tab.click("Undo") }
+  expect standing(tab) == (2, slow, false)
+  enter(tab, "Par", "18")
+  expect standing(tab) == (3, slow, true)
+}
+
+test "a drive counts though another tab has changed par since it began" {
+  set_time_limit(120s)
+  tab = open_workshop()
+  tab.click("Test drive")
+  other = open_game()
+  edit_from_list(other)
+  enter(other, "Par", "18")
+  finish_first_street(tab, 4s)
+  expect standing(other) == (3, slow, true)
+}
+
 test "a street and a link from an earlier version still work" {
   tab = open_game()
   tab.store(:local, "streets", old_shelf)
   edit_from_list(tab)
-  expect standing(tab) == (3, "Best 12.8 s", true) and copied_address(tab) == old_link
+  expect standing(tab) == (3, quick, true) and copied_address(tab) == old_link
+  for (par, stars) in [("20", 3), ("12", 2), ("13", 3)] {
+    enter(tab, "Par", par)
+    expect standing(tab) == (stars, quick, stars == 3)
+  }
 
   friend = open_link(old_link)
   friend.click("Workshop")

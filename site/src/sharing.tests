@@ -1,8 +1,9 @@
 import json
 import test_tabs { BrowserTab, css, wait }
 import ./helpers {
-  copied_address, earn_three_stars, enter, finish_first_street, first_markers, hold, marker_texts,
-  open_game, open_link, open_workshop, pick, score, value_in, whereabouts, your_streets,
+  copied_address, earn_three_stars, enter, finish_first_street, finish_under_the_duck,
+  first_markers, hold, marker_texts, open_game, open_link, open_workshop, pick, score, value_in,
+  whereabouts, your_streets,
 }
 import ./rules/edits
 import ./rules/faults { faults_in }
@@ -58,15 +59,8 @@ test "three stars from two runs give no link, and one run after a wait and a pla
   finish_first_street(tab, 4s)
   expect tab.texts(css(".goals .met")) == ["On the roof", "Duck rescued"]
 
-  // This run goes along the road, under the duck.
   tab.click("Try again")
-  tab.key_down("down")
-  hold(tab, "right", 5s)
-  tab.key_up("down")
-  hold(tab, "left", 300ms)
-  wait(4s)
-  hold(tab, "right", 800ms)
-  wait(3s)
+  finish_under_the_duck(tab)
   tab.click("Edit street")
   expect score(tab).0 == 3 and tab.is_disabled("Copy link")
   expect tab.has_text(css(".why"), "all three stars have to come in one run")

@@ -35,7 +35,7 @@ pub data Obstacle { look: Look, left: Int, width: Int, height: Int }
 
 pub fn Obstacle.right(self) -> Int { @left + @width }
 
-// All that makes a difference to a drive, and so to what its stars are worth.
+// All that makes a difference to a drive, and the par that its time is judged by.
 pub data Course {
   width: Int,
   supply: Int,
@@ -52,6 +52,9 @@ pub data Course {
 }
 
 pub fn Course.garage_left(self) -> Int { @width - @garage_width }
+
+// Par moves nothing in the street, so a drive goes the same way whatever it is.
+pub fn Course.drives_like(self, other: Course) -> Bool { Course { ..self, par: other.par } == other }
 
 pub fn Course.is_within_limits(self) -> Bool {
   Limit.width.allows(@width)

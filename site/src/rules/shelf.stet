@@ -74,13 +74,13 @@ pub fn Shelf.receive(edit self, parcel: Parcel) -> Int? {
 }
 
 // Puts in another version of a street: an edited one, which has earned nothing, or an earlier one
-// that Undo brings back. If it only looks different, what has been earned since then stays.
+// that Undo brings back. If only its look or its par differs, all that has been earned stays.
 pub fn Shelf.put(edit self, version: Kept) {
   claim @streets.size == old @streets.size and every at, was in old @streets {
     @streets[at]
       == if was.id != version.id {
         was
-      } else if was.layout.course == version.layout.course {
+      } else if was.layout.course.drives_like(version.layout.course) {
         Kept { ..was, layout: version.layout }
       } else {
         version
@@ -89,7 +89,7 @@ pub fn Shelf.put(edit self, version: Kept) {
 
   for edit kept in @streets {
     if kept.id != version.id { continue }
-    if kept.layout.course == version.layout.course {
+    if kept.layout.course.drives_like(version.layout.course) {
       kept.layout = version.layout
     } else {
       kept = version
@@ -102,11 +102,11 @@ pub fn Shelf.add_result(edit self, id: Int, driven: Course, record: Record, run:
   // Driving never changes what was built, and earns nothing on any street but the one driven.
   claim @streets.size == old @streets.size and every at, was in old @streets {
     @streets[at].layout == was.layout
-      and (@streets[at] == was or (was.id == id and was.layout.course == driven))
+      and (@streets[at] == was or (was.id == id and was.layout.course.drives_like(driven)))
   }
 
   for edit kept in @streets {
-    if kept.id != id or kept.layout.course != driven { continue }
+    if kept.id != id or not kept.layout.course.drives_like(driven) { continue }
     kept.best = (kept.best else record).best_with(record)
     if run is some(driving) { kept.add_run(driving) }
   }

@@ -1,7 +1,7 @@
 import ./edits { after }
 import ./layout { copy_of }
 import ./link { parcel_of }
-import ./recording { Hold }
+import ./recording { Hold, piloted }
 
 const perfect = Record { ticks: 1500, has_duck: true }
 
@@ -61,7 +61,7 @@ test "a link's run takes the place of a slower one, and not of a quicker" {
   expect shelf.streets[0].run == run_of(kept) and shelf.streets[0].best?.ticks == own
 }
 
-test "stars outlast a new name or time of day and its undoing, and no other edit" {
+test "stars outlast a new name or time of day and its undoing, but not a deeper pipe" {
   var shelf = shelf_of(1)
   first = copy shelf.streets[0]
   shelf.put(Kept { id: 1, layout: after(first.layout, [:rename("Drip Road"), :set_hour(:night)]) })
@@ -77,6 +77,30 @@ test "stars outlast a new name or time of day and its undoing, and no other edit
   shelf.put(starred)
   shelf.put(first)
   expect earned(shelf) == [(3, true)] and shelf.streets[0].layout == first.layout
+}
+
+fn with_par(par: Int) -> Layout { after(copy_of(0), [:set(:par, par)]) }
+
+test "at any par the best stays, and there's a link just when it would open" {
+  (run, game) = piloted(0)
+  var shelf = shelf_of(1)
+  shelf.add_result(1, copy_of(0).course, records.record_of(game), run)
+  for par in 5..=120 {
+    shelf.put(Kept { id: 1, layout: with_par(par) })
+    opens = link.open(link.pack(Parcel { layout: with_par(par), run })) is not none
+    expect opens == (game.ticks <= par * 120) and earned(shelf) == [(2 + Int(opens), opens)]
+    expect shelf.streets[0].best == records.record_of(game)
+  }
+}
+
+test "a quick run without the duck can earn the third star, but no link" {
+  var shelf = shelf_of(1)
+  shelf.add_result(1, copy_of(0).course, Record { ticks: 2000, has_duck: true }, run_of(2000))
+  shelf.add_result(1, copy_of(0).course, Record { ticks: 1000, has_duck: false }, none)
+  for (par, stars, has_link) in [(8, 2, false), (9, 3, false), (16, 3, false), (17, 3, true)] {
+    shelf.put(Kept { id: 1, layout: with_par(par) })
+    expect earned(shelf) == [(stars, has_link)]
+  }
 }
 
 test "a link's street is added once, with its run and no stars" {
