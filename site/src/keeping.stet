@@ -14,7 +14,7 @@ pub live shelf = @saved.value
 
 pub fn add(layout: Layout) -> Int? { @saved.change(it => it.add(layout)) }
 
-pub fn receive(parcel: Parcel) -> Int? { @saved.change(it => it.receive(parcel)) }
+pub fn receive(parcel: Parcel) -> Kept? { @saved.change(it => it.receive(parcel)) }
 
 pub fn put(version: Kept) { @saved.change(it => it.put(version)) }
 

@@ -2,7 +2,7 @@
 import test_tabs { BrowserTab, css }
 import ./helpers {
   copied_address, earn_three_stars, enter, finish_first_street, finish_under_the_duck, open_game,
-  open_link, open_part, open_workshop, score, set_supply, value_in,
+  open_link, open_part, open_workshop, score, set_supply, value_in, your_streets,
 }
 
 with test_tabs
@@ -140,6 +140,46 @@ test "a drive counts though another tab has changed par since it began" {
   enter(other, "Par", "18")
   finish_first_street(tab, 4s)
   expect standing(other) == (3, slow, true)
+}
+
+test "a street that's sent again with a new par is kept once, with the friend's stars" {
+  set_time_limit(120s)
+  maker = open_workshop()
+  earn_three_stars(maker)
+  first = copied_address(maker)
+  enter(maker, "Par", "13")
+  second = copied_address(maker)
+  enter(maker, "Name", "Drip Road")
+  third = copied_address(maker)
+  maker.close()
+
+  tab = open_link(first)
+  tab.press("r")
+  finish_first_street(tab, 2500ms)
+  tab.visit(second)
+  expect tab.is_visible("par 15 s") and tab.count(css(".result")) == 0
+  expect not tab.screen().contains("Par is now")
+  tab.click("Streets")
+  expect your_streets(tab) == ["Puddle Lane"] and tab.count(css(".yours .met")) == 3
+  expect tab.texts(css(".yours small")) == [quick]
+
+  tab.visit(third)
+  expect tab.is_visible("par 13 s")
+  tab.click("Streets")
+  expect your_streets(tab) == ["Puddle Lane", "Drip Road"] and tab.count(css(".yours .met")) == 3
+  expect tab.texts(css(".yours small")) == [quick, "Not parked yet"]
+}
+
+test "a link never starts a kept street at a par that no run has made" {
+  tab = open_game()
+  tab.store(:local, "streets", old_shelf)
+  edit_from_list(tab)
+  enter(tab, "Par", "5")
+  tab.visit(old_link)
+  expect tab.is_visible("par 15 s")
+  expect tab.is_visible("Par is now the link's 15 s, since no run with the duck has made 5 s.")
+  tab.click("Workshop")
+  expect value_in(tab, "Par") == "15" and standing(tab) == (3, quick, true)
 }
 
 test "a street and a link from an earlier version still work" {

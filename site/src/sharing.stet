@@ -31,16 +31,27 @@ fn open(code: Str) {
     return
   }
 
-  id = keeping.receive(parcel)
-  if id is none {
+  before = copy keeping.shelf
+  kept = keeping.receive(parcel) else {
     toasts.show(
       "There's no room in Your streets, so this one isn't kept.",
       kind: :warning,
       duration: 15s,
     )
+
+    play.start_built(none, parcel.layout)
+    return
   }
 
-  play.start_built(id, parcel.layout)
+  par = kept.layout.course.par
+  if before.get(kept.id) is some(was) and was.layout.course.par != par {
+    toasts.show(
+      "Par is now the link's {par} s, since no run with the duck has made {was.layout.course.par} s.",
+      duration: 15s,
+    )
+  }
+
+  play.start_built(kept.id, kept.layout)
 }
 
 fn copy_link(kept: Kept) {

@@ -124,6 +124,10 @@ pub fn Layout.copy_of(street: Street) -> Layout? {
   Layout.of(street.name, street.hour, course)
 }
 
+pub fn Layout.is_same_but_for_par(self, other: Layout) -> Bool {
+  @name == other.name and @hour == other.hour and @course.drives_like(other.course)
+}
+
 fn pipe_of(run: Run) -> Pipe {
   (x, depth) = (centimeters(run.x), centimeters(run.depth))
   Pipe { from: run.from, x, depth, loss: run.loss, end: run.fitting }

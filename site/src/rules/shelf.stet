@@ -55,22 +55,44 @@ pub fn Shelf.add(edit self, layout: Layout, run: Recording? = none) -> Int? {
   @next_id - 1
 }
 
-// The same for a link's street, which may be here already.
-pub fn Shelf.receive(edit self, parcel: Parcel) -> Int? {
-  spec is_new = every kept in old @streets { kept.layout != parcel.layout }
+// The same for a link's street, which may be here already, with any par. Returns it as it's kept.
+pub fn Shelf.receive(edit self, parcel: Parcel) -> Kept? {
+  spec is_new = every kept in old @streets { not kept.layout.is_same_but_for_par(parcel.layout) }
   claim @streets.size == old @streets.size + Int(is_new and old @streets.size < 20)
   claim every at in old @streets.size..@streets.size {
     @streets[at].layout == parcel.layout and @streets[at].best is none
   }
 
   claim every at, was in old @streets {
-    @streets[at].layout == was.layout and @streets[at].best == was.best
+    @streets[at].best == was.best
+      and (@streets[at].layout == was.layout
+        or (@streets[at].layout == parcel.layout
+          and was.layout.is_same_but_for_par(parcel.layout)
+          and was.layout.course.par < parcel.layout.course.par
+          and not was.has_link()
+          and parcel.run.timed_ticks() > was.layout.course.par * 120))
   }
 
-  at = @streets.find_where(kept => kept.layout == parcel.layout)
-    else return @add(parcel.layout, run: copy parcel.run)
-  @streets[at].add_run(parcel.run)
-  @streets[at].id
+  at = @place_of(parcel.layout) else {
+    _ = try @add(parcel.layout, run: copy parcel.run)
+    return @streets.last()
+  }
+
+  edit kept = @streets[at]
+  kept.add_run(parcel.run)
+
+  // Any street that a link opens can be finished within par, so a par that no run makes gives way.
+  if kept.layout.course.par < parcel.layout.course.par and not kept.has_link() {
+    kept.layout = parcel.layout
+  }
+
+  kept
+}
+
+// Copies may differ in par alone, and then the one with this par comes first.
+fn Shelf.place_of(self, layout: Layout) -> Int? {
+  if @streets.find_where(kept => kept.layout == layout) is some(at) { return at }
+  @streets.find_where(kept => kept.layout.is_same_but_for_par(layout))
 }
 
 // Puts in another version of a street: an edited one, which has earned nothing, or an earlier one

@@ -57,7 +57,7 @@ test "a link's run takes the place of a slower one, and not of a quicker" {
   (own, kept) = each((1801, 1700), (1600, 1600))
   var shelf = shelf_of(1)
   shelf.add_result(1, copy_of(0).course, Record { ticks: own, has_duck: true }, run_of(own))
-  expect shelf.receive(Parcel { layout: copy_of(0), run: run_of(1700) }) == 1
+  expect shelf.receive(Parcel { layout: copy_of(0), run: run_of(1700) })?.id == 1
   expect shelf.streets[0].run == run_of(kept) and shelf.streets[0].best?.ticks == own
 }
 
@@ -105,14 +105,45 @@ test "a quick run without the duck can earn the third star, but no link" {
 
 test "a link's street is added once, with its run and no stars" {
   var shelf = shelf_of(1)
-  expect [1, 1, 0].map(number => shelf.receive(parcel_of(number))) == [some(2), some(2), some(1)]
+  expect [1, 1, 0].map(number => shelf.receive(parcel_of(number))?.id)
+    == [some(2), some(2), some(1)]
   expect earned(shelf) == [(0, true), (0, true)]
+}
+
+fn sent_with_par(par: Int) -> Parcel { Parcel { layout: with_par(par), run: run_of(1500) } }
+
+test "a link leaves the kept par alone, unless that's lower and neither run makes it" {
+  // The link's run takes 12.5 s, and its par is 15 s.
+  (par, own_ticks, par_after) =
+    each((20, 3000, 20), (13, 3000, 13), (12, 1440, 12), (12, 1441, 15), (5, 3000, 15))
+
+  var shelf = Shelf()
+  _ = shelf.add(with_par(par))
+  best = Record { ticks: own_ticks, has_duck: true }
+  shelf.add_result(1, with_par(par).course, best, run_of(own_ticks))
+  kept = shelf.receive(sent_with_par(15)) else panic("there's room")
+  expect shelf.streets == [kept] and kept.layout == with_par(par_after)
+  expect kept.best == best and kept.has_link()
+}
+
+test "of copies that differ in par alone, a link starts the one with its par, or else the first" {
+  var shelf = Shelf()
+  for par in [15, 20, 20] { _ = shelf.add(with_par(par)) }
+  expect [20, 15, 30].map(par => shelf.receive(sent_with_par(par))?.id)
+    == [some(2), some(1), some(1)]
+  expect shelf.streets.map(kept => kept.layout.course.par) == [15, 20, 20]
+}
+
+test "a link that differs in more than par adds a street" {
+  var shelf = shelf_of(1)
+  layout = after(with_par(20), [each(:rename("Drip Road"), :set_hour(:night), :set(:supply, 1100))])
+  expect shelf.receive(Parcel { layout, run: run_of(1500) })?.id == 2
 }
 
 test "a full shelf takes nothing new until a street is deleted, whose id isn't used again" {
   var shelf = shelf_of(20)
   expect shelf.add(copy_of(0)) is none and shelf.receive(parcel_of(1)) is none
-  expect shelf.receive(parcel_of(0)) == 1
+  expect shelf.receive(parcel_of(0))?.id == 1 and shelf.receive(sent_with_par(20))?.id == 1
   shelf.remove(20)
   expect shelf.add(copy_of(0)) == 21 and shelf.get(20) is none
 }
