@@ -54,7 +54,11 @@ pub data Course {
 pub fn Course.garage_left(self) -> Int { @width - @garage_width }
 
 // Par moves nothing in the street, so a drive goes the same way whatever it is.
-pub fn Course.drives_like(self, other: Course) -> Bool { Course { ..self, par: other.par } == other }
+pub fn Course.drives_like(self, other: Course) -> Bool {
+  claim result == any par: Int { other == Course { ..self, par } }
+
+  Course { ..self, par: other.par } == other
+}
 
 pub fn Course.is_within_limits(self) -> Bool {
   Limit.width.allows(@width)

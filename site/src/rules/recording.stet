@@ -43,28 +43,52 @@ pub fn Recording.is_within_five_minutes(self) -> Bool {
 // The run's time by the game's clock, which starts at the first move. The page's recordings end as
 // the car parks. One that was made to go on after that seems slower than it was, and never quicker.
 pub fn Recording.timed_ticks(self) -> i128 {
+  claim result == time_of(@holds)
+
   var ticks: i128 = 0
-  for hold in @holds {
+  for at, hold in @holds {
+    invariant ticks == time_of(@holds[..at])
+
     if ticks > 0 or controls_for(hold.keys) != Controls {} { ticks += hold.ticks }
   }
 
   ticks
 }
 
+spec fn time_of(holds: [Hold]) -> Int {
+  claim result >= 0
+
+  last = holds.last() else return 0
+  earlier = time_of(holds[..holds.size - 1])
+  if earlier == 0 and controls_for(last.keys) == Controls {} { 0 } else { earlier + last.ticks }
+}
+
 // The game as this run leaves it.
 pub fn Recording.played_on(self, street: Street) -> Game {
   require @is_within_five_minutes()
 
+  // The time that's read from a run is the game's own, whose clock stops when the car parks.
+  claim has_counted(result, time_of(@holds))
+
   var game = Game(street)
   var network = game.network, jets = game.jets()
-  for hold in @holds {
+  for at, hold in @holds {
     invariant network == game.network and identical(jets, jets_of(game.street, game.network))
+    invariant has_counted(game, time_of(@holds[..at]))
 
-    for _ in 0..hold.ticks {
+    spec earlier = time_of(@holds[..at])
+    spec is_waiting = earlier == 0 and controls_for(hold.keys) == Controls {}
+    for tick in 0..hold.ticks {
+      invariant has_counted(game, if is_waiting { 0 } else { earlier + tick })
+
       _ = game.tick_among(jets, controls_for(hold.keys))
       if game.network != network { (network, jets) = (game.network, game.jets()) }
     }
   }
 
   game
+}
+
+spec fn has_counted(game: Game, ticks: Int) -> Bool {
+  game.ticks == ticks or (game.is_parked and game.ticks < ticks)
 }

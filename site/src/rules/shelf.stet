@@ -17,7 +17,15 @@ pub data Kept {
   run: Recording? = none,
 }
 
-pub fn Kept.stars(self) -> Int { @best.map(best => best.stars(@layout.street())) else 0 }
+pub fn Kept.stars(self) -> Int {
+  // The third star goes by the best time and par as it now is.
+  claim result == match @best {
+    some(best) => 1 + Int(best.has_duck) + Int(best.ticks <= @layout.course.par * 120)
+    none => 0
+  }
+
+  @best.map(best => best.stars(@layout.street())) else 0
+}
 
 pub fn Kept.has_link(self) -> Bool {
   @run is some(run) and run.timed_ticks() <= @layout.course.par * ticks_a_second
@@ -63,14 +71,24 @@ pub fn Shelf.receive(edit self, parcel: Parcel) -> Kept? {
     @streets[at].layout == parcel.layout and @streets[at].best is none
   }
 
+  // A kept street loses nothing. It changes only to raise a par that neither run makes.
   claim every at, was in old @streets {
     @streets[at].best == was.best
+      and (@streets[at].has_link() or not was.has_link())
       and (@streets[at].layout == was.layout
         or (@streets[at].layout == parcel.layout
           and was.layout.is_same_but_for_par(parcel.layout)
           and was.layout.course.par < parcel.layout.course.par
           and not was.has_link()
           and parcel.run.timed_ticks() > was.layout.course.par * 120))
+  }
+
+  // The street that starts is the link's, with a par that the link's run or the kept one makes.
+  claim (result is none) == (is_new and old @streets.size == 20)
+  claim if result is some(kept) {
+    @streets.has(kept)
+      and kept.layout.is_same_but_for_par(parcel.layout)
+      and (kept.layout.course.par >= parcel.layout.course.par or kept.has_link())
   }
 
   at = @place_of(parcel.layout) else {
@@ -109,6 +127,13 @@ pub fn Shelf.put(edit self, version: Kept) {
       }
   }
 
+  // Changing par never loses a best time, a rescued duck or the run for a link.
+  claim every at, was in old @streets {
+    if version.layout.course == Course { ..was.layout.course, par: version.layout.course.par } {
+      @streets[at].best == was.best and @streets[at].run == was.run
+    }
+  }
+
   for edit kept in @streets {
     if kept.id != version.id { continue }
     if kept.layout.course.drives_like(version.layout.course) {
@@ -125,6 +150,15 @@ pub fn Shelf.add_result(edit self, id: Int, driven: Course, record: Record, run:
   claim @streets.size == old @streets.size and every at, was in old @streets {
     @streets[at].layout == was.layout
       and (@streets[at] == was or (was.id == id and was.layout.course.drives_like(driven)))
+  }
+
+  // It counts whatever par has become.
+  claim every at, was in old @streets {
+    if was.id == id and was.layout.course.drives_like(driven) {
+      @streets[at].best is some(best)
+        and best.ticks <= record.ticks
+        and (best.has_duck or not record.has_duck)
+    }
   }
 
   for edit kept in @streets {
