@@ -67,6 +67,8 @@ spec fn time_of(holds: [Hold]) -> Int {
 pub fn Recording.played_on(self, street: Street) -> Game {
   require @is_within_five_minutes()
 
+  claim identical(result.street, street)
+
   // The time that's read from a run is the game's own, whose clock stops when the car parks.
   claim has_counted(result, time_of(@holds))
 
@@ -74,7 +76,7 @@ pub fn Recording.played_on(self, street: Street) -> Game {
   var network = game.network, jets = game.jets()
   for at, hold in @holds {
     invariant network == game.network and identical(jets, jets_of(game.street, game.network))
-    invariant has_counted(game, time_of(@holds[..at]))
+    invariant identical(game.street, street) and has_counted(game, time_of(@holds[..at]))
 
     spec earlier = time_of(@holds[..at])
     spec is_waiting = earlier == 0 and controls_for(hold.keys) == Controls {}
