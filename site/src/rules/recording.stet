@@ -46,9 +46,7 @@ pub fn Recording.timed_ticks(self) -> i128 {
   claim result == time_of(@holds)
 
   var ticks: i128 = 0
-  for at, hold in @holds {
-    invariant ticks == time_of(@holds[..at])
-
+  for hold in @holds {
     if ticks > 0 or controls_for(hold.keys) != Controls {} { ticks += hold.ticks }
   }
 
@@ -76,7 +74,6 @@ pub fn Recording.played_on(self, street: Street) -> Game {
   var network = game.network, jets = game.jets()
   for at, hold in @holds {
     invariant network == game.network and identical(jets, jets_of(game.street, game.network))
-    invariant identical(game.street, street) and has_counted(game, time_of(@holds[..at]))
 
     spec earlier = time_of(@holds[..at])
     spec is_waiting = earlier == 0 and controls_for(hold.keys) == Controls {}
