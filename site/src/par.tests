@@ -1,9 +1,12 @@
 // Changing a built street's par, and what that does to its stars and its links.
+import json
 import test_tabs { BrowserTab, css }
 import ./helpers {
   copied_address, earn_three_stars, enter, finish_first_street, finish_under_the_duck, open_game,
   open_link, open_part, open_workshop, score, set_supply, value_in, your_streets,
 }
+import ./rules/link { largest_parcel }
+import ./rules/shelf { Shelf }
 
 with test_tabs
 
@@ -195,4 +198,23 @@ test "a street and a link from an earlier version still work" {
   friend = open_link(old_link)
   friend.click("Workshop")
   expect standing(friend) == (0, "Not parked yet", true)
+}
+
+test "with twenty of the largest streets and the longest run, par is changed and a link is found" {
+  set_time_limit(120s)
+  var shelf = json.decode<Shelf>(old_shelf)
+  largest = largest_parcel()
+  for _ in 0..18 { _ = shelf.add(largest.layout) }
+  _ = shelf.add(largest.layout, run: largest.run)
+  tab = open_game()
+  tab.store(:local, "streets", json.encode(shelf))
+  for (row, expected) in [("last", (0, "Not parked yet", false)), ("first", (3, quick, true))] {
+    tab.click("Streets")
+    tab.click(css(".yours li:{row}-child button", text: "Edit"))
+    enter(tab, "Par", "120")
+    expect standing(tab) == expected
+  }
+
+  tab.visit(old_link)
+  expect tab.is_visible("par 120 s") and tab.is_visible("Workshop")
 }

@@ -1,5 +1,5 @@
 import ./layout { Course, Obstacle, Pipe, changed, copy_of }
-import ./recording { Hold, piloted }
+import ./recording { Hold, controls_in, piloted }
 import ./street { Hour }
 import ./streets { streets }
 
@@ -80,6 +80,18 @@ test "the wait before the first move counts toward the five minutes, and not tow
   (run, game) = piloted(0, waiting_ticks: waiting * 120)
   expect record_of(game).stars(game.street) == 3 and is_worth_sending(run, game) == is_in_time
   expect (open(pack(Parcel { layout: copy_of(0), run })) is not none) == is_in_time
+}
+
+test "a run that misses par is worth keeping, unless it ends after five minutes" {
+  (waiting, is_in_time) = each((280, true), (295, false))
+  run = piloted(0, waiting_ticks: waiting * 120).0
+  street = changed(copy_of(0), it => it.par = 5).street()
+  var game = Game(street)
+  for hold in run.holds {
+    for _ in 0..hold.ticks { _ = game.tick(controls_in(hold)) }
+  }
+
+  expect record_of(game).stars(street) == 2 and is_worth_keeping(run, game) == is_in_time
 }
 
 test "no damage to a link makes it panic" (at: u16, byte: u8) {

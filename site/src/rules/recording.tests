@@ -17,6 +17,8 @@ pub fn piloted(number: Int, waiting_ticks: Int = 0) -> (Recording, Game) {
   (run, game)
 }
 
+pub fn controls_in(hold: Hold) -> Controls { controls_for(hold.keys) }
+
 test "a recording drives the very same run again, through plugs, valves and bursts" {
   number = each(0..streets.size)
   (run, game) = piloted(number, waiting_ticks: each(0, 37))
