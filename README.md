@@ -160,17 +160,25 @@ one is opened, by driving its run again.
 - Proved: a link opens just when it can be read, its street has no fault, and its run takes at most five
   minutes and leaves the car parked with the duck within par. A street and a run read back as they were
   written. The page keeps nothing of a link that hasn't opened.
+- Proved: if a link's street is already kept, its par afterward is no less than the link's, or else the kept
+  run is within it. The time that's read from a run is the game's own, or more if the run goes on after parking.
+  Only a link that was made by hand does that. It opens, but Copy link counts the whole of its run.
 - Only tested: that the page records a run as it was driven, that a replay ends as the game did, that the
-  page starts the link's street, and when Copy link is on. Stet gives the same arithmetic in every browser,
+  page starts the link's street, that par makes no difference to a drive, and when Copy link is on. Stet gives the same arithmetic in every browser,
   by its own account. A change to the car's physics would break old links, so a test pins it.
 - Measured by hand: the largest link, with twelve pipes and five minutes of driving, is refused in about
   0.1 s in Chromium on a desktop machine.
 
 **Your streets are kept.**
-- Proved: there are never over twenty, adding one drops none, and a link's street isn't added twice. A new
-  one has no stars. A result changes nothing that was built. It counts for no street but the one that was
-  driven, and not for that if more than its name or time of day has changed since. The page deletes a street only after a yes.
-- Only tested: that stars go with an edit and come back with Undo, that they never count toward the 24, and
+- Proved: there are never over twenty, adding one drops none, and a link's street isn't added twice, whatever
+  its par. A new one has no stars. A link takes no best time or duck from a kept street, and changes nothing that
+  was built but to raise a par that neither run makes. A result changes nothing that was built. It counts for no
+  street but the one that was driven, and not for that if more than its name, time of day or par has changed since.
+  The page deletes a street only after a yes.
+- Proved: saving a street with a new par keeps its best time, its duck and its run, and a result counts whatever
+  par has become. The third star goes by the best time and par as it now is.
+- Only tested: that the Par field and its Undo change nothing else, that the quickest run is the one that's kept,
+  that stars go with other edits and come back with Undo, that they never count toward the 24, and
   saving, in one tab or two. If two tabs save within a few milliseconds, one change may be lost.
 
 The proofs about drawing stop at the calls to draw/brush.stet, and to `draw_column` for a jet. They say
