@@ -145,40 +145,47 @@ passes behind a wheel.
   themselves, such as 0.7 s of rest and a fall of 3.5 m. The claims take those from the code.
 - Only tested: that each marker is in its place, that neither a button nor a high jet takes it out of
   view, that the page lists all the sentences, and that a plan leaves both alone. A narrow screen
-  follows the car, and shows only the markers near it.
+  follows the car, and shows only the markers near it. Nothing stops a maker from putting the duck over one.
 
 **Those rules hold on every built street,** since it's played by the same code, whose proofs are about any street.
 - Proved: a built street is within its limits, and its pipes are a tree, whether it comes from an edit,
-  from storage or from a link. A number is refused just when it's out of range. No fault is listed just when
-  a street has none, and the call that starts a built street does nothing if it has one.
+  from storage or from a link. A number is refused if it's out of range, and otherwise it's taken.
+- Proved: the list of faults is empty exactly when the street has none, and the call that starts a built
+  street does nothing if it has one.
 - Proved: the workshop draws the pipes, markers and jets of the street's own network.
 - Only tested: the limits' own numbers, reading a typed one, turning centimeters into a street, which faults are listed and in
   what words, adding and removing, dragging and Undo. That an edit keeps to the limits is checked on every call.
 
 **Any street that a link opens can be finished, with its duck and within par.** That's checked each time
-one is opened, by driving its run again.
-- Proved: a link opens just when it can be read, its street has no fault, and its run takes at most five
+one is opened, by driving the link's run again.
+- Proved: a link opens exactly when it can be read, its street has no fault, and its run takes at most five
   minutes and leaves the car parked with the duck within par. A street and a run read back as they were
   written. The page keeps nothing of a link that hasn't opened.
-- Proved: if a link's street is already kept, its par afterward is no less than the link's, or else the kept
-  run is within it. The time that's read from a run is the game's own, or more if the run goes on after parking.
-  Only a link that was made by hand does that. It opens, but Copy link counts the whole of its run.
+- Proved: if you already have the link's street, it's left with a par under the link's only if the run that's kept
+  with it is quick enough for that par. A run is never timed as quicker than the game's clock would show.
+- Only tested: that a kept run parks with the duck on its street, since it isn't driven again, and that it's timed
+  no slower than the clock. A hand-made link whose run goes on after parking is timed to its end, so it opens,
+  but Copy link may be off.
 - Only tested: that the page records a run as it was driven, that a replay ends as the game did, that the
-  page starts the link's street, that par makes no difference to a drive, and when Copy link is on. Stet gives the same arithmetic in every browser,
-  by its own account. A change to the car's physics would break old links, so a test pins it.
+  page starts the link's street, that par makes no difference to a drive, and when Copy link is on. Stet gives
+  the same arithmetic in every browser, by its own account. A change to the car's physics would break old
+  links, so a test pins it.
 - Measured by hand: the largest link, with twelve pipes and five minutes of driving, is refused in about
   0.1 s in Chromium on a desktop machine.
 
 **Your streets are kept.**
-- Proved: there are never over twenty, adding one drops none, and a link's street isn't added twice, whatever
-  its par. A new one has no stars. A link takes no best time or duck from a kept street, and changes nothing that
-  was built but to raise a par that neither run makes. A result changes nothing that was built. It counts for no
-  street but the one that was driven, and not for that if more than its name, time of day or par has changed since.
-  The page deletes a street only after a yes.
-- Proved: saving a street with a new par keeps its best time, its duck and its run, and a result counts whatever
-  par has become. The third star goes by the best time and par as it now is.
+- Proved: there are never over twenty, adding one drops none, and a new one has no stars. The page deletes a
+  street only after a yes.
+- Proved: a link that matches a kept street adds none, and no link takes away a best time or a duck. A link
+  changes nothing that was built, except to raise the matching street's par when neither its run nor the kept
+  one is quick enough. That streets match exactly when they differ in nothing but par is only tested.
+- Proved: a result changes nothing that was built, and counts only for the street that was driven. It still counts
+  if the name, the time of day or par has changed since, but not after any other edit. That a worse drive leaves
+  the best time and the duck alone is only tested.
+- Proved: saving a street with a new par keeps its best time, its duck and its run. Its third star goes by the
+  best time and par as it now is.
 - Only tested: that the Par field and its Undo change nothing else, that the quickest run is the one that's kept,
-  that stars go with other edits and come back with Undo, that they never count toward the 24, and
+  that other edits clear the stars and Undo brings them back, that they never count toward the 24, and
   saving, in one tab or two. If two tabs save within a few milliseconds, one change may be lost.
 
 The proofs about drawing stop at the calls to draw/brush.stet, and to `draw_column` for a jet. They say
@@ -187,8 +194,8 @@ from BLOCKED by color, and read one marker in both states, letter by letter from
 a street whose pipes aren't a tree panics when it starts.
 
 It's also proved that the car parks when it has settled in the bay and at no other time, that parking
-freezes the time and the duck, and that a plan makes just the changes that were picked. Adding a result
-to the records never loses a best time or a duck, and never awards one that wasn't earned.
+freezes the time and the duck, and that a plan makes just the changes that were picked. On the eight
+streets, adding a result to the records never loses a best time or a duck, and never awards one that wasn't earned.
 While the game is muted, it's proved to start no note and to ask for silence from the water. No test
 listens to the sound, and a note that's already under way plays out, for up to a second.
 
@@ -197,11 +204,11 @@ each other and of the boxes kept for the car and the duck. That there is such a 
 every call. It's only tested that those boxes hold what's drawn, and that a figure is in view, large
 enough, in line with its jet and clear of the markers. So are the plan's scrolling and its faint jets.
 
-The rest is only tested: bouncing and driving, the duck, the stars, the plan's verdict, the advice
-to restart or to find the bay, the sign to the garage, the controls and saving. Other keyboards are tested on what a key means,
-since a page test can only type on a US one. A test driver with a player's controls finishes every
-street, with its duck and within par. Its keys for the last street are replayed in the page, which has
-to finish in the same time.
+The rest is only tested: bouncing and driving, picking up the duck, the stars that the page shows, the plan's verdict,
+the advice to restart or to find the bay, the sign to the garage, the controls and saving. Other keyboards are
+tested on what a key means, since a page test can only type on a US one. A test driver with a player's
+controls finishes every street, with its duck and within par. Its keys for the last street are replayed in
+the page, which has to finish in the same time.
 
 ## The code
 
