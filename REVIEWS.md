@@ -54,3 +54,71 @@ opens with Copy link off, as README.md says.
   is. Its color still does.
 - **Saved streets that can't be read vanish without a word.** With the last ten bytes cut from the saved text, the
   list says "None yet". The next save sets that text aside, where the page never shows it.
+
+## 2027-01-09, at 6e7b1ce
+
+Five more bugs, all on built streets or their links. I found none on the eight streets, nor in the jets' heights, the cut-off
+pipes or the water's push. The code is as it was for the review above, so its two bugs stand. Its words for a
+copy and the two runs are used here too.
+
+**Tried in Chromium, on the released page:** Undo, the help and a second finger during a drag; double clicks on
+Build a street, Remove and Delete; a phone, either way up; changing street from an open plan; a tab that was frozen,
+or left and gone back to, while another edited its street; storage that's blocked; links after `index.html` or a
+query; links padded to 800 KB; and pits and narrow gaps between obstacles. In a page test, eight runs of up to 150
+random steps from the workshop found nothing.
+
+**Tried on the rules:** 1,200 random drives on the eight streets, looking for a car that's stuck and isn't told to
+restart. There was none.
+
+### Bugs
+
+**1. Undo with the mouse down on a new obstacle or pipe panics, and blanks the workshop.**
+- Input: in a copy, press "+ hedge" under Obstacles. Put the mouse down on the hedge and keep it still, press
+  Ctrl+Z, and then move the mouse 20 pixels. The marker of a pipe that's just been added does the same.
+- Right: the hedge is gone, and the move does nothing or scrolls. README.md allows Ctrl+Z anywhere outside a field.
+- Seen: "Something went wrong.", with "index out of range" in the console. The picture and all the tools vanish.
+  A click on the blank picture brings the tools back, but the picture stays blank, even after Streets and Edit.
+  Test drive and then Workshop brings it back. The saved street isn't harmed.
+
+**2. A stranger's link can stop your own streets from being saved.**
+- Input: take a copy's link with the quick run, and put 300,000 of `Hold { keys: 8, ticks: 0 }` in front of the
+  run, which makes it 800 KB. Make a copy named Mine, open that link in the same tab, edit Mine to set Width
+  to 40, and reload. The page never writes such a link, so it has to be made by hand.
+- Right: the link is refused, or is kept at an ordinary size, and Mine is 40 m wide. README.md says that streets are
+  kept as they're edited, and its largest link is five minutes of driving, which is at most 36,000 holds.
+- Seen: the link opens. It and the edit to Mine each get "Your changes couldn't be saved on this device.", which
+  doesn't say why. After the reload, Mine is 36 m wide.
+- With 240,000 holds there's no notice, and the link takes up 5 MB, nearly all the site's room. If you
+  have the same street with a slower run, the padded run replaces yours, and your own Copy link is then 640 KB.
+
+**3. A car that's walled in on a terrace is never told to restart, if there's a slit beside it.**
+- Input: in a copy, set Width to 43.5. Add a hedge with its left side at 25.5 m and a height of 5 m, and a terrace
+  with its left side at 27.5 m. That leaves 50 cm between the terrace and the garage. Drive the quick run.
+- Right: "High and dry!". The car is on the terrace, between walls 3 m above it, with no jet, and it's too
+  big for the slit. README.md says that a car that's walled in with no jet is told to restart.
+- Seen: "Rescue the duck, and park on the roof." all the while, through 5 s each of →, ←, D and A. With a Width of
+  43 there's no slit, and the advice is given. A test in trouble.tests expects no advice for a slit of 1 cm.
+
+**4. Leaning pushes the car into solid walls.**
+- Input: in a copy, set Width to 40, and add a kiosk with its left side at 25.5 m, which is 2 m from the garage.
+  Drive the quick run, which drops the car into that gap. The tip says to lean, so hold → for 5 s.
+- Right: a car that's 3.2 m long can't stand level in a gap of 2 m. It stays on its nose, and is told to restart.
+- Seen: it turns level, and stays with its nose about 1 m inside the garage and its tail inside the kiosk. Only then
+  is it told to restart. It didn't get through either wall.
+
+**5. On a short screen, the result's buttons are cut off.**
+- Input: in a touch screen of 740 × 280, about what a phone on its side has under the browser's bar, drive the
+  slow run in a copy.
+- Right: Try again, Copy link and Edit street can be read, or scrolled to. The page has a layout for a phone on its side.
+- Seen: only the top 12 of their 44 pixels show, with none of their words, and a swipe doesn't scroll the card. It's
+  the same at 740 × 300. Restart and Workshop are still in the bar. On Puddle Lane itself, 34 pixels show.
+
+### For the owner to decide
+
+- **On a phone, dragging a new hedge by its middle sizes it, and doesn't move it.** At 390 × 844, press "+ hedge" and
+  drag its middle 30 pixels to the right. It goes from 2 m to 3.6 m wide. Its left side and its foot do move it.
+- **A plan says "That'll do." with a wall in the way.** In a copy, set Width to 37, and add a hedge 16 m high with its
+  left side at 25.5 m, between D and the garage. D is 7.3 m high. README.md says that the verdict is only about that jet.
+- **Markers are too small to read on a phone on its side.** At 740 × 280, their letters on Waterworks Tower are
+  about 4 pixels high, so only the color says open or blocked. The least size of 11 pixels is only for a plan's figures.
+- **Copy link passes on the query that the page was opened with,** such as a `?fbclid=…` that another site added.
