@@ -96,6 +96,14 @@ pub fn open_workshop() -> BrowserTab {
   tab
 }
 
+// Opens Puddle Lane's copy in the workshop of a second tab.
+pub fn open_second_workshop() -> BrowserTab {
+  tab = open_game()
+  tab.click("Streets")
+  tab.click("Edit Puddle Lane")
+  tab
+}
+
 pub fn enter(tab: BrowserTab, field: Str, text: Str) {
   tab.type(role(:field, field), text)
   tab.press("enter")
