@@ -86,6 +86,11 @@ Each has its own stars and best time, which never count toward the 24. Any edit 
 of day or par clears those, and Undo brings them back. The third star goes by the best time and par as it now
 is. A copy starts with no stars and no link.
 
+**Every attempt begins on the street as it's now saved,** even if another tab has edited it. If it has a fault, the
+workshop opens instead, and if it has been deleted, the list of streets does. An attempt that's under way goes on, and
+its bar and card use par as it now is. The card says so whenever its result isn't kept: because the street has been
+changed or deleted, because there was no room for it, or because the browser wouldn't save it.
+
 **Copy link** is on while someone has made one run on the street as it now is, apart from its par, that parked
 with the duck and is within par as it now is. So raising par can turn it on, and lowering par under the quickest
 such run turns it off until par is raised again. The run has to end within five minutes of the street's

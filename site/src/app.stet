@@ -119,7 +119,7 @@ view Bar() {
     if bench.kept is none {
       <p class="clock">
         <b role="timer">{words.clock(play.game.ticks)}</b>
-        <small>"par {play.game.street.par_seconds} s"</small>
+        <small>"par {play.par_seconds} s"</small>
       </p>
       <BarButton label="Plan" on.press={planner.open_or_close()}>
         <Icon name={icons.pencil_ruler}/>

@@ -135,3 +135,20 @@ fn expect_card_to_be_true(tab: BrowserTab) {
     expect reasons(tab) == [changed_or_deleted]
   }
 }
+
+test "with storage full, the street is driven as it was edited, and the card says what's lost" {
+  set_time_limit(120s)
+  tab = open_workshop()
+  tab.set_storage_full(true)
+  set_supply(tab, "11")
+  tab.click("Test drive")
+  tab.press("r")
+  expect marker_texts(tab)[0] == "A open, 4.5 m"
+  tab.resize(400, 400)
+
+  // The usual notice isn't shown again while saves go on failing.
+  tab.click("Dismiss")
+  finish_first_street(tab, 2500ms)
+  expect reasons(tab)
+    == ["Your streets couldn't be saved on this device, so this result isn't kept."]
+}

@@ -12,6 +12,15 @@ live saved = storage.slot("streets", Shelf())
 
 pub live shelf = @saved.value
 
+// While this is true, the shelf has changes that a reload would lose.
+pub live has_failed = @saved.has_failed
+
+// A tab that was frozen may not have heard of another's edit, so this reads storage again.
+pub fn newest_layout(id: Int) -> Layout? {
+  @saved.read_again()
+  @shelf.get(id)?.layout
+}
+
 pub fn add(layout: Layout) -> Int? { @saved.change(it => it.add(layout)) }
 
 pub fn receive(parcel: Parcel) -> Kept? { @saved.change(it => it.receive(parcel)) }
@@ -20,8 +29,15 @@ pub fn put(version: Kept) { @saved.change(it => it.put(version)) }
 
 // `run` is all that the driver did in `game`, which has just been finished.
 pub fn add_result(id: Int, driven: Layout, game: Game, run: Recording) {
-  to_keep = if is_worth_keeping(run, game) { some(copy run) } else { none }
-  @saved.change(it => it.add_result(id, driven.course, record_of(game), to_keep))
+  @saved.change(it => it.add_result(id, driven.course, record_of(game), to_keep(run, game)))
+}
+
+pub fn has_result(id: Int, driven: Layout, game: Game, run: Recording) -> Bool {
+  @shelf.has_result(id, driven.course, record_of(game), to_keep(run, game))
+}
+
+fn to_keep(run: Recording, game: Game) -> Recording? {
+  if is_worth_keeping(run, game) { run } else { none }
 }
 
 pub fn remove(id: Int) { @saved.change(it => it.remove(id)) }

@@ -4,6 +4,7 @@ import widgets/dialog
 import ./play
 import ./progress
 import ./rules/records { record_of, stars_a_street }
+import ./rules/street { Street }
 import ./rules/streets { streets }
 import ./score { Score }
 import ./sharing { CopyLink, WhyNoLink }
@@ -12,7 +13,7 @@ import ./workshop/bench
 import ./your_streets { YourStreets }
 
 pub view Result() {
-  live street = play.game.street
+  live street = Street { ..play.game.street, par_seconds: play.par_seconds }
   live run = record_of(play.game)
   live is_last = play.venue == :numbered(streets.size - 1)
 
@@ -29,7 +30,11 @@ pub view Result() {
         "{words.clock(@run.ticks)} (par {@street.par_seconds})"
       </Goal>
     </ul>
-    if play.kept is some(kept) { <WhyNoLink kept={kept}/> }
+    if play.why_unkept is some(reason) {
+      <p class="why">"{reason.words}, so this result isn't kept."</p>
+    } else if play.kept is some(kept) {
+      <WhyNoLink kept={kept}/>
+    }
     <div class="row">
       <button on.click={play.restart()}>"Try again"</button>
       if play.kept is some(kept) { <CopyLink kept={kept}/> }

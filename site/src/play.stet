@@ -10,6 +10,7 @@ import ./rules/recording { Recording }
 import ./rules/street { Street }
 import ./rules/streets { streets }
 import ./sound
+import ./workshop/bench
 
 // A hidden tab gets no frames, so a long gap between two counts as a short one.
 const longest_frame = 0.1
@@ -31,6 +32,24 @@ var run = Recording {}
 // The street that's being driven, if it's one of the player's own.
 pub live kept = if @venue is :built(some(id), _) { keeping.shelf.get(id) } else { none }
 
+// Another tab may change par during an attempt.
+pub live par_seconds = @kept?.layout.course.par else @game.street.par_seconds
+
+pub table Unkept | words: Literal {
+  no_room        | "This street isn't in Your streets"
+  changed        | "This street has been changed or deleted"
+  unsaved        | "Your streets couldn't be saved on this device"
+}
+
+// This follows the shelf, since another tab's edit can clear a result while its card is showing.
+pub live why_unkept: Unkept? = match @venue {
+  _ if not @game.is_parked => none
+  :numbered(_) => none
+  :built(none, _) => :no_room
+  :built(some(id), layout) if not keeping.has_result(id, layout, @game, @run) => :changed
+  :built(some(_), _) => if keeping.has_failed { :unsaved } else { none }
+}
+
 // The id of the street that's in the workshop, which takes the game's place on the page.
 pub var building: Int? = none
 
@@ -49,7 +68,20 @@ fn street_at(place: Venue) -> Street {
 
 pub fn start(number: Int) { begin(:numbered(number)) }
 
-pub fn start_built(id: Int?, layout: Layout) {
+// Starts one of the player's own streets as it's now saved, unless it has a fault or has gone.
+pub fn start_kept(id: Int) {
+  layout = keeping.newest_layout(id) else {
+    begin(next_up())
+    show(:streets)
+    return
+  }
+
+  if faults_in(layout).is_empty() { start_built(id, layout) } else { bench.open(id) }
+}
+
+pub fn start_unkept(layout: Layout) { start_built(none, layout) }
+
+fn start_built(id: Int?, layout: Layout) {
   // A faulty street can't be driven.
   claim if not is_sound(layout) { begin never called }
 
@@ -94,7 +126,9 @@ pub fn show(next: Dialog) {
 
 pub fn close_dialog() { @dialog = none }
 
-pub fn restart() { begin(@venue) }
+pub fn restart() {
+  if @venue is :built(some(id), _) { start_kept(id) } else { begin(@venue) }
+}
 
 pub fn advance(frame_seconds: F64) {
   seconds = min(frame_seconds, longest_frame)

@@ -39,7 +39,7 @@ fn open(code: Str) {
       duration: 15s,
     )
 
-    play.start_built(none, parcel.layout)
+    play.start_unkept(parcel.layout)
     return
   }
 
@@ -51,7 +51,7 @@ fn open(code: Str) {
     )
   }
 
-  play.start_built(kept.id, kept.layout)
+  play.start_kept(kept.id)
 }
 
 fn copy_link(kept: Kept) {

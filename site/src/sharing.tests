@@ -97,6 +97,7 @@ test "with twenty kept, a link's street is driven, and nothing is dropped or ear
   finish_first_street(tab, 2500ms)
   expect title(tab) == "Drip Road"
     and tab.texts(css(".result button")) == ["Try again", "See all streets"]
+  expect tab.texts(css(".why")) == ["This street isn't in Your streets, so this result isn't kept."]
   expect tab.stored(:local, "streets") == saved and tab.stored(:local, "records") is none
 }
 

@@ -45,7 +45,7 @@ view Row(kept: Kept) {
         aria-label="Drive {kept.layout.name}"
         disabled={@faults > 0}
         autofocus={@is_current}
-        on.click={play.start_built(kept.id, kept.layout)}
+        on.click={play.start_kept(kept.id)}
       >
         "Drive"
       </button>

@@ -36,6 +36,11 @@ fn Kept.add_run(edit self, run: Recording) {
   @run = run
 }
 
+fn Kept.add_result(edit self, record: Record, run: Recording?) {
+  @best = (@best else record).best_with(record)
+  if run is some(driving) { @add_run(driving) }
+}
+
 pub type Shelf { pub readonly streets: List<Kept> = [], next_id: Int = 1 }
   claim @streets.size <= 20
 
@@ -162,10 +167,24 @@ pub fn Shelf.add_result(edit self, id: Int, driven: Course, record: Record, run:
   }
 
   for edit kept in @streets {
-    if kept.id != id or not kept.layout.course.drives_like(driven) { continue }
-    kept.best = (kept.best else record).best_with(record)
-    if run is some(driving) { kept.add_run(driving) }
+    if kept.id == id and kept.layout.course.drives_like(driven) { kept.add_result(record, run) }
   }
+}
+
+// Whether the street that was driven is still here, with all that this result could add to it.
+pub fn Shelf.has_result(self, id: Int, driven: Course, record: Record, run: Recording?) -> Bool {
+  claim if result {
+    @get(id) is some(kept)
+      and kept.layout.course.drives_like(driven)
+      and kept.best is some(best)
+      and best.ticks <= record.ticks
+      and (best.has_duck or not record.has_duck)
+  }
+
+  kept = @get(id) else return false
+  var again = copy kept
+  again.add_result(record, run)
+  kept.layout.course.drives_like(driven) and again == kept
 }
 
 pub fn Shelf.remove(edit self, id: Int) {

@@ -54,7 +54,7 @@ pub view Tools(kept: Kept) {
       <button
         class="primary"
         disabled={not bench.faults.is_empty()}
-        on.click={play.start_built(kept.id, kept.layout)}
+        on.click={play.start_kept(kept.id)}
       >
         "Test drive"
       </button>
