@@ -7,7 +7,7 @@ import ./helpers {
 }
 import ./rules/edits
 import ./rules/faults { faults_in }
-import ./rules/link { largest_parcel, parcel_of, spoiled }
+import ./rules/link { largest_parcel, padded_parcel, parcel_of, spoiled }
 import ./rules/shelf { Shelf, shelf_of }
 
 with test_tabs
@@ -134,4 +134,49 @@ test "the largest street can be driven and planned on a phone, with no button ov
     expect street.height > F64(height) / 2.0 and tab.count(css(".choice")) == 12
     expect not tab.bounding_boxes(css("button")).any(button => button.overlaps(street))
   }
+}
+
+fn open_mine() -> BrowserTab {
+  tab = open_workshop()
+  enter(tab, "Name", "Mine")
+  tab
+}
+
+test "a link of 800 KB doesn't work, and isn't kept" {
+  set_time_limit(120s)
+  tab = open_mine()
+  code = link.pack(padded_parcel(300_000, 0))
+  expect code.size > 800_000
+  tab.visit("/#{code}")
+  expect tab.is_visible("This link doesn't work.")
+  tab.click("Streets")
+  expect your_streets(tab) == ["Mine"]
+}
+
+// Opens nineteen links like this one, and then expects an edit to be saved. Returns how many of
+// them were kept.
+fn crowd_out(tab: BrowserTab, parcel: Parcel) -> Int {
+  for number in 1..=19 {
+    layout = edits.after(parcel.layout, [:rename("Link {number}")])
+    tab.visit("/#{link.pack(Parcel { ..parcel, layout })}")
+    expect title(tab) == "Link {number}" or tab.is_visible("This link doesn't work.")
+    expect not tab.is_visible("Your changes couldn't be saved on this device.")
+  }
+
+  for width in ["36", "40"] {
+    tab.reload()
+    tab.click("Streets")
+    tab.click("Edit Mine")
+    expect value_in(tab, "Width") == width
+    enter(tab, "Width", "40")
+  }
+
+  tab.click("Streets")
+  your_streets(tab).size - 1
+}
+
+test "after nineteen links of 91 KB, or of 3,000 changes of keys, an edit is still saved" {
+  set_time_limit(120s)
+  (holds, kept) = each((34_018, 0), (3001, 19))
+  expect crowd_out(open_mine(), padded_parcel(holds, 34_000)) == kept
 }

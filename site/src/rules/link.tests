@@ -32,6 +32,14 @@ pub fn parcel_of(number: Int) -> Parcel {
   Parcel { layout: copy_of(number), run: piloted(number).0 }
 }
 
+// A link to Puddle Lane whose run begins with a wait, cut up to make this many holds in all.
+pub fn padded_parcel(holds: Int, waiting_ticks: Int) -> Parcel {
+  driving = piloted(0, waiting_ticks: waiting_ticks).0.holds[min(waiting_ticks, 1)..]
+  count = holds - driving.size
+  waiting = List.filled_by(count, at => Hold { keys: 8, ticks: (waiting_ticks + at) / count })
+  Parcel { layout: copy_of(0), run: Recording { holds: waiting + driving } }
+}
+
 test "a link to any of the eight streets is short, and opens as it was sent" {
   parcel = parcel_of(each(0..streets.size))
   expect pack(parcel).size < 1500 and open(pack(parcel)) == parcel
