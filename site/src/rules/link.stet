@@ -37,6 +37,9 @@ pub fn open(code: Str) -> Parcel? {
   // Any street that a link opens can be finished, with its duck and within par.
   claim if result is some(parcel) { can_be_finished(parcel) }
 
+  // No link brings more than this to be stored. The rest of a parcel is bounded by its type.
+  claim if result is some(parcel) { parcel.run.holds.size <= 3001 }
+
   // A street arrives as it was read, and none that can be finished is turned away.
   claim if unpack(code) is none { result is none }
   claim if unpack(code) is some(parcel) { (result == parcel) == can_be_finished(parcel) }

@@ -1,6 +1,6 @@
 import ./edits { after }
 import ./layout { copy_of }
-import ./link { parcel_of }
+import ./link { largest_parcel, padded_parcel, parcel_of }
 import ./recording { Hold, piloted }
 
 const perfect = Record { ticks: 1500, has_duck: true }
@@ -152,4 +152,28 @@ test "a saved street that breaks a limit isn't read" {
   saved = json.encode(shelf_of(1))
   expect json.try_decode<Shelf>(saved) == shelf_of(1)
   expect json.try_decode<Shelf>(saved.replace(`"from":2`, `"from":7`)) is none
+}
+
+// A site may store about 5 MB, and some browsers count two bytes for each character.
+const room = 2_500_000
+
+test "twenty of any link that opens leave room for every street to be edited to its largest" {
+  set_time_limit(120s)
+  parcel = padded_parcel(each(100, 1000, 3001, 3002, 10_000, 100_000), each(0, 3000, 34_000))
+  opened = link.open(link.pack(parcel)) else {
+    expect parcel.run.holds.size > 3001
+    return
+  }
+
+  // A control character is the longest that JSON writes.
+  largest = after(largest_parcel().layout, [:rename("\u{1}".repeat(24))])
+  var shelf = Shelf()
+  for _ in 0..most_streets { _ = shelf.add(largest, run: copy opened.run) }
+  expect json.encode(shelf).size < room
+}
+
+test "a link is offered just when it would open, however often its keys change" {
+  parcel = padded_parcel(each(100, 3001, 3002, 10_000), 3000)
+  kept = Kept { id: 1, layout: parcel.layout, run: parcel.run }
+  expect kept.has_link() == (link.open(link.pack(parcel)) is not none)
 }
