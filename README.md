@@ -94,7 +94,8 @@ changed or deleted, because there was no room for it, or because the browser wou
 **Copy link** is on while someone has made one run on the street as it now is, apart from its par, that parked
 with the duck and is within par as it now is. So raising par can turn it on, and lowering par under the quickest
 such run turns it off until par is raised again. The run has to end within five minutes of the street's
-starting, pauses aside. The link holds the street and that run after its `#`, so no server sees them. Opening it
+starting, pauses aside, and its keys may change at most 3,000 times, so that twenty links take under 1.5 MB of
+storage. A longer run that an earlier version kept is dropped, though its street and stars stay. The link holds the street and that run after its `#`, so no server sees them. Opening it
 drives the run again, and only then keeps the street, with no stars, and starts it. A link that can't be read,
 has a fault or breaks a limit, or whose run falls short, gets "This link doesn't work." and changes nothing.
 

@@ -10,7 +10,7 @@ import ./rules/shelf { Kept, Shelf }
 
 live saved = storage.slot("streets", Shelf())
 
-pub live shelf = @saved.value
+pub live shelf = @saved.value.without_long_runs()
 
 // While this is true, the shelf has changes that a reload would lose.
 pub live has_failed = @saved.has_failed
@@ -21,15 +21,22 @@ pub fn newest_layout(id: Int) -> Layout? {
   @shelf.get(id)?.layout
 }
 
-pub fn add(layout: Layout) -> Int? { @saved.change(it => it.add(layout)) }
+fn change<R: Owned>(make_change: pure fn(edit Shelf) -> R) -> R {
+  @saved.change(it => {
+    it = it.without_long_runs()
+    make_change(edit it)
+  })
+}
 
-pub fn receive(parcel: Parcel) -> Kept? { @saved.change(it => it.receive(parcel)) }
+pub fn add(layout: Layout) -> Int? { change(it => it.add(layout)) }
 
-pub fn put(version: Kept) { @saved.change(it => it.put(version)) }
+pub fn receive(parcel: Parcel) -> Kept? { change(it => it.receive(parcel)) }
+
+pub fn put(version: Kept) { change(it => it.put(version)) }
 
 // `run` is all that the driver did in `game`, which has just been finished.
 pub fn add_result(id: Int, driven: Layout, game: Game, run: Recording) {
-  @saved.change(it => it.add_result(id, driven.course, record_of(game), to_keep(run, game)))
+  change(it => it.add_result(id, driven.course, record_of(game), to_keep(run, game)))
 }
 
 pub fn has_result(id: Int, driven: Layout, game: Game, run: Recording) -> Bool {
@@ -40,4 +47,4 @@ fn to_keep(run: Recording, game: Game) -> Recording? {
   if is_worth_keeping(run, game) { run } else { none }
 }
 
-pub fn remove(id: Int) { @saved.change(it => it.remove(id)) }
+pub fn remove(id: Int) { change(it => it.remove(id)) }

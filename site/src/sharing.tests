@@ -114,7 +114,7 @@ test "a link that opens in a second tab loses nothing of the first tab's work" {
 test "the largest link is driven to its end, and refused" {
   set_time_limit(120s)
   parcel = largest_parcel()
-  expect faults_in(parcel.layout).is_empty() and parcel.run.is_within_five_minutes()
+  expect faults_in(parcel.layout).is_empty() and parcel.run.fits_in_link()
   expect open_link("/#{link.pack(parcel)}").is_visible("This link doesn't work.")
 }
 
@@ -179,4 +179,24 @@ test "after nineteen links of 91 KB, or of 3,000 changes of keys, an edit is sti
   set_time_limit(120s)
   (holds, kept) = each((34_018, 0), (3001, 19))
   expect crowd_out(open_mine(), padded_parcel(holds, 34_000)) == kept
+}
+
+test "runs that filled storage before there was a limit give up their room, and no street is lost" {
+  set_time_limit(120s)
+  tab = open_mine()
+  var shelf = json.decode<Shelf>(tab.stored(:local, "streets") else "")
+  padded = padded_parcel(34_018, 34_000)
+  for _ in 0..7 { _ = shelf.add(padded.layout, run: copy padded.run) }
+  tab.store(:local, "streets", json.encode(shelf))
+  tab.click("Streets")
+  expect tab.count(css(".yours button:disabled")) == 8
+  tab.click("Close")
+
+  // The first of the seven takes this link's run in place of its own.
+  tab.visit("/#{link.pack(padded_parcel(3001, 34_000))}")
+  tab.reload()
+  tab.click("Streets")
+  expect your_streets(tab).size == 8 and tab.count(css(".yours button:disabled")) == 7
+  expect tab.stored_keys(:local) == ["streets"]
+  expect (tab.stored(:local, "streets") else "").size < 100_000
 }

@@ -19,7 +19,7 @@ fn unpack(code: Str) -> Parcel? {
 // Whether a run that began at the street's start, and left this game, is one to put in a link if
 // par allows.
 pub fn is_worth_keeping(run: Recording, game: Game) -> Bool {
-  run.is_within_five_minutes() and game.is_parked and game.has_duck
+  run.fits_in_link() and game.is_parked and game.has_duck
 }
 
 fn is_worth_sending(run: Recording, game: Game) -> Bool {
@@ -40,16 +40,16 @@ pub fn open(code: Str) -> Parcel? {
   // No link brings more than this to be stored. The rest of a parcel is bounded by its type.
   claim if result is some(parcel) { parcel.run.holds.size <= 3001 }
 
-  // A street arrives as it was read, and none that can be finished is turned away.
+  // A street arrives as it was read, and no other that can be finished is turned away.
   claim if unpack(code) is none { result is none }
-  claim if unpack(code) is some(parcel) { (result == parcel) == can_be_finished(parcel) }
+  claim if unpack(code) is some(parcel) {
+    (result == parcel) == (parcel.run.holds.size <= 3001 and can_be_finished(parcel))
+  }
 
   parcel = try unpack(code)
 
   // The run's length is checked before it's driven, so that no link can keep the page busy.
-  if not faults_in(parcel.layout).is_empty() or not parcel.run.is_within_five_minutes() {
-    return none
-  }
+  if not faults_in(parcel.layout).is_empty() or not parcel.run.fits_in_link() { return none }
 
   game = parcel.run.played_on(parcel.layout.street())
   if is_worth_sending(parcel.run, game) { parcel } else { none }

@@ -109,7 +109,7 @@ test "no damage to a link makes it panic" (at: u16, byte: u8) {
 }
 
 // The most that a link can ask of the page: every pipe and obstacle, and five minutes in which the
-// controls change at each tick. The run gets nowhere.
+// controls change 3,000 times. The run gets nowhere.
 pub fn largest_parcel() -> Parcel {
   layout = changed(copy_of(0), course => {
     (course.width, course.supply, course.garage_width, course.start) = (6000, 2500, 800, 11)
@@ -125,8 +125,6 @@ pub fn largest_parcel() -> Parcel {
     })
   })
 
-  Parcel {
-    layout,
-    run: Recording { holds: List.filled_by(36_000, at => Hold { keys: at % 18, ticks: 1 }) },
-  }
+  holds = List.filled_by(3001, at => Hold { keys: at % 18, ticks: (36_000 + at) / 3001 })
+  Parcel { layout, run: Recording { holds } }
 }

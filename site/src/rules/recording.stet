@@ -6,6 +6,9 @@ import ./street { Street }
 
 pub const most_ticks = 5 * 60 * ticks_a_second
 
+// A link's run is stored with its street, so twenty runs have to leave room for editing.
+const most_key_changes = 3000
+
 // A number for each way to hold the controls, which keeps a link short.
 pub type Keys = Int where 0 <= it < 18
 
@@ -38,6 +41,11 @@ pub fn Recording.is_within_five_minutes(self) -> Bool {
   claim result == (@holds.sum(hold => hold.ticks) <= 36_000)
 
   @holds.sum(hold => i128(hold.ticks)) <= most_ticks
+}
+
+// Each hold after the first counts as a change of keys, even an empty or a repeated one.
+pub fn Recording.fits_in_link(self) -> Bool {
+  @holds.size <= most_key_changes + 1 and @is_within_five_minutes()
 }
 
 // The run's time by the game's clock, which starts at the first move. The page's recordings end as

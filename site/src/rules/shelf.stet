@@ -12,7 +12,7 @@ pub data Kept {
   key id: Int,
   layout: Layout,
   best: Record? = none,
-  // The quickest run that parked with the duck inside the five minutes, which may be a sender's.
+  // The quickest run that parked with the duck and fits in a link, which may be a sender's.
   // A link needs it. It may be slower than `best`, and it may miss par.
   run: Recording? = none,
 }
@@ -185,6 +185,20 @@ pub fn Shelf.has_result(self, id: Int, driven: Course, record: Record, run: Reco
   var again = copy kept
   again.add_result(record, run)
   kept.layout.course.drives_like(driven) and again == kept
+}
+
+// Runs of any size were once kept. One that no link can now hold is of no use, and takes up room.
+pub fn Shelf.without_long_runs(self) -> Shelf {
+  claim result.streets.size == @streets.size and every at, was in @streets {
+    is_kept = was.run is some(run) and run.fits_in_link()
+    result.streets[at] == Kept { ..was, run: if is_kept { was.run } else { none } }
+  }
+
+  streets = @streets.map(kept => {
+    if kept.run is some(run) and run.fits_in_link() { kept } else { Kept { ..kept, run: none } }
+  })
+
+  Shelf { ..self, streets }
 }
 
 pub fn Shelf.remove(edit self, id: Int) {

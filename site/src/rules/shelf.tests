@@ -174,6 +174,11 @@ test "twenty of any link that opens leave room for every street to be edited to 
 
 test "a link is offered just when it would open, however often its keys change" {
   parcel = padded_parcel(each(100, 3001, 3002, 10_000), 3000)
-  kept = Kept { id: 1, layout: parcel.layout, run: parcel.run }
-  expect kept.has_link() == (link.open(link.pack(parcel)) is not none)
+  opens = link.open(link.pack(parcel)) is not none
+  expect link.is_worth_keeping(parcel.run, parcel.run.played_on(parcel.layout.street())) == opens
+
+  // The same goes for a run that was saved before there was a limit.
+  var shelf = shelf_of(1)
+  shelf.add_result(1, parcel.layout.course, perfect, parcel.run)
+  expect earned(shelf.without_long_runs()) == [(3, opens)]
 }
