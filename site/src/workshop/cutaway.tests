@@ -1,7 +1,7 @@
 import test_tabs { BrowserTab, TestColor, css, wait }
 import ../helpers {
-  enter, fault_texts, first_markers, marker_texts, open_part, open_workshop, pick, pick_pipe,
-  set_supply, value_in,
+  enter, fault_texts, first_markers, marker_texts, open_part, open_second_workshop, open_workshop,
+  pick, pick_pipe, set_supply, value_in,
 }
 import ../reader { capitals, read_line }
 import ../rules/streets { streets }
@@ -154,4 +154,75 @@ test "the canvas shows a jet and a marker as each edit leaves them" {
   pick(tab, "End", "blocked hole")
   expect scene.color_at(7.0, 2.0).b < 220
   expect read_line(tab, scene.camera(), xy(7.0, -1.08), xy(3.0, 0.56), capitals) == "A BLOCKED"
+}
+
+// Moves the mouse to each point, without pressing it, and then lets go.
+fn Scene.let_go_at(self, points: [Vector]) {
+  for pixel in points.map(point => @camera().to_pixels(point)) {
+    @tab.point_at(css("canvas"), pixel.x, pixel.y)
+  }
+
+  @tab.pointer_up()
+}
+
+fn Scene.is_showing(self) -> Bool {
+  not @tab.screen().contains("Something went wrong.")
+    and @tab.is_visible("Test drive")
+    and @color_at(17.75, 6.75) == duck_yellow
+}
+
+test "a new hedge or pipe that's taken away while the mouse is down on it is let go" {
+  set_time_limit(120s)
+  scene = open_scene(900, 600)
+  tab = scene.tab
+  ending = each("undo hedge", "undo pipe", "remove hedge elsewhere")
+  open_part(tab, if ending == "undo pipe" { "Pipes" } else { "Obstacles" })
+  tab.click(if ending == "undo pipe" { "Add a pipe from here" } else { "Add a hedge" })
+  held = if ending == "undo pipe" { xy(3.5, -1.35) } else { xy(4.0, 0.6) }
+  expect value_in(tab, if ending == "undo pipe" { "Place" } else { "Left side" })
+    == if ending == "undo pipe" { "3.5" } else { "3" }
+
+  scene.pull([held])
+  if ending == "remove hedge elsewhere" {
+    other = open_second_workshop()
+    open_part(other, "Obstacles")
+    other.click("Remove")
+  } else {
+    tab.press("ctrl+z")
+  }
+
+  scene.let_go_at([held + xy(20.0 / scene.camera().scale, 0.0)])
+  expect scene.is_showing() and tab.is_disabled("Undo") and marker_texts(tab) == first_markers
+  open_part(tab, "Obstacles")
+  expect tab.is_visible("There are no obstacles yet.")
+}
+
+test "Undo lets go of the duck, though it takes back something else" {
+  scene = open_scene(900, 600)
+  tab = scene.tab
+  set_supply(tab, "12")
+  scene.pull([xy(18.0, 6.9)])
+  tab.press("ctrl+z")
+  scene.let_go_at([xy(15.0, 6.9)])
+  open_part(tab, "Supply")
+  expect value_in(tab, "Supply") == "10.9"
+  open_part(tab, "Duck")
+  expect value_in(tab, "Place") == "18"
+}
+
+test "a drag that follows a typed value at once moves what it's on, and both count" {
+  scene = open_scene(900, 600)
+  tab = scene.tab
+  tab.type(test_tabs.role(:field, "Par"), "20")
+  if each(true, false) {
+    scene.pull([xy(18.0, 6.9), xy(15.0, 6.9)])
+    tab.pointer_up()
+  } else {
+    scene.slide([xy(18.0, 6.9), xy(15.0, 6.9)])
+    tab.finger_up()
+  }
+
+  expect value_in(tab, "Place") == "15"
+  open_part(tab, "Street")
+  expect value_in(tab, "Par") == "20"
 }
