@@ -1,9 +1,12 @@
+import json
 import test_tabs { BrowserTab, TestColor, css, wait }
 import ../helpers {
   enter, fault_texts, first_markers, marker_texts, open_part, open_second_workshop, open_workshop,
   pick, pick_pipe, set_supply, value_in,
 }
 import ../reader { capitals, read_line }
+import ../rules/edits { after }
+import ../rules/shelf { Kept, Shelf }
 import ../rules/streets { streets }
 
 with test_tabs
@@ -225,4 +228,53 @@ test "a drag that follows a typed value at once moves what it's on, and both cou
   expect value_in(tab, "Place") == "15"
   open_part(tab, "Street")
   expect value_in(tab, "Par") == "20"
+}
+
+fn Scene.saved(self) -> Shelf {
+  json.try_decode<Shelf>(@tab.stored(:local, "streets") else "") else panic("nothing is saved")
+}
+
+fn Scene.save_elsewhere(self, shelf: Shelf) { @tab.store(:local, "streets", json.encode(shelf)) }
+
+type Interruption = undo | edit_here | edit_elsewhere | edit_and_undo_elsewhere | other_street
+
+fn Scene.interrupt(self, interruption: Interruption) {
+  was = @saved()
+  var changed = copy was
+  changed.put(Kept { id: 1, layout: after(was.streets[0].layout, [:remove_obstacle(0)]) })
+  match interruption {
+    :undo => @tab.press("ctrl+z")
+    :edit_here => {
+      @tab.press_in(test_tabs.role(:tab, "Obstacles"), "enter")
+      @tab.press_in("Remove", "enter")
+    }
+    :edit_elsewhere => @save_elsewhere(changed)
+    :edit_and_undo_elsewhere => for shelf in [changed, was] { @save_elsewhere(shelf) }
+    :other_street => {
+      var longer = copy was
+      _ = longer.add(was.streets[0].layout)
+      @save_elsewhere(longer)
+    }
+  }
+}
+
+test "whatever is held, moved or not, the rest of a drag counts just if the street hasn't changed" {
+  set_time_limit(240s)
+  scene = open_scene(900, 600)
+  (tab, bare) = (scene.tab, scene.saved())
+  interruption = Interruption.all[each(0..Interruption.all.size)]
+  street = after(bare.streets[0].layout, [:add_obstacle(:hedge, 400)]).street()
+  grips: List<Grip> = [:end(2), :marker(2), :body(0), :corner(0), :duck]
+  for turn, grip in grips + grips {
+    scene.save_elsewhere(bare)
+    open_part(tab, "Obstacles")
+    tab.click("Add a hedge")
+    held = area_of(street, grip).center() - xy(0.0, 0.2)
+    scene.pull(if turn < grips.size { [held][..] } else { [held, held + xy(1.0, 0.0)] })
+    scene.interrupt(interruption)
+    interrupted = scene.saved()
+    scene.let_go_at([held + xy(2.0, 0.0)])
+    expect (scene.saved() == interrupted) == (interruption != :other_street)
+    expect tab.is_visible("Test drive")
+  }
 }
