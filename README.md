@@ -73,6 +73,7 @@ Removing a pipe removes all that it feeds, and the first pipe stays. **Undo** ta
 a drag is one. So does Ctrl+Z or ⌘Z, outside a field. It remembers 1,000, through test drives, until another
 street is edited, another tab or a link changes this one or the page is reloaded. There's no redo, so undoing
 an edit loses the stars that were earned after it, unless it was to the name, the time of day or par.
+An Undo, or another tab's edit to the street, lets go of whatever is held, and the rest of that drag does nothing.
 
 **Faults** are listed by their markers' names, and a street that has one can't be driven:
 - Two holes, cracks or valves are under 3.5 m apart, or one is under 2 m from an obstacle's side, the

@@ -22,8 +22,18 @@ data Drag { from: Layout, grip: Grip, offset: Vector = Vector {} }
 
 var dragging: Drag? = none
 
+// A grip only means something in the street where it was taken, so a change to that lets go.
+live held = if @dragging is some(it) and @kept?.layout == it.from { some(it) } else { none }
+
+// It stays let go, even if the change is then taken back.
+task let_go {
+  run while @dragging is not none and @held is none
+
+  cancel_drag()
+}
+
 // A drag is shown as it goes, and is saved as one edit when it ends.
-pub live shown = if @dragging is some(it) and @kept?.layout == it.from {
+pub live shown = if @held is some(it) {
   some(dragged(it.from, it.grip, it.offset))
 } else {
   @kept?.layout
@@ -106,11 +116,17 @@ pub fn scroll(size: Vector, pixels: F64) {
   @middle = camera.center() - pixels / camera.scale
 }
 
-pub fn drag(grip: Grip, size: Vector, pixels: Vector) {
+pub fn take_hold(grip: Grip) { @dragging = Drag { from: @kept?.layout else return, grip } }
+
+pub fn select_held() {
+  if @held is some(it) { select(thing_of(it.grip)) }
+}
+
+pub fn drag(size: Vector, pixels: Vector) {
   camera = camera_for(size) else return
-  so_far = @dragging else Drag { from: @kept?.layout else return, grip }
+  so_far = copy @held else return
   @dragging = Drag { ..so_far, offset: so_far.offset + xy(pixels.x, -pixels.y) / camera.scale }
-  select(thing_of(grip))
+  select_held()
 }
 
 pub fn finish_drag() {
@@ -149,10 +165,14 @@ pub fn open_copy() {
 
 pub fn make(change: Edit) {
   was = @kept else return
+  grip = copy @held?.grip
   save(edited(was.layout, change) catch refusal {
     toasts.show(phrases.refusal(refusal), kind: :error)
     return
   })
+
+  // What has been typed counts just after the press that ends the typing, which keeps its hold.
+  if change is :set(_, _) | :rename(_) and grip is some(it) { take_hold(it) }
 }
 
 pub fn type_in(field: Field, typed: Str) {

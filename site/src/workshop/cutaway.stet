@@ -23,7 +23,7 @@ const alarm = "#ff4d4d"
 
 pub view Cutaway() {
   var pointers = gestures.Pointers()
-  var held: Grip? = none
+  var is_scrolling = false
   var is_over_grip = false
 
   fn press(event: PointerEvent) {
@@ -32,22 +32,23 @@ pub view Cutaway() {
     // A finger doesn't take the focus by itself, and what has been typed counts once that goes.
     Window.focus("cutaway")
     @pointers.press(event)
-    @held = if @pointers.count() == 1 { grip_under(event) } else { none }
-    bench.cancel_drag()
+    held = if @pointers.count() == 1 { grip_under(event) } else { none }
+    @is_scrolling = held is none
+    if held is some(grip) { bench.take_hold(grip) } else { bench.cancel_drag() }
   }
 
   fn move(event: PointerEvent) {
     if @pointers.count() == 0 { @is_over_grip = grip_under(event) is not none }
     motion = @pointers.move(event) else return
-    if @held is some(grip) {
-      bench.drag(grip, size_of(event), xy(motion.dx, motion.dy))
-    } else {
+    if @is_scrolling {
       bench.scroll(size_of(event), motion.dx)
+    } else {
+      bench.drag(size_of(event), xy(motion.dx, motion.dy))
     }
   }
 
   fn lift(event: PointerEvent) {
-    if @pointers.lift(event) and @held is some(grip) { bench.select(thing_of(grip)) }
+    if @pointers.lift(event) { bench.select_held() }
     bench.finish_drag()
   }
 
