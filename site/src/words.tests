@@ -1,4 +1,6 @@
-import ./rules/car { Car, Controls, Side, ride_height }
+import random
+import ./rules/car { Car, Controls, Side, axles, ride_height, wheel_radius }
+import ./rules/edits { random_street }
 import ./rules/game { with_car }
 import ./rules/street { Street }
 import ./rules/streets { streets }
@@ -54,4 +56,37 @@ test "over the garage, only a car on its wheels is told the way, however fast it
   expect tip(with_car(street, Car { ..standing, velocity: xy(7.0, 0.0) })) == go_right
   expect tip(with_car(street, Car { position: xy(28.5, 7.0) })) == street.tip
   expect tip(with_car(street, Car { ..standing, angle: each(1.6, 3.1) })).starts_with("Lean either")
+}
+
+fn stands_on_both_wheels(game: Game) -> Bool {
+  bottoms = axles.map(axle => game.car.place(axle).y - wheel_radius)
+  game.car.is_on_road and game.car.is_upright() and (bottoms[0] - bottoms[1]).abs() < 0.1
+}
+
+test "however a built street is driven, the advice to restart keeps to its two rules" {
+  set_time_limit(120s)
+  var dice = random.new(1), stranded = 0, stuck = 0, freed = 0
+  for seed in 0..30 {
+    var game = Game(random_street(u32(seed)).street()), dry_ticks = 0
+    for _ in 0..30 {
+      controls = Controls { lean: Side.all[dice.below(3)], is_sunroof_open: dice.below(4) == 0 }
+      for _ in 0..20 + dice.below(300) {
+        is_wet = not game.hits().is_empty()
+        _ = game.tick(controls)
+        if game.is_parked { break }
+        if is_wet and dry_ticks >= 1200 { freed += 1 }
+        dry_ticks = if is_wet or game.ticks == 0 { 0 } else { dry_ticks + 1 }
+
+        said = tip(game)
+        (is_stranded, is_near) = (said.starts_with("High and dry!"), said.starts_with("Nearly!"))
+        is_asked = said.ends_with(". Stuck? Restart the street (R).")
+        if is_stranded { expect stands_on_both_wheels(game) }
+        expect is_asked == (dry_ticks >= 1200 and not is_stranded and not is_near)
+        stranded += Int(is_stranded)
+        stuck += Int(is_asked)
+      }
+    }
+  }
+
+  expect stranded > 0 and stuck > 0 and freed > 0
 }

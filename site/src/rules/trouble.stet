@@ -8,6 +8,9 @@ import ./street { centimeters }
 pub type Trouble = fallen | stranded | left_of_bay | right_of_bay
 
 pub fn trouble_in(game: Game) -> Trouble? {
+  // A car that's tipped may have a way out that a level one hasn't.
+  claim if result == :stranded { game.car.is_on_road and game.car.angle.abs() < 0.05 }
+
   car = game.car
   if game.is_parked { return none }
   offset = car.position.x - game.street.bay().x
