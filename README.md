@@ -45,6 +45,12 @@ with no jet, and then you're told to restart. A car that's on its wheels on the 
 bay, is told which way to drive. The clock starts at your first move. Records stay in the browser, and
 stars add up over several attempts.
 
+Whether a car can get out is a guess. "High and dry!" is only for one that stands level on its wheels, between
+walls with no jet. On a built street that can miss a trap, such as a terrace with a slit beside it, or be said of
+a car that could scramble over a low wall. So there, once the clock has run for 10 s with no water hitting the car,
+the tip ends with "Stuck? Restart the street (R).", until water hits it, whether or not the car is really stuck.
+That isn't added to "High and dry!" or "Nearly!".
+
 While you drive with the garage off the screen, a sign at the edge points to it. A plan's verdict is
 about the hole or crack within 5 m of the garage, if there is one.
 

@@ -1,6 +1,8 @@
 // What a car that's stuck on a built street is told.
 import test_tabs { BrowserTab, css, wait }
-import ./helpers { enter, finish_first_street, hold, open_part, open_workshop, whereabouts }
+import ./helpers {
+  enter, finish_first_street, hold, open_game, open_part, open_workshop, whereabouts,
+}
 
 with test_tabs
 
@@ -44,4 +46,22 @@ test "a car that's walled in on a terrace is told to restart, with or without a 
   expect tip(tab) == at_first
   wait(10s)
   expect tip(tab) == at_last
+}
+
+test "a car that stands dry on the road is asked on a copy, and not on the street itself" {
+  set_time_limit(120s)
+  is_copy = each(true, false)
+  tab = if is_copy { open_workshop() } else { open_game() }
+  if is_copy { tab.click("Test drive") }
+  tab.resize(400, 400)
+  hold(tab, "down", 3s)
+
+  // The clock stands still in a plan.
+  tab.press("p")
+  wait(5s)
+  tab.press("p")
+  wait(6s)
+  expect not tip(tab).contains("Stuck?")
+  wait(4s)
+  expect tip(tab).ends_with(stuck) == is_copy
 }

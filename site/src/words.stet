@@ -1,6 +1,6 @@
 // What the page says about a game.
 import ./rules/game { Game, ticks_a_second }
-import ./rules/trouble { trouble_in }
+import ./rules/trouble { may_be_stuck, trouble_in }
 
 // A time is rounded up, so that one that's shown as par really is within it.
 pub fn clock(ticks: Int) -> Text {
@@ -37,8 +37,9 @@ pub fn verdict(clearance: F64?) -> Text {
 
 expect verdict(0.3) == "The jet beside the garage would clear the roof by 0.3 m. That's tight."
 
-pub fn tip(game: Game) -> Text {
-  match trouble_in(game) {
+pub fn tip(game: Game, is_built: Bool = false) -> Text {
+  trouble = trouble_in(game)
+  advice: Text = match trouble {
     some(:fallen) =>
       "Lean either way to rock back onto your wheels. In the air, spin them to stay level."
     some(:stranded) => "High and dry! No jet can reach you here, so restart the street (R)."
@@ -46,4 +47,7 @@ pub fn tip(game: Game) -> Text {
     some(:right_of_bay) => "Nearly! Drive left (←), and stop under PARK HERE."
     none => game.street.tip
   }
+
+  is_asked = is_built and may_be_stuck(game) and trouble is none | some(:fallen)
+  if is_asked { "{advice} Stuck? Restart the street (R)." } else { advice }
 }

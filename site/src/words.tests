@@ -77,7 +77,7 @@ test "however a built street is driven, the advice to restart keeps to its two r
         if is_wet and dry_ticks >= 1200 { freed += 1 }
         dry_ticks = if is_wet or game.ticks == 0 { 0 } else { dry_ticks + 1 }
 
-        said = tip(game)
+        said = tip(game, is_built: true)
         (is_stranded, is_near) = (said.starts_with("High and dry!"), said.starts_with("Nearly!"))
         is_asked = said.ends_with(". Stuck? Restart the street (R).")
         if is_stranded { expect stands_on_both_wheels(game) }
@@ -89,4 +89,11 @@ test "however a built street is driven, the advice to restart keeps to its two r
   }
 
   expect stranded > 0 and stuck > 0 and freed > 0
+}
+
+test "a car that's nearly there isn't asked if it's stuck, however long it has been dry" {
+  var game = standing_at(streets[0], 28.0)
+  _ = game.tick(Controls { is_sunroof_open: true })
+  for _ in 0..11 * ticks_a_second { _ = game.tick(Controls {}) }
+  expect may_be_stuck(game) and tip(game, is_built: true) == go_right
 }

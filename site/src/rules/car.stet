@@ -50,6 +50,8 @@ pub fn Car.outline(self) -> List<Vector> { body.map(corner => @place(corner)) }
 
 pub fn Car.is_upright(self) -> Bool { @angle.abs() < 0.35 }
 
+pub fn Car.is_level(self) -> Bool { @angle.abs() < 0.05 }
+
 // Off the road, spinning the wheels one way turns the body the other, as it does a stunt bike.
 pub fn Car.obey(edit self, controls: Controls, seconds: F64) {
   claim identical(@position, old @position) and identical(@velocity, old @velocity)

@@ -48,6 +48,8 @@ pub type Game {
   turned_valve: Int? = none,
   // The clock starts when the driver first does something.
   pub readonly ticks: Int = 0,
+  // How long the clock has run since water last hit the car.
+  pub readonly dry_ticks: Int = 0,
   pub readonly has_duck: Bool = false,
   pub readonly is_parked: Bool = false,
 }
@@ -217,6 +219,7 @@ pub fn Game.tick_among(edit self, jets: [Jet], asked: Controls) -> List<Event> {
   @car = car
   if @is_parked { return events }
   if @ticks > 0 or controls != Controls {} { @ticks += 1 }
+  @dry_ticks = if @ticks > 0 and hits.is_empty() { @dry_ticks + 1 } else { 0 }
 
   if touch.landing_speed >= bump_speed { events.push(:bumped(touch.landing_speed)) }
   strike_road(edit @network, @street, @car.position.x, touch, edit events)

@@ -1,6 +1,6 @@
 // Spots a driver who needs a word of advice.
 import ./car { axles, wheel_radius }
-import ./game { Game, parking_reach }
+import ./game { Game, parking_reach, ticks_a_second }
 import ./network { Network }
 import ./plan
 import ./street { centimeters }
@@ -21,7 +21,12 @@ pub fn trouble_in(game: Game) -> Trouble? {
   if car.velocity.length() > 6.0 { return none }
   is_low = car.position.y - game.street.surface(car.position.x) < 1.7
   if is_low and car.angle.abs() > 0.9 { return :fallen }
-  if car.is_on_road and is_stranded(game) { :stranded } else { none }
+  if car.is_on_road and car.is_level() and is_stranded(game) { :stranded } else { none }
+}
+
+// A built street can trap a car in more ways than `is_stranded` knows, so this goes by time.
+pub fn may_be_stuck(game: Game) -> Bool {
+  not game.is_parked and game.dry_ticks >= 10 * ticks_a_second
 }
 
 // Whether the car is on its wheels on the garage's roof, even if it hangs over the edge.
