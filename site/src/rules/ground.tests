@@ -62,3 +62,16 @@ test "a car that comes down across an edge can drive off either way" {
   freed = run(perched, Controls { lean: each(Side.left, Side.right) }, 6)
   expect freed.position.y < 1.1 and freed.is_upright()
 }
+
+// How far the deepest corner of the car's body would have to move to be out of all that's solid.
+pub fn deepest_corner(car: Car, blocks: [Block]) -> F64 {
+  var deepest = 0.0
+  for corner in car.outline() {
+    for block in blocks {
+      ways_out = [corner.x - block.left, block.right - corner.x, block.top - corner.y]
+      deepest = max(deepest, ways_out.min() else 0.0)
+    }
+  }
+
+  deepest
+}
