@@ -1,6 +1,7 @@
 import math
+import random
 import ./car { Side, ride_height }
-import ./ground { Block }
+import ./ground { Block, deepest_corner }
 import ./plan
 import ./street { Prop, Run }
 
@@ -248,4 +249,75 @@ pub fn with_car(street: Street, car: Car) -> Game {
   var game = Game { ..Game(street), car }
   _ = game.tick(Controls {})
   game
+}
+
+// A car that's tumbling toward a gap of this width, between two walls of any height.
+fn over_gap(edit dice: random.Rng, width: F64) -> Game {
+  heights = [1.0, 1.3, 1.6, 2.0, 3.2, 5.0]
+  (left, right) = (heights[dice.below(6)], heights[dice.below(6)])
+  props: List<Prop> = [
+    Prop { look: :shop, block: Block { left: 18.0, right: 24.0, top: left } },
+    Prop { look: :shop, block: Block { left: 24.0 + width, right: 34.0, top: right } },
+  ]
+
+  car = Car {
+    position: xy(
+      22.5 + width / 2.0 + 3.0 * dice.float(),
+      max(left, right) + 1.8 + 3.0 * dice.float(),
+    ),
+    velocity: xy(4.0 * dice.float() - 2.0, 0.0),
+    angle: math.tau * dice.float() - math.pi,
+  }
+
+  Game { ..Game(Street { ..yard, runs: yard.runs[..2], props }), car }
+}
+
+fn any_controls(edit dice: random.Rng) -> Controls {
+  Controls { lean: Side.all[dice.below(3)], wheels: Side.all[dice.below(3)] }
+}
+
+test "in any gap, no driving gets a corner 30 cm into a wall, or levels a car that doesn't fit" {
+  set_time_limit(120s)
+  width = each(0.5, 1.2, 1.5, 1.8, 2.0, 2.2, 2.4, 2.6, 2.8, 3.0, 3.1, 3.3)
+  var dice = random.new(1)
+  for _ in 0..60 {
+    var game = over_gap(edit dice, width), was_tipped_in_gap = false
+    blocks = game.street.blocks()
+    rim = min(game.street.props[0].block.top, game.street.props[1].block.top)
+    for _ in 0..10 {
+      controls = any_controls(edit dice)
+      for _ in 0..10 + dice.below(200) {
+        _ = game.tick(controls)
+        expect deepest_corner(game.car, blocks) <= 0.3
+
+        is_in_gap = 24.0 < game.car.position.x < 24.0 + width and game.car.position.y < rim
+        if is_in_gap and was_tipped_in_gap and width < 3.2 { expect not game.car.is_level() }
+        was_tipped_in_gap = is_in_gap and not game.car.is_level()
+      }
+    }
+  }
+}
+
+// Old links depend on this. The sum was taken before anything held a car back from a wall.
+test "a car that gets out of a gap without being worked into a wall ends where it always has" {
+  set_time_limit(120s)
+  var dice = random.new(2), sum = 0.0, escapes = 0
+  for attempt in 0..300 {
+    width = 0.5 + F64(attempt % 10) * 0.3
+    var game = over_gap(edit dice, width), deepest = 0.0
+    for _ in 0..6 {
+      controls = any_controls(edit dice)
+      for _ in 0..100 {
+        _ = game.tick(controls)
+        deepest = max(deepest, deepest_corner(game.car, game.street.blocks()))
+      }
+    }
+
+    if deepest < 0.2 and not (22.0 < game.car.position.x < 26.0 + width) {
+      sum += game.car.position.x + game.car.angle
+      escapes += 1
+    }
+  }
+
+  expect (escapes, sum) == (163, 3848.0902937796677)
 }

@@ -2,6 +2,7 @@ import random
 import ./car { Controls, Side }
 import ./edits { random_street }
 import ./game { Game, ticks_a_second }
+import ./ground { deepest_corner }
 import ./pilot { drive, routes }
 import ./vector { Vector }
 import ./water { stream_offsets }
@@ -31,6 +32,11 @@ test "the test driver finishes each street at the very tick and place that it al
   var game = Game(streets[number])
   _ = drive(edit game, routes[number])
   expect (game.ticks, game.car.position.x) == endings[number]
+}
+
+test "wild drives end at the very places that they always have" {
+  set_time_limit(120s)
+  expect streets.sum(street => drive_wildly(street, 5)) == 457.1098797995304
 }
 
 test "the middle streets can't be finished by skipping their plumbing" {
@@ -89,8 +95,9 @@ test "nor does one on a built street, where the car also starts afloat" (seed: u
   drive_wildly(street, 1)
 }
 
-fn drive_wildly(street: Street, attempts: Int) {
-  var rng = random.new(1)
+// Returns the sum of the places where the attempts ended.
+fn drive_wildly(street: Street, attempts: Int) -> ignorable F64 {
+  var rng = random.new(1), endings = 0.0
   for _ in 0..attempts {
     var game = Game(street)
     for _ in 0..30 {
@@ -104,9 +111,14 @@ fn drive_wildly(street: Street, attempts: Int) {
         _ = game.tick(controls)
         expect_no_stream_is_missed(game)
         expect 0.0 < game.car.position.x < street.width and game.car.position.y > 0.0
+        expect deepest_corner(game.car, street.blocks()) <= 0.3
       }
     }
+
+    endings += game.car.position.x
   }
+
+  endings
 }
 
 fn expect_no_stream_is_missed(game: Game) {
