@@ -51,6 +51,10 @@ a car that could scramble over a low wall. So there, once the clock has run for 
 the tip ends with "Stuck? Restart the street (R).", until water hits it, whether or not the car is really stuck.
 That isn't added to "High and dry!" or "Nearly!".
 
+Leaning or spinning never works a corner of the car more than 30 cm into a wall. The car is 3.2 m long, and in a
+gap that's narrower it stays tipped, though the tip still suggests leaning. An old link whose run worked the car
+into a wall may no longer open, and that goes for a link that's copied now from such a run.
+
 While you drive with the garage off the screen, a sign at the edge points to it. A plan's verdict is
 about the hole or crack within 5 m of the garage, if there is one.
 

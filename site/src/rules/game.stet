@@ -147,6 +147,11 @@ pub fn Game.tick(edit self, asked: Controls) -> List<Event> {
     falls_freely(old @car, @car)
   }
 
+  // Nothing that the driver does against a wall works a corner of the car too deep into it.
+  claim if motion.touch.is_touching and not ground.is_sunk((old @car).outline(), @street.blocks()) {
+    not ground.is_sunk(@car.outline(), @street.blocks())
+  }
+
   // A crack or a plug opens when the car lands hard beside it, and at no other time.
   spec is_playing = not old @is_parked
   claim every pipe, was in old @network.fittings {
@@ -249,10 +254,12 @@ fn moved(take car: Car, hits: [Hit], blocks: [Block], controls: Controls) -> Mot
     identical(pushing, hits) and seconds == tick_seconds
   }
 
+  before = copy car
   car.obey(controls, tick_seconds)
   water.push(edit car, hits, tick_seconds)
   car.fly(tick_seconds)
   touch = ground.collide(edit car, blocks, controls)
+  if touch.is_touching { ground.hold_back(edit car, before, blocks) }
   ground.roll(edit car, touch, controls, tick_seconds)
   Motion { car, touch }
 }

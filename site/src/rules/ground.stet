@@ -10,6 +10,11 @@ const driving_speed = 5.0
 const fallen_angle = 0.6
 const righting_rate = 3.2
 
+// In meters. The body's corners stand out from the balls below, so a tumble alone sinks one by
+// nearly 20 cm.
+const deepest_sinking = 0.3
+const tightest_squeeze = 0.05
+
 // Something solid, which reaches down forever.
 pub data Block { left: F64, right: F64, top: F64 }
 
@@ -27,11 +32,14 @@ pub data Touch {
 type Part = wheel | belly | shell
 data Ball { center: Vector, radius: F64, part: Part = :shell }
 
+const tail = Ball { center: xy(-1.22, -0.1), radius: 0.4 }
+const nose = Ball { center: xy(1.22, -0.1), radius: 0.4 }
+
 const balls = [
   Ball { center: axles[0], radius: wheel_radius, part: :wheel },
   Ball { center: axles[1], radius: wheel_radius, part: :wheel },
-  Ball { center: xy(-1.22, -0.1), radius: 0.4 },
-  Ball { center: xy(1.22, -0.1), radius: 0.4 },
+  tail,
+  nose,
   Ball { center: xy(-0.3, -0.1), radius: 0.45, part: :belly },
   Ball { center: xy(0.3, -0.1), radius: 0.45, part: :belly },
   Ball { center: xy(-0.55, 0.45), radius: 0.5 },
@@ -157,6 +165,44 @@ fn give(arm: Vector, direction: Vector) -> F64 { 1.0 + arm.cross(direction).powi
 fn apply_impulse(edit car: Car, arm: Vector, impulse: Vector) {
   car.velocity += impulse
   car.turn_rate += arm.cross(impulse) / inertia
+}
+
+// A wall pushes the car away, which is no use if there's another behind it. So this takes back a
+// move from `before` that there was no room for. It leaves any other move exactly as it was.
+pub fn hold_back(edit car: Car, before: Car, blocks: [Block]) {
+  claim if not is_sunk(before.outline(), blocks) { not is_sunk(car.outline(), blocks) }
+
+  is_leveling = car.angle.cos().abs() > before.angle.cos().abs()
+  if is_leveling and is_squeezed(car, blocks) { (car.angle, car.turn_rate) = (before.angle, 0.0) }
+  if is_sunk(car.outline(), blocks) and not is_sunk(before.outline(), blocks) {
+    (car.position, car.velocity) = (before.position, Vector {})
+    (car.angle, car.turn_rate) = (before.angle, 0.0)
+  }
+}
+
+// Whether a corner is too deep in something solid, from its top and from both of its sides.
+pub fn is_sunk(outline: [Vector], blocks: [Block]) -> Bool {
+  outline.any(corner => blocks.any(block => {
+    min(corner.x - block.left, block.right - corner.x) > deepest_sinking
+      and block.top - corner.y > deepest_sinking
+  }))
+}
+
+// Whether walls are pressing the car's two ends toward each other.
+fn is_squeezed(car: Car, blocks: [Block]) -> Bool {
+  (back, front) = (way_out(car, tail, blocks), way_out(car, nose, blocks))
+  back * front < 0.0 and (back - front).abs() > tightest_squeeze
+}
+
+// How far to the right a ball would have to move to be out of the side of a wall.
+fn way_out(car: Car, ball: Ball, blocks: [Block]) -> F64 {
+  center = car.place(ball.center)
+  for block in blocks {
+    contact = contact_with(block, center, ball.radius) else continue
+    if contact.normal.y == 0.0 { return contact.normal.x * contact.depth }
+  }
+
+  0.0
 }
 
 // Wheels that are on the ground turn with it. A car that has fallen over rocks back onto them when
