@@ -45,6 +45,18 @@ test "on a Russian keyboard, the keys go by their places" {
   expect effects("Ы", "KeyS", shift: true) == ["sunroof"]
 }
 
+test "on a Russian keyboard, so do P, R and M, small or capital, unless Ctrl is held" {
+  (code, small, capital, order) =
+    each(("KeyP", "з", "З", "plan"), ("KeyR", "к", "К", "restart"), ("KeyM", "ь", "Ь", "mute"))
+  expect effects(small, code) == [order] and effects(capital, code) == [order]
+  expect effects(capital, code, shift: true) == [order]
+  expect meaning_of(KeyEvent { key: small, code, ctrl: true }) is none
+}
+
+test "Colemak's P only opens the plan, and AZERTY's ? only shows the help" {
+  expect effects("p", "KeyR") == ["plan"] and effects("?", "KeyM", shift: true) == ["help"]
+}
+
 const alphabet = "abcdefghijklmnopqrstuvwxyz"
 const places = alphabet.upper_ascii().chars.map(letter => "Key{letter}") + ["Semicolon", "Slash"]
 
