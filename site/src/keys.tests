@@ -83,14 +83,20 @@ test "wherever a Latin letter is, it does what the page says of that letter, and
   }
 }
 
-test "a key that types no Latin letter goes by its place" {
+test "a key that types no Latin letter does all that the letter in its place does" {
   key = each("ф", "α", "ש", "ش", "ち", "ฟ", "\u{094b}", "لا", ";", "7", "×", "Dead", "Process", "")
   for code in places {
-    expect effects(key, code) == match code {
-      "KeyA" => promised("a")
-      "KeyS" => promised("s")
-      "KeyD" => promised("d")
-      else => promised("")
+    letter = (code.strip_prefix("Key") else "").lower_ascii()
+    expect effects(key, code) == promised(letter)
+    expect effects(key, code, shift: true) == promised(letter)
+
+    plain = KeyEvent { key, code }
+    for held in [
+      KeyEvent { ..plain, ctrl: true },
+      KeyEvent { ..plain, meta: true },
+      KeyEvent { ..plain, alt: true },
+    ] {
+      expect meaning_of(held) is none
     }
   }
 }
