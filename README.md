@@ -21,8 +21,9 @@ It's written in Stet, whose pages are experimental. It has only been tried in Ch
   The plan stays as it is while you look at the help or the list of streets.
 - **R** restarts, **M** mutes and **?** shows the help. The pads under the street work by touch.
 
-A, S and D go by the letter that a key types, capital or small. A key that types no Latin letter, as on
-a Russian keyboard, goes by its place, unless it types **?**. No key does two things at once, and letting
+A, S, D, P, R and M go by the letter that a key types, capital or small, though Shift with a Latin P, R or M does
+nothing. A key that types no Latin letter, as on a Russian keyboard, goes by its place, unless it types **?**.
+With Ctrl, Alt or ⌘ held, they're left to the browser. No key does two things at once, and letting
 go of one always ends what it began. So does pressing ⌘, since a Mac then stops reporting that.
 
 A screen that shows the whole street while driving shows all of it in a plan. On a narrower one, the plan

@@ -29,15 +29,22 @@ pub fn is_undo(event: KeyEvent) -> Bool {
 // A key gives an order or holds a control, and never both.
 pub type Meaning = order(Order) | hold(Input)
 
-pub fn meaning_of(event: KeyEvent) -> Meaning? {
+pub fn meaning_of(pressed: KeyEvent) -> Meaning? {
+  event = as_latin(pressed)
+
   // No shortcut is a sequence of keys, so the listener has nothing to remember.
   var listener = shortcuts.Listener()
   if listener.press(event, commands) is some(order) { return :order(order) }
   if event.ctrl or event.meta or event.alt { return none }
-
-  // A key goes by the letter that it types, or by its place if that's no Latin letter.
   name = if is_latin_letter(event.key) { "Key{event.key.upper_ascii()}" } else { event.code }
   :hold(try input_named(name))
+}
+
+// A key goes by the letter that it types, or by its place if that's neither a Latin letter nor ?.
+fn as_latin(event: KeyEvent) -> KeyEvent {
+  if is_latin_letter(event.key) or event.key == "?" { return event }
+  letter = event.code.strip_prefix("Key") else return event
+  KeyEvent { ..event, key: letter.lower_ascii(), shift: false }
 }
 
 fn is_latin_letter(key: Str) -> Bool {
