@@ -107,7 +107,9 @@ changed or deleted, because there was no room for it, or because the browser wou
 with the duck and is within par as it now is. So raising par can turn it on, and lowering par under the quickest
 such run turns it off until par is raised again. The run has to end within five minutes of the street's
 starting, pauses aside, and its keys may change at most 3,000 times, so that twenty links take under 1.5 MB of
-storage. A longer run that an earlier version kept is dropped, though its street and stars stay. The link holds the street and that run after its `#`, so no server sees them. Opening it
+storage. In a hand-made link, every stretch of keys after the first counts as a change. A longer run that an earlier
+version kept is dropped, though its street and stars stay.
+The link holds the street and that run after its `#`, so no server sees them. Opening it
 drives the run again, and only then keeps the street, with no stars, and starts it. A link that can't be read,
 has a fault or breaks a limit, or whose run falls short, gets "This link doesn't work." and changes nothing.
 
@@ -115,6 +117,21 @@ has a fault or breaks a limit, or whose run falls short, gets "This link doesn't
 the kept street, with its stars and its own par. If several match, that's the first with the link's par, or else
 the first. There's one exception, since any street that a link opens can be finished within par: if the kept par
 is under the link's, and neither the link's run nor the kept one makes it, par goes up to the link's and the page says so.
+
+## Limits that you could meet
+
+- When a link raises the par of a street that you built, Undo can't take that back, though you can type the old par.
+- A link with an easier par starts a street that you already have at your own par, and says nothing. So a maker
+  can't ease par for someone who has the street.
+- Another tab's edit turns Undo off even if it's only to par, so stars that Undo would have brought back are out of reach.
+- The duck can be put over a marker and hide its letters. The marker's color still says open or blocked.
+- A plan's verdict only compares one jet with the roof, so it can say "That'll do." with a wall in the way.
+- If the saved streets can't be read, the list says "None yet", with no warning. The next save sets the old text
+  aside in storage, where the page never shows it.
+- Copy link passes on any query that the page was opened with, such as a `?fbclid=…` that another site added.
+- On a phone, dragging a small, selected obstacle by its middle sizes it. Drag its left side or its foot to move it.
+- On a screen that's about 300 pixels high or less, such as a phone on its side, the result's buttons are cut off and
+  can't be scrolled to. The bar's buttons still work. A marker's letters may be only 4 pixels high there.
 
 ## The rules that it keeps
 
@@ -177,19 +194,20 @@ passes behind a wheel.
 **Any street that a link opens can be finished, with its duck and within par.** That's checked each time
 one is opened, by driving the link's run again.
 - Proved: a link opens exactly when it can be read, its street has no fault, and its run takes at most five
-  minutes and leaves the car parked with the duck within par. A street and a run read back as they were
-  written. The page keeps nothing of a link that hasn't opened.
+  minutes, changes keys at most 3,000 times and leaves the car parked with the duck within par. A street and a run
+  read back as they were written. The page keeps nothing of a link that hasn't opened.
 - Proved: if you already have the link's street, it's left with a par under the link's only if the run that's kept
   with it is quick enough for that par. A run is never timed as quicker than the game's clock would show.
 - Only tested: that a kept run parks with the duck on its street, since it isn't driven again, and that it's timed
   no slower than the clock. A hand-made link whose run goes on after parking is timed to its end, so it opens,
   but Copy link may be off.
 - Only tested: that the page records a run as it was driven, that a replay ends as the game did, that the
-  page starts the link's street, that par makes no difference to a drive, and when Copy link is on. Stet gives
+  page starts the link's street, that par makes no difference to a drive, when Copy link is on, and that twenty
+  of the largest links leave room to save. Stet gives
   the same arithmetic in every browser, by its own account. A change to the car's physics would break old
-  links, so a test pins it.
+  links, so tests pin it, on the eight streets and for a car that gets out of a gap.
 - Measured by hand: the largest link, with twelve pipes and five minutes of driving, is refused in about
-  0.1 s in Chromium on a desktop machine.
+  0.2 s in Chromium on a desktop machine.
 
 **Your streets are kept.**
 - Proved: there are never over twenty, adding one drops none, and a new one has no stars. The page deletes a
@@ -200,6 +218,9 @@ one is opened, by driving the link's run again.
 - Proved: a result changes nothing that was built, and counts only for the street that was driven. It still counts
   if the name, the time of day or par has changed since, but not after any other edit. That a worse drive leaves
   the best time and the duck alone is only tested.
+- Proved: the shelf only says that it has a result if the street that was driven is still there, with a time and a duck
+  that are at least as good. That the card says so otherwise, and that an attempt begins on the saved street, are only tested.
+- Proved: dropping an earlier version's long runs changes nothing else about any street.
 - Proved: saving a street with a new par keeps its best time, its duck and its run. Its third star goes by the
   best time and par as it now is.
 - Only tested: that the Par field and its Undo change nothing else, that the quickest run is the one that's kept,
@@ -222,8 +243,13 @@ each other and of the boxes kept for the car and the duck. That there is such a 
 every call. It's only tested that those boxes hold what's drawn, and that a figure is in view, large
 enough, in line with its jet and clear of the markers. So are the plan's scrolling and its faint jets.
 
+It's proved that "High and dry!" is only chosen for a car that's on a wheel and within 3° of level. It's also proved that
+no tick in which the car touches something takes a corner of its body over 30 cm into a wall, measured from the
+nearest side or the top. That holds because each such tick is checked, and taken back if it would. The measuring
+itself is only tested, and so are the other ticks, and that the car stays tipped in a narrow gap.
+
 The rest is only tested: bouncing and driving, picking up the duck, the stars that the page shows, the plan's verdict,
-the advice to restart or to find the bay, the sign to the garage, the controls and saving. Other keyboards are
+the rest of the advice to restart or to find the bay, the sign to the garage, the controls and saving. Other keyboards are
 tested on what a key means, since a page test can only type on a US one. A test driver with a player's
 controls finishes every street, with its duck and within par. Its keys for the last street are replayed in
 the page, which has to finish in the same time.
