@@ -128,6 +128,7 @@ is under the link's, and neither the link's run nor the kept one makes it, par g
 - A plan's verdict only compares one jet with the roof, so it can say "That'll do." with a wall in the way.
 - If the saved streets can't be read, the list says "None yet", with no warning. The next save sets the old text
   aside in storage, where the page never shows it.
+- The reason that's shown for having no link doesn't mention the limit of 3,000 changes of keys.
 - Copy link passes on any query that the page was opened with, such as a `?fbclid=…` that another site added.
 - On a phone, dragging a small, selected obstacle by its middle sizes it. Drag its left side or its foot to move it.
 - On a screen that's about 300 pixels high or less, such as a phone on its side, the result's buttons are cut off and
