@@ -1,5 +1,5 @@
 // Steps and questions that the page tests share.
-import test_tabs { BrowserTab, TestColor, css, open_tab, role, wait }
+import test_tabs { BrowserTab, css, open_tab, role, wait }
 import ./rules/car { Controls }
 
 // Every frame is really painted, so the tests use a small window and few frames.
@@ -73,15 +73,6 @@ fn keys_for(controls: Controls) -> List<Text> {
 
   if controls.is_sunroof_open { keys.push("down") }
   keys
-}
-
-// Whether the yellow sign is at the foot of the canvas's right edge, with its point to the right.
-pub fn points_to_garage(tab: BrowserTab) -> Bool {
-  box = tab.bounding_box(css("canvas"))
-  yellow = TestColor { r: 255, g: 210, b: 63, a: 255 }
-  [(12.0, 19.0, true), (12.0, 9.0, false), (73.0, 9.0, true)].all(((across, up, is_yellow)) => {
-    (tab.color_at(css("canvas"), box.width - across, box.height - up) == yellow) == is_yellow
-  })
 }
 
 // Opens a fresh copy of the current street in the workshop.

@@ -2,8 +2,9 @@
 import test_tabs { css, role, wait }
 import ./helpers {
   clock, earn_three_stars, enter, first_markers, go_to, hold, marker_texts, open_part,
-  open_workshop, pick, pick_pipe, points_to_garage, score, set_supply, your_streets,
+  open_workshop, pick, pick_pipe, score, set_supply, your_streets,
 }
+import ./picture { points_to_garage }
 
 with test_tabs
 

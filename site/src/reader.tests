@@ -1,6 +1,5 @@
 // Reads dark writing off the canvas, from left to right, by the shapes of its letters.
-import test_tabs { BrowserTab, css }
-import ./draw/camera { Camera }
+import ./picture { Picture }
 import ./rules/vector { Vector, xy }
 
 // Each shape has five rows of three cells, from the top.
@@ -25,20 +24,16 @@ const rows_a_line = 14
 type Column = List<Bool>
 
 // Reads the one line that's in a box of this size. It needs about 35 real pixels to a meter.
-pub fn read_line(
-  tab: BrowserTab,
-  camera: Camera,
-  center: Vector,
-  size: Vector,
-  font: Font,
-) -> Text {
+pub fn read_line(shown: Picture, center: Vector, size: Vector, font: Font) -> Text {
+  camera = shown.camera()
   corner = center + xy(-size.x, size.y) / 2.0
   step = size.y / F64(rows_a_line)
-  threshold = green_at(tab, camera, corner) * 55 / 100
+  threshold = shown.color_at(corner).g * 55 / 100
   var line = "", letter = List<Column>(), gap = 0
   for across in 0..(2.0 * size.x / step).to_int_clamped() {
     column = List.filled_by(rows_a_line, row => {
-      green_at(tab, camera, corner + xy(F64(across) / 2.0, -F64(row)) * step) < threshold
+      point = corner + xy(F64(across) / 2.0, -F64(row)) * step
+      shown.color_of_pixel(camera.to_pixels(point)).g < threshold
     })
 
     if column.has(true) {
@@ -53,11 +48,6 @@ pub fn read_line(
   }
 
   line
-}
-
-fn green_at(tab: BrowserTab, camera: Camera, point: Vector) -> Int {
-  pixel = camera.to_pixels(point)
-  tab.color_at(css("canvas"), pixel.x, pixel.y).g
 }
 
 fn name_of(letter: [Column], font: Font) -> Text {
