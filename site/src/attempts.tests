@@ -1,10 +1,9 @@
 // Driving a built street while another tab changes it.
-import json
 import random
 import test_tabs { BrowserTab, css }
 import ./helpers {
   enter, fault_texts, finish_first_street, marker_texts, open_second_workshop, open_workshop, score,
-  set_supply,
+  set_supply, start_test_drive, store_shelf, stored_shelf, title,
 }
 import ./rules/edits { Edit, after, edited, random_edit }
 import ./rules/faults { faults_in }
@@ -16,12 +15,6 @@ with test_tabs
 const changed_or_deleted = "This street has been changed or deleted, so this result isn't kept."
 
 fn reasons(tab: BrowserTab) -> List<Text> { tab.texts(css(".result .why")) }
-
-fn start_test_drive() -> BrowserTab {
-  tab = open_workshop()
-  tab.click("Test drive")
-  tab
-}
 
 test "a restart is on the street as another tab has left it, or in the workshop if it has a fault" {
   set_time_limit(120s)
@@ -56,10 +49,6 @@ test "an attempt goes by par as it now is, and its card says if another edit has
   expect reasons(tab) == [changed_or_deleted] and score(other) == (0, "Not parked yet")
 }
 
-fn saved_shelf(tab: BrowserTab) -> Shelf {
-  json.try_decode<Shelf>(tab.stored(:local, "streets") else "") else panic("nothing is saved")
-}
-
 // What another tab would save after this edit to the first street.
 fn edited_shelf(take shelf: Shelf, change: Edit) -> Shelf {
   shelf.put(Kept { id: 1, layout: after(shelf.streets[0].layout, [change]) })
@@ -69,21 +58,21 @@ fn edited_shelf(take shelf: Shelf, change: Edit) -> Shelf {
 test "whatever has been saved elsewhere, a new attempt is on the street as it's saved" {
   set_time_limit(120s)
   tab = start_test_drive()
-  var dice = random.new(1), shelf = saved_shelf(tab), faulty = 0
+  var dice = random.new(1), shelf = stored_shelf(tab), faulty = 0
   for turn in 0..24 {
     was = copy shelf.streets[0].layout
     layout = edited(was, random_edit(edit dice, was.course)) catch _ { continue }
     shelf.put(Kept { id: 1, layout })
 
     // A tab that was frozen may not have heard.
-    tab.store(:local, "streets", json.encode(shelf), is_heard: turn % 2 == 0)
+    store_shelf(tab, shelf, is_heard: turn % 2 == 0)
     if turn % 3 == 0 { tab.click("Restart") } else { tab.press("r") }
     expect marker_texts(tab) == readings(layout)
     expect fault_texts(tab).size == faults_in(layout).size
     if not faults_in(layout).is_empty() {
       faulty += 1
       shelf.put(Kept { id: 1, layout: was })
-      tab.store(:local, "streets", json.encode(shelf))
+      store_shelf(tab, shelf)
       tab.click("Test drive")
     }
 
@@ -92,25 +81,25 @@ test "whatever has been saved elsewhere, a new attempt is on the street as it's 
 
   expect faulty > 0
   shelf.remove(1)
-  tab.store(:local, "streets", json.encode(shelf))
+  store_shelf(tab, shelf)
   tab.press("r")
-  expect tab.texts(css(".bar hgroup p")) == ["1. Puddle Lane"] and tab.is_visible("Your streets")
+  expect title(tab) == "1. Puddle Lane" and tab.is_visible("Your streets")
 }
 
 test "whatever is saved elsewhere, in a drive or after it, the result is kept or the card says not" {
   set_time_limit(120s)
   tab = start_test_drive()
   tab.resize(400, 400)
-  untouched = saved_shelf(tab)
+  untouched = stored_shelf(tab)
   meanwhile = each(
     edited_shelf(untouched, :rename("Drip Road")),
     edited_shelf(untouched, :set(:duck_height, 700)),
     Shelf(),
   )
 
-  tab.store(:local, "streets", json.encode(meanwhile), is_heard: false)
+  store_shelf(tab, meanwhile, is_heard: false)
   finish_first_street(tab, 2500ms)
-  parked = saved_shelf(tab)
+  parked = stored_shelf(tab)
   expect_card_to_be_true(tab)
 
   // The last two are an edit that's typed back, which clears the stars, and Undo.
@@ -121,14 +110,14 @@ test "whatever is saved elsewhere, in a drive or after it, the result is kept or
   }
 
   for shelf in later + [Shelf(), untouched, parked] {
-    tab.store(:local, "streets", json.encode(shelf))
+    store_shelf(tab, shelf)
     expect_card_to_be_true(tab)
   }
 }
 
 // Only one drive has been made, so a best time can only be that drive's.
 fn expect_card_to_be_true(tab: BrowserTab) {
-  if saved_shelf(tab).get(1) is some(kept) and kept.best is not none {
+  if stored_shelf(tab).get(1) is some(kept) and kept.best is not none {
     expect not reasons(tab).has(changed_or_deleted)
     expect tab.count(css(".goals .met")) == kept.stars()
   } else {

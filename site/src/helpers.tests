@@ -1,15 +1,20 @@
 // Steps and questions that the page tests share.
+import json
 import test_tabs { BrowserTab, css, open_tab, role, wait }
 import ./rules/car { Controls }
+import ./rules/shelf { Shelf }
 
-// Every frame is really painted, so the tests use a small window and few frames.
-pub fn open_game() -> BrowserTab {
-  tab = open_tab("/")
+// Every frame is really painted, so the tests use a small window and few frames. Tabs in one
+// browser share its storage.
+pub fn open_game(address: Str = "/", browser: Str = "tab") -> BrowserTab {
+  tab = open_tab(address, browser: browser)
   tab.resize(900, 600)
   tab.set_frame_rate(10)
   wait(300ms)
   tab
 }
+
+pub fn open_as_friend(address: Str) -> BrowserTab { open_game(address: address, browser: "friend") }
 
 pub fn hold(tab: BrowserTab, key: Str, time: Duration) {
   tab.key_down(key)
@@ -22,6 +27,9 @@ pub fn marker_texts(tab: BrowserTab) -> List<Text> { tab.texts(css("#markers li"
 pub fn whereabouts(tab: BrowserTab) -> Text { tab.texts(css("#whereabouts")).join("") }
 
 pub fn clock(tab: BrowserTab) -> Text { tab.texts(role(:timer)).join("") }
+
+// The street's name, as the bar shows it.
+pub fn title(tab: BrowserTab) -> Text { tab.texts(css(".bar hgroup p")).join("") }
 
 pub fn go_to(tab: BrowserTab, street: Str) {
   tab.click("Streets")
@@ -87,12 +95,32 @@ pub fn open_workshop() -> BrowserTab {
   tab
 }
 
+pub fn edit_from_list(tab: BrowserTab, name: Str) {
+  tab.click("Streets")
+  tab.click("Edit {name}")
+}
+
 // Opens Puddle Lane's copy in the workshop of a second tab.
 pub fn open_second_workshop() -> BrowserTab {
   tab = open_game()
-  tab.click("Streets")
-  tab.click("Edit Puddle Lane")
+  edit_from_list(tab, "Puddle Lane")
   tab
+}
+
+// Starts a test drive on a fresh copy of Puddle Lane.
+pub fn start_test_drive() -> BrowserTab {
+  tab = open_workshop()
+  tab.click("Test drive")
+  tab
+}
+
+pub fn stored_shelf(tab: BrowserTab) -> Shelf {
+  json.try_decode<Shelf>(tab.stored(:local, "streets") else "") else panic("nothing is saved")
+}
+
+// Saves the player's streets as another tab would.
+pub fn store_shelf(tab: BrowserTab, shelf: Shelf, is_heard: Bool = true) {
+  tab.store(:local, "streets", json.encode(shelf), is_heard: is_heard)
 }
 
 pub fn enter(tab: BrowserTab, field: Str, text: Str) {
@@ -134,15 +162,6 @@ pub fn earn_three_stars(tab: BrowserTab) {
   tab.click("Test drive")
   finish_first_street(tab, 2500ms)
   tab.click("Edit street")
-}
-
-// Opens an address in a browser of its own.
-pub fn open_link(address: Str, browser: Str = "friend") -> BrowserTab {
-  tab = open_tab(address, browser: browser)
-  tab.resize(900, 600)
-  tab.set_frame_rate(10)
-  wait(300ms)
-  tab
 }
 
 // Presses Copy link, and returns the link from its path on.

@@ -1,6 +1,7 @@
 import test_tabs { css, wait }
 import ./helpers {
-  clock, finish_first_street, go_to, hold, marker_texts, open_game, replay, whereabouts,
+  clock, finish_first_street, finish_under_the_duck, go_to, hold, marker_texts, open_game, replay,
+  whereabouts,
 }
 import ./rules/car { Controls }
 import ./rules/game { Game }
@@ -131,13 +132,7 @@ test "a driver who blocks the only way out is told to restart" {
 test "driving along the road, under the duck, misses its star" {
   set_time_limit(120s)
   tab = open_game()
-  tab.key_down("down")
-  hold(tab, "right", 5s)
-  tab.key_up("down")
-  hold(tab, "left", 300ms)
-  wait(4s)
-  hold(tab, "right", 800ms)
-  wait(3s)
+  finish_under_the_duck(tab)
   expect tab.is_visible("Duck missed")
   expect tab.texts(css(".goals .met")) == ["On the roof", "{clock(tab)} (par 15)"]
 }

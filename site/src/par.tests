@@ -2,8 +2,9 @@
 import json
 import test_tabs { BrowserTab, css }
 import ./helpers {
-  copied_address, earn_three_stars, enter, finish_first_street, finish_under_the_duck, open_game,
-  open_link, open_part, open_workshop, score, set_supply, value_in, your_streets,
+  copied_address, earn_three_stars, edit_from_list, enter, finish_first_street,
+  finish_under_the_duck, open_as_friend, open_game, open_part, open_second_workshop, open_workshop,
+  score, set_supply, start_test_drive, store_shelf, value_in, your_streets,
 }
 import ./rules/link { largest_parcel }
 import ./rules/shelf { Shelf }
@@ -36,11 +37,6 @@ fn standing(tab: BrowserTab) -> (Int, Text, Bool) {
   (stars, best, tab.is_enabled("Copy link"))
 }
 
-fn edit_from_list(tab: BrowserTab) {
-  tab.click("Streets")
-  tab.click("Edit Puddle Lane")
-}
-
 // This parks with the duck, and misses a par of 15 s.
 fn drive_slowly(tab: BrowserTab) {
   tab.click("Test drive")
@@ -57,13 +53,13 @@ test "raising par to cover a run gives the third star and a link, even after a r
   drive_slowly(tab)
   expect standing(tab) == (2, slow, false)
   tab.reload()
-  edit_from_list(tab)
+  edit_from_list(tab, "Puddle Lane")
   enter(tab, "Par", "17")
   expect standing(tab) == (2, slow, false)
   enter(tab, "Par", "18")
   expect standing(tab) == (3, slow, true) and tab.count(css(".why")) == 0
 
-  friend = open_link(copied_address(tab))
+  friend = open_as_friend(copied_address(tab))
   expect friend.is_visible("par 18 s")
   friend.click("Workshop")
   expect score(friend) == (0, "Not parked yet")
@@ -99,8 +95,7 @@ test "stars, the best time and the link last through changes of par and their un
 
 test "without the duck, par moves the third star and never gives a link" {
   set_time_limit(120s)
-  tab = open_workshop()
-  tab.click("Test drive")
+  tab = start_test_drive()
   finish_under_the_duck(tab)
   tab.click("Edit street")
   best = score(tab).1
@@ -136,10 +131,8 @@ test "par doesn't bring back what another edit has cleared, and Undo does" {
 
 test "a drive counts though another tab has changed par since it began" {
   set_time_limit(120s)
-  tab = open_workshop()
-  tab.click("Test drive")
-  other = open_game()
-  edit_from_list(other)
+  tab = start_test_drive()
+  other = open_second_workshop()
   enter(other, "Par", "18")
   finish_first_street(tab, 4s)
   expect standing(other) == (3, slow, true)
@@ -156,7 +149,7 @@ test "a street that's sent again with a new par is kept once, with the friend's 
   third = copied_address(maker)
   maker.close()
 
-  tab = open_link(first)
+  tab = open_as_friend(first)
   tab.press("r")
   finish_first_street(tab, 2500ms)
   tab.visit(second)
@@ -176,7 +169,7 @@ test "a street that's sent again with a new par is kept once, with the friend's 
 test "a link never starts a kept street at a par that no run has made" {
   tab = open_game()
   tab.store(:local, "streets", old_shelf)
-  edit_from_list(tab)
+  edit_from_list(tab, "Puddle Lane")
   enter(tab, "Par", "5")
   tab.visit(old_link)
   expect tab.is_visible("par 15 s")
@@ -188,14 +181,14 @@ test "a link never starts a kept street at a par that no run has made" {
 test "a street and a link from an earlier version still work" {
   tab = open_game()
   tab.store(:local, "streets", old_shelf)
-  edit_from_list(tab)
+  edit_from_list(tab, "Puddle Lane")
   expect standing(tab) == (3, quick, true) and copied_address(tab) == old_link
   for (par, stars) in [("20", 3), ("12", 2), ("13", 3)] {
     enter(tab, "Par", par)
     expect standing(tab) == (stars, quick, stars == 3)
   }
 
-  friend = open_link(old_link)
+  friend = open_as_friend(old_link)
   friend.click("Workshop")
   expect standing(friend) == (0, "Not parked yet", true)
 }
@@ -207,7 +200,7 @@ test "with twenty of the largest streets and the longest run, par is changed and
   for _ in 0..18 { _ = shelf.add(largest.layout) }
   _ = shelf.add(largest.layout, run: largest.run)
   tab = open_game()
-  tab.store(:local, "streets", json.encode(shelf))
+  store_shelf(tab, shelf)
   for (row, expected) in [("last", (0, "Not parked yet", false)), ("first", (3, quick, true))] {
     tab.click("Streets")
     tab.click(css(".yours li:{row}-child button", text: "Edit"))

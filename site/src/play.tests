@@ -1,10 +1,12 @@
 // Driving a built street.
 import test_tabs { css, role, wait }
 import ./helpers {
-  clock, earn_three_stars, enter, first_markers, go_to, hold, marker_texts, open_part,
-  open_workshop, pick, pick_pipe, score, set_supply, your_streets,
+  clock, earn_three_stars, edit_from_list, enter, first_markers, go_to, hold, marker_texts,
+  open_game, open_workshop, pick, pick_pipe, score, set_supply, store_shelf, title, your_streets,
 }
 import ./picture { points_to_garage }
+import ./rules/link { largest_parcel }
+import ./rules/shelf { Shelf }
 
 with test_tabs
 
@@ -72,8 +74,7 @@ test "a built street's stars are its own, last through a new look, and come back
   }
 
   tab.reload()
-  tab.click("Streets")
-  tab.click("Edit Drip Road, 5 pm?")
+  edit_from_list(tab, "Drip Road, 5 pm?")
   expect score(tab) == earned and tab.is_enabled("Copy link")
 }
 
@@ -83,7 +84,7 @@ test "a street can be driven from the list, and deleting it goes back to the eig
   go_to(tab, "3. Market Day")
   tab.click("Streets")
   tab.click("Drive Drip Road")
-  expect tab.texts(css(".bar hgroup p")) == ["Drip Road"] and marker_texts(tab) == first_markers
+  expect title(tab) == "Drip Road" and marker_texts(tab) == first_markers
   tab.click("Streets")
   expect tab.texts(css(".tile[aria-current=true] b")) == ["Drip Road"]
   tab.click("Delete Drip Road")
@@ -101,5 +102,23 @@ test "a built street's bar fits any screen, with the longest name and par" {
     tab.resize(width, height)
     expect not tab.overflows_horizontally(css("html, .bar, .bar hgroup"))
     expect tab.bounding_box("Help").y == tab.bounding_box("Plan").y
+  }
+}
+
+test "the largest street can be driven and planned on a phone, with no button over it" {
+  set_time_limit(120s)
+  var shelf = Shelf()
+  _ = shelf.add(largest_parcel().layout)
+  tab = open_game()
+  store_shelf(tab, shelf)
+  tab.click("Streets")
+  tab.click("Drive Puddle Lane")
+  tab.press("p")
+  for (width, height) in [(360, 640), (390, 844), (740, 360)] {
+    tab.resize(width, height)
+    wait(200ms)
+    street = tab.bounding_box(css("canvas"))
+    expect street.height > F64(height) / 2.0 and tab.count(css(".choice")) == 12
+    expect not tab.bounding_boxes(css("button")).any(button => button.overlaps(street))
   }
 }

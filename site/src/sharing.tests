@@ -1,18 +1,17 @@
 import json
 import test_tabs { BrowserTab, css, wait }
 import ./helpers {
-  copied_address, earn_three_stars, enter, finish_first_street, finish_under_the_duck,
-  first_markers, hold, marker_texts, open_game, open_link, open_workshop, pick, score, value_in,
+  copied_address, earn_three_stars, edit_from_list, enter, finish_first_street,
+  finish_under_the_duck, first_markers, hold, marker_texts, open_as_friend, open_game,
+  open_workshop, pick, score, start_test_drive, store_shelf, stored_shelf, title, value_in,
   whereabouts, your_streets,
 }
 import ./rules/edits
 import ./rules/faults { faults_in }
 import ./rules/link { largest_parcel, padded_parcel, parcel_of, spoiled }
-import ./rules/shelf { Shelf, shelf_of }
+import ./rules/shelf { shelf_of }
 
 with test_tabs
-
-fn title(tab: BrowserTab) -> Text { tab.texts(css(".bar hgroup p")).join("") }
 
 test "a link starts its street for a friend, and is kept once, with no stars" {
   set_time_limit(120s)
@@ -22,7 +21,7 @@ test "a link starts its street for a friend, and is kept once, with no stars" {
   address = copied_address(maker)
   maker.close()
 
-  tab = open_link(address)
+  tab = open_as_friend(address)
   expect title(tab) == "Puddle Lane" and marker_texts(tab) == first_markers
   expect tab.color_at(css("canvas"), 5.0, 5.0).b < 100 and tab.address() == "/"
   tab.click("Workshop")
@@ -38,7 +37,7 @@ test "a link starts its street for a friend, and is kept once, with no stars" {
 test "a link that doesn't work says so, saves nothing and leaves the game playable" {
   set_time_limit(120s)
   codes = spoiled(link.pack(parcel_of(0))) + ["%E0%A4%A", "☔"]
-  tab = open_link("/#{codes[each(0..codes.size)]}")
+  tab = open_as_friend("/#{codes[each(0..codes.size)]}")
   expect tab.is_visible("This link doesn't work.") and tab.stored_keys(:local).is_empty()
   hold(tab, "right", 800ms)
   wait(2s)
@@ -54,8 +53,7 @@ test "one that's pasted over the workshop leaves that as it was" {
 
 test "three stars from two runs give no link, and one run after a wait and a plan does" {
   set_time_limit(240s)
-  tab = open_workshop()
-  tab.click("Test drive")
+  tab = start_test_drive()
   finish_first_street(tab, 4s)
   expect tab.texts(css(".goals .met")) == ["On the roof", "Duck rescued"]
 
@@ -81,7 +79,7 @@ test "three stars from two runs give no link, and one run after a wait and a pla
   wait(2500ms)
   tab.resize(900, 600)
   expect tab.count(css(".why")) == 0
-  expect title(open_link(copied_address(tab))) == "Puddle Lane"
+  expect title(open_as_friend(copied_address(tab))) == "Puddle Lane"
 }
 
 test "with twenty kept, a link's street is driven, and nothing is dropped or earned" {
@@ -104,7 +102,7 @@ test "with twenty kept, a link's street is driven, and nothing is dropped or ear
 test "a link that opens in a second tab loses nothing of the first tab's work" {
   tab = open_workshop()
   enter(tab, "Name", "Drip Road")
-  other = open_link("/#{link.pack(parcel_of(2))}", browser: "tab")
+  other = open_game(address: "/#{link.pack(parcel_of(2))}")
   enter(tab, "Name", "Drop Road")
   tab.click("Undo")
   other.click("Streets")
@@ -115,25 +113,7 @@ test "the largest link is driven to its end, and refused" {
   set_time_limit(120s)
   parcel = largest_parcel()
   expect faults_in(parcel.layout).is_empty() and parcel.run.fits_in_link()
-  expect open_link("/#{link.pack(parcel)}").is_visible("This link doesn't work.")
-}
-
-test "the largest street can be driven and planned on a phone, with no button over it" {
-  set_time_limit(120s)
-  var shelf = Shelf()
-  _ = shelf.add(largest_parcel().layout)
-  tab = open_game()
-  tab.store(:local, "streets", json.encode(shelf))
-  tab.click("Streets")
-  tab.click("Drive Puddle Lane")
-  tab.press("p")
-  for (width, height) in [(360, 640), (390, 844), (740, 360)] {
-    tab.resize(width, height)
-    wait(200ms)
-    street = tab.bounding_box(css("canvas"))
-    expect street.height > F64(height) / 2.0 and tab.count(css(".choice")) == 12
-    expect not tab.bounding_boxes(css("button")).any(button => button.overlaps(street))
-  }
+  expect open_as_friend("/#{link.pack(parcel)}").is_visible("This link doesn't work.")
 }
 
 fn open_mine() -> BrowserTab {
@@ -165,8 +145,7 @@ fn crowd_out(tab: BrowserTab, parcel: Parcel) -> Int {
 
   for width in ["36", "40"] {
     tab.reload()
-    tab.click("Streets")
-    tab.click("Edit Mine")
+    edit_from_list(tab, "Mine")
     expect value_in(tab, "Width") == width
     enter(tab, "Width", "40")
   }
@@ -184,10 +163,10 @@ test "after nineteen links of 91 KB, or of 3,000 changes of keys, an edit is sti
 test "runs that filled storage before there was a limit give up their room, and no street is lost" {
   set_time_limit(120s)
   tab = open_mine()
-  var shelf = json.decode<Shelf>(tab.stored(:local, "streets") else "")
+  var shelf = stored_shelf(tab)
   padded = padded_parcel(34_018, 34_000)
   for _ in 0..7 { _ = shelf.add(padded.layout, run: copy padded.run) }
-  tab.store(:local, "streets", json.encode(shelf))
+  store_shelf(tab, shelf)
   tab.click("Streets")
   expect tab.count(css(".yours button:disabled")) == 8
   tab.click("Close")

@@ -2,8 +2,6 @@ import random
 import ./rules/car { Car, Controls, Side, axles, ride_height, wheel_radius }
 import ./rules/edits { random_street }
 import ./rules/game { with_car }
-import ./rules/ground { deepest_corner }
-import ./rules/layout { Obstacle, changed, copy_of }
 import ./rules/street { Street }
 import ./rules/streets { streets }
 import ./rules/vector { xy }
@@ -98,32 +96,4 @@ test "a car that's nearly there isn't asked if it's stuck, however long it has b
   _ = game.tick(Controls { is_sunroof_open: true })
   for _ in 0..11 * ticks_a_second { _ = game.tick(Controls {}) }
   expect may_be_stuck(game) and tip(game, is_built: true) == go_right
-}
-
-test "a car that's nose down in a 2 m gap stays tipped and out of the walls, and is told to restart" {
-  street = changed(copy_of(0), course => {
-    course.width = 4000
-    course.obstacles = [Obstacle { look: :kiosk, left: 2550, width: 300, height: 320 }]
-  }).street()
-
-  var game = Game(street)
-  for pause in [300, 300, 300, 900] {
-    for _ in 0..96 { _ = game.tick(Controls { lean: :right }) }
-    for _ in 0..pause { _ = game.tick(Controls {}) }
-  }
-
-  expect 28.5 < game.car.position.x < 30.5 and game.car.angle < -1.0
-  for controls in [
-    Controls { lean: :right },
-    Controls { lean: :left },
-    Controls { wheels: :right },
-    Controls { wheels: :left },
-  ] {
-    for _ in 0..5 * ticks_a_second {
-      _ = game.tick(controls)
-      expect deepest_corner(game.car, street.blocks()) <= 0.3 and not game.car.is_upright()
-    }
-
-    expect tip(game, is_built: true).ends_with("Stuck? Restart the street (R).")
-  }
 }

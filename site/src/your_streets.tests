@@ -1,6 +1,7 @@
-import json
 import test_tabs { css }
-import ./helpers { build_copy, enter, open_workshop, open_game, value_in, your_streets }
+import ./helpers {
+  build_copy, enter, open_game, open_workshop, store_shelf, value_in, your_streets,
+}
 import ./rules/shelf { shelf_of }
 
 with test_tabs
@@ -26,7 +27,7 @@ test "a street is saved as it's edited, and is deleted only after a question" {
 
 test "with twenty streets, the page says that there's no room" {
   tab = open_game()
-  tab.store(:local, "streets", json.encode(shelf_of(19)))
+  store_shelf(tab, shelf_of(19))
   build_copy(tab)
   tab.click("Streets")
   expect your_streets(tab).size == 20 and tab.is_disabled("Build a street")

@@ -1,7 +1,9 @@
 import math
 import random
+import ../words
 import ./car { Side, ride_height }
 import ./ground { Block, deepest_corner }
+import ./layout { Obstacle, changed, copy_of }
 import ./plan
 import ./street { Prop, Run }
 
@@ -295,6 +297,34 @@ test "in any gap, no driving gets a corner 30 cm into a wall, or levels a car th
         was_tipped_in_gap = is_in_gap and not game.car.is_level()
       }
     }
+  }
+}
+
+test "a car that's nose down in a 2 m gap stays tipped and out of the walls, and is told to restart" {
+  street = changed(copy_of(0), course => {
+    course.width = 4000
+    course.obstacles = [Obstacle { look: :kiosk, left: 2550, width: 300, height: 320 }]
+  }).street()
+
+  var game = Game(street)
+  for pause in [300, 300, 300, 900] {
+    for _ in 0..96 { _ = game.tick(Controls { lean: :right }) }
+    for _ in 0..pause { _ = game.tick(Controls {}) }
+  }
+
+  expect 28.5 < game.car.position.x < 30.5 and game.car.angle < -1.0
+  for controls in [
+    Controls { lean: :right },
+    Controls { lean: :left },
+    Controls { wheels: :right },
+    Controls { wheels: :left },
+  ] {
+    for _ in 0..5 * ticks_a_second {
+      _ = game.tick(controls)
+      expect deepest_corner(game.car, street.blocks()) <= 0.3 and not game.car.is_upright()
+    }
+
+    expect words.tip(game, is_built: true).ends_with("Stuck? Restart the street (R).")
   }
 }
 

@@ -17,7 +17,8 @@ fn forged(code: Str, change: fn(edit Forgery)) -> Text {
   codec.base64_url(bytes.encode(forgery))
 }
 
-// The ticket's four ways to spoil a link to Puddle Lane.
+// A link to Puddle Lane, spoiled in four ways: it's cut short, its roof is out of reach, one of its
+// pipes feeds itself, or its run begins by waiting a year.
 pub fn spoiled(code: Str) -> List<Text> {
   year = ForgedHold { keys: 8, ticks: 365 * 24 * 3600 * 120 }
   [

@@ -1,7 +1,7 @@
-import test_tabs { css, wait }
+import test_tabs { wait }
 import ../helpers {
-  build_copy, enter, first_markers, go_to, marker_texts, open_workshop, open_game, open_part,
-  set_supply, value_in,
+  build_copy, enter, first_markers, go_to, marker_texts, open_game, open_part, open_second_workshop,
+  open_workshop, set_supply, title, value_in,
 }
 
 with test_tabs
@@ -38,7 +38,7 @@ test "each of the street's own fields refuses a value with its limits" {
 test "no key that's typed in a name restarts, mutes, or opens the plan or the help" {
   tab = open_workshop()
   enter(tab, "Name", "Drip Road, 5 pm?")
-  expect tab.texts(css(".bar hgroup p")) == ["Drip Road, 5 pm?"]
+  expect title(tab) == "Drip Road, 5 pm?"
   expect tab.is_visible("Mute") and not tab.is_visible("How to play")
 
   // Outside a field, there's still no game to restart or to plan.
@@ -60,9 +60,7 @@ test "a copy is of the current street, even one in the workshop, and has its own
 test "Undo never takes back another tab's edit, and a street that it deletes leaves the workshop" {
   tab = open_workshop()
   enter(tab, "Par", "20")
-  other = open_game()
-  other.click("Streets")
-  other.click("Edit Puddle Lane")
+  other = open_second_workshop()
   enter(other, "Width", "40")
   wait(200ms)
   expect value_in(tab, "Width") == "40" and tab.is_disabled("Undo")

@@ -1,13 +1,12 @@
-import json
 import test_tabs { BrowserTab, css, role, wait }
 import ../helpers {
   enter, fault_texts, first_markers, marker_texts, open_part, open_second_workshop, open_workshop,
-  pick, pick_pipe, set_supply, value_in,
+  pick, pick_pipe, set_supply, store_shelf, stored_shelf, value_in,
 }
 import ../picture { Hand, Picture, garage_wall, yellow }
 import ../reader { capitals, read_line }
 import ../rules/edits { after }
-import ../rules/shelf { Kept, Shelf }
+import ../rules/shelf { Kept }
 import ../rules/streets { streets }
 
 with test_tabs
@@ -184,12 +183,6 @@ test "a drag that follows a typed value at once moves what it's on, and both cou
   open_part(tab, "Street")
   expect value_in(tab, "Par") == "20"
 }
-
-fn stored_shelf(tab: BrowserTab) -> Shelf {
-  json.try_decode<Shelf>(tab.stored(:local, "streets") else "") else panic("nothing is saved")
-}
-
-fn store_shelf(tab: BrowserTab, shelf: Shelf) { tab.store(:local, "streets", json.encode(shelf)) }
 
 type Interruption = undo | edit_here | edit_elsewhere | edit_and_undo_elsewhere | other_street
 

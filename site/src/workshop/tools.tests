@@ -1,7 +1,7 @@
 import test_tabs { BrowserTab, css }
 import ../helpers {
-  enter, fault_texts, first_markers, marker_texts, open_part, open_workshop, pick, pick_pipe,
-  set_supply, value_in,
+  edit_from_list, enter, fault_texts, first_markers, marker_texts, open_part, open_workshop, pick,
+  pick_pipe, set_supply, value_in,
 }
 
 with test_tabs
@@ -83,8 +83,7 @@ test "a starting jet of 2 m is fine, and a street with a lower one is kept all t
   expect marker_texts(tab)[0] == "A open, 2.0 m" and tab.is_enabled("Test drive")
   set_supply(tab, "8.4")
   tab.reload()
-  tab.click("Streets")
-  tab.click("Edit Puddle Lane")
+  edit_from_list(tab, "Puddle Lane")
   expect fault_texts(tab) == ["The starting jet, A, is under 2 m high, at 1.9 m."]
   expect tab.is_disabled("Test drive")
   tab.click("Streets")
