@@ -49,6 +49,19 @@ test "an attempt goes by par as it now is, and its card says if another edit has
   expect reasons(tab) == [changed_or_deleted] and score(other) == (0, "Not parked yet")
 }
 
+test "a name that's given in another tab costs no result, and shows from the next attempt on" {
+  set_time_limit(120s)
+  tab = start_test_drive()
+  other = open_second_workshop()
+  enter(other, "Name", "Drip Road")
+  expect title(tab) == "Puddle Lane"
+  finish_first_street(tab, 2500ms)
+  expect tab.count(css(".goals .met")) == 3 and reasons(tab).is_empty()
+  expect tab.is_enabled("Copy link") and score(other) == (3, "Best 12.8 s")
+  tab.click("Try again")
+  expect title(tab) == "Drip Road"
+}
+
 // What another tab would save after this edit to the first street.
 fn edited_shelf(take shelf: Shelf, change: Edit) -> Shelf {
   shelf.put(Kept { id: 1, layout: after(shelf.streets[0].layout, [change]) })

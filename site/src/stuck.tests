@@ -1,7 +1,8 @@
 // What a car that's stuck on a built street is told.
 import test_tabs { BrowserTab, css, wait }
 import ./helpers {
-  enter, finish_first_street, hold, open_game, open_part, open_workshop, whereabouts,
+  clock, enter, finish_first_street, hold, open_game, open_part, open_workshop, start_test_drive,
+  whereabouts,
 }
 
 with test_tabs
@@ -51,8 +52,7 @@ test "a car that's walled in on a terrace is told to restart, with or without a 
 test "a car that stands dry on the road is asked on a copy, and not on the street itself" {
   set_time_limit(120s)
   is_copy = each(true, false)
-  tab = if is_copy { open_workshop() } else { open_game() }
-  if is_copy { tab.click("Test drive") }
+  tab = if is_copy { start_test_drive() } else { open_game() }
   tab.resize(400, 400)
   hold(tab, "down", 3s)
 
@@ -64,4 +64,18 @@ test "a car that stands dry on the road is asked on a copy, and not on the stree
   expect not tip(tab).contains("Stuck?")
   wait(4s)
   expect tip(tab).ends_with(stuck) == is_copy
+}
+
+test "R clears the question and Shift with R doesn't, and a car that hasn't moved is never asked" {
+  set_time_limit(120s)
+  tab = start_test_drive()
+  hold(tab, "down", 3s)
+  wait(10s)
+  time = clock(tab)
+  tab.press("shift+r")
+  expect tip(tab).ends_with(stuck) and clock(tab) == time
+  tab.press("r")
+  expect tip(tab) == usual and clock(tab) == "0.0 s"
+  wait(15s)
+  expect tip(tab) == usual and clock(tab) == "0.0 s"
 }

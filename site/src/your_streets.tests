@@ -1,6 +1,7 @@
-import test_tabs { css }
+import test_tabs { css, wait }
 import ./helpers {
-  build_copy, enter, open_game, open_workshop, store_shelf, value_in, your_streets,
+  build_copy, clock, enter, finish_first_street, go_to, open_game, open_workshop, store_shelf,
+  title, value_in, whereabouts, your_streets,
 }
 import ./rules/shelf { shelf_of }
 
@@ -23,6 +24,23 @@ test "a street is saved as it's edited, and is deleted only after a question" {
   expect your_streets(tab) == ["Drip Road"]
   tab.click("Edit Drip Road")
   expect value_in(tab, "Width") == "40.5"
+}
+
+test "deleting the street that's in the workshop goes to the first of the eight that's unfinished" {
+  set_time_limit(120s)
+  tab = open_game()
+  finish_first_street(tab, 2500ms)
+  go_to(tab, "6. Dry Hill")
+  build_copy(tab)
+  tab.click("Streets")
+  tab.click("Delete Dry Hill")
+  tab.click("Delete")
+  expect tab.is_visible("Your streets") and your_streets(tab).is_empty()
+  expect tab.texts(css(".tile[aria-current=true] b")) == ["2. Plughole Parade"]
+  tab.click("Close")
+  wait(300ms)
+  expect title(tab) == "2. Plughole Parade" and clock(tab) == "0.0 s"
+  expect whereabouts(tab) == "The car is on jet A."
 }
 
 test "with twenty streets, the page says that there's no room" {

@@ -1,7 +1,7 @@
-import test_tabs { wait }
+import test_tabs { BrowserTab, css, wait }
 import ../helpers {
   build_copy, enter, first_markers, go_to, marker_texts, open_game, open_part, open_second_workshop,
-  open_workshop, set_supply, title, value_in,
+  open_workshop, pick_pipe, set_supply, title, value_in,
 }
 
 with test_tabs
@@ -55,6 +55,26 @@ test "a copy is of the current street, even one in the workshop, and has its own
   enter(tab, "Par", "60")
   build_copy(tab)
   expect value_in(tab, "Par") == "60" and tab.is_disabled("Undo")
+}
+
+fn open_section(tab: BrowserTab) -> Text {
+  tab.texts(css("[role=tab][aria-selected=true]")).join("")
+}
+
+test "what's selected lasts through a test drive only if the street has been edited" {
+  is_edited = each(true, false)
+  tab = open_workshop()
+  if is_edited { enter(tab, "Name", "One") }
+  pick_pipe(tab, "C")
+  tab.click("Test drive")
+  tab.click("Workshop")
+  expect open_section(tab) == if is_edited { "Pipes" } else { "Street" }
+  if is_edited {
+    expect value_in(tab, "Place") == "18" and tab.is_enabled("Undo")
+  }
+
+  build_copy(tab)
+  expect open_section(tab) == "Street" and tab.is_disabled("Undo")
 }
 
 test "Undo never takes back another tab's edit, and a street that it deletes leaves the workshop" {

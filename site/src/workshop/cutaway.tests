@@ -1,7 +1,7 @@
 import test_tabs { BrowserTab, css, role, wait }
 import ../helpers {
   enter, fault_texts, first_markers, marker_texts, open_part, open_second_workshop, open_workshop,
-  pick, pick_pipe, set_supply, store_shelf, stored_shelf, value_in,
+  pick, pick_pipe, set_supply, store_shelf, stored_shelf, title, value_in,
 }
 import ../picture { Hand, Picture, garage_wall, yellow }
 import ../reader { capitals, read_line }
@@ -10,6 +10,9 @@ import ../rules/shelf { Kept }
 import ../rules/streets { streets }
 
 with test_tabs
+
+const duck = xy(18.0, 6.9)
+const left_of_duck = xy(15.0, 6.9)
 
 // A copy of Puddle Lane in the workshop.
 fn open_cutaway(width: Int, height: Int) -> Picture {
@@ -21,7 +24,7 @@ fn open_cutaway(width: Int, height: Int) -> Picture {
 
 test "on a phone, a finger drags the duck 3 m, and one Undo puts it back" {
   shown = open_cutaway(390, 844)
-  shown.stroke(:finger, [xy(18.0, 6.9), xy(16.5, 7.5), xy(15.0, 6.9)])
+  shown.stroke(:finger, [duck, xy(16.5, 7.5), left_of_duck])
   expect value_in(shown.tab, "Place") == "15" and value_in(shown.tab, "Height") == "6.9"
   wait(200ms)
   expect shown.color_at(xy(14.75, 6.75)) == yellow and shown.color_at(xy(17.75, 6.75)) != yellow
@@ -165,23 +168,72 @@ test "Undo lets go of the duck, though it takes back something else" {
   shown = open_cutaway(900, 600)
   tab = shown.tab
   set_supply(tab, "12")
-  shown.press(:mouse, xy(18.0, 6.9))
+  shown.press(:mouse, duck)
   tab.press("ctrl+z")
-  let_go_at(shown, xy(15.0, 6.9))
+  let_go_at(shown, left_of_duck)
   open_part(tab, "Supply")
   expect value_in(tab, "Supply") == "10.9"
-  open_part(tab, "Duck")
-  expect value_in(tab, "Place") == "18"
+  expect place_of_duck(tab) == "18"
 }
 
 test "a drag that follows a typed value at once moves what it's on, and both count" {
   shown = open_cutaway(900, 600)
   tab = shown.tab
   tab.type(role(:field, "Par"), "20")
-  shown.stroke(each(Hand.mouse, :finger), [xy(18.0, 6.9), xy(15.0, 6.9)])
+  shown.stroke(each(Hand.mouse, :finger), [duck, left_of_duck])
   expect value_in(tab, "Place") == "15"
   open_part(tab, "Street")
   expect value_in(tab, "Par") == "20"
+}
+
+fn place_of_duck(tab: BrowserTab) -> Text {
+  open_part(tab, "Duck")
+  value_in(tab, "Place")
+}
+
+test "Ctrl+Z with nothing to undo doesn't end a drag" {
+  shown = open_cutaway(900, 600)
+  shown.press(:mouse, duck)
+  shown.tab.press("ctrl+z")
+  let_go_at(shown, left_of_duck)
+  expect value_in(shown.tab, "Place") == "15" and shown.tab.is_enabled("Undo")
+}
+
+test "a typed name and the drag that follows it at once are a step of Undo each" {
+  shown = open_cutaway(900, 600)
+  tab = shown.tab
+  tab.type(role(:field, "Name"), "Drip Road")
+  shown.stroke(:mouse, [duck, left_of_duck])
+  expect title(tab) == "Drip Road" and place_of_duck(tab) == "15"
+  tab.click("Undo")
+  expect title(tab) == "Drip Road" and place_of_duck(tab) == "18"
+  tab.click("Undo")
+  expect title(tab) == "Puddle Lane" and tab.is_disabled("Undo")
+}
+
+test "a drag that follows a refused value at once still counts, and is the only step of Undo" {
+  shown = open_cutaway(900, 600)
+  tab = shown.tab
+  tab.type(role(:field, "Par"), "150")
+  shown.stroke(:mouse, [duck, left_of_duck])
+  expect tab.is_visible("Par has to be 5–120 s, in whole seconds.") and place_of_duck(tab) == "15"
+  open_part(tab, "Street")
+  expect value_in(tab, "Par") == "15"
+  tab.click("Undo")
+  expect tab.is_disabled("Undo")
+}
+
+test "on a phone, the view scrolls to a duck that's outside the street, and a finger drags it" {
+  tab = open_cutaway(390, 844).tab
+  open_part(tab, "Duck")
+  enter(tab, "Place", "50")
+  expect fault_texts(tab) == ["The duck lies outside the street."]
+
+  shown = Picture { tab, street: Street { ..streets[0], duck: xy(50.0, 6.9) }, middle: 50.0 }
+  wait(200ms)
+  expect shown.camera().right.is_near(53.2, 1e-9) and shown.color_at(xy(49.75, 6.75)) == yellow
+  shown.stroke(:finger, [xy(50.0, 6.9), xy(47.0, 6.9)])
+  expect value_in(tab, "Place") == "47"
 }
 
 type Interruption = undo | edit_here | edit_elsewhere | edit_and_undo_elsewhere | other_street
