@@ -40,7 +40,7 @@ fn toggle_and_show(pipe: Int) {
   toggle(pipe)
   canvas = page.rect("canvas") else return
   @middle =
-    camera_for(xy(canvas.width, canvas.height)).middle_to_show(play.game.street.runs[pipe].x)
+    camera_for(xy(canvas.width, canvas.height)).middle_to_show(play.game.street.pipes[pipe].x)
 }
 
 pub view Choices() {

@@ -35,7 +35,7 @@ pub fn Camera.new(street: Street, size: Vector, car: Vector) -> Camera {
 // The view of a plan that's scrolled to `middle`, or as near to that as the street's ends allow.
 pub fn Camera.for_plan(street: Street, size: Vector, car: Vector, middle: F64) -> Camera {
   // All the water comes through the first pipe, and loses some height there.
-  highest_jet = meters(street.supply - street.runs[0].loss)
+  highest_jet = meters(street.supply - street.pipes[0].loss)
   sky = max(car.y + headroom, highest_jet + label_room)
   usual = scale_for(street, size, sky)
 
@@ -55,8 +55,8 @@ pub fn Camera.for_workshop(street: Street, size: Vector, middle: F64) -> Camera 
 
 // How far the workshop's view goes, so that what has been left outside the street can be fetched.
 pub fn extent(street: Street) -> F64 {
-  places = street.runs.map(run => run.x)
-    + street.props.map(prop => prop.block.right)
+  places = street.pipes.map(pipe => pipe.x)
+    + street.obstacles.map(obstacle => obstacle.block.right)
     + [street.pump_x, street.duck.x]
   furthest = places.max() else 0.0
   if furthest > street.width { furthest + marker_margin } else { street.width }
@@ -64,11 +64,13 @@ pub fn extent(street: Street) -> F64 {
 
 fn tallest(street: Street) -> F64 {
   var top = max(max(street.garage.top + 5.0, street.duck.y + 2.0), 11.0)
-  for prop in street.props { top = max(top, prop.block.top + 5.0) }
+  for obstacle in street.obstacles { top = max(top, obstacle.block.top + 5.0) }
   top
 }
 
-fn cutaway_depth(street: Street) -> F64 { (street.runs.map(run => run.depth).max() else 0.0) + 1.6 }
+fn cutaway_depth(street: Street) -> F64 {
+  (street.pipes.map(pipe => pipe.depth).max() else 0.0) + 1.6
+}
 
 // To see higher, the camera draws back, since rising would lose the markers and the pipes.
 fn scale_for(street: Street, size: Vector, sky: F64) -> F64 {

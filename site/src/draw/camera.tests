@@ -11,7 +11,7 @@ test "on any screen, the car, the roof's height and the deepest pipe are in view
   camera = Camera(street, screens[each(0..screens.size)], xy(x, 1.0))
   expect camera.left <= x - 1.59 and x + 1.59 <= camera.right
   expect camera.top > street.garage.top + 4.0
-  expect street.runs.all(run => camera.bottom < -run.depth - 0.5)
+  expect street.pipes.all(pipe => camera.bottom < -pipe.depth - 0.5)
 }
 
 test "the view grows with a car that's thrown above the roof" {
@@ -60,10 +60,10 @@ test "from anywhere, a plan can be brought to show any marker, and then stays pu
   street = streets[each(0..streets.size)]
   from = each(0.0, 20.0, 99.0)
   for screen in screens {
-    for run in street.runs {
-      camera = plan_at(street, screen, plan_at(street, screen, from).middle_to_show(run.x))
-      expect shows(camera, run.x - 1.75, run.x + 1.75)
-      expect plan_at(street, screen, camera.middle_to_show(run.x)).left.is_near(camera.left, 1e-9)
+    for pipe in street.pipes {
+      camera = plan_at(street, screen, plan_at(street, screen, from).middle_to_show(pipe.x))
+      expect shows(camera, pipe.x - 1.75, pipe.x + 1.75)
+      expect plan_at(street, screen, camera.middle_to_show(pipe.x)).left.is_near(camera.left, 1e-9)
     }
   }
 }
@@ -90,7 +90,7 @@ test "however high the car is, both it and the whole depth of the cutaway are in
   for meter in 1..=25 {
     camera = Camera(street, screen, xy(20.0, F64(meter)))
     expect camera.top > F64(meter) + 3.0
-    expect street.runs.all(run => camera.bottom < -run.depth - 0.5)
+    expect street.pipes.all(pipe => camera.bottom < -pipe.depth - 0.5)
   }
 }
 
@@ -98,10 +98,10 @@ test "whatever is planned, every jet and its label are in view, and so is the cu
   street = streets[each(0..streets.size)]
   cameras = screens.map(screen => plan_at(street, screen, 5.0))
   for camera in cameras {
-    expect street.runs.all(run => camera.bottom < -run.depth - 0.5)
+    expect street.pipes.all(pipe => camera.bottom < -pipe.depth - 0.5)
   }
 
-  for picks in 0..1 << street.runs.size {
+  for picks in 0..1 << street.pipes.size {
     changes = Set.of(street.landmarks().filter(pipe => (picks >> pipe) & 1 == 1))
     for jet in jets_of(street, plan.sketch(street.network(), changes)) {
       for camera in cameras { expect camera.top > jet.top + 1.2 }
@@ -123,7 +123,7 @@ test "on a built street, the duck, every marker and every pipe are at heights th
     for camera in [Camera(street, screen, car), Camera.for_plan(street, screen, car, car.x)] {
       expect camera.top > street.duck.y + 1.9 and camera.top > car.y + 3.0
       expect street.landmarks().all(pipe => camera.top > street.mouth(pipe).y)
-      expect street.runs.all(run => camera.bottom < -run.depth - 0.5)
+      expect street.pipes.all(pipe => camera.bottom < -pipe.depth - 0.5)
     }
   }
 }

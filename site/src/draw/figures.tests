@@ -46,7 +46,7 @@ fn check_figures(game: Game, screen: Vector, picks: Int, may_be_crowded: Bool = 
 test "whatever is planned, on any screen, each figure can be read and hides nothing" {
   set_time_limit(120s)
   game = Game(streets[each(0..streets.size)])
-  for picks in 0..1 << game.street.runs.size {
+  for picks in 0..1 << game.street.pipes.size {
     for screen in screens { check_figures(game, screen, picks) }
   }
 }

@@ -46,7 +46,7 @@ pub fn draw(brush: Brush, street: Street, network: Network, time: F64) {
   }
 
   shown = markers(street, network)
-  var stretches = List.filled_by(street.runs.size, pipe => stretch_of(street, network, pipe))
+  var stretches = List.filled_by(street.pipes.size, pipe => stretch_of(street, network, pipe))
   for marker in shown {
     // Each riser that's added is as true as the pipes before it.
     invariant every stretch in stretches { stretch.is_true(network) }
@@ -60,7 +60,7 @@ pub fn draw(brush: Brush, street: Street, network: Network, time: F64) {
 
   for stretch in stretches { brush.line(casing, stretch.bore + 0.22, stretch.path) }
   for _, stretch in reverse stretches { draw_bore(brush, stretch, time) }
-  draw_pump(brush, xy(street.pump_x, -street.runs[0].depth), network.flow(0), time)
+  draw_pump(brush, xy(street.pump_x, -street.pipes[0].depth), network.flow(0), time)
   for marker in shown {
     brush.at(street.mouth(marker.pipe), 0.0, () => draw_fitting(brush, marker.status))
     brush.at(end_of(street, marker.pipe), 0.0, () => draw_gate(brush, marker.status))
@@ -75,23 +75,23 @@ pub fn marker_area(street: Street, pipe: Int) -> Area {
 }
 
 pub fn end_of(street: Street, pipe: Int) -> Vector {
-  xy(street.runs[pipe].x, -street.runs[pipe].depth)
+  xy(street.pipes[pipe].x, -street.pipes[pipe].depth)
 }
 
 pub fn path_of(street: Street, pipe: Int) -> List<Vector> {
   end = end_of(street, pipe)
-  start = if pipe == 0 { xy(street.pump_x, end.y) } else { end_of(street, street.runs[pipe].from) }
+  start = if pipe == 0 { xy(street.pump_x, end.y) } else { end_of(street, street.pipes[pipe].from) }
   [start, xy(start.x, end.y), end]
 }
 
 fn stretch_of(street: Street, network: Network, pipe: Int) -> Stretch {
   claim result.pipe == pipe and result.is_true(network)
 
-  run = street.runs[pipe]
+  loss = street.pipes[pipe].loss
   Stretch {
     pipe,
     path: path_of(street, pipe),
-    bore: if pipe == 0 { 0.6 } else if run.loss >= 100 { 0.17 } else { 0.4 },
+    bore: if pipe == 0 { 0.6 } else if loss >= 100 { 0.17 } else { 0.4 },
     is_wet: network.is_supplied(pipe),
     flow: network.flow(pipe),
   }

@@ -1,7 +1,7 @@
 // The things that the car can stand on. Each is outlined, and fills the block that the rules use.
 import browser
 import ../rules/ground { Block }
-import ../rules/street { Look, Prop, Street }
+import ../rules/street { Look, StreetObstacle, Street }
 import ../rules/vector { Vector, xy }
 import ./brush { Brush, ink, scatter, white }
 import ./camera { Camera }
@@ -14,7 +14,7 @@ pub fn draw(brush: Brush, camera: Camera, street: Street) {
   draw_end_wall(brush, camera, camera.left - 1.0, 0.0)
   draw_end_wall(brush, camera, street.width, camera.right + 1.0)
   draw_garage(brush, street.garage)
-  for prop in street.props { draw_prop(brush, prop) }
+  for obstacle in street.obstacles { draw_obstacle(brush, obstacle) }
   draw_soil(brush, camera)
 }
 
@@ -104,13 +104,13 @@ table least_size(look: Look) -> Vector {
 }
 
 // One that has been built smaller than that is squashed.
-fn draw_prop(brush: Brush, prop: Prop) {
-  (Block { left, right, top }, least) = (prop.block, least_size(prop.look))
+fn draw_obstacle(brush: Brush, obstacle: StreetObstacle) {
+  (Block { left, right, top }, least) = (obstacle.block, least_size(obstacle.look))
   squash = xy(min((right - left) / least.x, 1.0), min(top / least.y, 1.0))
   block = Block { left: left / squash.x, right: right / squash.x, top: top / squash.y }
   brush.at(Vector {}, 0.0, () => {
     brush.pen.scale(squash.x, squash.y)
-    match prop.look {
+    match obstacle.look {
       :terrace => draw_terrace(brush, block)
       :hedge => draw_hedge(brush, block)
       :van => draw_van(brush, block)

@@ -22,7 +22,7 @@ pub type Edit =
   | rename(Text)
   | set_hour(Hour)
   | set(Field, Int)
-  | set_end(pipe: Int, end: Fitting)
+  | set_fitting(pipe: Int, fitting: Fitting)
   | start_on(pipe: Size)
   | add_pipe(from: Size)
   | remove_pipe(Int)
@@ -93,7 +93,7 @@ pub fn edited(layout: Layout, change: Edit) -> Layout {
     }
     :set_hour(next) => hour = next
     :set(field, value) => set(edit course, field, value)
-    :set_end(pipe, end) => course.pipes[pipe].end = end
+    :set_fitting(pipe, fitting) => course.pipes[pipe].end = fitting
     :start_on(pipe) => course.start = pipe
     :add_pipe(from) => return with_pipe(layout, from)
     :remove_pipe(pipe) => return without_pipe(layout, pipe)

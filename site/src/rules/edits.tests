@@ -99,7 +99,7 @@ pub fn random_edit(edit dice: random.Rng, course: Course) -> Edit {
     :width, :supply, :garage_height, :par, :duck_height, :place(:duck), :place(:supply),
     :place(:pipe(pipe)), :depth(pipe), :loss(pipe),
   ]
-  ends: List<Fitting> = [
+  fittings: List<Fitting> = [
     :joint, :crack, :hole(:open), :hole(:blocked), :valve(:open), :valve(:shut),
   ]
   look = Look.all[dice.below(Look.all.size)]
@@ -108,7 +108,7 @@ pub fn random_edit(edit dice: random.Rng, course: Course) -> Edit {
     :add_pipe(pipe),
     :remove_pipe(pipe),
     :start_on(pipe),
-    :set_end(pipe, ends[dice.below(ends.size)]),
+    :set_fitting(pipe, fittings[dice.below(fittings.size)]),
     :add_obstacle(look, dice.below(6000)),
   ]
   if not course.obstacles.is_empty() {

@@ -5,7 +5,7 @@ import ./car { Side, ride_height }
 import ./ground { Block, deepest_corner }
 import ./layout { Obstacle, changed, copy_of }
 import ./plan
-import ./street { Prop, Run }
+import ./street { StreetObstacle, StreetPipe }
 
 // From the left it has a valve, two holes, a crack and a hole on a terrace.
 const yard = Street {
@@ -15,14 +15,16 @@ const yard = Street {
   width: 50.0,
   pump_x: 0.0,
   supply: 1000,
-  runs: [
-    Run { from: 0, x: 4.0, depth: 2.0, loss: 100, fitting: :valve(:open) },
-    Run { from: 0, x: 10.0, depth: 2.0, loss: 20 },
-    Run { from: 1, x: 16.0, depth: 2.0, loss: 20 },
-    Run { from: 2, x: 24.0, depth: 2.0, loss: 20, fitting: :crack },
-    Run { from: 3, x: 32.0, depth: 2.0, loss: 20 },
+  pipes: [
+    StreetPipe { from: 0, x: 4.0, depth: 2.0, loss: 100, fitting: :valve(:open) },
+    StreetPipe { from: 0, x: 10.0, depth: 2.0, loss: 20 },
+    StreetPipe { from: 1, x: 16.0, depth: 2.0, loss: 20 },
+    StreetPipe { from: 2, x: 24.0, depth: 2.0, loss: 20, fitting: :crack },
+    StreetPipe { from: 3, x: 32.0, depth: 2.0, loss: 20 },
   ],
-  props: [Prop { look: :terrace, block: Block { left: 29.0, right: 35.0, top: 2.0 } }],
+  obstacles: [
+    StreetObstacle { look: :terrace, block: Block { left: 29.0, right: 35.0, top: 2.0 } },
+  ],
   garage: Block { left: 40.0, right: 50.0, top: 8.0 },
   start: 1,
   duck: xy(20.0, 3.0),
@@ -99,7 +101,7 @@ test "a car that just misses a jet moves exactly as it would with the water off"
 
 test "two jets hold up a car that lies across them" {
   var street = copy yard
-  street.runs[2].x = 12.6
+  street.pipes[2].x = 12.6
   var game = Game { ..Game(street), car: Car { position: xy(11.3, 3.0) } }
   expect game.hits().map(hit => hit.jet.pipe) == [1, 1, 1, 1, 2, 2, 2, 2]
   _ = play(edit game, Controls {}, 0.2)
@@ -148,8 +150,8 @@ test "a hard landing opens a crack or a plug that's cut off, and no water comes 
 
 test "one hard landing opens everything that's in reach" {
   var street = copy yard
-  street.runs[3].x = 13.5
-  street.runs[2].x = 21.0
+  street.pipes[3].x = 13.5
+  street.pipes[2].x = 21.0
   var game = Game { ..Game(street), car: Car { position: xy(11.75, 5.5) } }
   game.network.press(1)
   expect play(edit game, Controls {}, 1.2) == [:burst(1), :burst(3)]
@@ -232,7 +234,7 @@ test "however it's driven, the car stays in the street and out of the walls" (
 
 test "a hard landing on a terrace doesn't burst a crack in the road beside it" {
   var street = copy yard
-  street.runs[3].x = 28.0
+  street.pipes[3].x = 28.0
   var game = Game { ..Game(street), car: Car { position: xy(30.2, 9.0) } }
   game.network.press(0)
   expect play(edit game, Controls {}, 3.0).is_empty()
@@ -257,9 +259,9 @@ pub fn with_car(street: Street, car: Car) -> Game {
 fn over_gap(edit dice: random.Rng, width: F64) -> Game {
   heights = [1.0, 1.3, 1.6, 2.0, 3.2, 5.0]
   (left, right) = (heights[dice.below(6)], heights[dice.below(6)])
-  props: List<Prop> = [
-    Prop { look: :shop, block: Block { left: 18.0, right: 24.0, top: left } },
-    Prop { look: :shop, block: Block { left: 24.0 + width, right: 34.0, top: right } },
+  obstacles: List<StreetObstacle> = [
+    StreetObstacle { look: :shop, block: Block { left: 18.0, right: 24.0, top: left } },
+    StreetObstacle { look: :shop, block: Block { left: 24.0 + width, right: 34.0, top: right } },
   ]
 
   car = Car {
@@ -271,7 +273,7 @@ fn over_gap(edit dice: random.Rng, width: F64) -> Game {
     angle: math.tau * dice.float() - math.pi,
   }
 
-  Game { ..Game(Street { ..yard, runs: yard.runs[..2], props }), car }
+  Game { ..Game(Street { ..yard, pipes: yard.pipes[..2], obstacles }), car }
 }
 
 fn any_controls(edit dice: random.Rng) -> Controls {
@@ -285,7 +287,7 @@ test "in any gap, no driving gets a corner 30 cm into a wall, or levels a car th
   for _ in 0..60 {
     var game = over_gap(edit dice, width), was_tipped_in_gap = false
     blocks = game.street.blocks()
-    rim = min(game.street.props[0].block.top, game.street.props[1].block.top)
+    rim = min(game.street.obstacles[0].block.top, game.street.obstacles[1].block.top)
     for _ in 0..10 {
       controls = any_controls(edit dice)
       for _ in 0..10 + dice.below(200) {

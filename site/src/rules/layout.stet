@@ -4,7 +4,7 @@ import bytes { Bytes }
 import json { Json }
 import ./ground { Block }
 import ./network { Fitting }
-import ./street { Hour, Look, Prop, Run, Street, centimeters, meters }
+import ./street { Hour, Look, StreetObstacle, StreetPipe, Street, centimeters, meters }
 import ./vector { xy }
 
 pub const most_pipes = 12
@@ -28,7 +28,8 @@ pub table Limit   | least: Int | most: Int {
 
 pub fn Limit.allows(self, value: Int) -> Bool { @least <= value <= @most }
 
-// This is a street's `Run`. The first pipe comes from the supply, and its `from` is 0.
+// The first pipe comes from the supply, and its `from` is 0. `end` is the fitting, which keeps that
+// name here because saved streets and links depend on it.
 pub data Pipe { from: Size, x: Int, depth: Int, loss: Int, end: Fitting }
 
 pub data Obstacle { look: Look, left: Int, width: Int, height: Int }
@@ -120,8 +121,8 @@ pub fn Layout.copy_of(street: Street) -> Layout? {
     par: street.par_seconds,
     duck_x: centimeters(street.duck.x),
     duck_height: centimeters(street.duck.y),
-    pipes: street.runs.map(pipe_of),
-    obstacles: street.props.map(obstacle_of),
+    pipes: street.pipes.map(pipe_of),
+    obstacles: street.obstacles.map(obstacle_of),
     start: street.start,
   }
 
@@ -132,15 +133,15 @@ pub fn Layout.is_same_but_for_par(self, other: Layout) -> Bool {
   @name == other.name and @hour == other.hour and @course.drives_like(other.course)
 }
 
-fn pipe_of(run: Run) -> Pipe {
-  (x, depth) = (centimeters(run.x), centimeters(run.depth))
-  Pipe { from: run.from, x, depth, loss: run.loss, end: run.fitting }
+fn pipe_of(pipe: StreetPipe) -> Pipe {
+  (x, depth) = (centimeters(pipe.x), centimeters(pipe.depth))
+  Pipe { from: pipe.from, x, depth, loss: pipe.loss, end: pipe.fitting }
 }
 
-fn obstacle_of(prop: Prop) -> Obstacle {
-  Block { left, right, top } = prop.block
+fn obstacle_of(obstacle: StreetObstacle) -> Obstacle {
+  Block { left, right, top } = obstacle.block
   Obstacle {
-    look: prop.look,
+    look: obstacle.look,
     left: centimeters(left),
     width: centimeters(right - left),
     height: centimeters(top),
@@ -157,8 +158,8 @@ pub fn Layout.street(self) -> Street {
     width: meters(course.width),
     pump_x: meters(course.pump_x),
     supply: course.supply,
-    runs: course.pipes.map(run_of),
-    props: course.obstacles.map(it => Prop {
+    pipes: course.pipes.map(street_pipe_of),
+    obstacles: course.obstacles.map(it => StreetObstacle {
       look: it.look,
       block: block(it.left, it.right(), it.height),
     }),
@@ -169,9 +170,9 @@ pub fn Layout.street(self) -> Street {
   }
 }
 
-fn run_of(pipe: Pipe) -> Run {
+fn street_pipe_of(pipe: Pipe) -> StreetPipe {
   (x, depth) = (meters(pipe.x), meters(pipe.depth))
-  Run { from: pipe.from, x, depth, loss: pipe.loss, fitting: pipe.end }
+  StreetPipe { from: pipe.from, x, depth, loss: pipe.loss, fitting: pipe.end }
 }
 
 fn block(left: Int, right: Int, top: Int) -> Block {

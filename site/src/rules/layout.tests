@@ -37,7 +37,7 @@ test "pipes have to branch from earlier ones, and the start has to be one of the
 
 test "two holes in one place still have different letters" {
   var street = copy streets[0]
-  street.runs[2].x = 7.0
+  street.pipes[2].x = 7.0
   expect street.landmarks().map(pipe => street.label(pipe)) == ["A", "B", "C", "D"]
 }
 

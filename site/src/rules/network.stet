@@ -11,7 +11,8 @@ pub type Valve = open | shut
 // What a pipe has at its far end. A crack is a weak spot in the road, and isn't a hole yet.
 pub type Fitting = joint | crack | hole(Hole) | valve(Valve)
 
-pub data Pipe {
+// As much of a pipe as makes a difference to the pressure.
+pub data NetworkPipe {
   // The pipe that this one branches from. Pipe 0 comes straight from the supply, and ignores this.
   upstream: Size,
   // The height of water that this pipe loses for each leak that it feeds.
@@ -23,7 +24,7 @@ pub data Pipe {
 pub type Network {
   // How high the supply would lift water if nothing leaked.
   pub readonly supply: Size,
-  pub readonly pipes: List<Pipe>,
+  pub readonly pipes: List<NetworkPipe>,
   pub readonly fittings: List<Fitting>,
 }
   claim @fittings.size == @pipes.size
@@ -32,7 +33,11 @@ pub type Network {
   claim @pipes.size > 0 and @pipes[0].loss > 0
 
 // Returns none unless the pipes form a tree that grows from pipe 0.
-pub fn Network.of(supply: Size, take pipes: List<Pipe>, take fittings: List<Fitting>) -> Network? {
+pub fn Network.of(
+  supply: Size,
+  take pipes: List<NetworkPipe>,
+  take fittings: List<Fitting>,
+) -> Network? {
   spec given = old pipes
   claim (result is not none)
     == (given.size > 0

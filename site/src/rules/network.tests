@@ -3,12 +3,12 @@
 //   supply - 0 hole - 1 valve - 2 hole - 3 hole, a meter up
 //                        \---- 4 crack
 fn sample() -> Network {
-  pipes: List<Pipe> = [
-    Pipe { upstream: 0, loss: 100 },
-    Pipe { upstream: 0, loss: 20 },
-    Pipe { upstream: 1, loss: 30 },
-    Pipe { upstream: 2, loss: 50, elevation: 100 },
-    Pipe { upstream: 1, loss: 10 },
+  pipes: List<NetworkPipe> = [
+    NetworkPipe { upstream: 0, loss: 100 },
+    NetworkPipe { upstream: 0, loss: 20 },
+    NetworkPipe { upstream: 1, loss: 30 },
+    NetworkPipe { upstream: 2, loss: 50, elevation: 100 },
+    NetworkPipe { upstream: 1, loss: 10 },
   ]
   fittings: List<Fitting> = [:hole(:open), :valve(:open), :hole(:open), :hole(:open), :crack]
   Network.of(1000, pipes, fittings) else panic("the sample is a tree")
@@ -69,8 +69,8 @@ test "a strike knocks a plug out, and leaves a valve alone" {
 }
 
 test "pipes that don't grow from the supply are refused" {
-  main = Pipe { upstream: 0, loss: 1 }
+  main = NetworkPipe { upstream: 0, loss: 1 }
   expect Network.of(10, [], []) is none
   expect Network.of(10, [main], []) is none
-  expect Network.of(10, [main, Pipe { upstream: 1, loss: 1 }], [:joint, :joint]) is none
+  expect Network.of(10, [main, NetworkPipe { upstream: 1, loss: 1 }], [:joint, :joint]) is none
 }

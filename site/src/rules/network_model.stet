@@ -2,11 +2,11 @@
 // this runs. The code in network.stet is proved to give the same answers.
 part of network
 
-spec fn is_tree(pipes: [Pipe]) -> Bool {
+spec fn is_tree(pipes: [NetworkPipe]) -> Bool {
   every at in 1..pipes.size { pipes[at].upstream < at }
 }
 
-spec fn is_on_route(pipes: [Pipe], pipe: Int, target: Int) -> Bool {
+spec fn is_on_route(pipes: [NetworkPipe], pipe: Int, target: Int) -> Bool {
   require is_tree(pipes), 0 <= target < pipes.size
   decreases target
   claim if result { pipe <= target }
@@ -15,7 +15,7 @@ spec fn is_on_route(pipes: [Pipe], pipe: Int, target: Int) -> Bool {
   target == pipe or (target > 0 and is_on_route(pipes, pipe, pipes[target].upstream))
 }
 
-spec fn is_wet(pipes: [Pipe], fittings: [Fitting], pipe: Int) -> Bool {
+spec fn is_wet(pipes: [NetworkPipe], fittings: [Fitting], pipe: Int) -> Bool {
   require is_tree(pipes), fittings.size == pipes.size, 0 <= pipe < pipes.size
   decreases pipe
 
@@ -24,14 +24,14 @@ spec fn is_wet(pipes: [Pipe], fittings: [Fitting], pipe: Int) -> Bool {
   fittings[upstream] != :valve(:shut) and is_wet(pipes, fittings, upstream)
 }
 
-spec fn is_leak(pipes: [Pipe], fittings: [Fitting], pipe: Int) -> Bool {
+spec fn is_leak(pipes: [NetworkPipe], fittings: [Fitting], pipe: Int) -> Bool {
   require is_tree(pipes), fittings.size == pipes.size, 0 <= pipe < pipes.size
 
   fittings[pipe] == :hole(:open) and is_wet(pipes, fittings, pipe)
 }
 
 // How many of the first `count` pipes end in a leak that `pipe` feeds.
-spec fn leaks_through(pipes: [Pipe], fittings: [Fitting], pipe: Int, count: Int) -> Int {
+spec fn leaks_through(pipes: [NetworkPipe], fittings: [Fitting], pipe: Int, count: Int) -> Int {
   require is_tree(pipes), fittings.size == pipes.size, 0 <= count <= pipes.size
   decreases count
   claim 0 <= result <= count
@@ -41,7 +41,7 @@ spec fn leaks_through(pipes: [Pipe], fittings: [Fitting], pipe: Int, count: Int)
   leaks_through(pipes, fittings, pipe, count - 1) + Int(is_fed_leak)
 }
 
-spec fn loss_up_to(pipes: [Pipe], fittings: [Fitting], pipe: Int) -> Int {
+spec fn loss_up_to(pipes: [NetworkPipe], fittings: [Fitting], pipe: Int) -> Int {
   require is_tree(pipes), fittings.size == pipes.size, 0 <= pipe < pipes.size
   decreases pipe
   claim result >= 0
@@ -98,7 +98,7 @@ proof fn only_a_valve_cuts_off(network: Network, pipe: Int) {
   if pipe > 0 { only_a_valve_cuts_off(network, network.pipes[pipe].upstream) }
 }
 
-proof fn nothing_flows_when_dry(pipes: [Pipe], fittings: [Fitting], pipe: Int, count: Int) {
+proof fn nothing_flows_when_dry(pipes: [NetworkPipe], fittings: [Fitting], pipe: Int, count: Int) {
   require is_tree(pipes), fittings.size == pipes.size, 0 <= pipe < pipes.size
   require not is_wet(pipes, fittings, pipe), 0 <= count <= pipes.size
   decreases count
@@ -110,7 +110,7 @@ proof fn nothing_flows_when_dry(pipes: [Pipe], fittings: [Fitting], pipe: Int, c
   }
 }
 
-proof fn dryness_spreads(pipes: [Pipe], fittings: [Fitting], pipe: Int, target: Int) {
+proof fn dryness_spreads(pipes: [NetworkPipe], fittings: [Fitting], pipe: Int, target: Int) {
   require is_tree(pipes), fittings.size == pipes.size, 0 <= pipe < pipes.size
   require not is_wet(pipes, fittings, pipe), 0 <= target < pipes.size
   decreases target
@@ -123,7 +123,7 @@ proof fn dryness_spreads(pipes: [Pipe], fittings: [Fitting], pipe: Int, target: 
 
 // The two differ only in one fitting, which is an open hole before, and a plug or a crack after.
 // Read backward, that's a burst.
-spec fn is_plugged(pipes: [Pipe], before: [Fitting], after: [Fitting], plug: Int) -> Bool {
+spec fn is_plugged(pipes: [NetworkPipe], before: [Fitting], after: [Fitting], plug: Int) -> Bool {
   is_tree(pipes)
     and before.size == pipes.size
     and after.size == pipes.size
@@ -167,7 +167,7 @@ proof fn a_dry_hole_changes_nothing(open: Network, plugged: Network, plug: Int, 
 }
 
 proof fn plug_dries_nothing(
-  pipes: [Pipe],
+  pipes: [NetworkPipe],
   before: [Fitting],
   after: [Fitting],
   plug: Int,
@@ -183,7 +183,7 @@ proof fn plug_dries_nothing(
 }
 
 proof fn plug_lowers_flow(
-  pipes: [Pipe],
+  pipes: [NetworkPipe],
   before: [Fitting],
   after: [Fitting],
   plug: Int,
@@ -204,7 +204,7 @@ proof fn plug_lowers_flow(
 }
 
 proof fn plug_lowers_loss(
-  pipes: [Pipe],
+  pipes: [NetworkPipe],
   before: [Fitting],
   after: [Fitting],
   plug: Int,

@@ -71,7 +71,7 @@ fn is_done(move: Move, before: Game, game: Game) -> Bool {
 
 fn goal_of(move: Move, game: Game) -> F64 {
   match move {
-    :ride(label) | :settle(label) | :smash(label) => game.street.runs[pipe_labeled(game, label)].x
+    :ride(label) | :settle(label) | :smash(label) => game.street.pipes[pipe_labeled(game, label)].x
     :grab_duck => game.street.duck.x
     :park => game.street.bay().x
   }

@@ -50,7 +50,7 @@ pub fn sketch(take network: Network, changes: Set<Int>) -> Network {
 // and none if there's no jet there.
 pub fn clearance(street: Street, network: Network) -> F64? {
   pipe = try street.landmarks().last_where(it => {
-    network.height(it) > 0 and centimeters(street.garage.left - street.runs[it].x) <= garage_reach
+    network.height(it) > 0 and centimeters(street.garage.left - street.pipes[it].x) <= garage_reach
   })
 
   jet_of(street, network, pipe).top - street.garage.top

@@ -4,8 +4,8 @@ import ./street { meters }
 // Puddle Lane with a joint for D, and C and the garage at these places, in centimeters.
 fn clearance_with(hole: Int, garage: Int, last: Fitting = :joint) -> Int? {
   var street = copy streets[0]
-  street.runs[0].fitting = last
-  street.runs[1].x = meters(hole)
+  street.pipes[0].fitting = last
+  street.pipes[1].x = meters(hole)
   street.garage.left = meters(garage)
   clearance(street, street.network()).map(centimeters)
 }
@@ -24,7 +24,7 @@ test "a valve or a crack beside the garage is no jet" {
 test "on each of the eight streets, the verdict is about the last hole or crack" {
   street = streets[each(0..streets.size)]
   last = street.landmarks().last() else panic("a street has markers")
-  for picks in 0..1 << street.runs.size {
+  for picks in 0..1 << street.pipes.size {
     changes = Set.of(street.landmarks().filter(pipe => (picks >> pipe) & 1 == 1))
     network = sketch(street.network(), changes)
     above = jet_of(street, network, last).top - street.garage.top

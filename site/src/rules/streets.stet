@@ -1,6 +1,6 @@
 // The streets of the game, in the order in which they teach it.
 import ./ground { Block }
-import ./street { Look, Prop, Run, Street }
+import ./street { Look, StreetObstacle, StreetPipe, Street }
 import ./vector { xy }
 
 pub const streets: List<Street> = [
@@ -8,8 +8,8 @@ pub const streets: List<Street> = [
   dry_hill(), eggshell_row(), waterworks_tower(),
 ]
 
-fn prop(look: Look, left: F64, right: F64, top: F64) -> Prop {
-  Prop { look, block: Block { left, right, top } }
+fn obstacle(look: Look, left: F64, right: F64, top: F64) -> StreetObstacle {
+  StreetObstacle { look, block: Block { left, right, top } }
 }
 
 fn puddle_lane() -> Street {
@@ -20,11 +20,11 @@ fn puddle_lane() -> Street {
     width: 36.0,
     pump_x: 32.5,
     supply: 1090,
-    runs: [
-      Run { from: 0, x: 23.5, depth: 3.2, loss: 90 },
-      Run { from: 0, x: 18.0, depth: 3.2, loss: 40 },
-      Run { from: 1, x: 12.5, depth: 3.2, loss: 50 },
-      Run { from: 2, x: 7.0, depth: 3.2, loss: 70 },
+    pipes: [
+      StreetPipe { from: 0, x: 23.5, depth: 3.2, loss: 90 },
+      StreetPipe { from: 0, x: 18.0, depth: 3.2, loss: 40 },
+      StreetPipe { from: 1, x: 12.5, depth: 3.2, loss: 50 },
+      StreetPipe { from: 2, x: 7.0, depth: 3.2, loss: 70 },
     ],
     garage: Block { left: 26.5, right: 36.0, top: 5.0 },
     start: 3,
@@ -41,10 +41,10 @@ fn plughole_parade() -> Street {
     width: 36.0,
     pump_x: 2.5,
     supply: 1240,
-    runs: [
-      Run { from: 0, x: 9.5, depth: 3.2, loss: 220 },
-      Run { from: 0, x: 16.0, depth: 3.2, loss: 40 },
-      Run { from: 1, x: 23.5, depth: 3.2, loss: 40 },
+    pipes: [
+      StreetPipe { from: 0, x: 9.5, depth: 3.2, loss: 220 },
+      StreetPipe { from: 0, x: 16.0, depth: 3.2, loss: 40 },
+      StreetPipe { from: 1, x: 23.5, depth: 3.2, loss: 40 },
     ],
     garage: Block { left: 26.5, right: 36.0, top: 7.8 },
     start: 0,
@@ -61,15 +61,15 @@ fn market_day() -> Street {
     width: 48.0,
     pump_x: 23.0,
     supply: 1690,
-    runs: [
-      Run { from: 0, x: 16.0, depth: 4.6, loss: 200, fitting: :joint },
-      Run { from: 0, x: 9.0, depth: 2.7, loss: 60 },
-      Run { from: 1, x: 5.0, depth: 2.7, loss: 50 },
-      Run { from: 0, x: 20.0, depth: 2.7, loss: 30 },
-      Run { from: 3, x: 26.0, depth: 2.7, loss: 30 },
-      Run { from: 4, x: 37.0, depth: 2.7, loss: 20 },
+    pipes: [
+      StreetPipe { from: 0, x: 16.0, depth: 4.6, loss: 200, fitting: :joint },
+      StreetPipe { from: 0, x: 9.0, depth: 2.7, loss: 60 },
+      StreetPipe { from: 1, x: 5.0, depth: 2.7, loss: 50 },
+      StreetPipe { from: 0, x: 20.0, depth: 2.7, loss: 30 },
+      StreetPipe { from: 3, x: 26.0, depth: 2.7, loss: 30 },
+      StreetPipe { from: 4, x: 37.0, depth: 2.7, loss: 20 },
     ],
-    props: [prop(:van, 12.0, 17.0, 2.8), prop(:shop, 29.0, 34.0, 5.6)],
+    obstacles: [obstacle(:van, 12.0, 17.0, 2.8), obstacle(:shop, 29.0, 34.0, 5.6)],
     garage: Block { left: 40.0, right: 48.0, top: 8.0 },
     start: 2,
     duck: xy(5.0, 8.4),
@@ -85,13 +85,13 @@ fn pothole_close() -> Street {
     width: 42.0,
     pump_x: 38.5,
     supply: 1400,
-    runs: [
-      Run { from: 0, x: 30.5, depth: 3.2, loss: 120, fitting: :crack },
-      Run { from: 0, x: 17.5, depth: 3.2, loss: 170 },
-      Run { from: 1, x: 12.0, depth: 3.2, loss: 20 },
-      Run { from: 2, x: 6.5, depth: 3.2, loss: 20 },
+    pipes: [
+      StreetPipe { from: 0, x: 30.5, depth: 3.2, loss: 120, fitting: :crack },
+      StreetPipe { from: 0, x: 17.5, depth: 3.2, loss: 170 },
+      StreetPipe { from: 1, x: 12.0, depth: 3.2, loss: 20 },
+      StreetPipe { from: 2, x: 6.5, depth: 3.2, loss: 20 },
     ],
-    props: [prop(:shop, 20.5, 26.0, 6.3)],
+    obstacles: [obstacle(:shop, 20.5, 26.0, 6.3)],
     garage: Block { left: 33.5, right: 42.0, top: 8.8 },
     start: 3,
     duck: xy(17.5, 11.7),
@@ -107,15 +107,16 @@ fn stopcock_square() -> Street {
     width: 48.0,
     pump_x: 44.5,
     supply: 1400,
-    runs: [
-      Run { from: 0, x: 37.0, depth: 3.2, loss: 170 },
-      Run { from: 0, x: 31.5, depth: 3.2, loss: 15, fitting: :valve(:open) },
-      Run { from: 1, x: 23.0, depth: 3.2, loss: 25 },
-      Run { from: 2, x: 14.0, depth: 3.2, loss: 25 },
-      Run { from: 3, x: 5.0, depth: 3.2, loss: 25 },
+    pipes: [
+      StreetPipe { from: 0, x: 37.0, depth: 3.2, loss: 170 },
+      StreetPipe { from: 0, x: 31.5, depth: 3.2, loss: 15, fitting: :valve(:open) },
+      StreetPipe { from: 1, x: 23.0, depth: 3.2, loss: 25 },
+      StreetPipe { from: 2, x: 14.0, depth: 3.2, loss: 25 },
+      StreetPipe { from: 3, x: 5.0, depth: 3.2, loss: 25 },
     ],
-    props: [
-      prop(:hedge, 8.0, 10.0, 1.6), prop(:kiosk, 17.0, 20.0, 3.2), prop(:hedge, 26.0, 28.0, 2.2),
+    obstacles: [
+      obstacle(:hedge, 8.0, 10.0, 1.6), obstacle(:kiosk, 17.0, 20.0, 3.2),
+      obstacle(:hedge, 26.0, 28.0, 2.2),
     ],
     garage: Block { left: 40.0, right: 48.0, top: 10.0 },
     start: 4,
@@ -132,18 +133,19 @@ fn dry_hill() -> Street {
     width: 50.0,
     pump_x: 20.0,
     supply: 2050,
-    runs: [
-      Run { from: 0, x: 15.5, depth: 4.4, loss: 190, fitting: :joint },
-      Run { from: 0, x: 12.5, depth: 4.4, loss: 20, fitting: :joint },
-      Run { from: 0, x: 20.0, depth: 2.7, loss: 500 },
-      Run { from: 1, x: 9.5, depth: 2.7, loss: 600 },
-      Run { from: 1, x: 3.0, depth: 4.4, loss: 10, fitting: :valve(:shut) },
-      Run { from: 4, x: 27.0, depth: 6.3, loss: 20 },
-      Run { from: 5, x: 33.0, depth: 6.3, loss: 20 },
-      Run { from: 6, x: 39.0, depth: 6.3, loss: 20 },
+    pipes: [
+      StreetPipe { from: 0, x: 15.5, depth: 4.4, loss: 190, fitting: :joint },
+      StreetPipe { from: 0, x: 12.5, depth: 4.4, loss: 20, fitting: :joint },
+      StreetPipe { from: 0, x: 20.0, depth: 2.7, loss: 500 },
+      StreetPipe { from: 1, x: 9.5, depth: 2.7, loss: 600 },
+      StreetPipe { from: 1, x: 3.0, depth: 4.4, loss: 10, fitting: :valve(:shut) },
+      StreetPipe { from: 4, x: 27.0, depth: 6.3, loss: 20 },
+      StreetPipe { from: 5, x: 33.0, depth: 6.3, loss: 20 },
+      StreetPipe { from: 6, x: 39.0, depth: 6.3, loss: 20 },
     ],
-    props: [
-      prop(:kiosk, 0.0, 6.5, 3.4), prop(:terrace, 23.0, 36.0, 3.0), prop(:terrace, 36.0, 42.0, 5.0),
+    obstacles: [
+      obstacle(:kiosk, 0.0, 6.5, 3.4), obstacle(:terrace, 23.0, 36.0, 3.0),
+      obstacle(:terrace, 36.0, 42.0, 5.0),
     ],
     garage: Block { left: 42.0, right: 50.0, top: 11.9 },
     start: 2,
@@ -160,16 +162,16 @@ fn eggshell_row() -> Street {
     width: 44.0,
     pump_x: 40.5,
     supply: 1550,
-    runs: [
-      Run { from: 0, x: 33.0, depth: 3.2, loss: 110 },
-      Run { from: 0, x: 29.5, depth: 3.2, loss: 10, fitting: :crack },
-      Run { from: 1, x: 26.0, depth: 3.2, loss: 10 },
-      Run { from: 2, x: 22.5, depth: 3.2, loss: 10, fitting: :crack },
-      Run { from: 3, x: 19.0, depth: 3.2, loss: 10 },
-      Run { from: 4, x: 15.5, depth: 3.2, loss: 10, fitting: :crack },
-      Run { from: 5, x: 12.0, depth: 3.2, loss: 10 },
-      Run { from: 6, x: 8.5, depth: 3.2, loss: 10, fitting: :crack },
-      Run { from: 7, x: 5.0, depth: 3.2, loss: 10 },
+    pipes: [
+      StreetPipe { from: 0, x: 33.0, depth: 3.2, loss: 110 },
+      StreetPipe { from: 0, x: 29.5, depth: 3.2, loss: 10, fitting: :crack },
+      StreetPipe { from: 1, x: 26.0, depth: 3.2, loss: 10 },
+      StreetPipe { from: 2, x: 22.5, depth: 3.2, loss: 10, fitting: :crack },
+      StreetPipe { from: 3, x: 19.0, depth: 3.2, loss: 10 },
+      StreetPipe { from: 4, x: 15.5, depth: 3.2, loss: 10, fitting: :crack },
+      StreetPipe { from: 5, x: 12.0, depth: 3.2, loss: 10 },
+      StreetPipe { from: 6, x: 8.5, depth: 3.2, loss: 10, fitting: :crack },
+      StreetPipe { from: 7, x: 5.0, depth: 3.2, loss: 10 },
     ],
     garage: Block { left: 36.0, right: 44.0, top: 8.6 },
     start: 8,
@@ -186,18 +188,19 @@ fn waterworks_tower() -> Street {
     width: 54.0,
     pump_x: 50.5,
     supply: 1900,
-    runs: [
-      Run { from: 0, x: 46.0, depth: 4.4, loss: 200, fitting: :joint },
-      Run { from: 0, x: 43.0, depth: 2.8, loss: 20, fitting: :crack },
-      Run { from: 0, x: 36.0, depth: 4.4, loss: 20, fitting: :valve(:open) },
-      Run { from: 2, x: 30.0, depth: 4.4, loss: 20 },
-      Run { from: 3, x: 25.0, depth: 4.4, loss: 20 },
-      Run { from: 4, x: 15.0, depth: 4.4, loss: 20 },
-      Run { from: 5, x: 10.0, depth: 2.8, loss: 30 },
-      Run { from: 6, x: 4.0, depth: 2.8, loss: 30 },
+    pipes: [
+      StreetPipe { from: 0, x: 46.0, depth: 4.4, loss: 200, fitting: :joint },
+      StreetPipe { from: 0, x: 43.0, depth: 2.8, loss: 20, fitting: :crack },
+      StreetPipe { from: 0, x: 36.0, depth: 4.4, loss: 20, fitting: :valve(:open) },
+      StreetPipe { from: 2, x: 30.0, depth: 4.4, loss: 20 },
+      StreetPipe { from: 3, x: 25.0, depth: 4.4, loss: 20 },
+      StreetPipe { from: 4, x: 15.0, depth: 4.4, loss: 20 },
+      StreetPipe { from: 5, x: 10.0, depth: 2.8, loss: 30 },
+      StreetPipe { from: 6, x: 4.0, depth: 2.8, loss: 30 },
     ],
-    props: [
-      prop(:terrace, 0.0, 7.0, 2.0), prop(:van, 18.0, 22.0, 2.8), prop(:shop, 33.0, 39.0, 7.5),
+    obstacles: [
+      obstacle(:terrace, 0.0, 7.0, 2.0), obstacle(:van, 18.0, 22.0, 2.8),
+      obstacle(:shop, 33.0, 39.0, 7.5),
     ],
     garage: Block { left: 46.0, right: 54.0, top: 14.5 },
     start: 7,

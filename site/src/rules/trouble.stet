@@ -57,7 +57,7 @@ fn is_stranded(game: Game) -> Bool {
 
   if paved < centimeters(right - left) or right > street.garage.left { return false }
 
-  in_reach = street.landmarks().filter(pipe => left < street.runs[pipe].x < right)
+  in_reach = street.landmarks().filter(pipe => left < street.pipes[pipe].x < right)
   not in_reach.any(pipe => at_best(game.network, pipe, in_reach) > 0)
 }
 

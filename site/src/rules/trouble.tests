@@ -49,14 +49,14 @@ fn meets_water(take game: Game) -> Bool {
 fn can_get_wet(take game: Game) -> Bool {
   if meets_water(game) { return true }
   street = copy game.street
-  valve =
-    street.landmarks().first_where(pipe => street.runs[pipe].fitting is :valve(_)) else return false
+  valve = street.landmarks().first_where(pipe => street.pipes[pipe].fitting is :valve(_))
+    else return false
   drive(edit game, [:settle(street.label(valve))]) is none and meets_water(game)
 }
 
 // The changes that block every hole but one, and may turn the valve.
 fn leaving_open(street: Street, spared: Int, turns_valve: Bool) -> Set<Int> {
-  Set.of(street.landmarks().filter(pipe => match street.runs[pipe].fitting {
+  Set.of(street.landmarks().filter(pipe => match street.pipes[pipe].fitting {
     :hole(_) => pipe != spared
     :valve(_) => turns_valve
     else => false

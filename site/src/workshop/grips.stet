@@ -24,9 +24,9 @@ pub table thing_of(grip: Grip) -> Thing {
 // Only the obstacle that's selected can be sized by its corner.
 pub fn grips_of(street: Street, selected: Thing?) -> List<Grip> {
   var grips: List<Grip> = [:duck, :supply]
-  for at in 0..street.runs.size { grips.push(:end(at)) }
+  for at in 0..street.pipes.size { grips.push(:end(at)) }
   for at in street.landmarks() { grips.push(:marker(at)) }
-  for at in 0..street.props.size { grips.push(:body(at)) }
+  for at in 0..street.obstacles.size { grips.push(:body(at)) }
   if selected is some(:obstacle(at)) { grips.push(:corner(at)) }
   grips
 }
@@ -36,11 +36,12 @@ pub fn area_of(street: Street, grip: Grip) -> Area {
     :end(at) => around(pipes.end_of(street, at), xy(1.3, 1.3))
     :marker(at) => pipes.marker_area(street, at)
     :body(at) => {
-      block = street.props[at].block
+      block = street.obstacles[at].block
       Area { left: block.left, right: block.right, bottom: 0.0, top: block.top }
     }
-    :corner(at) => around(xy(street.props[at].block.right, street.props[at].block.top), Vector {})
-    :supply => around(xy(street.pump_x, -street.runs[0].depth), xy(2.4, 2.4))
+    :corner(at) =>
+      around(xy(street.obstacles[at].block.right, street.obstacles[at].block.top), Vector {})
+    :supply => around(xy(street.pump_x, -street.pipes[0].depth), xy(2.4, 2.4))
     :duck => scene.duck_area(street.duck)
   }
 }

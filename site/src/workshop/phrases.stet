@@ -54,7 +54,7 @@ pub fn refusal(reason: Refusal) -> Text {
   }
 }
 
-pub const ends: List<(Fitting, Text)> = [
+pub const fittings: List<(Fitting, Text)> = [
   (:hole(:open), "open hole"), (:hole(:blocked), "blocked hole"), (:crack, "crack"),
   (:valve(:open), "open valve"), (:valve(:shut), "shut valve"), (:joint, "joint"),
 ]

@@ -80,7 +80,7 @@ view StreetFields(layout: Layout) {
 
 view PipeFields(layout: Layout, at: Int) {
   live course = layout.course
-  live end = @course.pipes[at].end
+  live fitting = @course.pipes[at].end
   live in_order = List.filled_by(@course.pipes.size, it => it).sorted_by(it => @course.pipes[it].x)
 
   <label class="half">
@@ -94,10 +94,14 @@ view PipeFields(layout: Layout, at: Int) {
   <label class="half">
     <span>"End"</span>
     <select
-      value={phrases.ends.find_where(it => it.0 == @end) else panic("every end is listed")}
-      on.change={bench.make(:set_end(at, phrases.ends[value].0))}
+      value={
+        phrases.fittings.find_where(it => it.0 == @fitting) else panic("every fitting is listed")
+      }
+      on.change={bench.make(:set_fitting(at, phrases.fittings[value].0))}
     >
-      for number, choice in phrases.ends key number { <option value={number}>{choice.1}</option> }
+      for number, choice in phrases.fittings key number {
+        <option value={number}>{choice.1}</option>
+      }
     </select>
   </label>
   <Number course={@course} field={:place(:pipe(at))}/>
@@ -108,7 +112,7 @@ view PipeFields(layout: Layout, at: Int) {
       "Add a pipe from here"
     </button>
     <button
-      disabled={@course.start == at or @end != :hole(:open)}
+      disabled={@course.start == at or @fitting != :hole(:open)}
       on.click={bench.make(:start_on(at))}
     >
       "Start here"
