@@ -4,7 +4,6 @@ import widgets/dialog
 import widgets/shortcuts
 import widgets/toasts
 import ./input { Pads }
-import ./keeping
 import ./keys
 import ./panels { Help, Result, StreetList }
 import ./planner
@@ -14,6 +13,7 @@ import ./rules/marker { markers }
 import ./rules/network { Network }
 import ./rules/shelf { Kept }
 import ./rules/street { Street }
+import ./saved_shelf
 import ./sharing
 import ./sound
 import ./stage { Stage }
@@ -23,10 +23,10 @@ import ./workshop/cutaway { Cutaway }
 import ./workshop/tools { Tools }
 
 // Nothing of a link is kept unless it has passed its check.
-claim before keeping.receive(received) { link.open returned some(received) }
+claim before saved_shelf.receive(received) { link.open returned some(received) }
 
 // A street is deleted only after a question.
-claim before keeping.remove(_) { dialog.confirm returned true }
+claim before saved_shelf.remove(_) { dialog.confirm returned true }
 
 fn press_key(event: KeyEvent) {
   sound.wake()

@@ -2,10 +2,10 @@
 import icons { Icon }
 import widgets/dialog
 import ./play
-import ./progress
 import ./rules/records { record_of, stars_a_street }
 import ./rules/street { Street }
 import ./rules/streets { streets }
+import ./saved_records
 import ./score { Score }
 import ./sharing { CopyLink, WhyNoLink }
 import ./words
@@ -14,7 +14,7 @@ import ./your_streets { YourStreets }
 
 pub view Result() {
   live street = Street { ..play.game.street, par_seconds: play.par_seconds }
-  live run = record_of(play.game)
+  live record = record_of(play.game)
   live is_last = play.venue == :numbered(streets.size - 1)
 
   <section class="result" aria-label="Result">
@@ -23,11 +23,11 @@ pub view Result() {
     </h2>
     <ul class="goals">
       <Goal is_met={true}>"On the roof"</Goal>
-      <Goal is_met={@run.has_duck}>
-        if @run.has_duck { "Duck rescued" } else { "Duck missed" }
+      <Goal is_met={@record.has_duck}>
+        if @record.has_duck { "Duck rescued" } else { "Duck missed" }
       </Goal>
-      <Goal is_met={@run.is_within_par(@street)}>
-        "{words.clock(@run.ticks)} (par {@street.par_seconds})"
+      <Goal is_met={@record.is_within_par(@street)}>
+        "{words.clock(@record.ticks)} (par {@street.par_seconds})"
       </Goal>
     </ul>
     if play.why_unkept is some(reason) {
@@ -54,7 +54,7 @@ view Goal(is_met: Bool, children: view()) {
 }
 
 pub view StreetList() {
-  live earned = streets.sum(street => progress.best.stars(street))
+  live earned = streets.sum(street => saved_records.records.stars(street))
 
   <dialog.Dialog class="streets" aria-label="Streets" on.close={play.close_dialog()}>
     <Heading>
@@ -78,7 +78,10 @@ view StreetTile(number: Int) {
     on.click={play.start(number)}
   >
     <b>"{number + 1}. {@street.name}"</b>
-    <Score stars={progress.best.stars(@street)} best={progress.best.by_street.get(@street.name)}/>
+    <Score
+      stars={saved_records.records.stars(@street)}
+      best={saved_records.records.by_street.get(@street.name)}
+    />
   </button>
 }
 

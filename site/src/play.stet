@@ -1,14 +1,14 @@
 // The game that's being played, and the clock that moves it on.
 import ./effects { Effect }
 import ./input
-import ./keeping
-import ./progress
-import ./rules/game { Event, Game, ticks_a_second }
 import ./rules/faults { faults_in, is_sound }
+import ./rules/game { Event, Game, ticks_a_second }
 import ./rules/layout { Layout }
 import ./rules/recording { Recording }
 import ./rules/street { Street }
 import ./rules/streets { streets }
+import ./saved_records
+import ./saved_shelf
 import ./sound
 import ./workshop/bench
 
@@ -30,7 +30,7 @@ pub var decorations = List<Effect>()
 var run = Recording {}
 
 // The street that's being driven, if it's one of the player's own.
-pub live kept = if @venue is :built(some(id), _) { keeping.shelf.get(id) } else { none }
+pub live kept = if @venue is :built(some(id), _) { saved_shelf.shelf.get(id) } else { none }
 
 // Another tab may change par during an attempt.
 pub live par_seconds = @kept?.layout.course.par else @game.street.par_seconds
@@ -46,8 +46,8 @@ pub live why_unkept: Unkept? = match @venue {
   _ if not @game.is_parked => none
   :numbered(_) => none
   :built(none, _) => :no_room
-  :built(some(id), layout) if not keeping.has_result(id, layout, @game, @run) => :changed
-  :built(some(_), _) => if keeping.has_failed { :unsaved } else { none }
+  :built(some(id), layout) if not saved_shelf.has_result(id, layout, @game, @run) => :changed
+  :built(some(_), _) => if saved_shelf.has_failed { :unsaved } else { none }
 }
 
 // The id of the street that's in the workshop, which takes the game's place on the page.
@@ -57,7 +57,7 @@ pub var building: Int? = none
 pub var time = 0.0
 var time_owed = 0.0
 
-fn next_up() -> Venue { :numbered(progress.best.next_up(streets)) }
+fn next_up() -> Venue { :numbered(saved_records.records.next_up(streets)) }
 
 fn street_at(place: Venue) -> Street {
   match place {
@@ -70,7 +70,7 @@ pub fn start(number: Int) { begin(:numbered(number)) }
 
 // Starts one of the player's own streets as it's now saved, unless it has a fault or has gone.
 pub fn start_kept(id: Int) {
-  layout = keeping.newest_layout(id) else {
+  layout = saved_shelf.newest_layout(id) else {
     begin(next_up())
     show(:streets)
     return
@@ -153,8 +153,8 @@ fn react_to(event: Event) {
   sound.announce(event)
   if event != :parked { return }
   match @venue {
-    :numbered(_) => progress.save(@game)
-    :built(some(id), layout) => keeping.add_result(id, layout, @game, @run)
+    :numbered(_) => saved_records.add_result(@game)
+    :built(some(id), layout) => saved_shelf.add_result(id, layout, @game, @run)
     :built(none, _) => {}
   }
 }

@@ -4,10 +4,10 @@ import icons { Icon }
 import router
 import widgets/dialog
 import widgets/toasts
-import ./keeping
 import ./play
 import ./rules/link { Parcel }
 import ./rules/shelf { Kept }
+import ./saved_shelf
 
 // A link that the browser wouldn't put on the clipboard.
 var uncopied: Text? = none
@@ -31,8 +31,8 @@ fn open(code: Str) {
     return
   }
 
-  before = copy keeping.shelf
-  kept = keeping.receive(parcel) else {
+  before = copy saved_shelf.shelf
+  kept = saved_shelf.receive(parcel) else {
     toasts.show(
       "There's no room in Your streets, so this one isn't kept.",
       kind: :warning,

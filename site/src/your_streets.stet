@@ -1,10 +1,10 @@
 // The part of the list of streets that has the player's own.
 import icons { Icon }
 import widgets/dialog
-import ./keeping
 import ./play
 import ./rules/faults { faults_in }
 import ./rules/shelf { Kept, most_streets }
+import ./saved_shelf
 import ./score { Score }
 import ./sharing { CopyLink, WhyNoLink }
 import ./workshop/bench
@@ -13,17 +13,21 @@ pub view YourStreets() {
   <section class="yours" aria-label="Your streets">
     <header class="row">
       <h3>"Your streets"</h3>
-      <button class="primary end" disabled={keeping.shelf.is_full()} on.click={bench.open_copy()}>
+      <button
+        class="primary end"
+        disabled={saved_shelf.shelf.is_full()}
+        on.click={bench.open_copy()}
+      >
         <Icon name={icons.hammer}/>"Build a street"
       </button>
     </header>
-    if keeping.shelf.is_full() {
+    if saved_shelf.shelf.is_full() {
       <p>"There's no room for more than {most_streets} streets. Delete one to make room."</p>
-    } else if keeping.shelf.streets.is_empty() {
+    } else if saved_shelf.shelf.streets.is_empty() {
       <p class="muted">"None yet. Yours begins as a copy of the street that you're on."</p>
     }
     <ul tabindex="-1">
-      for kept in keeping.shelf.streets { <Row kept={kept}/> }
+      for kept in saved_shelf.shelf.streets { <Row kept={kept}/> }
     </ul>
   </section>
 }
@@ -72,6 +76,6 @@ fn ask_to_delete(id: Int, take name: Text) {
     is_destructive: true,
   ) {
     play.leave(id)
-    keeping.remove(id)
+    saved_shelf.remove(id)
   }
 }

@@ -3,6 +3,7 @@ import json { Json }
 import ./game { Game, ticks_a_second }
 import ./street { Street }
 
+// The time and the duck, of one attempt or as the best of several.
 pub data Record { ticks: Size, has_duck: Bool }
 pub Record is Json
 
@@ -13,9 +14,9 @@ pub data Records { by_street: Map<Text, Record> = Map() }
 pub Records is Json
 
 // The time and the duck may come from different attempts.
-pub fn Records.add(edit self, name: Str, run: Record) {
+pub fn Records.add(edit self, name: Str, record: Record) {
   // The attempt counts.
-  claim @by_street.get(name) is some(best) and is_as_good(best, run)
+  claim @by_street.get(name) is some(best) and is_as_good(best, record)
 
   // Nothing that was earned is ever lost.
   claim every street, was in old @by_street {
@@ -25,11 +26,11 @@ pub fn Records.add(edit self, name: Str, run: Record) {
   // Nothing is awarded that no attempt earned.
   claim every street, best in @by_street {
     was = (old @by_street).get(street)
-    (was?.ticks == best.ticks or (street == name and run.ticks == best.ticks))
-      and (was?.has_duck == best.has_duck or (street == name and run.has_duck == best.has_duck))
+    (was?.ticks == best.ticks or (street == name and record.ticks == best.ticks))
+      and (was?.has_duck == best.has_duck or (street == name and record.has_duck == best.has_duck))
   }
 
-  @by_street[name] = (@by_street.get(name) else run).best_with(run)
+  @by_street[name] = (@by_street.get(name) else record).best_with(record)
 }
 
 pub fn Record.best_with(self, other: Record) -> Record {

@@ -3,7 +3,6 @@ import page
 import extra/undo
 import widgets/toasts
 import ../draw/camera { Camera }
-import ../keeping
 import ../play
 import ../rules/edits { Edit, Field, edited, value_of }
 import ../rules/faults { Fault, Thing, faults_in }
@@ -11,11 +10,12 @@ import ../rules/layout { Course, Layout }
 import ../rules/shelf { Kept }
 import ../rules/street { Look, centimeters, meters }
 import ../rules/vector { Vector, xy }
+import ../saved_shelf
 import ./grips { Grip, dragged, thing_of }
 import ./phrases
 
 // This is none while the workshop is shut.
-pub live kept = keeping.shelf.streets.first_where(it => play.building == it.id)
+pub live kept = saved_shelf.shelf.streets.first_where(it => play.building == it.id)
 
 // `offset` is how far the grip has been moved, in meters, since the street was `from`.
 data Drag { from: Layout, grip: Grip, offset: Vector = Vector {} }
@@ -160,7 +160,7 @@ pub fn open_copy() {
   original = @kept?.layout
     else Layout.copy_of(play.game.street)
     else panic("every street that can be driven is within the limits")
-  if keeping.add(original) is some(id) { open(id) }
+  if saved_shelf.add(original) is some(id) { open(id) }
 }
 
 pub fn make(change: Edit) {
@@ -200,5 +200,5 @@ pub fn take_back() {
 
 fn put(version: Kept) {
   @last_left = (version.id, version.layout)
-  keeping.put(version)
+  saved_shelf.put(version)
 }
