@@ -5,9 +5,10 @@ import widgets/shortcuts
 import widgets/toasts
 import ./input { Pads }
 import ./keys
-import ./panels { Help, Result, StreetList }
+import ./panels { Help, StreetList }
 import ./planner
 import ./play
+import ./result { Result }
 import ./rules/link
 import ./rules/marker { markers }
 import ./rules/network { Network }

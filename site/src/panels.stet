@@ -1,57 +1,13 @@
-// The cards and dialogs that appear over the street.
+// The dialogs that appear over the street.
 import icons { Icon }
 import widgets/dialog
 import ./play
-import ./rules/records { record_of, stars_a_street }
-import ./rules/street { Street }
+import ./rules/records { stars_a_street }
 import ./rules/streets { streets }
 import ./saved_records
 import ./score { Score }
-import ./sharing { CopyLink, WhyNoLink }
-import ./words
 import ./workshop/bench
 import ./your_streets { YourStreets }
-
-pub view Result() {
-  live street = Street { ..play.game.street, par_seconds: play.par_seconds }
-  live record = record_of(play.game)
-  live is_last = play.venue == :numbered(streets.size - 1)
-
-  <section class="result" aria-label="Result">
-    <h2>
-      if @is_last { "The best space in town!" } else { "Parked!" }
-    </h2>
-    <ul class="goals">
-      <Goal is_met={true}>"On the roof"</Goal>
-      <Goal is_met={@record.has_duck}>
-        if @record.has_duck { "Duck rescued" } else { "Duck missed" }
-      </Goal>
-      <Goal is_met={@record.is_within_par(@street)}>
-        "{words.clock(@record.ticks)} (par {@street.par_seconds})"
-      </Goal>
-    </ul>
-    if play.why_unkept is some(reason) {
-      <p class="why">"{reason.words}, so this result isn't kept."</p>
-    } else if play.kept is some(kept) {
-      <WhyNoLink kept={kept}/>
-    }
-    <div class="row">
-      <button on.click={play.restart()}>"Try again"</button>
-      if play.kept is some(kept) { <CopyLink kept={kept}/> }
-      if play.venue is :numbered(number) and not @is_last {
-        <button class="primary" autofocus on.click={play.start(number + 1)}>"Next street"</button>
-      } else if play.kept is some(kept) {
-        <button class="primary" autofocus on.click={bench.open(kept.id)}>"Edit street"</button>
-      } else {
-        <button class="primary" autofocus on.click={play.show(:streets)}>"See all streets"</button>
-      }
-    </div>
-  </section>
-}
-
-view Goal(is_met: Bool, children: view()) {
-  <li class.met={is_met}><Icon name={icons.star}/><span>children()</span></li>
-}
 
 pub view StreetList() {
   live earned = streets.sum(street => saved_records.records.stars(street))

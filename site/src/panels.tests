@@ -6,6 +6,7 @@ import ./helpers {
 import ./rules/car { Controls }
 import ./rules/game { Game }
 import ./rules/pilot { drive_and_log, routes }
+import ./words
 
 with test_tabs
 

@@ -27,28 +27,14 @@ pub var dialog: Dialog? = none
 pub var venue = next_up()
 pub var game = Game(street_at(@venue))
 pub var decorations = List<Effect>()
-var run = Recording {}
+pub var run = Recording {}
 
 // The street that's being driven, if it's one of the player's own.
 pub live kept = if @venue is :built(some(id), _) { saved_shelf.shelf.get(id) } else { none }
 
-// Another tab may change par during an attempt.
+// The par that the page shows and judges by. Another tab may change it during an attempt, so the
+// one that the street began with only counts if there's no saved one.
 pub live par_seconds = @kept?.layout.course.par else @game.street.par_seconds
-
-pub table Unkept | words: Literal {
-  no_room        | "This street isn't in Your streets"
-  changed        | "This street has been changed or deleted"
-  unsaved        | "Your streets couldn't be saved on this device"
-}
-
-// This follows the shelf, since another tab's edit can clear a result while its card is showing.
-pub live why_unkept: Unkept? = match @venue {
-  _ if not @game.is_parked => none
-  :numbered(_) => none
-  :built(none, _) => :no_room
-  :built(some(id), layout) if not saved_shelf.has_result(id, layout, @game, @run) => :changed
-  :built(some(_), _) => if saved_shelf.has_failed { :unsaved } else { none }
-}
 
 // The id of the street that's in the workshop, which takes the game's place on the page.
 pub var building: Int? = none

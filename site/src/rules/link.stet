@@ -23,7 +23,7 @@ pub fn is_worth_keeping(run: Recording, game: Game) -> Bool {
 }
 
 fn is_worth_sending(run: Recording, game: Game) -> Bool {
-  is_worth_keeping(run, game) and record_of(game).is_within_par(game.street)
+  is_worth_keeping(run, game) and record_of(game).is_within_par(game.street.par_seconds)
 }
 
 spec fn can_be_finished(parcel: Parcel) -> Bool {

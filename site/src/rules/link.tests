@@ -87,7 +87,8 @@ test "a run that misses the duck, par or the roof isn't enough" {
 test "the wait before the first move counts toward the five minutes, and not toward par" {
   (waiting, is_in_time) = each((280, true), (295, false))
   (run, game) = piloted(0, waiting_ticks: waiting * 120)
-  expect record_of(game).stars(game.street) == 3 and is_worth_sending(run, game) == is_in_time
+  expect record_of(game).stars(game.street.par_seconds) == 3
+    and is_worth_sending(run, game) == is_in_time
   expect (open(pack(Parcel { layout: copy_of(0), run })) is not none) == is_in_time
 }
 
@@ -100,7 +101,8 @@ test "a run that misses par is worth keeping, unless it ends after five minutes"
     for _ in 0..hold.ticks { _ = game.tick(controls_in(hold)) }
   }
 
-  expect record_of(game).stars(street) == 2 and is_worth_keeping(run, game) == is_in_time
+  expect record_of(game).stars(street.par_seconds) == 2
+    and is_worth_keeping(run, game) == is_in_time
 }
 
 test "no damage to a link makes it panic" (at: u16, byte: u8) {

@@ -41,20 +41,20 @@ spec fn is_as_good(a: Record, b: Record) -> Bool {
   a.ticks <= b.ticks and (a.has_duck or not b.has_duck)
 }
 
-pub fn Record.is_within_par(self, street: Street) -> Bool {
-  @ticks <= street.par_seconds * ticks_a_second
+pub fn Record.is_within_par(self, par_seconds: Int) -> Bool {
+  @ticks <= par_seconds * ticks_a_second
 }
 
 // There's one star for parking, one for the duck and one for par.
 pub const stars_a_street = 3
 
-pub fn Record.stars(self, street: Street) -> Int {
-  1 + Int(@has_duck) + Int(@is_within_par(street))
+pub fn Record.stars(self, par_seconds: Int) -> Int {
+  1 + Int(@has_duck) + Int(@is_within_par(par_seconds))
 }
 
 pub fn Records.stars(self, street: Street) -> Int {
   best = @by_street.get(street.name) else return 0
-  best.stars(street)
+  best.stars(street.par_seconds)
 }
 
 // The first street that hasn't been finished, or else the first of all.

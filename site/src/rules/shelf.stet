@@ -24,7 +24,7 @@ pub fn Kept.stars(self) -> Int {
     none => 0
   }
 
-  @best.map(best => best.stars(@layout.street())) else 0
+  @best.map(best => best.stars(@layout.course.par)) else 0
 }
 
 pub fn Kept.has_link(self) -> Bool {
