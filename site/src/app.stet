@@ -5,10 +5,12 @@ import widgets/shortcuts
 import widgets/toasts
 import ./input { Pads }
 import ./keys
+import ./navigation
 import ./panels { Help, StreetList }
 import ./planner
 import ./play
 import ./result { Result }
+import ./rules/faults { is_sound }
 import ./rules/link
 import ./rules/marker { markers }
 import ./rules/network { Network }
@@ -25,6 +27,11 @@ import ./workshop/tools { Tools }
 
 // Nothing of a link is kept unless it has passed its check.
 claim before saved_shelf.receive(received) { link.open returned some(received) }
+
+// No attempt starts on a built street that has a fault.
+claim before play.start(venue) {
+  if venue is :kept(_, layout) | :unkept(layout) { is_sound(layout) }
+}
 
 // A street is deleted only after a question.
 claim before saved_shelf.remove(_) { dialog.confirm returned true }
@@ -48,7 +55,7 @@ fn press_key(event: KeyEvent) {
 fn obey(order: keys.Order) {
   match order {
     :plan => planner.open_or_close()
-    :restart => play.restart()
+    :restart => navigation.drive(play.venue)
     :mute => sound.toggle()
     :help => play.show(:help)
   }
@@ -86,7 +93,9 @@ view Drive() {
     } else if play.game.is_parked {
       <Result/>
     } else {
-      <p class="tip" role="status">{words.tip(play.game, is_built: play.venue is :built(_, _))}</p>
+      <p class="tip" role="status">
+        {words.tip(play.game, is_built: play.venue is not :numbered(_))}
+      </p>
     }
     <p id="whereabouts" class="sr-only">{words.whereabouts(play.game)}</p>
     <Markers street={play.game.street} network={play.game.network}/>
@@ -125,11 +134,11 @@ view Bar() {
       <BarButton label="Plan" on.press={planner.open_or_close()}>
         <Icon name={icons.pencil_ruler}/>
       </BarButton>
-      <BarButton label="Restart" on.press={play.restart()}>
+      <BarButton label="Restart" on.press={navigation.drive(play.venue)}>
         <Icon name={icons.rotate_ccw}/>
       </BarButton>
       if play.kept is some(kept) {
-        <BarButton label="Workshop" on.press={bench.open(kept.id)}>
+        <BarButton label="Workshop" on.press={navigation.open_workshop(kept.id)}>
           <Icon name={icons.hammer}/>
         </BarButton>
       }

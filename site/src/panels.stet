@@ -1,6 +1,7 @@
 // The dialogs that appear over the street.
 import icons { Icon }
 import widgets/dialog
+import ./navigation
 import ./play
 import ./rules/records { stars_a_street }
 import ./rules/streets { streets }
@@ -31,7 +32,7 @@ view StreetTile(number: Int) {
     class="plain tile {@street.hour.name}"
     aria-current={@is_current}
     autofocus={@is_current}
-    on.click={play.start(number)}
+    on.click={navigation.drive(:numbered(number))}
   >
     <b>"{number + 1}. {@street.name}"</b>
     <Score

@@ -1,7 +1,6 @@
 // The game that's being played, and the clock that moves it on.
 import ./effects { Effect }
 import ./input
-import ./rules/faults { faults_in, is_sound }
 import ./rules/game { Event, Game, ticks_a_second }
 import ./rules/layout { Layout }
 import ./rules/recording { Recording }
@@ -10,7 +9,6 @@ import ./rules/streets { streets }
 import ./saved_records
 import ./saved_shelf
 import ./sound
-import ./workshop/bench
 
 // A hidden tab gets no frames, so a long gap between two counts as a short one.
 const longest_frame = 0.1
@@ -19,8 +17,14 @@ const longest_frame = 0.1
 pub type Mode = driving | planning
 pub type Dialog = streets | help
 
-// One of the eight streets, or a built one. A link's street has no id if there was no room for it.
-pub type Venue = numbered(Int) | built(id: Int?, layout: Layout)
+// Where an attempt takes place. A layout is the street as it was when the attempt began.
+pub type Venue =
+  // One of the eight streets.
+  | numbered(Int)
+  // One of the player's own.
+  | kept(id: Int, layout: Layout)
+  // A link's street that there was no room to keep.
+  | unkept(layout: Layout)
 
 pub var mode = Mode.driving
 pub var dialog: Dialog? = none
@@ -30,72 +34,33 @@ pub var decorations = List<Effect>()
 pub var run = Recording {}
 
 // The street that's being driven, if it's one of the player's own.
-pub live kept = if @venue is :built(some(id), _) { saved_shelf.shelf.get(id) } else { none }
+pub live kept = if @venue is :kept(id, _) { saved_shelf.shelf.get(id) } else { none }
 
 // The par that the page shows and judges by. Another tab may change it during an attempt, so the
 // one that the street began with only counts if there's no saved one.
 pub live par_seconds = @kept?.layout.course.par else @game.street.par_seconds
 
-// The id of the street that's in the workshop, which takes the game's place on the page.
-pub var building: Int? = none
-
 // Seconds of animation, and how much of that the game has yet to catch up with.
 pub var time = 0.0
 var time_owed = 0.0
 
-fn next_up() -> Venue { :numbered(saved_records.records.next_up(streets)) }
+pub fn next_up() -> Venue { :numbered(saved_records.records.next_up(streets)) }
 
 fn street_at(place: Venue) -> Street {
   match place {
     :numbered(number) => streets[number]
-    :built(_, layout) => layout.street()
+    :kept(_, layout) | :unkept(layout) => layout.street()
   }
 }
 
-pub fn start(number: Int) { begin(:numbered(number)) }
-
-// Starts one of the player's own streets as it's now saved, unless it has a fault or has gone.
-pub fn start_kept(id: Int) {
-  layout = saved_shelf.newest_layout(id) else {
-    begin(next_up())
-    show(:streets)
-    return
-  }
-
-  if faults_in(layout).is_empty() { start_built(id, layout) } else { bench.open(id) }
-}
-
-pub fn start_unkept(layout: Layout) { start_built(none, layout) }
-
-fn start_built(id: Int?, layout: Layout) {
-  // A faulty street can't be driven.
-  claim if not is_sound(layout) { begin never called }
-
-  if faults_in(layout).is_empty() { begin(:built(id, layout)) }
-}
-
-fn begin(take next: Venue) {
+// Only navigation.stet calls this, since the street has to be checked and the workshop shut.
+pub fn start(take next: Venue) {
   @game = Game(street_at(next))
   @venue = next
   @run = Recording {}
   @decorations.clear()
   @mode = :driving
   @dialog = none
-  @building = none
-}
-
-// One of the eight streets waits behind the workshop, in case its street is deleted.
-pub fn build(id: Int) {
-  begin(next_up())
-  @building = id
-  input.release_all()
-}
-
-// Call this before a street is deleted. The list stays open.
-pub fn leave(id: Int) {
-  if @kept?.id != id { return }
-  begin(next_up())
-  @dialog = :streets
 }
 
 // The plan takes the pads away, so they'd never hear a finger lift. Keys are still heard.
@@ -111,10 +76,6 @@ pub fn show(next: Dialog) {
 }
 
 pub fn close_dialog() { @dialog = none }
-
-pub fn restart() {
-  if @venue is :built(some(id), _) { start_kept(id) } else { begin(@venue) }
-}
 
 pub fn advance(frame_seconds: F64) {
   seconds = min(frame_seconds, longest_frame)
@@ -140,7 +101,7 @@ fn react_to(event: Event) {
   if event != :parked { return }
   match @venue {
     :numbered(_) => saved_records.add_result(@game)
-    :built(some(id), layout) => saved_shelf.add_result(id, layout, @game, @run)
-    :built(none, _) => {}
+    :kept(id, layout) => saved_shelf.add_result(id, layout, @game, @run)
+    :unkept(_) => {}
   }
 }

@@ -1,12 +1,12 @@
 // The card that appears when the car has parked.
 import icons { Icon }
+import ./navigation
 import ./play
 import ./rules/records { record_of }
 import ./rules/streets { streets }
 import ./saved_shelf
 import ./sharing { CopyLink, WhyNoLink }
 import ./words
-import ./workshop/bench
 
 pub view Result() {
   live record = record_of(play.game)
@@ -15,11 +15,11 @@ pub view Result() {
   // This follows the shelf, since another tab's edit can clear a result while its card is showing.
   live why_unkept: Literal? = match play.venue {
     :numbered(_) => none
-    :built(none, _) => "This street isn't in Your streets"
-    :built(some(id), layout) if not saved_shelf.has_result(id, layout, play.game, play.run) =>
+    :unkept(_) => "This street isn't in Your streets"
+    :kept(id, layout) if not saved_shelf.has_result(id, layout, play.game, play.run) =>
       "This street has been changed or deleted"
-    :built(some(_), _) if saved_shelf.has_failed => "Your streets couldn't be saved on this device"
-    :built(some(_), _) => none
+    :kept(_, _) if saved_shelf.has_failed => "Your streets couldn't be saved on this device"
+    :kept(_, _) => none
   }
 
   <section class="result" aria-label="Result">
@@ -41,12 +41,16 @@ pub view Result() {
       <WhyNoLink kept={kept}/>
     }
     <div class="row">
-      <button on.click={play.restart()}>"Try again"</button>
+      <button on.click={navigation.drive(play.venue)}>"Try again"</button>
       if play.kept is some(kept) { <CopyLink kept={kept}/> }
       if play.venue is :numbered(number) and not @is_last {
-        <button class="primary" autofocus on.click={play.start(number + 1)}>"Next street"</button>
+        <button class="primary" autofocus on.click={navigation.drive(:numbered(number + 1))}>
+          "Next street"
+        </button>
       } else if play.kept is some(kept) {
-        <button class="primary" autofocus on.click={bench.open(kept.id)}>"Edit street"</button>
+        <button class="primary" autofocus on.click={navigation.open_workshop(kept.id)}>
+          "Edit street"
+        </button>
       } else {
         <button class="primary" autofocus on.click={play.show(:streets)}>"See all streets"</button>
       }

@@ -4,7 +4,7 @@ import icons { Icon }
 import router
 import widgets/dialog
 import widgets/toasts
-import ./play
+import ./navigation
 import ./rules/link { Parcel }
 import ./rules/shelf { Kept }
 import ./saved_shelf
@@ -39,7 +39,7 @@ fn open(code: Str) {
       duration: 15s,
     )
 
-    play.start_unkept(parcel.layout)
+    navigation.drive(:unkept(parcel.layout))
     return
   }
 
@@ -51,7 +51,7 @@ fn open(code: Str) {
     )
   }
 
-  play.start_kept(kept.id)
+  navigation.drive(:kept(kept.id, kept.layout))
 }
 
 fn copy_link(kept: Kept) {

@@ -1,6 +1,7 @@
 // The part of the list of streets that has the player's own.
 import icons { Icon }
 import widgets/dialog
+import ./navigation
 import ./play
 import ./rules/faults { faults_in }
 import ./rules/shelf { Kept, most_streets }
@@ -16,7 +17,7 @@ pub view YourStreets() {
       <button
         class="primary end"
         disabled={saved_shelf.shelf.is_full()}
-        on.click={bench.open_copy()}
+        on.click={navigation.build_copy()}
       >
         <Icon name={icons.hammer}/>"Build a street"
       </button>
@@ -49,11 +50,13 @@ view Row(kept: Kept) {
         aria-label="Drive {kept.layout.name}"
         disabled={@faults > 0}
         autofocus={@is_current}
-        on.click={play.start_kept(kept.id)}
+        on.click={navigation.drive(:kept(kept.id, kept.layout))}
       >
         "Drive"
       </button>
-      <button aria-label="Edit {kept.layout.name}" on.click={bench.open(kept.id)}>"Edit"</button>
+      <button aria-label="Edit {kept.layout.name}" on.click={navigation.open_workshop(kept.id)}>
+        "Edit"
+      </button>
       <CopyLink kept={kept}/>
       <button
         class="ghost icon end"
@@ -75,7 +78,7 @@ fn ask_to_delete(id: Int, take name: Text) {
     accept: "Delete",
     is_destructive: true,
   ) {
-    play.leave(id)
+    navigation.leave(id)
     saved_shelf.remove(id)
   }
 }

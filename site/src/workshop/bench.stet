@@ -3,7 +3,6 @@ import page
 import extra/undo
 import widgets/toasts
 import ../draw/camera { Camera }
-import ../play
 import ../rules/edits { Edit, Field, edited, value_of }
 import ../rules/faults { Fault, Thing, faults_in }
 import ../rules/layout { Course, Layout }
@@ -14,8 +13,11 @@ import ../saved_shelf
 import ./grips { Grip, dragged, thing_of }
 import ./phrases
 
+// The workshop takes the game's place on the page while it has a street.
+var open_id: Int? = none
+
 // This is none while the workshop is shut.
-pub live kept = saved_shelf.shelf.streets.first_where(it => play.building == it.id)
+pub live kept = saved_shelf.shelf.streets.first_where(it => @open_id == it.id)
 
 // `offset` is how far the grip has been moved, in meters, since the street was `from`.
 data Drag { from: Layout, grip: Grip, offset: Vector = Vector {} }
@@ -66,8 +68,10 @@ var middle = 0.0
 pub fn open(id: Int) {
   if @last_left?.0 != id { (@section, @pipe, @obstacle, @middle) = (:street, 0, 0, 0.0) }
   cancel_drag()
-  play.build(id)
+  @open_id = id
 }
+
+pub fn close() { @open_id = none }
 
 // What the fields are about. If the chosen pipe or obstacle has gone, the last one takes its place.
 pub fn selected(course: Course) -> Thing? {
@@ -153,14 +157,6 @@ pub fn add_obstacle(layout: Layout, look: Look) {
   camera = current_view() else return
   make(:add_obstacle(look, centimeters(camera.center())))
   choose(:obstacle(layout.course.obstacles.size))
-}
-
-// Opens a copy of the street that's in the workshop, or else of the one that's being driven.
-pub fn open_copy() {
-  original = @kept?.layout
-    else Layout.copy_of(play.game.street)
-    else panic("every street that can be driven is within the limits")
-  if saved_shelf.add(original) is some(id) { open(id) }
 }
 
 pub fn make(change: Edit) {

@@ -1,6 +1,6 @@
 // The fields and buttons under the workshop's picture.
 import widgets/tabs
-import ../play
+import ../navigation
 import ../rules/edits { Field, value_of }
 import ../rules/layout { Course, Layout, most_obstacles, most_pipes }
 import ../rules/shelf { Kept }
@@ -54,7 +54,7 @@ pub view Tools(kept: Kept) {
       <button
         class="primary"
         disabled={not bench.faults.is_empty()}
-        on.click={play.start_kept(kept.id)}
+        on.click={navigation.drive(:kept(kept.id, kept.layout))}
       >
         "Test drive"
       </button>
