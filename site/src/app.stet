@@ -23,6 +23,7 @@ import ./stage { Stage }
 import ./words
 import ./workshop/bench
 import ./workshop/cutaway { Cutaway }
+import ./workshop/dragging
 import ./workshop/tools { Tools }
 
 // Nothing of a link is kept unless it has passed its check.
@@ -69,7 +70,7 @@ view Page() {
     on.pointerup={sound.wake()}
   >
     <Bar/>
-    if bench.kept is some(kept) and bench.shown is some(layout) {
+    if bench.kept is some(kept) and dragging.shown is some(layout) {
       <Workshop key={kept.id} kept={Kept { ..kept, layout }}/>
     } else {
       <Drive/>

@@ -6,6 +6,7 @@ import ./rules/faults { faults_in }
 import ./rules/layout { Layout }
 import ./saved_shelf
 import ./workshop/bench
+import ./workshop/editing
 
 // Starts an attempt. A kept street is driven as it's now saved, whichever version was asked for.
 // If that has a fault the workshop opens instead, and if it has gone the list does.
@@ -36,7 +37,7 @@ table can_be_driven(venue: Venue) -> Bool {
 pub fn open_workshop(id: Int) {
   play.start(play.next_up())
   input.release_all()
-  bench.open(id)
+  editing.open(id)
 }
 
 // Opens a copy of the street that's in the workshop, or else of the one that's being driven.

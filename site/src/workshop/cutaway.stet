@@ -12,7 +12,10 @@ import ../rules/street { Street }
 import ../rules/vector { Vector, xy }
 import ../stage { fit, size_of }
 import ./bench
+import ./dragging
 import ./grips { Grip, area_of, grips_of, thing_of }
+import ./scrolling
+import ./selection
 
 // Nothing is harder to hit than a square of this many pixels.
 const finger_pixels = 44.0
@@ -23,7 +26,6 @@ const alarm = "#ff4d4d"
 
 pub view Cutaway() {
   var pointers = gestures.Pointers()
-  var is_scrolling = false
   var is_over_grip = false
 
   fn press(event: PointerEvent) {
@@ -32,31 +34,20 @@ pub view Cutaway() {
     // A finger doesn't take the focus by itself, and what has been typed counts once that goes.
     Window.focus("cutaway")
     @pointers.press(event)
-    held = if @pointers.count() == 1 { grip_under(event) } else { none }
-    @is_scrolling = held is none
-    if held is some(grip) { bench.take_hold(grip) } else { bench.cancel_drag() }
+    dragging.begin(if @pointers.count() == 1 { grip_under(event) } else { none })
   }
 
   fn move(event: PointerEvent) {
     if @pointers.count() == 0 { @is_over_grip = grip_under(event) is not none }
     motion = @pointers.move(event) else return
-    if @is_scrolling {
-      bench.scroll(size_of(event), motion.dx)
-    } else {
-      bench.drag(size_of(event), xy(motion.dx, motion.dy))
-    }
-  }
-
-  fn lift(event: PointerEvent) {
-    if @pointers.lift(event) { bench.select_held() }
-    bench.finish_drag()
+    dragging.move(size_of(event), xy(motion.dx, motion.dy))
   }
 
   fn turn_wheel(event: PointerEvent) {
     motion = gestures.wheel(event)
     if motion.scale != 1.0 or @pointers.count() > 0 { return }
     event.prevent_default()
-    bench.scroll(size_of(event), motion.dx + motion.dy)
+    scrolling.scroll(size_of(event), motion.dx + motion.dy)
   }
 
   <canvas
@@ -68,10 +59,10 @@ pub view Cutaway() {
     on.mount={await animate(element)}
     on.pointerdown={press(event)}
     on.pointermove={move(event)}
-    on.pointerup={lift(event)}
+    on.pointerup={dragging.finish(@pointers.lift(event))}
     on.pointercancel={
       @pointers.cancel(event)
-      bench.cancel_drag()
+      dragging.let_go()
     }
     on.wheel={turn_wheel(event)}
   ></canvas>
@@ -79,10 +70,10 @@ pub view Cutaway() {
 
 fn grip_under(event: PointerEvent) -> Grip? {
   layout = try bench.kept?.layout
-  camera = try bench.camera_for(size_of(event))
+  camera = try scrolling.camera_for(size_of(event))
   finger = (if event.touch { finger_pixels } else { mouse_pixels }) / camera.scale
   point = camera.to_street(xy(event.x, event.y))
-  grips.grip_at(layout.street(), bench.selected(layout.course), point, finger)
+  grips.grip_at(layout.street(), selection.thing_in(layout.course), point, finger)
 }
 
 fn animate(canvas: HTMLCanvasElement) {
@@ -95,13 +86,19 @@ fn animate(canvas: HTMLCanvasElement) {
 
 fn paint(canvas: HTMLCanvasElement, brush: Brush, time: F64) {
   (size, density) = fit(canvas) else return
-  layout = bench.shown else return
-  camera = bench.camera_for(size) else return
+  layout = dragging.shown else return
+  camera = scrolling.camera_for(size) else return
   street = layout.street()
   brush.aim(camera, density)
   town.draw(brush, camera, street, time)
   draft.draw(brush, camera, street, time)
-  draw_grips(brush, camera, street, bench.selected(layout.course), bench.faults.flat_map(culprits))
+  draw_grips(
+    brush,
+    camera,
+    street,
+    selection.thing_in(layout.course),
+    dragging.faults.flat_map(culprits),
+  )
   signs.draw_more(brush, camera, camera.left, extent(street))
 }
 

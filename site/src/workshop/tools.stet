@@ -7,8 +7,10 @@ import ../rules/shelf { Kept }
 import ../rules/street { Hour, Look }
 import ../score { Score }
 import ../sharing { CopyLink, WhyNoLink }
-import ./bench { Section }
+import ./dragging
+import ./editing
 import ./phrases
+import ./selection { Section }
 
 pub view Tools(kept: Kept) {
   live course = kept.layout.course
@@ -18,13 +20,13 @@ pub view Tools(kept: Kept) {
       id="parts"
       aria-label="What to change"
       items={Section.all}
-      selected={bench.section}
-      on.select={bench.choose_section(value)}
+      selected={selection.section}
+      on.select={editing.choose_section(value)}
     >
       view label(section) { {section.label} }
     </tabs.Tabs>
     <tabs.Panel id="parts" class="fields">
-      match bench.selected(@course) {
+      match selection.thing_in(@course) {
         some(:pipe(at)) => <PipeFields layout={kept.layout} at={at}/>
         some(:obstacle(at)) => <ObstacleFields layout={kept.layout} at={at}/>
         some(:supply) => {
@@ -36,16 +38,16 @@ pub view Tools(kept: Kept) {
           <Number course={@course} field={:place(:duck)}/>
           <Number course={@course} field={:duck_height}/>
         }
-        none if bench.section == :street => <StreetFields layout={kept.layout}/>
+        none if selection.section == :street => <StreetFields layout={kept.layout}/>
         none => <p>"There are no obstacles yet."</p>
       }
-      if bench.section == :obstacles { <AddObstacle layout={kept.layout}/> }
+      if selection.section == :obstacles { <AddObstacle layout={kept.layout}/> }
     </tabs.Panel>
     <div class="notes" role="status">
       <ul class="faults" aria-label="Faults">
-        for at, fault in bench.faults key at { <li>{phrases.fault(kept.layout, fault)}</li> }
+        for at, fault in dragging.faults key at { <li>{phrases.fault(kept.layout, fault)}</li> }
       </ul>
-      if bench.faults.is_empty() { <p>"Drag things to move them, or the sky to scroll."</p> }
+      if dragging.faults.is_empty() { <p>"Drag things to move them, or the sky to scroll."</p> }
       <WhyNoLink kept={kept}/>
     </div>
     <div class="send">
@@ -53,7 +55,7 @@ pub view Tools(kept: Kept) {
       <CopyLink kept={kept}/>
       <button
         class="primary"
-        disabled={not bench.faults.is_empty()}
+        disabled={not dragging.faults.is_empty()}
         on.click={navigation.drive(:kept(kept.id, kept.layout))}
       >
         "Test drive"
@@ -65,11 +67,11 @@ pub view Tools(kept: Kept) {
 view StreetFields(layout: Layout) {
   <label class="double">
     <span>"Name"</span>
-    <input autocomplete="off" value={layout.name} on.change={bench.make(:rename(value))}/>
+    <input autocomplete="off" value={layout.name} on.change={editing.type_name(value)}/>
   </label>
   <label>
     <span>"Time of day"</span>
-    <select value={layout.hour} on.change={bench.make(:set_hour(value))}>
+    <select value={layout.hour} on.change={editing.make(:set_hour(value))}>
       for hour in Hour.all { <option value={hour.name}>{hour.name}</option> }
     </select>
   </label>
@@ -85,7 +87,7 @@ view PipeFields(layout: Layout, at: Int) {
 
   <label class="half">
     <span>"Pipe"</span>
-    <select value={at} on.change={bench.choose(:pipe(value))}>
+    <select value={at} on.change={editing.choose(:pipe(value))}>
       for pipe in @in_order {
         <option value={pipe}>{phrases.name(layout, :pipe(pipe))}</option>
       }
@@ -97,7 +99,7 @@ view PipeFields(layout: Layout, at: Int) {
       value={
         phrases.fittings.find_where(it => it.0 == @fitting) else panic("every fitting is listed")
       }
-      on.change={bench.make(:set_fitting(at, phrases.fittings[value].0))}
+      on.change={editing.make(:set_fitting(at, phrases.fittings[value].0))}
     >
       for number, choice in phrases.fittings key number {
         <option value={number}>{choice.1}</option>
@@ -108,16 +110,16 @@ view PipeFields(layout: Layout, at: Int) {
   <Number course={@course} field={:depth(at)}/>
   <Number course={@course} field={:loss(at)}/>
   <div class="buttons">
-    <button disabled={@course.pipes.size >= most_pipes} on.click={bench.add_pipe(@course, at)}>
+    <button disabled={@course.pipes.size >= most_pipes} on.click={editing.add_pipe(@course, at)}>
       "Add a pipe from here"
     </button>
     <button
       disabled={@course.start == at or @fitting != :hole(:open)}
-      on.click={bench.make(:start_on(at))}
+      on.click={editing.make(:start_on(at))}
     >
       "Start here"
     </button>
-    <button disabled={at == 0} on.click={bench.make(:remove_pipe(at))}>"Remove"</button>
+    <button disabled={at == 0} on.click={editing.make(:remove_pipe(at))}>"Remove"</button>
   </div>
 }
 
@@ -126,13 +128,13 @@ view ObstacleFields(layout: Layout, at: Int) {
 
   <label class="double">
     <span>"Obstacle"</span>
-    <select value={at} on.change={bench.choose(:obstacle(value))}>
+    <select value={at} on.change={editing.choose(:obstacle(value))}>
       for other in 0..@course.obstacles.size {
         <option value={other}>{phrases.name(layout, :obstacle(other))}</option>
       }
     </select>
   </label>
-  <button on.click={bench.make(:remove_obstacle(at))}>"Remove"</button>
+  <button on.click={editing.make(:remove_obstacle(at))}>"Remove"</button>
   <Number course={@course} field={:place(:obstacle(at))}/>
   <Number course={@course} field={:obstacle_width(at)}/>
   <Number course={@course} field={:obstacle_height(at)}/>
@@ -144,7 +146,7 @@ view AddObstacle(layout: Layout) {
       <button
         aria-label="Add a {look.name}"
         disabled={layout.course.obstacles.size >= most_obstacles}
-        on.click={bench.add_obstacle(layout, look)}
+        on.click={editing.add_obstacle(layout, look)}
       >
         "+ {look.name}"
       </button>
@@ -164,7 +166,7 @@ view Number(course: Course, field: Field) {
       aria-label={phrases.label(field)}
       aria-description={phrases.range(field)}
       value={phrases.number(field, value_of(course, field))}
-      on.change={bench.type_in(field, value)}
+      on.change={editing.type_number(field, value)}
     />
   </label>
 }
