@@ -65,13 +65,13 @@ fn copy_link(kept: Kept) {
 }
 
 pub view CopyLink(kept: Kept) {
-  <button disabled={not kept.has_link()} on.click={await copy_link(kept)}>
+  <button disabled={not kept.has_run_within_par()} on.click={await copy_link(kept)}>
     <Icon name={icons.link}/>"Copy link"
   </button>
 }
 
 pub view WhyNoLink(kept: Kept) {
-  if not kept.has_link() {
+  if not kept.has_run_within_par() {
     <p class="why">
       "For a link, all three stars have to come in one run, within five minutes of the street's start."
     </p>

@@ -112,7 +112,7 @@ test "a link that opens in a second tab loses nothing of the first tab's work" {
 test "the largest link is driven to its end, and refused" {
   set_time_limit(120s)
   parcel = largest_parcel()
-  expect faults_in(parcel.layout).is_empty() and parcel.run.fits_in_link()
+  expect faults_in(parcel.layout).is_empty() and link.is_short_enough(parcel.run)
   expect open_as_friend("/#{link.pack(parcel)}").is_visible("This link doesn't work.")
 }
 

@@ -1,5 +1,9 @@
-// The words that the claims in game.stet use. None of this runs.
+// The words that the claims about a game use. None of this runs.
 part of game
+
+// The clock has 120 ticks a second. The claims say so themselves, apart from `ticks_a_second`, so
+// that a slip in that fails a proof.
+pub spec fn ticks_in(seconds: Int) -> Int { seconds * 120 }
 
 spec fn Game.next_motion(self, asked: Controls) -> Motion {
   moved(@car, @hits(), @street.blocks(), if @is_parked { Controls {} } else { asked })

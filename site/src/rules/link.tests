@@ -84,11 +84,20 @@ test "a run that misses the duck, par or the roof isn't enough" {
   expect opens == [true, false, false, false]
 }
 
+test "five minutes is the limit, however it's split up or exceeded" {
+  minute = Hold { keys: 8, ticks: 7200 }
+  expect is_short_enough(Recording { holds: List.filled(5, minute) })
+  for extra in [[Hold { keys: 0, ticks: 1 }], List.filled(256, Hold { keys: 0, ticks: 1 << 56 })] {
+    expect not is_short_enough(Recording { holds: List.filled(5, minute) + extra })
+  }
+}
+
 test "the wait before the first move counts toward the five minutes, and not toward par" {
   (waiting, is_in_time) = each((280, true), (295, false))
   (run, game) = piloted(0, waiting_ticks: waiting * 120)
   expect record_of(game).stars(game.street.par_seconds) == 3
-    and is_worth_sending(run, game) == is_in_time
+    and is_timed_within_par(run, copy_of(0))
+  expect (run_to_keep(run, game) == run) == is_in_time
   expect (open(pack(Parcel { layout: copy_of(0), run })) is not none) == is_in_time
 }
 
@@ -102,7 +111,7 @@ test "a run that misses par is worth keeping, unless it ends after five minutes"
   }
 
   expect record_of(game).stars(street.par_seconds) == 2
-    and is_worth_keeping(run, game) == is_in_time
+    and (run_to_keep(run, game) == run) == is_in_time
 }
 
 test "no damage to a link makes it panic" (at: u16, byte: u8) {

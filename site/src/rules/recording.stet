@@ -1,13 +1,8 @@
 // What a driver did at each tick since a street started. The game has no chance in it, and its
 // arithmetic is the same on every machine, so this is enough to drive the same run again.
 import ./car { Controls, Side }
-import ./game { Game, jets_of, ticks_a_second }
+import ./game { Game, jets_of }
 import ./street { Street }
-
-pub const most_ticks = 5 * 60 * ticks_a_second
-
-// A link's run is stored with its street, so twenty runs have to leave room for editing.
-const most_key_changes = 3000
 
 // A number for each way to hold the controls, which keeps a link short.
 pub type Keys = Int where 0 <= it < 18
@@ -37,17 +32,6 @@ pub fn Recording.add_tick(edit self, controls: Controls) {
   @holds[@holds.size - 1].ticks += 1
 }
 
-pub fn Recording.is_within_five_minutes(self) -> Bool {
-  claim result == (@holds.sum(hold => hold.ticks) <= 36_000)
-
-  @holds.sum(hold => i128(hold.ticks)) <= most_ticks
-}
-
-// Each hold after the first counts as a change of keys, even an empty or a repeated one.
-pub fn Recording.fits_in_link(self) -> Bool {
-  @holds.size <= most_key_changes + 1 and @is_within_five_minutes()
-}
-
 // The run's time by the game's clock, which starts at the first move. The page's recordings end as
 // the car parks. One that was made to go on after that seems slower than it was, and never quicker.
 pub fn Recording.timed_ticks(self) -> i128 {
@@ -71,8 +55,6 @@ spec fn time_of(holds: [Hold]) -> Int {
 
 // The game as this run leaves it.
 pub fn Recording.played_on(self, street: Street) -> Game {
-  require @is_within_five_minutes()
-
   claim identical(result.street, street)
 
   // The time that's read from a run is the game's own, whose clock stops when the car parks.

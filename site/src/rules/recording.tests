@@ -1,3 +1,4 @@
+import ./game { ticks_a_second }
 import ./pilot { drive_and_log, routes }
 import ./streets { streets }
 
@@ -29,14 +30,6 @@ test "ticks with the same controls are one hold" {
   var run = Recording {}
   for lean in [Side.neither, :neither, :left, :neither] { run.add_tick(Controls { lean }) }
   expect run.holds.map(hold => hold.ticks) == [2, 1, 1]
-}
-
-test "five minutes is the limit, however it's split up or exceeded" {
-  minute = Hold { keys: 8, ticks: 7200 }
-  expect Recording { holds: List.filled(5, minute) }.is_within_five_minutes()
-  for extra in [[Hold { keys: 0, ticks: 1 }], List.filled(256, Hold { keys: 0, ticks: 1 << 56 })] {
-    expect not Recording { holds: List.filled(5, minute) + extra }.is_within_five_minutes()
-  }
 }
 
 test "a run's time is the game's, whatever comes before the first move" (holds: List<(Keys, u8)>) {

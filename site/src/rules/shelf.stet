@@ -1,8 +1,8 @@
 // The streets that a player has built or been sent, and what has been earned on each.
 import json { Json }
-import ./game { ticks_a_second }
+import ./game { ticks_in }
 import ./layout { Course, Layout }
-import ./link { Parcel }
+import ./link { Parcel, is_short_enough, is_timed_within_par }
 import ./recording { Recording }
 import ./records { Record }
 
@@ -12,23 +12,24 @@ pub data Kept {
   key id: Int,
   layout: Layout,
   best: Record? = none,
-  // The quickest run that parked with the duck and fits in a link, which may be a sender's.
-  // A link needs it. It may be slower than `best`, and it may miss par.
+  // The quickest that `link.run_to_keep` has passed or a link has brought. It may be slower than
+  // `best`, and it may miss par.
   run: Recording? = none,
 }
 
 pub fn Kept.stars(self) -> Int {
   // The third star goes by the best time and par as it now is.
   claim result == match @best {
-    some(best) => 1 + Int(best.has_duck) + Int(best.ticks <= @layout.course.par * 120)
+    some(best) => 1 + Int(best.has_duck) + Int(best.ticks <= ticks_in(@layout.course.par))
     none => 0
   }
 
   @best.map(best => best.stars(@layout.course.par)) else 0
 }
 
-pub fn Kept.has_link(self) -> Bool {
-  @run is some(run) and run.timed_ticks() <= @layout.course.par * ticks_a_second
+// The street can be sent as a link just while this is true.
+pub fn Kept.has_run_within_par(self) -> Bool {
+  @run is some(run) and is_timed_within_par(run, @layout)
 }
 
 fn Kept.add_run(edit self, run: Recording) {
@@ -79,13 +80,13 @@ pub fn Shelf.receive(edit self, parcel: Parcel) -> Kept? {
   // A kept street loses nothing. It changes only to raise a par that neither run makes.
   claim every at, was in old @streets {
     @streets[at].best == was.best
-      and (@streets[at].has_link() or not was.has_link())
+      and (@streets[at].has_run_within_par() or not was.has_run_within_par())
       and (@streets[at].layout == was.layout
         or (@streets[at].layout == parcel.layout
           and was.layout.is_same_but_for_par(parcel.layout)
           and was.layout.course.par < parcel.layout.course.par
-          and not was.has_link()
-          and parcel.run.timed_ticks() > was.layout.course.par * 120))
+          and not was.has_run_within_par()
+          and parcel.run.timed_ticks() > ticks_in(was.layout.course.par)))
   }
 
   // The street that starts is the link's, with a par that the link's run or the kept one makes.
@@ -93,7 +94,7 @@ pub fn Shelf.receive(edit self, parcel: Parcel) -> Kept? {
   claim if result is some(kept) {
     @streets.has(kept)
       and kept.layout.is_same_but_for_par(parcel.layout)
-      and (kept.layout.course.par >= parcel.layout.course.par or kept.has_link())
+      and (kept.layout.course.par >= parcel.layout.course.par or kept.has_run_within_par())
   }
 
   at = @place_of(parcel.layout) else {
@@ -105,7 +106,7 @@ pub fn Shelf.receive(edit self, parcel: Parcel) -> Kept? {
   kept.add_run(parcel.run)
 
   // Any street that a link opens can be finished within par, so a par that no run makes gives way.
-  if kept.layout.course.par < parcel.layout.course.par and not kept.has_link() {
+  if kept.layout.course.par < parcel.layout.course.par and not kept.has_run_within_par() {
     kept.layout = parcel.layout
   }
 
@@ -182,6 +183,8 @@ pub fn Shelf.has_result(self, id: Int, driven: Course, record: Record, run: Reco
   }
 
   kept = @get(id) else return false
+
+  // Only the best is kept, so the street has this result if adding it once more changes nothing.
   var again = copy kept
   again.add_result(record, run)
   kept.layout.course.drives_like(driven) and again == kept
@@ -190,12 +193,12 @@ pub fn Shelf.has_result(self, id: Int, driven: Course, record: Record, run: Reco
 // Runs of any size were once kept. One that no link can now hold is of no use, and takes up room.
 pub fn Shelf.without_long_runs(self) -> Shelf {
   claim result.streets.size == @streets.size and every at, was in @streets {
-    is_kept = was.run is some(run) and run.fits_in_link()
+    is_kept = was.run is some(run) and is_short_enough(run)
     result.streets[at] == Kept { ..was, run: if is_kept { was.run } else { none } }
   }
 
   streets = @streets.map(kept => {
-    if kept.run is some(run) and run.fits_in_link() { kept } else { Kept { ..kept, run: none } }
+    if kept.run is some(run) and is_short_enough(run) { kept } else { Kept { ..kept, run: none } }
   })
 
   Shelf { ..self, streets }

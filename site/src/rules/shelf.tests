@@ -13,7 +13,7 @@ pub fn shelf_of(count: Int) -> Shelf {
 }
 
 fn earned(shelf: Shelf) -> List<(Int, Bool)> {
-  shelf.streets.map(kept => (kept.stars(), kept.has_link()))
+  shelf.streets.map(kept => (kept.stars(), kept.has_run_within_par()))
 }
 
 // The shelf never drives a run, so this one only has to take the right time, after a wait.
@@ -49,7 +49,7 @@ test "the quickest run with the duck is kept, and gives a link if it's within pa
       run_of(ticks, waiting: waiting),
     )
     expect shelf.streets[0].run?.timed_ticks() == quickest
-      and shelf.streets[0].has_link() == has_link
+      and shelf.streets[0].has_run_within_par() == has_link
   }
 }
 
@@ -123,7 +123,7 @@ test "a link leaves the kept par alone, unless that's lower and neither run make
   shelf.add_result(1, with_par(par).course, best, run_of(own_ticks))
   kept = shelf.receive(sent_with_par(15)) else panic("there's room")
   expect shelf.streets == [kept] and kept.layout == with_par(par_after)
-  expect kept.best == best and kept.has_link()
+  expect kept.best == best and kept.has_run_within_par()
 }
 
 test "of copies that differ in par alone, a link starts the one with its par, or else the first" {
@@ -175,7 +175,8 @@ test "twenty of any link that opens leave room for every street to be edited to 
 test "a link is offered just when it would open, however often its keys change" {
   parcel = padded_parcel(each(100, 3001, 3002, 10_000), 3000)
   opens = link.open(link.pack(parcel)) is not none
-  expect link.is_worth_keeping(parcel.run, parcel.run.played_on(parcel.layout.street())) == opens
+  game = parcel.run.played_on(parcel.layout.street())
+  expect (link.run_to_keep(parcel.run, game) is not none) == opens
 
   // The same goes for a run that was saved before there was a limit.
   var shelf = shelf_of(1)
