@@ -36,15 +36,15 @@ pub fn meaning_of(pressed: KeyEvent) -> Meaning? {
   var listener = shortcuts.Listener()
   if listener.press(event, commands) is some(order) { return :order(order) }
   if event.ctrl or event.meta or event.alt { return none }
-  name = if is_latin_letter(event.key) { "Key{event.key.upper_ascii()}" } else { event.code }
-  :hold(try input_named(name))
+  :hold(try input_named(event.key.lower_ascii()))
 }
 
-// A key goes by the letter that it types, or by its place if that's neither a Latin letter nor ?.
+// A key that types a Latin letter or ? goes by that. Any other is made to type the name of its
+// place, such as "a" or "arrowleft".
 fn as_latin(event: KeyEvent) -> KeyEvent {
   if is_latin_letter(event.key) or event.key == "?" { return event }
-  letter = event.code.strip_prefix("Key") else return event
-  KeyEvent { ..event, key: letter.lower_ascii(), shift: false }
+  place = event.code.strip_prefix("Key") else event.code
+  KeyEvent { ..event, key: place.lower_ascii(), shift: false }
 }
 
 fn is_latin_letter(key: Str) -> Bool {
@@ -52,10 +52,10 @@ fn is_latin_letter(key: Str) -> Bool {
 }
 
 table input_named(name: Str) -> Input? {
-  "ArrowLeft"           => :lean_left
-  "ArrowRight"          => :lean_right
-  "ArrowDown" or "KeyS" => :sunroof
-  "KeyA"                => :spin_left
-  "KeyD"                => :spin_right
-  else                  => none
+  "arrowleft"        => :lean_left
+  "arrowright"       => :lean_right
+  "arrowdown" or "s" => :sunroof
+  "a"                => :spin_left
+  "d"                => :spin_right
+  else               => none
 }
