@@ -94,9 +94,7 @@ view Drive() {
     } else if play.game.is_parked {
       <Result/>
     } else {
-      <p class="tip" role="status">
-        {words.tip(play.game, is_built: play.venue is not :numbered(_))}
-      </p>
+      <p class="tip" role="status">{words.tip(play.game)}</p>
     }
     <p id="whereabouts" class="sr-only">{words.whereabouts(play.game)}</p>
     <Markers street={play.game.street} network={play.game.network}/>

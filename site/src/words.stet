@@ -37,7 +37,7 @@ pub fn verdict(clearance: F64?) -> Text {
 
 expect verdict(0.3) == "The jet beside the garage would clear the roof by 0.3 m. That's tight."
 
-pub fn tip(game: Game, is_built: Bool = false) -> Text {
+pub fn tip(game: Game) -> Text {
   trouble = trouble_in(game)
   advice: Text = match trouble {
     some(:fallen) =>
@@ -48,6 +48,5 @@ pub fn tip(game: Game, is_built: Bool = false) -> Text {
     none => game.street.tip
   }
 
-  is_asked = is_built and may_be_stuck(game) and trouble is none | some(:fallen)
-  if is_asked { "{advice} Stuck? Restart the street (R)." } else { advice }
+  if may_be_stuck(game, trouble) { "{advice} Stuck? Restart the street (R)." } else { advice }
 }

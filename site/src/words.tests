@@ -2,6 +2,7 @@ import random
 import ./rules/car { Car, Controls, Side, axles, ride_height, wheel_radius }
 import ./rules/edits { random_street }
 import ./rules/game { with_car }
+import ./rules/layout { copy_of }
 import ./rules/street { Street }
 import ./rules/streets { streets }
 import ./rules/vector { xy }
@@ -77,7 +78,7 @@ test "however a built street is driven, the advice to restart keeps to its two r
         if is_wet and dry_ticks >= 1200 { freed += 1 }
         dry_ticks = if is_wet or game.ticks == 0 { 0 } else { dry_ticks + 1 }
 
-        said = tip(game, is_built: true)
+        said = tip(game)
         (is_stranded, is_near) = (said.starts_with("High and dry!"), said.starts_with("Nearly!"))
         is_asked = said.ends_with(". Stuck? Restart the street (R).")
         if is_stranded { expect stands_on_both_wheels(game) }
@@ -92,8 +93,8 @@ test "however a built street is driven, the advice to restart keeps to its two r
 }
 
 test "a car that's nearly there isn't asked if it's stuck, however long it has been dry" {
-  var game = standing_at(streets[0], 28.0)
+  var game = standing_at(copy_of(0).street(), 28.0)
   _ = game.tick(Controls { is_sunroof_open: true })
   for _ in 0..11 * ticks_a_second { _ = game.tick(Controls {}) }
-  expect may_be_stuck(game) and tip(game, is_built: true) == go_right
+  expect may_be_stuck(game, none) and tip(game) == go_right
 }

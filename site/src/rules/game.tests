@@ -326,7 +326,7 @@ test "a car that's nose down in a 2 m gap stays tipped and out of the walls, and
       expect deepest_corner(game.car, street.blocks()) <= 0.3 and not game.car.is_upright()
     }
 
-    expect words.tip(game, is_built: true).ends_with("Stuck? Restart the street (R).")
+    expect words.tip(game).ends_with("Stuck? Restart the street (R).")
   }
 }
 

@@ -167,6 +167,7 @@ pub fn Layout.street(self) -> Street {
     start: course.start,
     duck: xy(meters(course.duck_x), meters(course.duck_height)),
     par_seconds: course.par,
+    is_built: true,
   }
 }
 

@@ -16,10 +16,10 @@ pub fn readings(layout: Layout) -> List<Text> {
   markers(street, street.network()).map(marker => marker.sentence())
 }
 
-test "a copy of any of the eight streets is that street, with another tip" {
+test "a copy of any of the eight streets is that street, but built and with another tip" {
   number = each(0..streets.size)
   tip = "Rescue the duck, and park on the roof."
-  expect copy_of(number).street() == Street { ..streets[number], tip }
+  expect copy_of(number).street() == Street { ..streets[number], tip, is_built: true }
 }
 
 test "pipes have to branch from earlier ones, and the start has to be one of them" {

@@ -35,6 +35,8 @@ pub data Street {
   start: Size?,
   duck: Vector,
   par_seconds: Int,
+  // Whether a player built it, and so it may have traps that none of the eight has.
+  is_built: Bool = false,
 }
 
 // The ends of the street are walls that no jet could clear.

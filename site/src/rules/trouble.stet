@@ -24,9 +24,14 @@ pub fn trouble_in(game: Game) -> Trouble? {
   if car.is_on_road and car.is_level() and is_stranded(game) { :stranded } else { none }
 }
 
-// A built street can trap a car in more ways than `is_stranded` knows, so this goes by time.
-pub fn may_be_stuck(game: Game) -> Bool {
-  not game.is_parked and game.dry_ticks >= 10 * ticks_a_second
+// Whether to ask the driver if they're stuck, on top of the advice for their `trouble`. A built
+// street can trap a car in more ways than `is_stranded` knows, so this goes by time. A driver who's
+// stranded or nearly there has already been told what to do.
+pub fn may_be_stuck(game: Game, trouble: Trouble?) -> Bool {
+  game.street.is_built
+    and not game.is_parked
+    and game.dry_ticks >= 10 * ticks_a_second
+    and trouble is none | some(:fallen)
 }
 
 // Whether the car is on its wheels on the garage's roof, even if it hangs over the edge.
