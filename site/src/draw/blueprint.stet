@@ -3,7 +3,7 @@ import ../rules/game { Game }
 import ../rules/network { Network }
 import ../rules/vector { xy }
 import ./brush { Brush, ink, white }
-import ./camera { Camera, ruler_pixels }
+import ./camera { Camera }
 import ./figures { Figure }
 import ./pipes
 import ./scene
@@ -62,7 +62,7 @@ fn draw_figure(brush: Brush, figure: Figure) {
 
 // The scale of heights has a strip of its own, and the street scrolls behind it.
 fn draw_ruler(brush: Brush, camera: Camera) {
-  (width, text_size) = (ruler_pixels / camera.scale, 12.0 / camera.scale)
+  (width, text_size) = (camera.ruler_width, 12.0 / camera.scale)
   left = camera.ruler_edge() - width
   brush.box(ink, left, camera.bottom, width, camera.top - camera.bottom)
   for meter in 5..=(camera.top - text_size / 2.0).to_int_clamped() by 5 {

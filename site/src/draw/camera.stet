@@ -24,6 +24,8 @@ pub data Camera {
   right: F64,
   bottom: F64,
   top: F64,
+  // How many meters of the view the scale of heights takes up, at its left. Only a plan has one.
+  ruler_width: F64 = 0.0,
 }
 
 // The view while driving, which follows the car. `size` is the canvas's, in pixels.
@@ -43,7 +45,8 @@ pub fn Camera.for_plan(street: Street, size: Vector, car: Vector, middle: F64) -
   room = size - xy(ruler_pixels, 0.0)
   scale = if usual <= size.x / street.width { min(usual, room.x / street.width) } else { usual }
   beside = framed(street, room, scale, sky, middle)
-  Camera { ..beside, left: beside.left - ruler_pixels / scale }
+  ruler_width = ruler_pixels / scale
+  Camera { ..beside, left: beside.left - ruler_width, ruler_width }
 }
 
 // The workshop's view, which scrolls as a plan's does.
@@ -91,23 +94,15 @@ fn framed(street: Street, size: Vector, scale: F64, sky: F64, middle: F64) -> Ca
 }
 
 // Where a plan's ruler ends, and the street begins to show.
-pub fn Camera.ruler_edge(self) -> F64 { max(@left + ruler_pixels / @scale, 0.0) }
+pub fn Camera.ruler_edge(self) -> F64 { max(@left + @ruler_width, 0.0) }
 
-// Where a plan is scrolled to.
-pub fn Camera.middle(self) -> F64 { (@left + ruler_pixels / @scale + @right) / 2.0 }
+// Where the view is scrolled to.
+pub fn Camera.middle(self) -> F64 { (@left + @ruler_width + @right) / 2.0 }
 
-// The least that a plan has to be scrolled to show the marker at `x`, as its new middle.
+// The least that the view has to be scrolled to show what's at `x`, as its new middle.
 pub fn Camera.middle_to_show(self, x: F64) -> F64 {
   reach = max(@right - @middle() - marker_margin, 0.0)
   @middle().clamp(x - reach, x + reach)
-}
-
-// The same two for the workshop, which has no ruler.
-pub fn Camera.center(self) -> F64 { (@left + @right) / 2.0 }
-
-pub fn Camera.center_to_show(self, x: F64) -> F64 {
-  reach = max(@right - @center() - marker_margin, 0.0)
-  @center().clamp(x - reach, x + reach)
 }
 
 pub fn Camera.to_pixels(self, point: Vector) -> Vector {

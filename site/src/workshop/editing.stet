@@ -44,7 +44,7 @@ pub fn add_pipe(course: Course, from: Int) {
 
 pub fn add_obstacle(layout: Layout, look: Look) {
   camera = scrolling.current_view() else return
-  make(:add_obstacle(look, centimeters(camera.center())))
+  make(:add_obstacle(look, centimeters(camera.middle())))
   choose(:obstacle(layout.course.obstacles.size))
 }
 

@@ -22,8 +22,8 @@ pub fn current_view() -> Camera? {
 
 pub fn scroll(size: Vector, pixels: F64) {
   camera = camera_for(size) else return
-  @middle = camera.center() - pixels / camera.scale
+  @middle = camera.middle() - pixels / camera.scale
 }
 
 // Scrolls just enough to show what's at `x`.
-pub fn show(x: F64) { @middle = (current_view() else return).center_to_show(x) }
+pub fn show(x: F64) { @middle = (current_view() else return).middle_to_show(x) }
