@@ -1,8 +1,9 @@
 // The part of a link that holds a street, and a run that shows that it can be done.
 //
-// A run is good for a link if it passes three tests. It `is_short_enough`, it `parks_with_duck`,
-// and it's within par. Par can change, so `run_to_keep` keeps one that passes the first two, and
-// `is_timed_within_par` says whether that can be sent now. `open` makes all three afresh.
+// A run is good for a link if it meets three conditions. It `is_short_enough`, it
+// `parks_with_duck`, and it's within par. Par can change, so `run_to_keep` keeps one that meets the
+// first two, and `is_timed_within_par` says whether that can be sent now. `open` checks all three
+// afresh.
 import bytes { Bytes }
 import codec
 import ./faults { faults_in, is_sound }
