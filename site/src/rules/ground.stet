@@ -175,20 +175,13 @@ fn apply_impulse(edit car: Car, arm: Vector, impulse: Vector) {
 pub fn hold_back(edit car: Car, before: Car, blocks: [Block]) {
   claim if not is_sunk(before.outline(), blocks) { not is_sunk(car.outline(), blocks) }
 
-  keep_tipped(edit car, before, blocks)
-  keep_out_of_walls(edit car, before, blocks)
-}
-
-// A car can't turn toward level in a gap that's too narrow for it. Only the turn is taken back, so
-// it may still slide, or tip further.
-fn keep_tipped(edit car: Car, before: Car, blocks: [Block]) {
+  // A car can't turn toward level in a gap that's too narrow for it. Only the turn is taken back,
+  // so it may still slide, or tip further.
   is_leveling = car.angle.cos().abs() > before.angle.cos().abs()
   if is_leveling and is_squeezed(car, blocks) { (car.angle, car.turn_rate) = (before.angle, 0.0) }
-}
 
-// A move that sinks a corner too deep is taken back whole, and the car stops. One that was sunk
-// already is left alone, so that it can get out.
-fn keep_out_of_walls(edit car: Car, before: Car, blocks: [Block]) {
+  // A move that sinks a corner too deep is taken back whole, and the car stops. A car that was sunk
+  // already is left alone, so that it can get out.
   if is_sunk(car.outline(), blocks) and not is_sunk(before.outline(), blocks) {
     (car.position, car.velocity) = (before.position, Vector {})
     (car.angle, car.turn_rate) = (before.angle, 0.0)
